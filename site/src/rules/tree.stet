@@ -8,8 +8,11 @@ pub type ForkId = Int where 0 <= it < fork_count
 pub type ShootId = Int where 0 <= it < shoot_count
 
 // For each fork, the shoot that it stands on, which is always older than the fork's own branches.
+// No shoot forks twice.
 pub data Tree { stalks: List<ShootId> }
-  where stalks.size == fork_count and every fork in 0..stalks.size { stalks[fork] <= 2 * fork }
+  where stalks.size == fork_count and every fork in 0..stalks.size {
+    stalks[fork] <= 2 * fork and every earlier in 0..fork { stalks[earlier] != stalks[fork] }
+  }
 
 // A fork's left and right branches.
 pub fn branches(fork: ForkId) -> (ShootId, ShootId) { (2 * fork + 1, 2 * fork + 2) }

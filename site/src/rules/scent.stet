@@ -1,0 +1,94 @@
+// The two scents that steer the ants, and how an ant chooses between two ways by them.
+import ./tree { ShootId, Tree }
+
+pub const strongest = 10_000
+pub const odds = 1000
+
+// Even a way with no scent draws an ant as if it had this much.
+const curiosity = 900
+
+// The milking scent loses one part in this many at each tick, and so halves in about nine seconds.
+const milking_lifetime = 400
+const carrying_loss = 8
+
+pub const aphids_per_trail = 3
+
+pub type Strength = Int where 0 <= it <= strongest
+pub type Luck = Int where 0 <= it < odds
+pub type Heading = up | down
+
+// A shoot, walked in one direction.
+pub data Way { shoot: ShootId, heading: Heading }
+
+// What a carrying trail tells an ant to do on a shoot.
+pub type Sign = pass | lift(aphids: Int) | settle
+
+// The scent on one shoot. A carrying trail runs one way, which is its heading.
+pub data Scent {
+  milking: Strength = 0,
+  carrying: Strength = 0,
+  heading: Heading = :up,
+  sign: Sign = :pass,
+}
+
+// Ants overreact: twice the scent draws up to four times the ants. That's what lets one route
+// swallow the workforce.
+fn pull(strength: Strength) -> Int { (curiosity + strength) * (curiosity + strength) }
+
+// How many ants in a thousand take the first of two ways.
+pub fn share(first: Strength, second: Strength) -> Int {
+  // No scent is strong enough to close the other way altogether.
+  claim 0 < result < odds
+  claim if first == second { result == odds / 2 }
+  claim if first > second { result >= odds / 2 } else { result <= odds / 2 }
+
+  odds * pull(first) / (pull(first) + pull(second))
+}
+
+// Adding scent to a way never turns an ant away from it.
+pub proof fn more_scent_never_repels(weaker: Strength, stronger: Strength, rival: Strength) {
+  require weaker <= stronger
+  claim share(weaker, rival) <= share(stronger, rival)
+
+  (less, more, other) = (pull(weaker), pull(stronger), pull(rival))
+  prove 0 < less <= more and other > 0
+  ants = share(weaker, rival)
+  prove ants * other <= (odds - ants) * less
+  prove (odds - ants) * less <= (odds - ants) * more
+  prove ants * (more + other) <= odds * more
+}
+
+pub fn Scent.add_milking(edit self, amount: Strength) {
+  @milking = min(@milking + amount, strongest)
+}
+
+pub fn Scent.fade(edit self) {
+  claim @milking < old @milking or @milking == 0
+  claim @carrying < old @carrying or @carrying == 0
+  claim if @carrying == 0 { @sign == :pass }
+
+  @milking -= @milking.ceil_div(milking_lifetime)
+  @carrying = max(@carrying - carrying_loss, 0)
+  if @carrying == 0 { @sign = :pass }
+}
+
+// The shortest walk from one shoot to another, including both.
+pub fn route(shape: Tree, from: ShootId, to: ShootId) -> List<Way> {
+  (descent, ascent) = (shape.way_down(from), shape.way_down(to).reversed())
+  downs = descent.filter(shoot => shoot == to or not ascent.has(shoot))
+  ups = ascent.filter(shoot => shoot == from or not descent.has(shoot))
+  downs.map(shoot => Way { shoot, heading: :down }) + ups.map(shoot => Way { shoot, heading: :up })
+}
+
+// Lays a carrying trail, which replaces any older one on the shoots that it crosses.
+pub fn lay_carrying_trail(edit scents: [Scent], shape: Tree, from: ShootId, to: ShootId) {
+  for way in route(shape, from, to) {
+    edit scent = scents[way.shoot]
+    scent.carrying = strongest
+    scent.heading = way.heading
+    scent.sign = :pass
+  }
+
+  scents[from].sign = :lift(aphids_per_trail)
+  scents[to].sign = :settle
+}

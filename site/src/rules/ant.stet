@@ -1,0 +1,111 @@
+// How one ant walks. Nothing here is told where the aphids, the ladybugs or the other ants are.
+import ./plant { Plant }
+import ./scent { Heading, Luck, Scent, Strength, Way }
+import ./tree { ShootId, shoot_count, trunk }
+
+pub const stride = 3
+
+pub type Load = nothing | drop | aphid
+
+// Its height is measured from the foot of its shoot, and the foot of the trunk is the nest. It
+// stands still for as many ticks as it's busy.
+pub data Ant {
+  shoot: ShootId = trunk,
+  height: Int = 0,
+  heading: Heading = :up,
+  load: Load = :nothing,
+  busy: Int = 0,
+}
+
+pub fn Ant.is_home(self) -> Bool { @shoot == trunk and @height <= 0 }
+
+// Returns the ant after one stride.
+pub fn Ant.walked(self, ground: Plant, scents: [Scent], luck: Luck) -> Ant {
+  claim result.load == @load
+  claim is_one_stride(self, result, ground)
+
+  length = ground.shoots[@shoot].length()
+  if @heading == :up and @height < length {
+    return Ant { ..self, height: min(@height + stride, length) }
+  }
+
+  if @heading == :down and @height > 0 { return Ant { ..self, height: max(@height - stride, 0) } }
+
+  (first, second) = @ways_ahead(ground) else return @turned()
+  way = choose(@load, (first, scents[first.shoot]), (second, scents[second.shoot]), luck)
+  height = if way.heading == :up { 0 } else { ground.shoots[way.shoot].length() }
+  Ant { ..self, shoot: way.shoot, heading: way.heading, height }
+}
+
+fn Ant.turned(self) -> Ant {
+  Ant { ..self, heading: if @heading == :up { :down } else { :up } }
+}
+
+// The two ways on from the fork that the ant is heading for, or none at a tip or the nest.
+fn Ant.ways_ahead(self, ground: Plant) -> (Way, Way)? {
+  if @heading == :up {
+    (left, right) = tree.branches(try ground.fork_on(@shoot))
+    return (Way { shoot: left, heading: :up }, Way { shoot: right, heading: :up })
+  }
+
+  if @shoot == trunk { return none }
+  below = Way { shoot: ground.tree.parent(@shoot), heading: :down }
+  (below, Way { shoot: tree.sibling(@shoot), heading: :up })
+}
+
+// The whole of an ant's choice at a fork. One with a drop has no choice to make, and goes downhill.
+fn choose(load: Load, first: (Way, Scent), second: (Way, Scent), luck: Luck) -> Way {
+  if load == :drop and first.0.heading == :down { return first.0 }
+  if luck < scent.share(smell(load, first), smell(load, second)) { first.0 } else { second.0 }
+}
+
+// An ant with an aphid heeds only a carrying trail that runs its way.
+fn smell(load: Load, option: (Way, Scent)) -> Strength {
+  (way, there) = option
+  if load != :aphid { return there.milking }
+  if there.heading == way.heading { there.carrying } else { 0 }
+}
+
+// No scent matters but that on the three shoots that meet at the fork ahead.
+pub proof fn only_local_scent_matters(
+  ant: Ant,
+  ground: Plant,
+  scents: [Scent],
+  others: [Scent],
+  luck: Luck,
+) {
+  require scents.size == shoot_count and others.size == shoot_count
+  require every shoot: ShootId {
+    if meets_ahead(ant, shoot, ground) { scents[shoot] == others[shoot] }
+  }
+
+  claim ant.walked(ground, scents, luck) == ant.walked(ground, others, luck)
+}
+
+spec fn meets_ahead(ant: Ant, shoot: ShootId, ground: Plant) -> Bool {
+  if ant.heading == :up {
+    return shoot == ant.shoot or grows_from(shoot, ant.shoot, ground)
+  }
+
+  grows_from(ant.shoot, shoot, ground) or share_a_foot(shoot, ant.shoot, ground)
+}
+
+// An ant never jumps. It moves a stride along its shoot, or between two shoots where they touch.
+pub spec fn is_one_stride(from: Ant, to: Ant, ground: Plant) -> Bool {
+  (to.shoot == from.shoot and -stride <= to.height - from.height <= stride)
+    or (grows_from(to.shoot, from.shoot, ground) and is_at_top(from, ground) and to.height == 0)
+    or (grows_from(from.shoot, to.shoot, ground) and from.height <= 0 and is_at_top(to, ground))
+    or (share_a_foot(from.shoot, to.shoot, ground) and from.height <= 0 and to.height == 0)
+}
+
+spec fn is_at_top(ant: Ant, ground: Plant) -> Bool {
+  ant.height >= ground.shoots[ant.shoot].length()
+}
+
+spec fn grows_from(branch: ShootId, stalk: ShootId, ground: Plant) -> Bool {
+  branch != trunk and ground.tree.parent(branch) == stalk
+}
+
+spec fn share_a_foot(one: ShootId, other: ShootId, ground: Plant) -> Bool {
+  other != trunk and grows_from(one, ground.tree.parent(other), ground)
+}

@@ -18,6 +18,7 @@ pub data Ant {
 }
 
 pub fn Ant.is_home(self) -> Bool { @shoot == trunk and @height <= 0 }
+pub fn Ant.is_delivering(self) -> Bool { @is_home() and @load == :drop }
 
 // Returns the ant after one stride.
 pub fn Ant.walked(self, ground: Plant, scents: [Scent], luck: Luck) -> Ant {

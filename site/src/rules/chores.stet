@@ -1,0 +1,88 @@
+// What one ant does in a tick. It deals with whatever is under its feelers, or else walks on.
+import ./ant { Ant }
+import ./event { Kind }
+import ./pasture { Pasture }
+import ./scent { Luck }
+
+const reach = 2
+const handling_time = 18
+const longest_rest = 30
+
+// Returns what the ant got done, if anything.
+pub fn work(edit worker: Ant, edit field: Pasture, luck: Luck) -> Kind? {
+  claim ant.is_one_stride(old worker, worker, old field.plant)
+  claim identical(field.plant, old field.plant)
+
+  // A drop is stored when an ant stands in the nest with it, and at no other time.
+  claim (result == :stored) == (old worker).is_delivering()
+
+  // An ant gets a drop only by milking, and loses it only by storing or spilling it.
+  claim (result == :milked) == (old worker.load != :drop and worker.load == :drop)
+  claim (result == :stored or result == :spilled)
+    == (old worker.load == :drop and worker.load != :drop)
+
+  if worker.is_delivering() {
+    worker = Ant { ..worker, load: :nothing, busy: luck % longest_rest }
+    return :stored
+  }
+
+  if worker.busy > 0 {
+    worker.busy -= 1
+    return none
+  }
+
+  deed = match worker.load {
+    :drop => none
+    :aphid => settle(edit worker, edit field)
+    :nothing if field.scents[worker.shoot].sign is :lift(wanted) =>
+      lift(edit worker, edit field, wanted)
+    :nothing => milk(edit worker, edit field)
+  }
+
+  if deed is none {
+    worker = worker.walked(field.plant, field.scents, luck)
+  } else {
+    worker.busy = handling_time
+  }
+
+  deed
+}
+
+fn is_at_seat(worker: Ant, field: Pasture, seat: Int) -> Bool {
+  (worker.height - field.seat_height(worker.shoot, seat)).abs() <= reach
+}
+
+fn milk(edit worker: Ant, edit field: Pasture) -> Kind? {
+  for seat in 0..field.herds[worker.shoot].size() {
+    if is_at_seat(worker, field, seat) and field.herds[worker.shoot].milk(seat) {
+      worker = Ant { ..worker, load: :drop, heading: :down }
+      return :milked
+    }
+  }
+
+  none
+}
+
+// Picks up the top aphid of a herd where a carrying trail begins.
+fn lift(edit worker: Ant, edit field: Pasture, wanted: Int) -> Kind? {
+  shoot = worker.shoot
+  if not is_at_seat(worker, field, field.herds[shoot].size() - 1) { return none }
+  if not field.herds[shoot].remove() { return none }
+
+  wants_more = wanted > 1 and field.herds[shoot].size() > 0
+  field.scents[shoot].sign = if wants_more { :lift(wanted - 1) } else { :pass }
+  worker = Ant { ..worker, load: :aphid, heading: field.scents[shoot].heading }
+  :lifted
+}
+
+// Puts an aphid down where its trail ends. An ant that has lost the trail makes do with any tip.
+fn settle(edit worker: Ant, edit field: Pasture) -> Kind? {
+  shoot = worker.shoot
+  here = field.scents[shoot]
+  will_do = here.sign == :settle or (here.carrying == 0 and field.plant.is_tip(shoot))
+  if not will_do or not is_at_seat(worker, field, field.herds[shoot].size()) { return none }
+  if not field.herds[shoot].add() { return none }
+
+  worker.load = :nothing
+  :settled
+}

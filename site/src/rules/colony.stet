@@ -1,0 +1,80 @@
+// The ants and their store. No other module can change either.
+import random { Rng }
+import ./ant { Ant }
+import ./chores
+import ./event { Event }
+import ./pasture { Pasture }
+import ./scent
+
+pub const first_workers = 12
+pub const most_workers = 40
+pub const drops_per_worker = 8
+
+// What an ant with a drop leaves on each shoot that it walks down.
+const success_scent = 800
+
+pub type Colony {
+  pub readonly ants: List<Ant>,
+  pub readonly milked: Int = 0,
+  pub readonly stored: Int = 0,
+  pub readonly spilled: Int = 0,
+}
+  // Every drop that was ever milked is in the store, on the ground or in an ant's jaws.
+  claim @milked == @stored + @spilled + @ants.count(it => it.load == :drop)
+
+// The first workers leave the nest one at a time.
+pub fn Colony.new() -> Colony {
+  claim result.stored == 0
+
+  Colony { ants: List.filled_by(first_workers, place => Ant { busy: place * 13 }) }
+}
+
+pub fn Colony.drops_on_the_way(self) -> Int { @ants.count(it => it.load == :drop) }
+pub fn Colony.aphids_on_the_way(self) -> Int { @ants.count(it => it.load == :aphid) }
+
+// Lets every ant work for one tick.
+pub fn Colony.work(edit self, edit field: Pasture, edit rng: Rng) -> List<Event> {
+  // The store gains one drop for each ant that stands in the nest with one, and nothing else.
+  claim @stored == old @stored + (old @ants).count(it => it.is_delivering())
+
+  // To get there, an ant has to walk every stride of the way.
+  claim @ants.size == old @ants.size
+  claim every i, worker in @ants { ant.is_one_stride((old @ants)[i], worker, old field.plant) }
+
+  var events = List<Event>()
+  for i in 0..@ants.size {
+    invariant @ants.size == old @ants.size and identical(field.plant, old field.plant)
+    invariant every later in i..@ants.size { @ants[later] == (old @ants)[later] }
+    invariant every done in 0..i {
+      ant.is_one_stride((old @ants)[done], @ants[done], old field.plant)
+    }
+
+    invariant @stored == old @stored + (old @ants)[..i].count(it => it.is_delivering())
+    invariant @milked == @stored + @spilled + @ants.count(it => it.load == :drop)
+
+    var worker = @ants[i]
+    deed = chores.work(edit worker, edit field, rng.below(scent.odds))
+    if worker.load == :drop and worker.shoot != @ants[i].shoot {
+      field.scents[@ants[i].shoot].add_milking(success_scent)
+    }
+
+    @ants[i] = worker
+    if deed == :milked { @milked += 1 }
+    if deed == :stored { @stored += 1 }
+    if deed == :spilled { @spilled += 1 }
+    if deed is some(kind) {
+      events.push(Event { kind, shoot: worker.shoot, height: worker.height })
+    }
+  }
+
+  events
+}
+
+// Hatches a worker if the store has grown enough to feed another.
+pub fn Colony.hatch(edit self) {
+  claim @stored == old @stored
+
+  if @ants.size < min(first_workers + @stored / drops_per_worker, most_workers) {
+    @ants.push(Ant {})
+  }
+}

@@ -1,0 +1,70 @@
+import ./calendar { second }
+import ./event { Kind }
+import ./herd { Herd }
+import ./layout
+import ./plant { Plant }
+
+// Only the ants move here, so nothing grows, ripens or fades.
+data Scene { colony: Colony, field: Pasture, rng: Rng }
+
+fn scene(ants: List<Ant>) -> Scene {
+  colony = Colony { ants, milked: ants.count(it => it.load == :drop) }
+  Scene { colony, field: Pasture(Plant(layout.plan(1))), rng: random.new(1) }
+}
+
+fn Scene.run(edit self, ticks: Int) -> List<Kind> {
+  var kinds = List<Kind>()
+  for _ in 0..ticks {
+    kinds.append(@colony.work(edit @field, edit @rng).map(it => it.kind))
+  }
+
+  kinds
+}
+
+test "a drop counts only once it has been carried to the nest, and its way home is scented" {
+  var it = scene([Ant { shoot: 3 }])
+  it.field.herds[3] = Herd { drops: [herd.ripe_drop - 1, herd.ripe_drop] }
+  expect it.run(second) == [:milked]
+  expect it.field.herds[3].drops == [herd.ripe_drop - 1, 0]
+  while not it.colony.ants[0].is_home() { expect it.run(1) == [] and it.colony.stored == 0 }
+  expect it.run(1) == [:stored] and it.colony.stored == 1
+  expect it.field.scents[1..7].map(there => there.milking) == [800, 0, 800, 0, 0, 0]
+}
+
+test "ants that find nothing lay no scent" {
+  var it = scene(Colony().ants)
+  expect it.run(30 * second) == []
+  expect it.field.scents.all(there => there.milking == 0)
+}
+
+test "of two ants that reach a drop together, only one gets it" {
+  var it = scene([Ant { shoot: 3 }, Ant { shoot: 3 }])
+  it.field.herds[3] = Herd { drops: [herd.ripe_drop] }
+  expect it.run(20 * second) == [:milked, :stored]
+}
+
+test "a carrying trail moves three aphids, whether across, up or down the plant" {
+  (from, to) = each((3, 6), (1, 4), (5, 2))
+  var it = scene(Colony().ants)
+  it.field.herds[from] = Herd { drops: [0, 0, 0, 0, 0] }
+  scent.lay_carrying_trail(edit it.field.scents, it.field.plant.tree, from, to)
+  _ = it.run(40 * second)
+  expect it.field.herds[from].size() == 2 and it.field.herds[to].size() == 3
+}
+
+test "aphids that find their new shoot full are put down on another tip" {
+  var it = scene(Colony().ants)
+  it.field.herds[3] = Herd { drops: [0, 0, 0] }
+  it.field.herds[4] = Herd { drops: [0, 0, 0, 0, 0] }
+  scent.lay_carrying_trail(edit it.field.scents, it.field.plant.tree, 3, 4)
+  _ = it.run(90 * second)
+  sizes = it.field.herds.map(there => there.size())
+  expect sizes[3] == 0 and sizes[4] == 6 and sizes[5] + sizes[6] == 2
+}
+
+test "every eighth drop hatches a worker, up to forty" {
+  (stored, workers) = each((7, 12), (8, 13), (23, 14), (900, 40))
+  var colony = Colony { ..Colony(), milked: stored, stored }
+  for _ in 0..50 { colony.hatch() }
+  expect colony.ants.size == workers
+}

@@ -1,0 +1,44 @@
+// Everything that the ants work among: the plant, and the herd and the scent on each of its shoots.
+import ./event { Event, Kind }
+import ./herd { Herd }
+import ./plant { Plant }
+import ./sap { Flow }
+import ./scent { Scent }
+import ./tree { ShootId, shoot_count }
+
+pub data Pasture { plant: Plant, herds: List<Herd>, scents: List<Scent> }
+
+pub fn Pasture.new(ground: Plant) -> Pasture {
+  Pasture {
+    plant: ground,
+    herds: List.filled(shoot_count, Herd {}),
+    scents: List.filled(shoot_count, Scent {}),
+  }
+}
+
+pub fn Pasture.flows(self) -> List<Flow> { @plant.flows(@herds.map(it => it.size())) }
+
+pub fn Pasture.seat_height(self, shoot: ShootId, seat: Int) -> Int {
+  herd.seat_height(seat, @plant.shoots[shoot].length())
+}
+
+// Lets one tick pass, in which the herds feed, the scents fade and the plant grows.
+pub fn Pasture.pass_time(edit self, tick: Int) -> List<Event> {
+  flows = @flows()
+  var events = List<Event>()
+  for shoot in @plant.sprouted() {
+    @scents[shoot].fade()
+    for change in @herds[shoot].feed(flows[shoot].arriving, @plant.shoots[shoot].stage()) {
+      (kind, place) = match change {
+        :dripped(seat) => (Kind.dripped, seat)
+        :born(seat) => (Kind.born, seat)
+        :flew_off(seat) => (Kind.flew_off, seat)
+      }
+
+      events.push(Event { kind, shoot, height: @seat_height(shoot, place) })
+    }
+  }
+
+  @plant.grow(flows, tick)
+  events
+}

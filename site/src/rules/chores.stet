@@ -1,12 +1,15 @@
 // What one ant does in a tick. It deals with whatever is under its feelers, or else walks on.
 import ./ant { Ant }
 import ./event { Kind }
+import ./ladybug { Ladybug }
 import ./pasture { Pasture }
 import ./scent { Luck }
 
 const reach = 2
 const handling_time = 18
 const longest_rest = 30
+const biting_reach = 20
+const biting_time = 14
 
 // Returns what the ant got done, if anything.
 pub fn work(edit worker: Ant, edit field: Pasture, luck: Luck) -> Kind? {
@@ -31,9 +34,18 @@ pub fn work(edit worker: Ant, edit field: Pasture, luck: Luck) -> Kind? {
     return none
   }
 
+  if worker.load != :aphid and bite(worker, edit field.ladybugs) {
+    // An ant can't bite with its jaws full.
+    had_drop = worker.load == :drop
+    worker = Ant { ..worker, load: :nothing, busy: biting_time }
+    return if had_drop { :spilled } else { none }
+  }
+
   deed = match worker.load {
     :drop => none
     :aphid => settle(edit worker, edit field)
+    // On a raided shoot, an ant passes the herd by and runs into the ladybug.
+    :nothing if field.ladybugs.any(bug => bug.is_on(worker.shoot)) => none
     :nothing if field.scents[worker.shoot].sign is :lift(wanted) =>
       lift(edit worker, edit field, wanted)
     :nothing => milk(edit worker, edit field)
@@ -46,6 +58,18 @@ pub fn work(edit worker: Ant, edit field: Pasture, luck: Luck) -> Kind? {
   }
 
   deed
+}
+
+// Returns false if there's no ladybug within reach.
+fn bite(worker: Ant, edit ladybugs: [Ladybug]) -> Bool {
+  for edit bug in ladybugs {
+    if bug.is_on(worker.shoot) and (bug.height - worker.height).abs() <= biting_reach {
+      bug.nerve -= 1
+      return true
+    }
+  }
+
+  false
 }
 
 fn is_at_seat(worker: Ant, field: Pasture, seat: Int) -> Bool {

@@ -1,6 +1,7 @@
 import ./calendar { second }
 import ./event { Kind }
 import ./herd { Herd }
+import ./ladybug { Ladybug }
 import ./layout
 import ./plant { Plant }
 
@@ -67,4 +68,21 @@ test "every eighth drop hatches a worker, up to forty" {
   var colony = Colony { ..Colony(), milked: stored, stored }
   for _ in 0..50 { colony.hatch() }
   expect colony.ants.size == workers
+}
+
+test "four guards break a ladybug's nerve in three seconds, and one takes eleven" {
+  (guards, seconds) = each((4, 3), (1, 11))
+  var it = scene(List.filled(guards, Ant { shoot: 3, height: 85 }))
+  it.field.ladybugs.push(Ladybug { shoot: 3, height: 100, lands_in: 0 })
+  _ = it.run((seconds - 1) * second)
+  expect it.field.ladybugs[0].nerve > 0
+  _ = it.run(second)
+  expect it.field.ladybugs[0].nerve <= 0
+}
+
+test "an ant that meets a ladybug on the way home spills its drop, unless it hasn't landed" {
+  (lands_in, outcome, stored) = each((0, Kind.spilled, 0), (5, Kind.stored, 1))
+  var it = scene([Ant { shoot: 3, heading: :down, load: :drop }])
+  it.field.ladybugs.push(Ladybug { shoot: 1, height: 50, lands_in })
+  expect it.run(10 * second) == [outcome] and it.colony.stored == stored
 }

@@ -1,6 +1,17 @@
 import ./tree { ShootId }
 
-pub type Kind = milked | stored | spilled | dripped | lifted | settled | born | flew_off
+pub type Kind =
+  | milked
+  | stored
+  | spilled
+  | dripped
+  | lifted
+  | settled
+  | born
+  | flew_off
+  | eaten
+  | routed
+  | sated
 
 // Something that happened during a tick, for the page to show and to count.
 pub data Event { kind: Kind, shoot: ShootId, height: Int }

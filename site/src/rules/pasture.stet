@@ -1,12 +1,19 @@
-// Everything that the ants work among: the plant, and the herd and the scent on each of its shoots.
+// Everything that the ants work among: the plant, the herd and the scent on each of its shoots, and
+// the ladybugs.
 import ./event { Event, Kind }
 import ./herd { Herd }
+import ./ladybug { Ladybug }
 import ./plant { Plant }
 import ./sap { Flow }
 import ./scent { Scent }
 import ./tree { ShootId, shoot_count }
 
-pub data Pasture { plant: Plant, herds: List<Herd>, scents: List<Scent> }
+pub data Pasture {
+  plant: Plant,
+  herds: List<Herd>,
+  scents: List<Scent>,
+  ladybugs: List<Ladybug> = [],
+}
 
 pub fn Pasture.new(ground: Plant) -> Pasture {
   Pasture {
@@ -22,7 +29,8 @@ pub fn Pasture.seat_height(self, shoot: ShootId, seat: Int) -> Int {
   herd.seat_height(seat, @plant.shoots[shoot].length())
 }
 
-// Lets one tick pass, in which the herds feed, the scents fade and the plant grows.
+// Lets one tick pass, in which the herds feed, the scents fade, the plant grows and the ladybugs
+// hunt.
 pub fn Pasture.pass_time(edit self, tick: Int) -> List<Event> {
   flows = @flows()
   var events = List<Event>()
@@ -40,5 +48,28 @@ pub fn Pasture.pass_time(edit self, tick: Int) -> List<Event> {
   }
 
   @plant.grow(flows, tick)
+  events + @let_ladybugs_hunt()
+}
+
+fn Pasture.let_ladybugs_hunt(edit self) -> List<Event> {
+  var events = List<Event>(), staying = List<Ladybug>()
+  for edit bug in @ladybugs {
+    (shoot, height) = (bug.shoot, bug.height)
+    if bug.nerve <= 0 {
+      events.push(Event { kind: :routed, shoot, height })
+    } else if bug.has_landed() and (bug.appetite == 0 or @herds[shoot].size() == 0) {
+      events.push(Event { kind: :sated, shoot, height })
+    } else {
+      if bug.hunt(edit @herds[shoot], @plant.shoots[shoot].length()) {
+        events.push(Event { kind: :eaten, shoot, height })
+      }
+
+      staying.push(bug)
+    }
+  }
+
+  @ladybugs = staying
   events
 }
+
+pub fn Pasture.is_raided(self, shoot: ShootId) -> Bool { @ladybugs.any(bug => bug.shoot == shoot) }

@@ -1,3 +1,4 @@
+import ./calendar { second }
 import ./layout
 
 test "a herd low on a stem leaves the one above it short" {
@@ -9,4 +10,18 @@ test "a herd low on a stem leaves the one above it short" {
   expect field.herds[1].drops == [20, 20, 20, 20, 20]
   expect field.herds[3].drops == [40, 40, 40, 20, 0]
   expect field.herds[5].drops == [40, 40, 40, 40, 40]
+}
+
+test "an unopposed ladybug eats four aphids, or the whole of a smaller herd, and leaves" {
+  (aphids, meals) = each((5, 4), (2, 2))
+  var field = Pasture(Plant(layout.plan(1))), kinds = List<Kind>()
+  field.herds[0] = Herd(aphids)
+  field.ladybugs.push(Ladybug { shoot: 0, height: 160 })
+  for tick in 0..30 * second {
+    if tick == 10 * second { expect field.herds[0].size() == aphids }
+    kinds.append(field.pass_time(tick).map(it => it.kind).filter(kind => kind != :dripped))
+  }
+
+  expect kinds == List.filled(meals, Kind.eaten) + [Kind.sated]
+  expect field.herds[0].size() == aphids - meals and field.ladybugs.is_empty()
 }

@@ -1,0 +1,45 @@
+// A ladybug lands above a herd and eats it from the top, until it's full or the ants drive it off.
+import ./calendar { second }
+import ./herd { Herd }
+import ./tree { ShootId }
+
+pub const approach_time = 6 * second
+
+// It takes this many bites to drive one off.
+pub const full_nerve = 22
+
+const meal_time = 4 * second
+const full_appetite = 4
+const jaw_reach = 16
+
+pub data Ladybug {
+  shoot: ShootId,
+  height: Int,
+  lands_in: Int = approach_time,
+  nerve: Int = full_nerve,
+  appetite: Int = full_appetite,
+  chewing: Int = 0,
+}
+
+pub fn Ladybug.has_landed(self) -> Bool { @lands_in == 0 }
+pub fn Ladybug.is_on(self, shoot: ShootId) -> Bool { @has_landed() and @shoot == shoot }
+
+// Hunts for one tick on a shoot of this length, and returns true if it ate an aphid.
+pub fn Ladybug.hunt(edit self, edit prey: Herd, length: Int) -> Bool {
+  if not @has_landed() {
+    @lands_in -= 1
+    return false
+  }
+
+  goal = min(herd.seat_height(prey.size() - 1, length) + jaw_reach, length)
+  if @height != goal {
+    @height += (goal - @height).clamp(-1, 1)
+    return false
+  }
+
+  @chewing += 1
+  if @chewing < meal_time { return false }
+  @chewing = 0
+  @appetite -= 1
+  prey.remove()
+}

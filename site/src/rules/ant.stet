@@ -3,7 +3,7 @@ import ./plant { Plant }
 import ./scent { Heading, Luck, Scent, Strength, Way }
 import ./tree { ShootId, shoot_count, trunk }
 
-pub const stride = 3
+pub const stride = 4
 
 pub type Load = nothing | drop | aphid
 

@@ -19,21 +19,21 @@ const trunk_top = 167
 test "a climbing ant goes by the milking scent on the two branches" {
   climber = Ant { height: trunk_top }
   expect chances(climber, 1, []) == 500
-  expect chances(climber, 1, [(1, Scent { milking: 900 })]) == 800
-  expect chances(climber, 2, [(2, Scent { milking: 1800 })]) == 900
-  expect chances(climber, 1, [(1, Scent { carrying: 900 }), (3, Scent { milking: 900 })]) == 500
+  expect chances(climber, 1, [(1, Scent { milking: 400 })]) == 800
+  expect chances(climber, 2, [(2, Scent { milking: 800 })]) == 900
+  expect chances(climber, 1, [(1, Scent { carrying: 400 }), (3, Scent { milking: 400 })]) == 500
 }
 
 test "an empty ant on its way down may try the other branch, but one with a drop never does" {
-  lure = [(ShootId(2), Scent { milking: 1800 })]
+  lure = [(ShootId(2), Scent { milking: 800 })]
   expect chances(Ant { shoot: 1, heading: :down }, 2, lure) == 900
   expect chances(Ant { shoot: 1, heading: :down, load: :drop }, trunk, lure) == 1000
 }
 
 test "an ant with an aphid follows only a carrying trail that runs its way" {
   carrier = Ant { shoot: 1, heading: :down, load: :aphid }
-  expect chances(carrier, 2, [(2, Scent { carrying: 1800, heading: :up })]) == 900
-  expect chances(carrier, 2, [(2, Scent { carrying: 1800, heading: :down, milking: 900 })]) == 500
+  expect chances(carrier, 2, [(2, Scent { carrying: 800, heading: :up })]) == 900
+  expect chances(carrier, 2, [(2, Scent { carrying: 800, heading: :down, milking: 400 })]) == 500
 }
 
 test "an ant turns back at a tip, and doesn't walk onto a bud" {

@@ -104,9 +104,16 @@ fn settle(edit worker: Ant, edit field: Pasture) -> Kind? {
   shoot = worker.shoot
   here = field.scents[shoot]
   will_do = here.sign == :settle or (here.carrying == 0 and field.plant.is_tip(shoot))
-  if not will_do or not is_at_seat(worker, field, field.herds[shoot].size()) { return none }
-  if not field.herds[shoot].add() { return none }
+  if not will_do or not field.herds[shoot].has_room() { return none }
 
+  seat = field.herds[shoot].size()
+  if not is_at_seat(worker, field, seat) {
+    // The free seat may be behind the ant, if another has just taken the one ahead.
+    worker.heading = if worker.height < field.seat_height(shoot, seat) { :up } else { :down }
+    return none
+  }
+
+  field.herds[shoot].add()
   worker.load = :nothing
   :settled
 }

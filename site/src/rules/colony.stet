@@ -7,11 +7,11 @@ import ./pasture { Pasture }
 import ./scent
 
 pub const first_workers = 12
-pub const most_workers = 40
+pub const most_workers = 50
 pub const drops_per_worker = 8
 
 // What an ant with a drop leaves on each shoot that it walks down.
-const success_scent = 800
+const success_scent = 1200
 
 pub type Colony {
   pub readonly ants: List<Ant>,
@@ -54,7 +54,7 @@ pub fn Colony.work(edit self, edit field: Pasture, edit rng: Rng) -> List<Event>
 
     var worker = @ants[i]
     deed = chores.work(edit worker, edit field, rng.below(scent.odds))
-    if worker.load == :drop and worker.shoot != @ants[i].shoot {
+    if deed == :stored or (worker.load == :drop and worker.shoot != @ants[i].shoot) {
       field.scents[@ants[i].shoot].add_milking(success_scent)
     }
 

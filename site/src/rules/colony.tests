@@ -29,7 +29,7 @@ test "a drop counts only once it has been carried to the nest, and its way home 
   expect it.field.herds[3].drops == [herd.ripe_drop - 1, 0]
   while not it.colony.ants[0].is_home() { expect it.run(1) == [] and it.colony.stored == 0 }
   expect it.run(1) == [:stored] and it.colony.stored == 1
-  expect it.field.scents[1..7].map(there => there.milking) == [800, 0, 800, 0, 0, 0]
+  expect it.field.scents[..7].map(there => there.milking) == [1200, 1200, 0, 1200, 0, 0, 0]
 }
 
 test "ants that find nothing lay no scent" {
@@ -63,15 +63,15 @@ test "aphids that find their new shoot full are put down on another tip" {
   expect sizes[3] == 0 and sizes[4] == 6 and sizes[5] + sizes[6] == 2
 }
 
-test "every eighth drop hatches a worker, up to forty" {
-  (stored, workers) = each((7, 12), (8, 13), (23, 14), (900, 40))
+test "every eighth drop hatches a worker, up to fifty" {
+  (stored, workers) = each((7, 12), (8, 13), (23, 14), (900, 50))
   var colony = Colony { ..Colony(), milked: stored, stored }
   for _ in 0..50 { colony.hatch() }
   expect colony.ants.size == workers
 }
 
-test "four guards break a ladybug's nerve in three seconds, and one takes eleven" {
-  (guards, seconds) = each((4, 3), (1, 11))
+test "four guards break a ladybug's nerve in four seconds, and one takes fifteen" {
+  (guards, seconds) = each((4, 4), (1, 15))
   var it = scene(List.filled(guards, Ant { shoot: 3, height: 85 }))
   it.field.ladybugs.push(Ladybug { shoot: 3, height: 100, lands_in: 0 })
   _ = it.run((seconds - 1) * second)

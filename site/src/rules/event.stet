@@ -9,6 +9,7 @@ pub type Kind =
   | settled
   | born
   | flew_off
+  | sighted
   | eaten
   | routed
   | sated

@@ -8,9 +8,9 @@ pub const largest_herd = 6
 // What a well-fed aphid makes in a second on a fresh shoot.
 const best_yield = thirst * Stage.fresh.sweetness * second
 
-pub const ripe_drop = 7 * best_yield
+pub const ripe_drop = 4 * best_yield
 pub const heaviest_drop = 17 * best_yield
-const cost_of_birth = 55 * best_yield
+const cost_of_birth = 45 * best_yield
 const patience = 9 * second
 
 // The list has the size of each aphid's drop, from the lowest aphid up. Aphids join and leave at
@@ -48,7 +48,10 @@ pub fn Herd.feed(edit self, arriving: Sap, stage: Stage) -> List<Change> {
 
   if @brood >= cost_of_birth {
     @brood = 0
-    if @add() { changes.push(:born(@size() - 1)) }
+    if @has_room() {
+      changes.push(:born(@size()))
+      @add()
+    }
   }
 
   @hunger = if is_hungry { @hunger + 1 } else { 0 }
@@ -56,11 +59,10 @@ pub fn Herd.feed(edit self, arriving: Sap, stage: Stage) -> List<Change> {
   changes
 }
 
-// Returns false if there's no room.
-pub fn Herd.add(edit self) -> Bool {
-  if not @has_room() { return false }
+pub fn Herd.add(edit self) {
+  require @has_room()
+
   @drops.push(0)
-  true
 }
 
 // Removes the top aphid, or returns false if there are none.

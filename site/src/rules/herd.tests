@@ -5,7 +5,7 @@ fn feed_for(edit herd: Herd, ticks: Int, arriving: Sap, stage: Stage) -> List<Ch
 }
 
 test "a drop ripens more slowly on an older shoot, and can be milked only once" {
-  (stage, seconds) = each((Stage.fresh, 7), (Stage.firm, 14), (Stage.woody, 28))
+  (stage, seconds) = each((Stage.fresh, 4), (Stage.firm, 8), (Stage.woody, 24))
   var herd = Herd { drops: [0] }
   _ = feed_for(edit herd, seconds * second - 1, 60, stage)
   expect not herd.milk(0)
@@ -17,7 +17,7 @@ test "a drop ripens more slowly on an older shoot, and can be milked only once" 
 test "an aphid makes nothing from the sap that those below it drank" {
   var herd = Herd { drops: [0, 0, 0] }
   _ = herd.feed(15, :fresh)
-  expect herd.drops == [40, 20, 0]
+  expect herd.drops == [60, 30, 0]
 }
 
 test "a drop that nobody milks falls" {

@@ -6,7 +6,7 @@ import ./tree { ShootId }
 pub const approach_time = 6 * second
 
 // It takes this many bites to drive one off.
-pub const full_nerve = 22
+pub const full_nerve = 30
 
 const meal_time = 4 * second
 const full_appetite = 4

@@ -7,9 +7,9 @@ test "a herd low on a stem leaves the one above it short" {
   field.herds[3] = Herd { drops: [0, 0, 0, 0, 0] }
   field.herds[5] = Herd { drops: [0, 0, 0, 0, 0] }
   _ = field.pass_time(0)
-  expect field.herds[1].drops == [20, 20, 20, 20, 20]
-  expect field.herds[3].drops == [40, 40, 40, 20, 0]
-  expect field.herds[5].drops == [40, 40, 40, 40, 40]
+  expect field.herds[1].drops == [30, 30, 30, 30, 30]
+  expect field.herds[3].drops == [60, 60, 60, 30, 0]
+  expect field.herds[5].drops == [60, 60, 60, 60, 60]
 }
 
 test "an unopposed ladybug eats four aphids, or the whole of a smaller herd, and leaves" {

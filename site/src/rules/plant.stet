@@ -14,8 +14,8 @@ pub const full_vigor = 8000
 const wilting_vigor = 2500
 const fastest_recovery = 20
 
-const fresh_time = 55 * second
-const firm_time = 110 * second
+const fresh_time = 65 * second
+const firm_time = 120 * second
 const ticks_per_unit_grown = 2
 
 // The shoots that are already there in spring, from the trunk up.
@@ -25,8 +25,8 @@ const fork_interval = 16 * second
 
 // Sweetness is how much honeydew an aphid makes from the same sap.
 pub table Stage | title: Str | sweetness: Int {
-  fresh         | "Fresh"    | 4
-  firm          | "Firm"     | 2
+  fresh         | "Fresh"    | 6
+  firm          | "Firm"     | 3
   woody         | "Woody"    | 1
   wilted        | "Wilted"   | 0
 }

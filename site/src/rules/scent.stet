@@ -5,7 +5,7 @@ pub const strongest = 10_000
 pub const odds = 1000
 
 // Even a way with no scent draws an ant as if it had this much.
-const curiosity = 900
+const curiosity = 400
 
 // The milking scent loses one part in this many at each tick, and so halves in about nine seconds.
 const milking_lifetime = 400

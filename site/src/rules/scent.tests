@@ -5,8 +5,8 @@ fn even_tree() -> Tree {
   Tree { stalks: List.filled_by(tree.fork_count, fork => fork) }
 }
 
-expect share(0, 0) == 500 and share(900, 0) == 800 and share(0, 1800) == 100
-expect share(strongest, 0) == 993 and share(0, strongest) == 6
+expect share(0, 0) == 500 and share(400, 0) == 800 and share(0, 800) == 100
+expect share(strongest, 0) == 998 and share(0, strongest) == 1
 
 test "the milking scent halves in about nine seconds, and both scents are gone in a minute" {
   var scent = Scent { milking: strongest, carrying: strongest, sign: :settle }

@@ -1,0 +1,137 @@
+// One season on one plant. The player's only moves are to lay one scent or the other.
+import random { Rng }
+import ./calendar { Month, season, second }
+import ./colony { Colony }
+import ./event { Event, Kind }
+import ./herd { Herd }
+import ./ladybug { Ladybug }
+import ./layout { Seed, Stem }
+import ./pasture { Pasture }
+import ./plant { Plant }
+import ./scent
+import ./tree { ShootId }
+
+// The gland that the player's scent comes from refills by one at each tick.
+pub const dab_cost = 30
+pub const trail_cost = 2 * dab_cost
+pub const full_gland = 10 * dab_cost
+
+const dab_strength = 3500
+const first_raid = 28 * second
+
+pub type Refusal = season_over | gland_dry | no_such_shoot | no_aphids | same_shoot | no_room
+
+pub type Game {
+  pub readonly seed: Seed,
+  pub readonly stems: List<Stem>,
+  pub readonly field: Pasture,
+  pub readonly colony: Colony,
+  pub readonly tick: Int = 0,
+  pub readonly gland: Int = full_gland,
+  counts: Map<(Month, Kind), Int> = Map(),
+  next_raid: Int = first_raid,
+  rng: Rng,
+}
+
+pub fn Game.new(seed: Seed) -> Game {
+  claim result.colony.stored == 0
+
+  plan = layout.plan(seed)
+  var field = Pasture(Plant(plan))
+
+  // The ants begin with a habit. It leads to an old shoot on the left, while a better herd on the
+  // right goes unmilked.
+  field.herds[1] = Herd(5)
+  field.scents[1].add_milking(6000)
+  field.herds[6] = Herd(3)
+  Game { seed, stems: plan.stems, field, colony: Colony(), rng: random.stream(seed, 1) }
+}
+
+pub fn Game.is_over(self) -> Bool { @tick >= season }
+
+pub fn Game.aphid_count(self) -> Int {
+  @field.herds.sum(it => it.size()) + @colony.aphids_on_the_way()
+}
+
+// How often this happened in one month, and in the whole season so far.
+pub fn Game.count_in(self, month: Month, kind: Kind) -> Int { @counts.get((month, kind)) else 0 }
+pub fn Game.count(self, kind: Kind) -> Int { Month.all.sum(month => @count_in(month, kind)) }
+
+// Adds milking scent to a shoot.
+pub fn Game.dab(edit self, shoot: ShootId) {
+  claim differs_only_in_scent(old self, self)
+  claim if fails { identical(self, old self) }
+
+  if not @field.plant.shoots[shoot].has_sprouted() { fail Refusal.no_such_shoot }
+  @spend(dab_cost)
+  @field.scents[shoot].add_milking(dab_strength)
+}
+
+// Lays a trail that asks the ants to carry aphids from one shoot to another.
+pub fn Game.lay_trail(edit self, from: ShootId, to: ShootId) {
+  claim differs_only_in_scent(old self, self)
+  claim if fails { identical(self, old self) }
+
+  if not @field.plant.shoots[to].has_sprouted() { fail Refusal.no_such_shoot }
+  if from == to { fail Refusal.same_shoot }
+  if @field.herds[from].size() == 0 { fail Refusal.no_aphids }
+  if not @field.herds[to].has_room() { fail Refusal.no_room }
+  @spend(trail_cost)
+  scent.lay_carrying_trail(edit @field.scents, @field.plant.tree, from, to)
+}
+
+// A move touches no ant, aphid, drop or ladybug, and doesn't change the luck to come.
+spec fn differs_only_in_scent(before: Game, after: Game) -> Bool {
+  field = Pasture { ..before.field, scents: after.field.scents }
+  identical(after, Game { ..before, field, gland: after.gland })
+}
+
+fn Game.spend(edit self, cost: Int) {
+  if @is_over() { fail Refusal.season_over }
+  if @gland < cost { fail Refusal.gland_dry }
+  @gland -= cost
+}
+
+// Plays one tick, and returns what happened in it.
+pub fn Game.advance(edit self) -> List<Event> {
+  // The score grows only by the drops that ants have brought into the nest before fall.
+  claim if (old self).is_over() {
+    identical(self, old self)
+  } else {
+    @colony.stored == old @colony.stored + (old @colony.ants).count(it => it.is_delivering())
+  }
+
+  if @is_over() { return [] }
+  var events = @colony.work(edit @field, edit @rng)
+  @colony.hatch()
+  events.append(@field.pass_time(@tick))
+  if @tick >= @next_raid {
+    // Visitors come every 24 seconds in spring, and twice as often by fall.
+    @next_raid += 24 * second - 12 * second * @tick / season
+    if visit(edit @field, edit @rng) is some(arrival) { events.push(arrival) }
+  }
+
+  for it in events {
+    @counts.get_or_insert((calendar.month(@tick), it.kind), 0) += 1
+  }
+
+  @gland = min(@gland + 1, full_gland)
+  @tick += 1
+  events
+}
+
+// Sends a ladybug to one of the herds. If there are none left, a winged aphid founds a new one.
+fn visit(edit field: Pasture, edit rng: Rng) -> Event? {
+  shoots = field.plant.sprouted()
+  grazed = shoots.filter(it => field.herds[it].size() > 0)
+  if grazed.is_empty() {
+    youngest = try shoots.min_by(it => field.plant.shoots[it].age)
+    field.herds[youngest] = Herd(1)
+    return Event { kind: :born, shoot: youngest, height: field.seat_height(youngest, 0) }
+  }
+
+  shoot = try rng.choice(grazed.filter(it => not field.is_raided(it)))
+  height = field.plant.shoots[shoot].length()
+  field.ladybugs.push(Ladybug { shoot, height })
+  Event { kind: :sighted, shoot, height }
+}

@@ -1,0 +1,115 @@
+fn Game.wait(edit self, ticks: Int) {
+  for _ in 0..ticks { _ = @advance() }
+}
+
+// Dabs each fork on the way to a shoot where the other branch smells stronger.
+fn Game.steer_to(edit self, goal: ShootId) {
+  for shoot in @field.plant.tree.way_down(goal).reversed()[1..] {
+    if @field.scents[shoot].milking <= @field.scents[tree.sibling(shoot)].milking + 500 {
+      @dab(shoot) catch _ { return }
+    }
+  }
+}
+
+// Moves the worst placed herd to the youngest empty tip.
+fn Game.move_a_herd(edit self) {
+  (ground, herds, scents) = (@field.plant, @field.herds, @field.scents)
+  idle = ground.sprouted().filter(it => scents[it].sign == :pass)
+  poor =
+    idle.filter(it => herds[it].size() > if ground.shoots[it].stage() == :fresh { 4 } else { 0 })
+  empty = idle.filter(it => herds[it].size() == 0 and ground.shoots[it].age < 35 * second)
+  from = poor.max_by(it => herds[it].size()) else return
+  to = empty.min_by(it => ground.shoots[it].age) else return
+  @lay_trail(from, to) catch _ { return }
+  @steer_to(from)
+}
+
+// Plays a season as a steady player would, who looks up every four seconds.
+fn play(seed: Seed, dabs: Bool, carries: Bool) -> Game {
+  var game = Game(seed)
+  while not game.is_over() {
+    if carries and game.tick % (8 * second) == 0 { game.move_a_herd() }
+    neediest = game.field.plant.sprouted().max_by(
+      it => game.field.herds[it].ripe_count() + if game.field.is_raided(it) { 9 } else { 0 }
+    )
+    if dabs and neediest is some(goal) { game.steer_to(goal) }
+    game.wait(4 * second)
+  }
+
+  game
+}
+
+test "the same seed and the same moves give the same season" {
+  (one, other) = (play(5, true, true), play(5, true, true))
+  expect one.colony == other.colony and one.field == other.field
+}
+
+test "carrying aphids pays, and dabbing as well pays more" {
+  seed = each(1..=3)
+  idle = play(seed, false, false).colony.stored
+  carried = play(seed, false, true).colony.stored
+  tended = play(seed, true, true).colony.stored
+  expect idle < carried < tended and tended > 2 * idle
+}
+
+test "left alone, the old route swallows the workforce" {
+  var game = Game(each(1..=5))
+  game.wait(12 * second)
+  on_the_right = game.colony.ants.count(it => game.field.plant.tree.way_down(it.shoot).has(2))
+
+  // Chance may send a scout the other way, but ripe drops are still waiting there.
+  expect on_the_right <= 1 and game.field.herds[6].ripe_count() > 0
+  expect game.field.scents[1].milking > 6000
+}
+
+test "a refused move says why" {
+  var game = Game(1)
+  expect game.dab(7) fails Refusal.no_such_shoot
+  expect game.lay_trail(1, 7) fails Refusal.no_such_shoot
+  expect game.lay_trail(1, 1) fails Refusal.same_shoot
+  expect game.lay_trail(2, 3) fails Refusal.no_aphids
+  game.field.herds[3] = Herd { drops: [0, 0, 0, 0, 0, 0] }
+  expect game.lay_trail(1, 3) fails Refusal.no_room
+  for _ in 0..9 { game.dab(2) }
+  expect game.lay_trail(1, 4) fails Refusal.gland_dry
+  game.dab(2)
+  expect game.dab(2) fails Refusal.gland_dry
+  game.wait(season)
+  expect game.dab(2) fails Refusal.season_over
+}
+
+test "a plant that has lost every aphid gets a new herd" {
+  var game = Game(1)
+  game.field.herds.fill(Herd {})
+  game.wait(first_raid + 1)
+  expect game.aphid_count() == 1 and game.field.ladybugs.is_empty()
+}
+
+// Shoots are counted round those that have sprouted, so that most moves are accepted.
+type Move = dab(u8) | carry(u8, u8)
+
+test "whatever the player does, every aphid and drop is accounted for" (
+  seed: Seed,
+  moves: [Move; 24],
+) {
+  set_time_limit(120s)
+  var game = Game(seed)
+  for move in moves {
+    shoots = game.field.plant.sprouted()
+    herds = shoots.filter(it => game.field.herds[it].size() > 0) + [ShootId(0)]
+    _ = match move {
+      :dab(at) => game.dab(shoots[at % shoots.size])
+      :carry(from, to) => game.lay_trail(herds[from % herds.size], shoots[to % shoots.size])
+    } catch _ {
+      ()
+    }
+
+    game.wait(10 * second)
+
+    expect game.aphid_count() == 8 + game.count(:born) - game.count(:eaten) - game.count(:flew_off)
+    expect game.count(:stored) == game.colony.stored
+    expect game.colony.ants.all(it => 0 <= it.height <= game.field.plant.shoots[it.shoot].length())
+  }
+
+  expect game.is_over()
+}

@@ -1,0 +1,52 @@
+// The season that's being played, and its clock.
+import router
+import ./rules/calendar { second }
+import ./rules/game { Game }
+import ./rules/layout { Seed, seed_count }
+
+// A hidden tab gets no frames, so a longer gap between two, in milliseconds, counts as this.
+const longest_frame = 250.0
+
+pub type Phase = waiting | running | paused | over
+
+pub var season = Game(first_seed())
+pub var phase = Phase.waiting
+pub var is_fast = false
+
+// How far the clock has gone toward the next tick, from 0 to 1.
+pub var between = 0.0
+
+fn first_seed() -> Seed {
+  asked = router.query("plant")?.to_int() else return any_seed()
+  Seed.of(asked) else any_seed()
+}
+
+fn any_seed() -> Seed { 1 + Random.below(seed_count) }
+
+pub fn toggle_pause() {
+  @phase = match @phase {
+    :waiting | :paused => :running
+    :running => :paused
+    :over => :over
+  }
+}
+
+pub fn toggle_speed() { @is_fast = not @is_fast }
+
+task keep_time {
+  run while @phase == :running
+
+  var last_frame = await Window.next_frame()
+  while not @season.is_over() {
+    now = await Window.next_frame()
+    seconds = min(now - last_frame, longest_frame) / 1000.0
+    last_frame = now
+    @between += seconds * F64(second) * if @is_fast { 2.0 } else { 1.0 }
+    while @between >= 1.0 {
+      @between -= 1.0
+      _ = @season.advance()
+    }
+  }
+
+  @phase = :over
+}

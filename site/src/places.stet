@@ -33,6 +33,11 @@ pub fn length(game: Game, shoot: ShootId) -> F64 { F64(game.field.plant.shoots[s
 
 pub fn tip(game: Game, shoot: ShootId) -> Pose { on_stem(game, shoot, length(game, shoot)) }
 
+// Points along a shoot, from its foot to its tip.
+pub fn spine(game: Game, shoot: ShootId) -> List<Point> {
+  List.filled_by(9, step => on_stem(game, shoot, length(game, shoot) * F64(step) / 8.0).at)
+}
+
 pub fn thickness(game: Game, shoot: ShootId) -> F64 {
   7.0 + F64(game.field.plant.shoots[shoot].age) / 750.0
 }

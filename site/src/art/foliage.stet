@@ -21,22 +21,13 @@ table bark(stage: Stage) -> (Str, Str) {
   :wilted => ("#c4b59b", "#857560")
 }
 
-// Points along the part of a shoot between two heights.
-pub fn curve(game: Game, shoot: ShootId, from: F64, to: F64) -> List<Point> {
-  List.filled_by(9, step => places.on_stem(game, shoot, from + (to - from) * F64(step) / 8.0).at)
-}
-
-pub fn spine(game: Game, shoot: ShootId) -> List<Point> {
-  curve(game, shoot, 0.0, places.length(game, shoot))
-}
-
 pub fn stems(pen: Pen, game: Game) {
   // Young shoots go under the old ones that they grow from, and all the edges go under both.
   shoots = game.field.plant.sprouted()
     .reversed()
     .map(
       shoot => (
-        spine(game, shoot),
+        places.spine(game, shoot),
         places.thickness(game, shoot),
         bark(game.field.plant.shoots[shoot].stage()),
       )

@@ -13,7 +13,7 @@ const near_hills = [hex(0xadd69c), hex(0x9dcd8f), hex(0xbccb80), hex(0xdbb06e)]
 const grass = [hex(0x6fb257), hex(0x579f4b), hex(0x869f43), hex(0xb1853a)]
 
 // `year` is how much of the season has gone, from 0 to 1, and `time` is in seconds.
-pub fn draw(pen: Pen, lens: Camera, year: F64, time: F64) {
+pub fn sky(pen: Pen, lens: Camera, year: F64, time: F64) {
   (corner, far_corner) = (lens.to_world(Point {}), lens.to_world(lens.size))
   (left, right) = (corner.x, far_corner.x)
   band(pen, left, right, corner.y, 0.0, along(high_sky, year), along(low_sky, year))
@@ -21,6 +21,11 @@ pub fn draw(pen: Pen, lens: Camera, year: F64, time: F64) {
   clouds(pen, corner, right - left, time)
   hills(pen, left, right, 130.0, along(far_hills, year))
   hills(pen, left, right, 68.0, along(near_hills, year))
+}
+
+pub fn ground(pen: Pen, lens: Camera, year: F64, time: F64) {
+  far_corner = lens.to_world(lens.size)
+  (left, right) = (lens.to_world(Point {}).x, far_corner.x)
   band(pen, left, right, 0.0, far_corner.y + 1.0, hex(0x7a5537), hex(0x3d2a1e))
   pebbles(pen, left, right)
   turf(pen, left, right, along(grass, year), time)

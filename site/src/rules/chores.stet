@@ -8,7 +8,6 @@ import ./scent { Luck }
 const reach = 2
 const handling_time = 18
 const longest_rest = 30
-const biting_reach = 20
 const biting_time = 14
 
 // Returns what the ant got done, if anything.
@@ -34,7 +33,7 @@ pub fn work(edit worker: Ant, edit field: Pasture, luck: Luck) -> Kind? {
     return none
   }
 
-  if worker.load != :aphid and bite(worker, edit field.ladybugs) {
+  if bite(worker, edit field.ladybugs) {
     // An ant can't bite with its jaws full.
     had_drop = worker.load == :drop
     worker = Ant { ..worker, load: :nothing, busy: biting_time }
@@ -63,7 +62,7 @@ pub fn work(edit worker: Ant, edit field: Pasture, luck: Luck) -> Kind? {
 // Returns false if there's no ladybug within reach.
 fn bite(worker: Ant, edit ladybugs: [Ladybug]) -> Bool {
   for edit bug in ladybugs {
-    if bug.is_on(worker.shoot) and (bug.height - worker.height).abs() <= biting_reach {
+    if bug.is_bitten_by(worker) {
       bug.nerve -= 1
       return true
     }

@@ -1,4 +1,5 @@
 // A ladybug lands above a herd and eats it from the top, until it's full or the ants drive it off.
+import ./ant { Ant }
 import ./calendar { second }
 import ./herd { Herd }
 import ./tree { ShootId }
@@ -11,6 +12,7 @@ pub const full_nerve = 30
 const meal_time = 4 * second
 const full_appetite = 4
 const jaw_reach = 16
+const fighting_range = 20
 
 pub data Ladybug {
   shoot: ShootId,
@@ -23,6 +25,13 @@ pub data Ladybug {
 
 pub fn Ladybug.has_landed(self) -> Bool { @lands_in == 0 }
 pub fn Ladybug.is_on(self, shoot: ShootId) -> Bool { @has_landed() and @shoot == shoot }
+
+// Every ant that comes near joins the fight, unless it's carrying an aphid.
+pub fn Ladybug.is_bitten_by(self, worker: Ant) -> Bool {
+  worker.load != :aphid
+    and @is_on(worker.shoot)
+    and (@height - worker.height).abs() <= fighting_range
+}
 
 // Hunts for one tick on a shoot of this length, and returns true if it ate an aphid.
 pub fn Ladybug.hunt(edit self, edit prey: Herd, length: Int) -> Bool {

@@ -25,6 +25,13 @@ pub fn Pasture.new(ground: Plant) -> Pasture {
 
 pub fn Pasture.flows(self) -> List<Flow> { @plant.flows(@herds.map(it => it.size())) }
 
+// Of a thousand empty ants that climb to this branch's fork, how many take the branch.
+pub fn Pasture.share(self, branch: ShootId) -> Int {
+  (left, right) = tree.branches(tree.fork_under(branch))
+  to_left = scent.share(@scents[left].milking, @scents[right].milking)
+  if branch == left { to_left } else { scent.odds - to_left }
+}
+
 pub fn Pasture.seat_height(self, shoot: ShootId, seat: Int) -> Int {
   herd.seat_height(seat, @plant.shoots[shoot].length())
 }

@@ -17,6 +17,12 @@ pub data Tree { stalks: List<ShootId> }
 // A fork's left and right branches.
 pub fn branches(fork: ForkId) -> (ShootId, ShootId) { (2 * fork + 1, 2 * fork + 2) }
 
+pub fn fork_under(shoot: ShootId) -> ForkId {
+  require shoot != trunk
+
+  (shoot - 1) / 2
+}
+
 // The other branch of the fork that this one grows from.
 pub fn sibling(shoot: ShootId) -> ShootId {
   require shoot != trunk
@@ -28,7 +34,7 @@ pub fn Tree.parent(self, shoot: ShootId) -> ShootId {
   require shoot != trunk
   claim result < shoot
 
-  @stalks[(shoot - 1) / 2]
+  @stalks[fork_under(shoot)]
 }
 
 // The shoots from this one down to the trunk, including both.

@@ -1,0 +1,90 @@
+// Puts each aphid, ant and ladybug where the rules say that it is.
+import browser
+import math { pi }
+import ../places { Pose }
+import ../rules/ant { Ant, stride }
+import ../rules/game { Game }
+import ../rules/herd { heaviest_drop, ripe_drop }
+import ../rules/ladybug { Ladybug, approach_time }
+import ../rules/point { Point }
+import ../rules/sap
+import ./brush { Pen, posed, scatter }
+import ./figures
+
+pub fn aphids(pen: Pen, game: Game, time: F64) {
+  flows = game.field.flows()
+  for shoot, herd in game.field.herds {
+    is_wilted = game.field.plant.shoots[shoot].stage() == :wilted
+    for seat, drop in herd.drops {
+      is_fed = sap.sip(flows[shoot].arriving, seat) > 0 and not is_wilted
+      breath = 1.0 + 0.035 * (time * 4.0 + F64(seat * 2 + shoot)).sin()
+      posed(pen, places.aphid(game, shoot, seat), breath, () => figures.aphid(pen, is_fed))
+      at = places.honeydew(game, shoot, seat)
+      if drop > 0 {
+        figures.drop(pen, at, drop_radius(drop), is_ripe: drop >= ripe_drop)
+      }
+    }
+  }
+}
+
+// A drop swells quickly until it's ripe, and then slowly until it falls.
+fn drop_radius(drop: Int) -> F64 {
+  1.0 + 3.0 * F64(min(drop, ripe_drop)) / F64(ripe_drop) + 4.5 * F64(drop) / F64(heaviest_drop)
+}
+
+pub fn ants(pen: Pen, game: Game, between: F64, time: F64) {
+  for number, worker in game.colony.ants {
+    gait = time * (if worker.busy > 0 { 9.0 } else { 30.0 }) + F64(number)
+    pose = match game.field.ladybugs.first_where(bug => bug.is_bitten_by(worker)) {
+      some(bug) => fighting_pose(game, bug, number, gait)
+      none => walking_pose(game, worker, between).aside(4.0 * scatter(number))
+    }
+
+    posed(pen, pose, 0.92, () => {
+      figures.ant(pen, gait)
+      jaws = Point { y: -13.0 }
+      match worker.load {
+        :nothing => {}
+        :drop => figures.drop(pen, jaws, 5.8)
+        :aphid => posed(pen, Pose { at: jaws, angle: pi / 2.0 }.ahead(-9.0), 1.0, () => {
+          figures.aphid(pen, true)
+        })
+      }
+    })
+  }
+}
+
+// Fighters fan out round a ladybug, so that they can be counted.
+fn fighting_pose(game: Game, bug: Ladybug, number: Int, gait: F64) -> Pose {
+  perch = places.on_stem(game, bug.shoot, F64(bug.height))
+  perch.turned((scatter(number) - 0.5) * 4.0).ahead(2.0 * gait.sin() - 25.0)
+}
+
+// The rules move an ant in strides, so between ticks it's drawn part of the way to the next.
+fn walking_pose(game: Game, worker: Ant, between: F64) -> Pose {
+  lead = if worker.busy > 0 { 0.0 } else { F64(stride) * between }
+  (step, turn) = if worker.heading == :up { (lead, 0.0) } else { (-lead, pi) }
+  height = (F64(worker.height) + step).clamp(0.0, places.length(game, worker.shoot))
+  places.on_stem(game, worker.shoot, height).turned(turn)
+}
+
+pub fn ladybugs(pen: Pen, game: Game, between: F64, time: F64) {
+  for bug in game.field.ladybugs {
+    perch = places.on_stem(game, bug.shoot, F64(bug.height)).turned(pi)
+    if bug.has_landed() {
+      munching = perch.turned(0.08 * (time * 14.0).sin())
+      posed(pen, munching, 1.0, () => figures.ladybug(pen, time * 8.0, false))
+    } else {
+      away = (F64(bug.lands_in) - between) / F64(approach_time)
+      (here, next) = (flight(bug, perch.at, away), flight(bug, perch.at, away - 0.01))
+      pose = Pose { at: here, angle: (next - here).angle() }
+      posed(pen, pose, 1.0 + away * 0.6, () => figures.ladybug(pen, time * 20.0, true))
+    }
+  }
+}
+
+// A ladybug spirals in from the sky. `away` falls from 1 to 0 as it nears its perch.
+fn flight(bug: Ladybug, perch: Point, away: F64) -> Point {
+  distance = 160.0 * away + 800.0 * away * away * away
+  perch + point.toward(places.outward(bug.shoot) * 7.0 * (1.0 - away) * (1.0 - away), distance)
+}

@@ -1,0 +1,33 @@
+// What the page tests share. They find things on the canvas from a game of their own, which has the
+// same seed as the page's.
+import test_tabs { BrowserTab, css, open_tab, wait }
+import ./camera { Camera }
+import ./rules/game { Game }
+import ./rules/point { Point }
+
+pub fn open_plant() -> BrowserTab {
+  tab = open_tab("/?plant=1")
+  tab.set_frame_rate(4)
+  wait(500ms)
+  tab
+}
+
+// Plant 1, after this many ticks with no moves.
+pub fn game_at(ticks: Int) -> Game {
+  var game = Game(1)
+  for _ in 0..ticks { _ = game.advance() }
+  game
+}
+
+pub fn text_of(tab: BrowserTab, selector: Str) -> Text { tab.texts(css(selector)).join(" | ") }
+
+pub fn pixel(tab: BrowserTab, game: Game, spot: Point) -> Point {
+  box = tab.bounding_box(css("canvas"))
+  Camera(game, Point { x: box.width, y: box.height }).to_pixel(spot)
+}
+
+pub fn color(tab: BrowserTab, game: Game, spot: Point) -> Text {
+  at = pixel(tab, game, spot)
+  found = tab.color_at(css("canvas"), at.x, at.y)
+  "#{found.r.hex(2)}{found.g.hex(2)}{found.b.hex(2)}"
+}

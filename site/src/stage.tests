@@ -1,0 +1,54 @@
+import test_tabs { wait }
+import ./art/nest
+import ./helpers { color, game_at, open_plant }
+import ./places
+import ./rules/point { toward }
+
+with test_tabs
+
+const pink = "#ffb3c0"
+const gold = "#ffc02e"
+
+test "each stem is drawn in the color of its age" {
+  (tab, game) = (open_plant(), game_at(0))
+  colors = [0, 2, 4].map(shoot => color(tab, game, places.on_stem(game, shoot, 100.0).at))
+  expect colors == ["#a67c4c", "#559c47", "#a5e04a"]
+}
+
+test "each aphid is drawn in its seat, and only a ripe drop is gold" {
+  (tab, game) = (open_plant(), game_at(0))
+  for (shoot, aphids) in [(1, 5), (6, 3), (4, 0)] {
+    for seat in 0..6 {
+      body = places.aphid(game, shoot, seat).ahead(10.0).at
+      expect (color(tab, game, body) == pink) == (seat < aphids)
+      is_gold = color(tab, game, places.honeydew(game, shoot, seat)) == gold
+      expect is_gold == (seat == 0 and aphids > 0)
+    }
+  }
+}
+
+test "a ring is filled by its branch's share of the ants" {
+  (tab, game) = (open_plant(), game_at(0))
+  quarters = [1, 2, 3].map(
+    shoot => [0.8, 2.4, 3.9, 5.5].count(
+      angle => color(tab, game, places.ring(game, shoot) + toward(angle, 4.5)) != "#ffffff"
+    )
+  )
+  expect quarters == [4, 0, 2]
+}
+
+test "the nest shows a bead for each stored drop, and every ant is where the rules have it" {
+  (tab, game) = (open_plant(), game_at(300))
+  tab.click("Start")
+  wait(10s)
+  tab.click("Pause")
+  wait(500ms)
+  stored = game.colony.stored
+  spots = nest.beads(stored + 3).map(spot => spot + Point { x: 0.7, y: 0.7 })
+  expect stored > 0 and spots.count(spot => color(tab, game, spot) == gold) == stored
+  for worker in game.colony.ants {
+    spot = places.on_stem(game, worker.shoot, F64(worker.height))
+    tail = spot.ahead(if worker.heading == :up { -7.0 } else { 7.0 })
+    expect [-4.0, -2.0, 0.0, 2.0, 4.0].any(by => color(tab, game, tail.aside(by).at) == "#21130f")
+  }
+}

@@ -1,21 +1,24 @@
-import ./play
-import ./rules/calendar
+import widgets/tooltips
+import ./panels
 import ./stage { Stage }
 
 view Page() {
-  <main>
-    <Stage/>
+  <main class="light">
+    <div class="field">
+      <panels.Gauges/>
+      <Stage/>
+    </div>
     <aside>
-      <h1>"The Aphid Dairy"</h1>
-      <p id="date">{calendar.date(play.season.tick)}</p>
-      <button on.click={play.toggle_pause()}>
-        match play.phase {
-          :running => "Pause"
-          :paused => "Resume"
-          else => "Start"
-        }
-      </button>
-      <button aria-pressed={play.is_fast} on.click={play.toggle_speed()}>"Double speed"</button>
+      <hgroup>
+        <h1>"The Aphid Dairy"</h1>
+        <p>
+          "Store all the honeydew you can by fall. The ants take no orders. They only follow scent."
+        </p>
+      </hgroup>
+      <panels.Controls/>
+      <panels.Census/>
+      <panels.Legend/>
     </aside>
+    <tooltips.Tooltips/>
   </main>
 }

@@ -1,4 +1,5 @@
 import test_tabs { css, open_tab, wait }
+import ./helpers { game_at, open_plant, text_of }
 
 with test_tabs
 
@@ -16,4 +17,30 @@ test "the days pass only while the season runs, and twice as fast at double spee
   tab.click("Resume")
   wait(5.25s)
   expect tab.texts(css("#date")) == ["May 10"]
+}
+
+test "the page shows the colony's own figures, at the start and a while in" {
+  tab = open_plant()
+  expect text_of(tab, "#stored, #dabs, .census dd") == "0 | 10 dabs | 12 | 8 | 0"
+  tab.click("Start")
+  wait(24s)
+  game = game_at(720)
+  (stored, laden) = (game.colony.stored, game.colony.ants.count(it => it.load == :drop))
+  aphids = 8 + game.count(:born) - game.count(:eaten) - game.count(:flew_off)
+  expect stored > 8 and laden > 0
+  expect text_of(tab, "#stored, .census dd") == "{stored} | {12 + stored / 8} | {aphids} | {laden}"
+  expect tab.attribute(css(".meter.season"), "aria-valuenow") == "10"
+}
+
+test "the legend gives each kind of shoot's time to ripen" {
+  expect text_of(open_plant(), ".legend li")
+    == "Fresh a drop in 4 s | Firm a drop in 8 s | Woody a drop in 24 s | Wilted no drops"
+}
+
+test "the page fits a phone" {
+  tab = open_plant()
+  tab.resize(360, 740)
+  expect not tab.overflows_horizontally(css("html"))
+  start = tab.bounding_box("Start")
+  expect start.y + start.height <= 740.0
 }

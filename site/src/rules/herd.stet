@@ -29,6 +29,11 @@ pub fn Herd.size(self) -> Int { @drops.size }
 pub fn Herd.has_room(self) -> Bool { @drops.size < largest_herd }
 pub fn Herd.ripe_count(self) -> Int { @drops.count(drop => drop >= ripe_drop) }
 
+// How long a well-fed aphid takes to make a drop, or none if it never will.
+pub fn seconds_to_ripen(stage: Stage) -> Int? {
+  if stage.sweetness == 0 { none } else { ripe_drop / (thirst * stage.sweetness * second) }
+}
+
 // How far up a shoot of this length an aphid sits.
 pub fn seat_height(seat: Int, length: Int) -> Int { length * (40 + 10 * seat) / 100 }
 

@@ -18,6 +18,13 @@
 main { display: grid; grid-template-columns: minmax(0, 1fr) 19.5rem; height: 100dvh; background: var(--paper) }
 .field { position: relative; display: flex; flex-direction: column; min-height: 0; user-select: none }
 canvas { display: block; flex: 1 1 0; width: 100%; min-height: 0; touch-action: none }
+canvas.on-branch { cursor: pointer }
+canvas.on-herd { cursor: grab }
+canvas.carrying { cursor: grabbing }
+
+/* Its height is fixed, so that the plant doesn't move when the words change. */
+.caption { flex: none; display: grid; place-content: center; height: 3.2rem; padding: 0 1rem; background: var(--soil); color: #f6ead0; font-size: 1rem; line-height: 1.25; text-align: center }
+.caption strong { color: var(--gold); font-weight: 600 }
 
 aside { display: flex; flex-direction: column; gap: 1rem; padding: 1.25rem; overflow-y: auto }
 aside section { padding-top: 0.9rem; border-top: 1px solid var(--rule) }
@@ -30,7 +37,7 @@ h2 { margin-bottom: 0.5rem; font-size: 1.2rem }
 /* The gauges over the canvas */
 
 .gauges { position: absolute; inset: 0.75rem 0.75rem auto; display: flex; gap: 0.5rem; pointer-events: none }
-.gauge { display: flex; align-items: center; gap: 0.45rem; padding: 0.4rem 0.85rem; border-radius: 0.9rem; background: #fffdf5dd }
+.gauge { margin: 0; display: flex; align-items: center; gap: 0.45rem; padding: 0.4rem 0.85rem; border-radius: 0.9rem; background: #fffdf5dd }
 .gauge:last-child { margin-left: auto }
 .gauge b { font-size: 1.8rem; line-height: 1; font-variant-numeric: tabular-nums }
 .metered { flex: 0 1 9.5rem; flex-direction: column; align-items: stretch; gap: 0.2rem; padding-bottom: 0.6rem; font-weight: 600; white-space: nowrap }
@@ -41,7 +48,7 @@ h2 { margin-bottom: 0.5rem; font-size: 1.2rem }
 
 /* The side panel */
 
-.census { display: flex; justify-content: space-between; gap: 0.75rem }
+.census { margin: 0; display: flex; justify-content: space-between; gap: 0.75rem }
 .census dt { color: var(--muted-foreground); font-size: 0.8rem }
 .census dd { margin: 0; font-size: 1.4rem; font-weight: 600; font-variant-numeric: tabular-nums }
 
@@ -63,5 +70,6 @@ h2 { margin-bottom: 0.5rem; font-size: 1.2rem }
 @media (max-width: 56rem) and (orientation: portrait) {
   main { display: block; height: auto; min-height: 100dvh }
   .field { height: min(100dvh - 4.5rem, 100vw + 9.5rem) }
+  .caption { height: 3.8rem; font-size: 0.9rem }
   .controls { order: -1 }
 }

@@ -1,4 +1,5 @@
 import widgets/tooltips
+import ./caption { Caption }
 import ./panels
 import ./stage { Stage }
 
@@ -7,6 +8,7 @@ view Page() {
     <div class="field">
       <panels.Gauges/>
       <Stage/>
+      <Caption/>
     </div>
     <aside>
       <hgroup>

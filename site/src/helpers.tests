@@ -2,6 +2,7 @@
 // same seed as the page's.
 import test_tabs { BrowserTab, css, open_tab, wait }
 import ./camera { Camera }
+import ./places
 import ./rules/game { Game }
 import ./rules/point { Point }
 
@@ -30,4 +31,22 @@ pub fn color(tab: BrowserTab, game: Game, spot: Point) -> Text {
   at = pixel(tab, game, spot)
   found = tab.color_at(css("canvas"), at.x, at.y)
   "#{found.r.hex(2)}{found.g.hex(2)}{found.b.hex(2)}"
+}
+
+// These are places on the plant before its first new fork, 16 seconds in.
+pub const sky = Point { x: 200.0, y: -60.0 }
+
+pub fn ring_of(shoot: Int) -> Point { places.ring(game_at(0), shoot) }
+pub fn tip_of(shoot: Int) -> Point { places.tip(game_at(0), shoot).at }
+pub fn herd_on(shoot: Int) -> Point { places.aphid(game_at(0), shoot, 1).ahead(10.0).at }
+
+pub fn point_to(tab: BrowserTab, spot: Point) {
+  at = pixel(tab, game_at(0), spot)
+  tab.point_at(css("canvas"), at.x, at.y)
+}
+
+pub fn click(tab: BrowserTab, spot: Point) {
+  point_to(tab, spot)
+  tab.pointer_down()
+  tab.pointer_up()
 }

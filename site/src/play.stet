@@ -1,8 +1,9 @@
 // The season that's being played, and its clock.
 import router
 import ./rules/calendar { second }
-import ./rules/game { Game }
+import ./rules/game { Game, Refusal }
 import ./rules/layout { Seed, seed_count }
+import ./rules/tree { ShootId }
 
 // A hidden tab gets no frames, so a longer gap between two, in milliseconds, counts as this.
 const longest_frame = 250.0
@@ -32,6 +33,19 @@ pub fn toggle_pause() {
 }
 
 pub fn toggle_speed() { @is_fast = not @is_fast }
+
+// Each move returns why it was refused, if it was. The first one starts the season.
+pub fn dab(shoot: ShootId) -> Refusal? {
+  @season.dab(shoot) catch refusal { return refusal }
+  if @phase == :waiting { @phase = :running }
+  none
+}
+
+pub fn lay_trail(from: ShootId, to: ShootId) -> Refusal? {
+  @season.lay_trail(from, to) catch refusal { return refusal }
+  if @phase == :waiting { @phase = :running }
+  none
+}
 
 task keep_time {
   run while @phase == :running

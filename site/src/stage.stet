@@ -2,8 +2,17 @@
 import browser
 import ./art/scene
 import ./camera { Camera }
+import ./hand
 import ./play
 import ./rules/point { Point }
+import ./target { Target }
+
+fn lens_for(size: Point) -> Camera { Camera(play.season, size, between: play.between) }
+
+fn under(event: PointerEvent) -> Target? {
+  lens = lens_for(Point { x: event.width, y: event.height })
+  target.at(play.season, lens.to_world(Point { x: event.x, y: event.y }))
+}
 
 fn paint(canvas: HTMLCanvasElement) {
   pen = canvas.get_context("2d") else return
@@ -15,7 +24,12 @@ fn paint(canvas: HTMLCanvasElement) {
     density = min(window.device_pixel_ratio, 2.0)
     resize(canvas, size * density)
     pen.set_transform(density, 0, 0, density, 0, 0)
-    scene.draw(pen, play.season, Camera(play.season, size, between: play.between), play.between)
+    scene.draw(pen, play.season, scene.Frame {
+      lens: lens_for(size),
+      between: play.between,
+      focus: hand.focus,
+      chosen_herd: hand.chosen_herd,
+    })
   }
 }
 
@@ -27,5 +41,31 @@ fn resize(canvas: HTMLCanvasElement, pixels: Point) {
 }
 
 pub view Stage() {
-  <canvas role="img" aria-label="The plant" on.mount={await paint(element)}></canvas>
+  // The pointer that's down. A second finger is ignored until the first has lifted.
+  var pressing: Int? = none
+
+  <canvas
+    role="img"
+    aria-label="The plant"
+    class.on-branch={hand.focus is not none}
+    class.on-herd={hand.is_over_herd}
+    class.carrying={hand.chosen_herd is not none}
+    on.mount={await paint(element)}
+    on.pointerdown={
+      if event.button != 0 or (@pressing else event.id) != event.id { return }
+      @pressing = event.id
+      hand.press(under(event))
+    }
+    on.pointermove={if (@pressing else event.id) == event.id { hand.move(under(event)) }}
+    on.pointerup={
+      if @pressing != event.id { return }
+      @pressing = none
+      hand.release(under(event))
+    }
+    on.pointercancel={
+      @pressing = none
+      hand.let_go()
+    }
+    on.pointerleave={if not event.touch { hand.move(none) }}
+  ></canvas>
 }

@@ -3,15 +3,21 @@ import browser
 import ../camera { Camera }
 import ../rules/calendar { season, second }
 import ../rules/game { Game }
+import ../rules/tree { ShootId }
 import ./brush { Pen }
 import ./creatures
 import ./foliage
+import ./markers
 import ./nest
 import ./scenery
 import ./trails
 
-// `between` is how far the clock has gone toward the next tick, from 0 to 1.
-pub fn draw(pen: Pen, game: Game, lens: Camera, between: F64) {
+// What a frame shows that the rules know nothing of. `between` is how far the clock has gone toward
+// the next tick, from 0 to 1.
+pub data Frame { lens: Camera, between: F64, focus: ShootId?, chosen_herd: ShootId? }
+
+pub fn draw(pen: Pen, game: Game, frame: Frame) {
+  (lens, between) = (frame.lens, frame.between)
   year = F64(game.tick) / F64(season)
   time = (F64(game.tick) + between) / F64(second)
   pen.translate(lens.origin.x, lens.origin.y)
@@ -21,6 +27,8 @@ pub fn draw(pen: Pen, game: Game, lens: Camera, between: F64) {
 
   scenery.sky(pen, lens, year, time)
   foliage.leaves(pen, game, year, time)
+  if frame.focus is some(shoot) { markers.halo(pen, game, shoot, "#ffffff90") }
+  if frame.chosen_herd is some(shoot) { markers.halo(pen, game, shoot, "#1273d470") }
   trails.haze(pen, game, time)
   foliage.stems(pen, game)
   scenery.ground(pen, lens, year, time)
@@ -30,4 +38,9 @@ pub fn draw(pen: Pen, game: Game, lens: Camera, between: F64) {
   trails.rings(pen, game)
   creatures.ants(pen, game, between, time)
   creatures.ladybugs(pen, game, between, time)
+  match (frame.chosen_herd, frame.focus) {
+    (some(from), some(to)) => markers.route(pen, game, from, to, time)
+    (none, some(shoot)) => markers.odds(pen, game, shoot, lens.scale)
+    (_, none) => {}
+  }
 }

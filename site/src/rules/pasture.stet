@@ -32,6 +32,12 @@ pub fn Pasture.share(self, branch: ShootId) -> Int {
   if branch == left { to_left } else { scent.odds - to_left }
 }
 
+// The same out of a hundred. It's rounded toward even odds, so that a slim chance isn't called
+// none.
+pub fn Pasture.percent_share(self, branch: ShootId) -> Int {
+  50 + (@share(branch) - scent.odds / 2) * 100 / scent.odds
+}
+
 pub fn Pasture.seat_height(self, shoot: ShootId, seat: Int) -> Int {
   herd.seat_height(seat, @plant.shoots[shoot].length())
 }

@@ -1,0 +1,77 @@
+// The player's gestures. A press on a branch dabs it, and a sweep dabs each branch along its way.
+// A drag from a herd, or a click on it and then another, lays a carrying trail.
+import ./play
+import ./rules/game { Refusal }
+import ./rules/tree { ShootId, trunk }
+import ./target { Target }
+
+type Grip = free | sweeping(dabbed: List<ShootId>) | dragging(ShootId) | holding(ShootId)
+
+var grip = Grip.free
+
+// The shoot that the player is looking at.
+pub var focus: ShootId? = none
+pub var is_over_herd = false
+
+// Why the last move was refused. It's forgotten after a moment.
+pub var refusal: Refusal? = none
+
+// The herd that's waiting to be given somewhere to go.
+pub live chosen_herd: ShootId? = match @grip {
+  :dragging(shoot) | :holding(shoot) => shoot
+  else => none
+}
+
+pub fn press(under: Target?) {
+  look_at(under)
+  found = under else return let_go()
+  if @grip is :holding(from) {
+    send(from, found.shoot)
+  } else if found.is_on_herd {
+    @grip = :dragging(found.shoot)
+  } else {
+    @grip = :sweeping([found.shoot])
+    dab(found.shoot)
+  }
+}
+
+pub fn move(under: Target?) {
+  look_at(under)
+  found = under else return
+  :sweeping(dabbed) = @grip else return
+  if found.is_at_joint or dabbed.has(found.shoot) { return }
+  @grip = :sweeping(dabbed + [found.shoot])
+  dab(found.shoot)
+}
+
+pub fn release(under: Target?) {
+  :dragging(from) = @grip else return let_go()
+  found = under else return let_go()
+  if found.shoot == from { @grip = :holding(from) } else { send(from, found.shoot) }
+}
+
+pub fn let_go() { @grip = :free }
+
+fn look_at(under: Target?) {
+  @focus = under?.shoot
+  @is_over_herd = under?.is_on_herd else false
+}
+
+// Every ant climbs the trunk anyway, so no scent is wasted on it.
+fn dab(shoot: ShootId) {
+  if shoot != trunk { report(play.dab(shoot)) }
+}
+
+// Sending a herd to where it already is calls the move off.
+fn send(from: ShootId, to: ShootId) {
+  let_go()
+  if from != to { report(play.lay_trail(from, to)) }
+}
+
+action report(outcome: Refusal?) {
+  restart if running
+
+  @refusal = outcome
+  await sleep(3s)
+  @refusal = none
+}

@@ -1,0 +1,83 @@
+import test_tabs { BrowserTab, css, wait }
+import ./helpers { click, game_at, herd_on, open_plant, point_to, ring_of, sky, text_of, tip_of }
+import ./places
+
+with test_tabs
+
+fn is_asking_where(tab: BrowserTab) -> Bool { text_of(tab, ".caption").starts_with("Where to?") }
+
+test "a click on a ring costs a dab, starts the season and sends the ants that way" {
+  tab = open_plant()
+  click(tab, ring_of(2))
+  expect text_of(tab, "#dabs") == "9 dabs" and tab.is_visible("Pause")
+  click(tab, ring_of(2))
+  click(tab, ring_of(6))
+  wait(20s)
+
+  var game = game_at(0)
+  for shoot in [2, 2, 6] { game.dab(shoot) }
+  for _ in 0..600 { _ = game.advance() }
+  expect game.colony.stored > game_at(600).colony.stored
+  expect text_of(tab, "#stored, #dabs") == "{game.colony.stored} | 10 dabs"
+}
+
+test "a sweep up from the trunk dabs each branch once, and hovering dabs none" {
+  tab = open_plant()
+  point_to(tab, places.on_stem(game_at(0), 0, 110.0).at)
+  tab.pointer_down()
+  wobble = places.on_stem(game_at(0), 5, 10.0).at
+  for spot in [ring_of(2), wobble, ring_of(6), ring_of(2)] { point_to(tab, spot) }
+  tab.pointer_up()
+  point_to(tab, ring_of(3))
+  expect text_of(tab, "#dabs") == "8 dabs"
+}
+
+test "the eleventh dab is refused, and the page says why for a moment" {
+  tab = open_plant()
+  for _ in 0..11 { click(tab, ring_of(2)) }
+  expect text_of(tab, "#dabs, .caption").starts_with("0 dabs | You're out of scent.")
+  wait(3.5s)
+  expect text_of(tab, "#dabs") == "3 dabs" and not tab.has_text(css(".caption"), "out of scent")
+}
+
+test "a drag from a herd lays a carrying trail for two dabs" {
+  tab = open_plant()
+  point_to(tab, herd_on(1))
+  tab.pointer_down()
+  point_to(tab, tip_of(5))
+  expect is_asking_where(tab) and text_of(tab, "#dabs") == "10 dabs"
+  tab.pointer_up()
+  expect not is_asking_where(tab) and text_of(tab, "#dabs") == "8 dabs"
+}
+
+test "a click on a herd waits for a second, which can call the move off" {
+  (spot, dabs) = each((tip_of(5), "8 dabs"), (herd_on(1), "10 dabs"), (sky, "10 dabs"))
+  tab = open_plant()
+  click(tab, herd_on(1))
+  expect is_asking_where(tab)
+  click(tab, spot)
+  expect not is_asking_where(tab) and text_of(tab, "#dabs") == dabs
+}
+
+test "a drag that ends in the air costs nothing" {
+  tab = open_plant()
+  point_to(tab, herd_on(1))
+  tab.pointer_down()
+  point_to(tab, tip_of(5))
+  point_to(tab, sky)
+  tab.pointer_up()
+  expect not is_asking_where(tab) and text_of(tab, "#dabs") == "10 dabs"
+}
+
+test "a finger can drag a herd on a phone" {
+  tab = test_tabs.open_blank_tab()
+  tab.add_touch_screen()
+  tab.resize(390, 800)
+  tab.visit("/?plant=1")
+  (from, to) =
+    (helpers.pixel(tab, game_at(0), herd_on(1)), helpers.pixel(tab, game_at(0), tip_of(5)))
+  tab.finger_down(css("canvas"), from.x, from.y)
+  tab.finger_move(css("canvas"), to.x, to.y)
+  tab.finger_up()
+  expect text_of(tab, "#dabs") == "8 dabs"
+}

@@ -52,6 +52,14 @@ h2 { margin-bottom: 0.5rem; font-size: 1.2rem }
 .census dt { color: var(--muted-foreground); font-size: 0.8rem }
 .census dd { margin: 0; font-size: 1.4rem; font-weight: 600; font-variant-numeric: tabular-nums }
 
+.inspector { min-height: 14.2rem }
+.inspector p { margin: 0 0 0.5rem }
+.inspector small { display: block; color: var(--muted-foreground) }
+.dab { color: var(--violet) }
+.carry { color: var(--blue) }
+.facts { display: grid; grid-template-columns: 1fr auto; gap: 0.15rem 1rem; margin: 0 0 0.5rem }
+.facts dd { margin: 0; font-weight: 600; font-variant-numeric: tabular-nums; text-align: right }
+
 .legend ul { display: grid; gap: 0.25rem; margin: 0 0 0.5rem; padding: 0 }
 .legend :is(li, p) { display: flex; align-items: center; gap: 0.6rem; margin: 0 }
 .legend b { width: 3.4rem }

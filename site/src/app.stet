@@ -1,5 +1,6 @@
 import widgets/tooltips
 import ./caption { Caption }
+import ./inspector { Inspector }
 import ./panels
 import ./stage { Stage }
 
@@ -19,6 +20,7 @@ view Page() {
       </hgroup>
       <panels.Controls/>
       <panels.Census/>
+      <Inspector/>
       <panels.Legend/>
     </aside>
     <tooltips.Tooltips/>

@@ -44,3 +44,14 @@ test "the page fits a phone" {
   start = tab.bounding_box("Start")
   expect start.y + start.height <= 740.0
 }
+
+test "the caption warns of drops that are about to fall, and of a ladybug" {
+  tab = open_plant()
+  tab.click("Start")
+  wait(2s)
+  expect text_of(tab, ".caption").starts_with("All is well.")
+  wait(9s)
+  expect text_of(tab, ".caption").starts_with("Drops are about to fall.")
+  wait(20s)
+  expect text_of(tab, ".caption").starts_with("A ladybug!")
+}

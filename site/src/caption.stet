@@ -1,6 +1,10 @@
 // The line under the plant, which says what to do next.
+import ./advice { Trouble }
 import ./hand
+import ./play
 import ./rules/game { Refusal }
+
+const all_is_well = "All is well. Keep the herds small, on fresh tips, and on the ants' way."
 
 table excuse(refusal: Refusal) -> Str {
   :gland_dry     => "You're out of scent. A dab comes back each second that the season runs."
@@ -12,13 +16,33 @@ table excuse(refusal: Refusal) -> Str {
 }
 
 pub view Caption() {
+  var worst: Trouble? = none
+  live latest = play.alerts.first()?.trouble
+
+  // Advice stays up long enough to be read, unless a ladybug comes.
+  task follow_alerts {
+    loop {
+      await until @latest != @worst
+      @worst = @latest
+      for _ in 0..4 {
+        await sleep(1s)
+        if @latest == :raided { break }
+      }
+    }
+  }
+
   <p class="caption" role="status">
     if hand.chosen_herd is not none {
       "Where to? Pick a shoot, and ants that come by will carry three aphids there."
     } else if hand.refusal is some(refusal) {
       <strong>{excuse(refusal)}</strong>
     } else {
-      "Click a ring to send ants up that branch. Drag from a herd to a fresh tip to move it."
+      match play.phase {
+        :waiting => "The ants are stuck on their old route. Click the empty ring to send some the other way."
+        :paused => "Paused. You can still look around and lay scent."
+        :over => "Fall has come."
+        :running => "{@worst?.remedy else all_is_well}"
+      }
     }
   </p>
 }

@@ -1,5 +1,6 @@
 // The season that's being played, and its clock.
 import router
+import ./advice { Alert }
 import ./rules/calendar { second }
 import ./rules/game { Game, Refusal }
 import ./rules/layout { Seed, seed_count }
@@ -16,6 +17,9 @@ pub var is_fast = false
 
 // How far the clock has gone toward the next tick, from 0 to 1.
 pub var between = 0.0
+
+// These are brought up to date only now and then, so that there's time to read them.
+pub var alerts: List<Alert> = []
 
 fn first_seed() -> Seed {
   asked = router.query("plant")?.to_int() else return any_seed()
@@ -58,9 +62,14 @@ task keep_time {
     @between += seconds * F64(second) * if @is_fast { 2.0 } else { 1.0 }
     while @between >= 1.0 {
       @between -= 1.0
-      _ = @season.advance()
+      play_tick()
     }
   }
 
   @phase = :over
+}
+
+fn play_tick() {
+  _ = @season.advance()
+  if @season.tick % second == 0 { @alerts = advice.alerts(@season) }
 }

@@ -29,6 +29,8 @@ fn paint(canvas: HTMLCanvasElement) {
       between: play.between,
       focus: hand.focus,
       chosen_herd: hand.chosen_herd,
+      alerts: play.alerts,
+      shows_lessons: play.phase == :waiting and hand.chosen_herd is none,
     })
   }
 }

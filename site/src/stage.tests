@@ -11,7 +11,9 @@ const gold = "#ffc02e"
 
 test "each stem is drawn in the color of its age" {
   (tab, game) = (open_plant(), game_at(0))
-  colors = [0, 2, 4].map(shoot => color(tab, game, places.on_stem(game, shoot, 100.0).at))
+  bare_spots = [(0, 170.0), (2, 100.0), (5, 100.0)]
+  colors =
+    bare_spots.map(((shoot, height)) => color(tab, game, places.on_stem(game, shoot, height).at))
   expect colors == ["#a67c4c", "#559c47", "#a5e04a"]
 }
 

@@ -6,6 +6,7 @@ import ../rules/ant { Ant, stride }
 import ../rules/game { Game }
 import ../rules/herd { heaviest_drop, ripe_drop }
 import ../rules/ladybug { Ladybug, approach_time }
+import ../rules/layout
 import ../rules/point { Point }
 import ../rules/sap
 import ./brush { Pen, posed, scatter }
@@ -37,6 +38,7 @@ pub fn ants(pen: Pen, game: Game, between: F64, time: F64) {
     gait = time * (if worker.busy > 0 { 9.0 } else { 30.0 }) + F64(number)
     pose = match game.field.ladybugs.first_where(bug => bug.is_bitten_by(worker)) {
       some(bug) => fighting_pose(game, bug, number, gait)
+      none if worker.is_home() and worker.busy > 0 => resting_pose(number)
       none => walking_pose(game, worker, between).aside(4.0 * scatter(number))
     }
 
@@ -52,6 +54,11 @@ pub fn ants(pen: Pen, game: Game, between: F64, time: F64) {
       }
     })
   }
+}
+
+fn resting_pose(number: Int) -> Pose {
+  place = F64(number % 12 - 6)
+  Pose { at: layout.nest + Point { x: 5.5 * place }, angle: -0.12 * place }
 }
 
 // Fighters fan out round a ladybug, so that they can be counted.

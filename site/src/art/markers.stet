@@ -1,7 +1,10 @@
-// What's drawn over the plant to show what the player is pointing at.
+// What's drawn over the plant to show what the player is pointing at, and what needs them.
 import browser
+import math { tau }
+import ../advice { Alert }
 import ../places { Pose }
 import ../rules/game { Game }
+import ../rules/ladybug { full_nerve }
 import ../rules/point { Point }
 import ../rules/scent
 import ../rules/tree { ShootId, trunk }
@@ -25,6 +28,63 @@ pub fn odds(pen: Pen, game: Game, shoot: ShootId, zoom: F64) {
     beside = places.on_stem(game, branch, 22.0).aside(places.outward(branch) * (14.0 + 26.0 / zoom))
     label(pen, "{game.field.percent_share(branch)}%", beside.at, trails.violet, zoom)
   }
+}
+
+// Names the three worst troubles, each above its herd.
+pub fn alerts(pen: Pen, game: Game, found: [Alert], zoom: F64) {
+  for alert in found[..min(found.size, 3)].reversed() {
+    middle = places.on_stem(game, alert.shoot, places.length(game, alert.shoot) * 0.7).at
+    color = if alert.trouble == :raided { "#cf2a22" } else { "#6b4a2bdd" }
+    label(pen, alert.trouble.label, middle - Point { y: 36.0 + 11.0 / zoom }, color, zoom)
+  }
+}
+
+// A circle marks each ladybug's perch, and shrinks to an arc as the ants wear its nerve down.
+pub fn raids(pen: Pen, game: Game, time: F64) {
+  for bug in game.field.ladybugs {
+    at = places.on_stem(game, bug.shoot, F64(bug.height)).at
+    radius = if bug.has_landed() { 24.0 } else { 24.0 + 4.0 * (time * 7.0).sin() }
+    pen.begin_path()
+    pen.arc(at.x, at.y, radius, 0, tau * F64(max(bug.nerve, 0)) / F64(full_nerve))
+    outline(pen, 5.5, "#ffffffc0")
+    outline(pen, 3.0, "#cf2a22")
+  }
+}
+
+// Shows the two moves on the plant itself, before the season starts.
+pub fn lessons(pen: Pen, game: Game, zoom: F64) {
+  route(pen, game, 1, 4, 0.0)
+  callout(
+    pen,
+    "Click to dab",
+    places.ring(game, 2) + Point { x: 11.0 },
+    Point { x: 72.0, y: 22.0 },
+    trails.violet,
+    zoom,
+  )
+  callout(
+    pen,
+    "Drag from here…",
+    places.aphid(game, 1, 0).ahead(10.0).aside(-8.0).at,
+    Point { x: -70.0, y: 48.0 },
+    trails.blue,
+    zoom,
+  )
+  callout(
+    pen,
+    "…to a fresh tip",
+    places.tip(game, 4).at,
+    Point { x: -52.0, y: -56.0 },
+    trails.blue,
+    zoom,
+  )
+}
+
+// A label that stands off from a spot by this many pixels, with a line to it.
+fn callout(pen: Pen, words: Str, spot: Point, offset: Point, color: Str, zoom: F64) {
+  at = spot + offset / zoom
+  line(pen, [spot, at], 2.0 / zoom, color)
+  label(pen, words, at, color, zoom)
 }
 
 // A label is the same size on the screen, however far the camera has zoomed.

@@ -21,7 +21,7 @@ pub fn draw(pen: Pen, stored: Int, time: F64) {
     oval(pen, at.x, at.y, 38.0, 18.0, "#3a2416")
   }
 
-  queen = Pose { at: layout.nest + Point { x: 2.0, y: 18.0 }, angle: tau / 4.0 }
+  queen = Pose { at: layout.nest + Point { x: 2.0, y: 23.0 }, angle: tau / 4.0 }
   posed(pen, queen, 1.4, () => figures.queen(pen, time * 2.0))
 
   spots = beads(stored)
@@ -43,7 +43,7 @@ fn dig(pen: Pen, chambers: Int, spare: F64, color: Str) {
   pen.fill_style = color
   pen.fill()
   line(pen, [Point {}, layout.nest], 24.0 + 2.0 * spare, color)
-  oval(pen, 0.0, layout.nest.y + 8.0, 42.0 + spare, 28.0 + spare, color)
+  oval(pen, 0.0, layout.nest.y + 8.0, 46.0 + spare, 32.0 + spare, color)
   for number in 0..chambers {
     at = chamber(number)
     door = if number < 2 { layout.nest } else { chamber(number - 2) }

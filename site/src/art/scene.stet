@@ -1,5 +1,6 @@
 // Draws one whole frame, from the back to the front.
 import browser
+import ../advice { Alert }
 import ../camera { Camera }
 import ../rules/calendar { season, second }
 import ../rules/game { Game }
@@ -14,7 +15,14 @@ import ./trails
 
 // What a frame shows that the rules know nothing of. `between` is how far the clock has gone toward
 // the next tick, from 0 to 1.
-pub data Frame { lens: Camera, between: F64, focus: ShootId?, chosen_herd: ShootId? }
+pub data Frame {
+  lens: Camera,
+  between: F64,
+  focus: ShootId?,
+  chosen_herd: ShootId?,
+  alerts: List<Alert>,
+  shows_lessons: Bool,
+}
 
 pub fn draw(pen: Pen, game: Game, frame: Frame) {
   (lens, between) = (frame.lens, frame.between)
@@ -38,9 +46,17 @@ pub fn draw(pen: Pen, game: Game, frame: Frame) {
   trails.rings(pen, game)
   creatures.ants(pen, game, between, time)
   creatures.ladybugs(pen, game, between, time)
+  annotate(pen, game, frame, time)
+}
+
+fn annotate(pen: Pen, game: Game, frame: Frame, time: F64) {
+  zoom = frame.lens.scale
+  markers.raids(pen, game, time)
+  markers.alerts(pen, game, frame.alerts, zoom)
+  if frame.shows_lessons { markers.lessons(pen, game, zoom) }
   match (frame.chosen_herd, frame.focus) {
     (some(from), some(to)) => markers.route(pen, game, from, to, time)
-    (none, some(shoot)) => markers.odds(pen, game, shoot, lens.scale)
+    (none, some(shoot)) => markers.odds(pen, game, shoot, zoom)
     (_, none) => {}
   }
 }

@@ -22,11 +22,17 @@ pub type Colony {
   // Every drop that was ever milked is in the store, on the ground or in an ant's jaws.
   claim @milked == @stored + @spilled + @ants.count(it => it.load == :drop)
 
-// The first workers leave the nest one at a time.
+// Half of the first workers are already climbing the trunk, and the rest follow one at a time.
 pub fn Colony.new() -> Colony {
   claim result.stored == 0
 
-  Colony { ants: List.filled_by(first_workers, place => Ant { busy: place * 13 }) }
+  ants = List.filled_by(first_workers, place => if place % 2 == 0 {
+    Ant { height: 24 + place * 13 }
+  } else {
+    Ant { busy: place * 8 }
+  })
+
+  Colony { ants }
 }
 
 pub fn Colony.drops_on_the_way(self) -> Int { @ants.count(it => it.load == :drop) }

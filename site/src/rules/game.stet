@@ -42,7 +42,7 @@ pub fn Game.new(seed: Seed) -> Game {
   // The ants begin with a habit. It leads to an old shoot on the left, while a better herd on the
   // right goes unmilked.
   field.herds[1] = Herd(5)
-  field.scents[1].add_milking(6000)
+  for shoot in [tree.trunk, 1] { field.scents[shoot].add_milking(6000) }
   field.herds[6] = Herd(3)
   Game { seed, stems: plan.stems, field, colony: Colony(), rng: random.stream(seed, 1) }
 }

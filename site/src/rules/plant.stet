@@ -8,7 +8,7 @@ import ./tree { ForkId, ShootId, Tree, fork_count, shoot_count, trunk }
 // The roots give enough for six aphids a tip, but a shoot needs some for itself. So a tip with
 // nobody below it can feed four for good.
 const supply_per_tip = 60
-const shoot_need = 15
+pub const shoot_need = 15
 
 pub const full_vigor = 8000
 const wilting_vigor = 2500

@@ -1,0 +1,56 @@
+// Spots the trouble on the plant, and picks the one thing most worth telling the player.
+import ./rules/game { Game }
+import ./rules/herd { ripe_drop }
+import ./rules/pasture { Pasture }
+import ./rules/plant
+import ./rules/sap { Flow, thirst }
+import ./rules/scent
+import ./rules/tree { ShootId, trunk }
+
+// What can be wrong with a herd, from the most urgent down. The label goes on the plant.
+pub table Trouble | label: Str     | remedy: Str {
+  raided          | "Ladybug!"     | "A ladybug! Sweep scent up to that herd, and the ants will drive it off."
+  unfetched       | "Needs ants"   | "Those aphids are waiting for a lift. Dab the forks below them, so that ants come by."
+  thirsty         | "Short of sap" | "A herd lower down is drinking the sap before it gets there. Move the lower one."
+  overgrazed      | "Overgrazed"   | "An overgrazed shoot wilts. Drag from its herd to an empty fresh tip."
+  unmilked        | "Unmilked"     | "Drops are about to fall. Dab each fork on the way up to that herd."
+  stale           | "Woody"        | "Woody shoots make little honeydew. Drag that herd to a bright green tip."
+}
+
+pub data Alert { trouble: Trouble, shoot: ShootId }
+
+// Each herd's worst trouble, with the most urgent first.
+pub fn alerts(game: Game) -> List<Alert> {
+  flows = game.field.flows()
+  game.field.plant.sprouted()
+    .filter_map(shoot => trouble_on(game.field, shoot, flows)
+      .map(trouble => Alert { trouble, shoot }))
+    .sorted_by(alert => Int(alert.trouble))
+}
+
+fn trouble_on(field: Pasture, shoot: ShootId, flows: [Flow]) -> Trouble? {
+  drops = field.herds[shoot].drops
+  if drops.is_empty() { return none }
+  if field.is_raided(shoot) { return :raided }
+
+  // A herd that's being moved needs nothing else, as long as the ants are likely to find it.
+  if field.scents[shoot].sign is :lift(_) {
+    return if is_out_of_the_way(field, shoot) { :unfetched } else { none }
+  }
+
+  is_robbed = field.plant.tree.way_down(shoot)[1..].any(below => flows[below].drunk > 0)
+  if is_robbed and flows[shoot].drunk < drops.size * thirst { return :thirsty }
+  if plant.is_overgrazed(flows[shoot]) { return :overgrazed }
+  if drops.any(drop => drop > 3 * ripe_drop) { return :unmilked }
+  if field.plant.shoots[shoot].stage() == :woody { :stale } else { none }
+}
+
+// Whether fewer than one in seven of the ants that leave the nest would climb straight here.
+fn is_out_of_the_way(field: Pasture, shoot: ShootId) -> Bool {
+  var ants = scent.odds
+  for branch in field.plant.tree.way_down(shoot) {
+    if branch != trunk { ants = ants * field.share(branch) / scent.odds }
+  }
+
+  ants < scent.odds / 7
+}

@@ -55,3 +55,11 @@ test "the caption warns of drops that are about to fall, and of a ladybug" {
   wait(20s)
   expect text_of(tab, ".caption").starts_with("A ladybug!")
 }
+
+test "the sound stays off once it's turned off" {
+  tab = open_plant()
+  expect tab.attribute("Sound", "aria-pressed") == "true"
+  tab.click("Sound")
+  tab.reload()
+  expect tab.attribute("Sound", "aria-pressed") == "false"
+}

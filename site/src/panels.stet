@@ -5,6 +5,7 @@ import ./rules/calendar
 import ./rules/game { dab_cost, full_gland }
 import ./rules/herd
 import ./rules/plant { Stage }
+import ./sound
 
 pub view Gauges() {
   <div class="gauges">
@@ -42,16 +43,17 @@ pub view Controls() {
         else => "Start"
       }
     </button>
-    <button
-      class="icon"
-      aria-label="Double speed"
-      data-tip="Double speed"
-      aria-pressed={play.is_fast}
-      on.click={play.toggle_speed()}
-    >
+    <Tool label="Double speed" aria-pressed={play.is_fast} on.click={play.toggle_speed()}>
       <Icon name={icons.fast_forward}/>
-    </button>
+    </Tool>
+    <Tool label="Sound" aria-pressed={sound.is_on} on.click={sound.toggle()}>
+      <Icon name={if sound.is_on { icons.volume_2 } else { icons.volume_x }}/>
+    </Tool>
   </div>
+}
+
+view Tool(label: Str, children: view(), ...button) {
+  <button class="icon" aria-label={label} data-tip={label} ...>children()</button>
 }
 
 pub view Census() {

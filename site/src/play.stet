@@ -1,10 +1,12 @@
 // The season that's being played, and its clock.
 import router
 import ./advice { Alert }
+import ./art/effects { Effect }
 import ./rules/calendar { second }
 import ./rules/game { Game, Refusal }
 import ./rules/layout { Seed, seed_count }
 import ./rules/tree { ShootId }
+import ./sound
 
 // A hidden tab gets no frames, so a longer gap between two, in milliseconds, counts as this.
 const longest_frame = 250.0
@@ -17,6 +19,8 @@ pub var is_fast = false
 
 // How far the clock has gone toward the next tick, from 0 to 1.
 pub var between = 0.0
+
+pub var recent: List<Effect> = []
 
 // These are brought up to date only now and then, so that there's time to read them.
 pub var alerts: List<Alert> = []
@@ -38,17 +42,22 @@ pub fn toggle_pause() {
 
 pub fn toggle_speed() { @is_fast = not @is_fast }
 
-// Each move returns why it was refused, if it was. The first one starts the season.
+// Each move returns why it was refused, if it was.
 pub fn dab(shoot: ShootId) -> Refusal? {
   @season.dab(shoot) catch refusal { return refusal }
-  if @phase == :waiting { @phase = :running }
+  after_move()
   none
 }
 
 pub fn lay_trail(from: ShootId, to: ShootId) -> Refusal? {
   @season.lay_trail(from, to) catch refusal { return refusal }
-  if @phase == :waiting { @phase = :running }
+  after_move()
   none
+}
+
+fn after_move() {
+  sound.scent_laid()
+  if @phase == :waiting { @phase = :running }
 }
 
 task keep_time {
@@ -70,6 +79,12 @@ task keep_time {
 }
 
 fn play_tick() {
-  _ = @season.advance()
+  for happening in @season.advance() {
+    @recent.push(Effect(@season, happening))
+    sound.announce(happening.kind, @season.colony.stored)
+  }
+
+  oldest = @season.tick - effects.lifetime
+  @recent.retain(effect => effect.tick > oldest)
   if @season.tick % second == 0 { @alerts = advice.alerts(@season) }
 }

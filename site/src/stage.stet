@@ -30,6 +30,7 @@ fn paint(canvas: HTMLCanvasElement) {
       focus: hand.focus,
       chosen_herd: hand.chosen_herd,
       alerts: play.alerts,
+      recent: play.recent,
       shows_lessons: play.phase == :waiting and hand.chosen_herd is none,
     })
   }

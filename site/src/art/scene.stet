@@ -7,6 +7,7 @@ import ../rules/game { Game }
 import ../rules/tree { ShootId }
 import ./brush { Pen }
 import ./creatures
+import ./effects { Effect }
 import ./foliage
 import ./markers
 import ./nest
@@ -21,6 +22,7 @@ pub data Frame {
   focus: ShootId?,
   chosen_herd: ShootId?,
   alerts: List<Alert>,
+  recent: List<Effect>,
   shows_lessons: Bool,
 }
 
@@ -46,6 +48,7 @@ pub fn draw(pen: Pen, game: Game, frame: Frame) {
   trails.rings(pen, game)
   creatures.ants(pen, game, between, time)
   creatures.ladybugs(pen, game, between, time)
+  for effect in frame.recent { effect.draw(pen, F64(game.tick) + between) }
   annotate(pen, game, frame, time)
 }
 

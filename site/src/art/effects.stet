@@ -1,0 +1,70 @@
+// Brief pictures of what has just happened. They have no bearing on the rules.
+import browser
+import math { tau }
+import ../places { Pose }
+import ../rules/calendar { second }
+import ../rules/event { Event, Kind }
+import ../rules/game { Game }
+import ../rules/point { Point, toward }
+import ./brush { Pen, disc, outline, posed, scatter }
+import ./figures
+
+pub const lifetime = 3 * second / 2
+
+pub data Effect { kind: Kind, at: Point, tick: Int }
+
+pub fn Effect.new(game: Game, cause: Event) -> Effect {
+  Effect {
+    kind: cause.kind,
+    at: places.on_stem(game, cause.shoot, F64(cause.height)).at,
+    tick: game.tick,
+  }
+}
+
+// `now` is in ticks.
+pub fn Effect.draw(self, pen: Pen, now: F64) {
+  age = min((now - F64(@tick)) / F64(lifetime), 1.0)
+  lean = (scatter(@tick) - 0.5) * 2.0
+  escape = Pose { at: @at, angle: lean }
+  pen.global_alpha = 1.0 - age * age * age
+  match @kind {
+    :stored =>
+      plus_one(pen, @at + Point { x: 26.0.copysign(lean) + 22.0 * lean, y: -20.0 - 34.0 * age })
+    :dripped | :spilled => {
+      falling = @at + Point { x: 16.0 * lean, y: 14.0 + 420.0 * age * age }
+      if falling.y < 0.0 { figures.drop(pen, falling, 6.0) }
+    }
+    :born | :settled => ripple(pen, @at, age)
+    :eaten => crumbs(pen, @at, age)
+    :flew_off => posed(pen, escape.ahead(170.0 * age), 1.0, () => {
+      figures.wings(pen, 11.0, now)
+      figures.aphid(pen, false)
+    })
+    :routed | :sated => posed(pen, escape.ahead(520.0 * age * age), 1.0 + age * 0.5, () => {
+      figures.ladybug(pen, now, true)
+    })
+    :milked | :lifted | :sighted => {}
+  }
+
+  pen.global_alpha = 1
+}
+
+fn plus_one(pen: Pen, at: Point) {
+  pen.font = "700 16px system-ui, sans-serif"
+  pen.text_align = :center
+  pen.fill_style = figures.gold
+  pen.fill_text("+1", at.x, at.y)
+}
+
+fn ripple(pen: Pen, at: Point, age: F64) {
+  pen.begin_path()
+  pen.arc(at.x, at.y, 12.0 + 26.0 * age.sqrt(), 0, tau)
+  outline(pen, 3.1 - 3.0 * age, "#ffffff")
+}
+
+fn crumbs(pen: Pen, at: Point, age: F64) {
+  for crumb in 0..8 {
+    flung = toward(tau * F64(crumb) / 8.0, 16.0 + 30.0 * age.sqrt())
+    disc(pen, at + flung + Point { y: 30.0 * age * age }, 3.0, "#ff8fa5")
+  }
+}

@@ -64,6 +64,8 @@ h2 { margin-bottom: 0.5rem; font-size: 1.2rem }
 .legend :is(li, p) { display: flex; align-items: center; gap: 0.6rem; margin: 0 }
 .legend b { width: 3.4rem }
 
+#plant { margin: auto 0 0 }
+
 .swatch { display: inline-block; flex: none; width: 1.2rem; height: 1.2rem; border: 1.5px solid; border-radius: 1rem }
 .swatch.drop { color: #b87207; background: radial-gradient(circle at 30% 30%, #fff 14%, var(--gold) 18%) }
 .swatch.ring { margin-inline: 0.3rem; color: var(--violet); background: conic-gradient(var(--violet) 70%, #fff 0); box-shadow: inset 0 0 0 1.5px #fff }
@@ -72,6 +74,16 @@ h2 { margin-bottom: 0.5rem; font-size: 1.2rem }
 .swatch.firm { color: #2f6a35; background: #559c47 }
 .swatch.woody { color: #6b4a2b; background: #a67c4c }
 .swatch.wilted { color: #857560; background: #c4b59b }
+
+/* The report in fall */
+
+.harvest { width: 27rem; background: var(--paper) }
+.harvest h2 { margin: 0; font-size: 1.9rem; color: #2f5a2b; outline: none }
+.harvest .total { margin: 0.4rem 0 }
+.total b { font-size: 3rem; line-height: 1; color: #a86400 }
+.months { display: flex; align-items: end; gap: 0.6rem; margin: 0.8rem 0; padding: 0 }
+.months li { flex: 1; display: grid; margin: 0; text-align: center }
+.months span { border-radius: 0.5rem 0.5rem 0.15rem 0.15rem; background: linear-gradient(#ffd765, #f0a713) }
 
 /* On an upright phone or tablet, the panel goes under the plant. */
 

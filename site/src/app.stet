@@ -1,7 +1,10 @@
+import widgets/dialog
 import widgets/tooltips
 import ./caption { Caption }
+import ./harvest { Harvest }
 import ./inspector { Inspector }
 import ./panels
+import ./play
 import ./stage { Stage }
 
 view Page() {
@@ -22,7 +25,13 @@ view Page() {
       <panels.Census/>
       <Inspector/>
       <panels.Legend/>
+      <p id="plant" class="muted">
+        "Plant {play.season.seed}"
+        if play.best is some(best) { " · your best is {best}" }
+      </p>
     </aside>
+    if play.phase == :reporting { <Harvest on.close={play.toggle()}/> }
+    <dialog.ConfirmDialog/>
     <tooltips.Tooltips/>
   </main>
 }

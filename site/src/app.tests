@@ -63,3 +63,25 @@ test "the sound stays off once it's turned off" {
   tab.reload()
   expect tab.attribute("Sound", "aria-pressed") == "false"
 }
+
+test "a season under way isn't given up without asking, and the new plant can be shared" {
+  tab = open_plant()
+  tab.click("Start")
+  wait(4s)
+  tab.click("New plant")
+  wait(4s)
+  tab.click("Keep it")
+  expect text_of(tab, "#date, #plant") == "May 3 | Plant 1"
+
+  tab.click("New plant")
+  tab.click("Give it up")
+  plant = text_of(tab, "#plant")
+  expect plant != "Plant 1" and text_of(tab, "#date") == "May 1" and tab.is_visible("Start")
+  tab.reload()
+  expect text_of(tab, "#plant") == plant
+}
+
+test "an address with no such plant gets some other" {
+  tab = open_tab(each("/", "/?plant=0", "/?plant=1000", "/?plant=fern"))
+  expect text_of(tab, "#plant").starts_with("Plant ") and tab.is_visible("Start")
+}

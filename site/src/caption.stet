@@ -40,7 +40,7 @@ pub view Caption() {
       match play.phase {
         :waiting => "The ants are stuck on their old route. Click the empty ring to send some the other way."
         :paused => "Paused. You can still look around and lay scent."
-        :over => "Fall has come."
+        :reporting | :over => "Fall has come."
         :running => "{@worst?.remedy else all_is_well}"
       }
     }

@@ -22,6 +22,18 @@ pub live chosen_herd: ShootId? = match @grip {
   else => none
 }
 
+// No gesture outlasts the season or the plant that it began on.
+live has_ended = play.season.is_over()
+live seed = play.season.seed
+
+task forget {
+  restart on @has_ended, @seed
+
+  let_go()
+  look_at(none)
+  @refusal = none
+}
+
 pub fn press(under: Target?) {
   look_at(under)
   found = under else return let_go()

@@ -81,3 +81,10 @@ test "a finger can drag a herd on a phone" {
   tab.finger_up()
   expect text_of(tab, "#dabs") == "8 dabs"
 }
+
+test "a herd that was picked is forgotten on a new plant" {
+  tab = open_plant()
+  click(tab, herd_on(1))
+  tab.click("New plant")
+  expect not is_asking_where(tab)
+}

@@ -1,5 +1,6 @@
 // The figures and the buttons round the canvas.
 import icons { Icon }
+import widgets/dialog
 import ./play
 import ./rules/calendar
 import ./rules/game { dab_cost, full_gland }
@@ -35,12 +36,13 @@ view Meter(label: Str, kind: Literal, value: Int, most: Int) {
 
 pub view Controls() {
   <div class="row controls">
-    <button class="primary" on.click={play.toggle_pause()}>
+    <button class="primary" on.click={play.toggle()}>
       <Icon name={if play.phase == :running { icons.pause } else { icons.play }}/>
       match play.phase {
         :running => "Pause"
         :paused => "Resume"
-        else => "Start"
+        :waiting => "Start"
+        :reporting | :over => "Harvest"
       }
     </button>
     <Tool label="Double speed" aria-pressed={play.is_fast} on.click={play.toggle_speed()}>
@@ -49,7 +51,23 @@ pub view Controls() {
     <Tool label="Sound" aria-pressed={sound.is_on} on.click={sound.toggle()}>
       <Icon name={if sound.is_on { icons.volume_2 } else { icons.volume_x }}/>
     </Tool>
+    <Tool label="New plant" on.click={await abandon()}><Icon name={icons.sprout}/></Tool>
   </div>
+}
+
+fn abandon() {
+  if play.phase == :running { play.toggle() }
+  if play.phase == :paused {
+    is_sure = await dialog.confirm(
+      "Give up this season?",
+      detail: "What you've stored so far won't count.",
+      accept: "Give it up",
+      decline: "Keep it",
+    )
+    if not is_sure { return }
+  }
+
+  play.begin_another()
 }
 
 view Tool(label: Str, children: view(), ...button) {

@@ -1,5 +1,6 @@
 // The season that's being played, and its clock.
 import router
+import storage
 import ./advice { Alert }
 import ./art/effects { Effect }
 import ./rules/calendar { second }
@@ -11,7 +12,8 @@ import ./sound
 // A hidden tab gets no frames, so a longer gap between two, in milliseconds, counts as this.
 const longest_frame = 250.0
 
-pub type Phase = waiting | running | paused | over
+// Once the season has ended, the page is either reporting the harvest or just over.
+pub type Phase = waiting | running | paused | reporting | over
 
 pub var season = Game(first_seed())
 pub var phase = Phase.waiting
@@ -25,6 +27,13 @@ pub var recent: List<Effect> = []
 // These are brought up to date only now and then, so that there's time to read them.
 pub var alerts: List<Alert> = []
 
+live record = storage.slot("best", 0)
+pub live best: Int? = @record.found
+
+// What the latest harvest is measured against.
+pub var earlier_best: Int? = none
+pub var untended = 0
+
 fn first_seed() -> Seed {
   asked = router.query("plant")?.to_int() else return any_seed()
   Seed.of(asked) else any_seed()
@@ -32,11 +41,27 @@ fn first_seed() -> Seed {
 
 fn any_seed() -> Seed { 1 + Random.below(seed_count) }
 
-pub fn toggle_pause() {
+// The plant's number goes in the address, so that it can be shared.
+pub fn begin(seed: Seed) {
+  @season = Game(seed)
+  @phase = :waiting
+  @between = 0.0
+  @recent = []
+  @alerts = []
+  router.replace("?plant={seed}")
+}
+
+pub fn begin_another() {
+  begin(1 + (@season.seed + Random.below(seed_count - 1)) % seed_count)
+}
+
+// Starts or stops the clock. After the season, it shows or hides the report.
+pub fn toggle() {
   @phase = match @phase {
     :waiting | :paused => :running
     :running => :paused
-    :over => :over
+    :reporting => :over
+    :over => :reporting
   }
 }
 
@@ -75,7 +100,17 @@ task keep_time {
     }
   }
 
-  @phase = :over
+  finish()
+}
+
+fn finish() {
+  stored = @season.colony.stored
+  @earlier_best = @best
+  @record.change(it => it = max(it, stored))
+  @untended = game.untended_harvest(@season.seed)
+  @recent = []
+  @alerts = []
+  @phase = :reporting
 }
 
 fn play_tick() {

@@ -47,6 +47,13 @@ pub fn Game.new(seed: Seed) -> Game {
   Game { seed, stems: plan.stems, field, colony: Colony(), rng: random.stream(seed, 1) }
 }
 
+// What the colony would store on this plant if the player did nothing.
+pub fn untended_harvest(seed: Seed) -> Int {
+  var game = Game(seed)
+  while not game.is_over() { _ = game.advance() }
+  game.colony.stored
+}
+
 pub fn Game.is_over(self) -> Bool { @tick >= season }
 
 pub fn Game.aphid_count(self) -> Int {

@@ -3,12 +3,13 @@ import widgets/tooltips
 import ./caption { Caption }
 import ./harvest { Harvest }
 import ./inspector { Inspector }
+import ./keys
 import ./panels
 import ./play
 import ./stage { Stage }
 
 view Page() {
-  <main class="light">
+  <main class="light" on.keydown={keys.press(event)}>
     <div class="field">
       <panels.Gauges/>
       <Stage/>
@@ -25,6 +26,7 @@ view Page() {
       <panels.Census/>
       <Inspector/>
       <panels.Legend/>
+      <keys.KeyList/>
       <p id="plant" class="muted">
         "Plant {play.season.seed}"
         if play.best is some(best) { " · your best is {best}" }

@@ -62,6 +62,19 @@ pub fn release(under: Target?) {
   if found.shoot == from { @grip = :holding(from) } else { send(from, found.shoot) }
 }
 
+// Picks this shoot's herd, or sends the one that's already picked to it.
+pub fn carry(shoot: ShootId) {
+  if @chosen_herd is some(from) {
+    send(from, shoot)
+  } else if play.season.field.herds[shoot].size() == 0 {
+    report(Refusal.no_aphids)
+  } else {
+    @grip = :holding(shoot)
+  }
+}
+
+pub fn turn_to(shoot: ShootId) { @focus = shoot }
+
 pub fn let_go() { @grip = :free }
 
 fn look_at(under: Target?) {
@@ -70,7 +83,7 @@ fn look_at(under: Target?) {
 }
 
 // Every ant climbs the trunk anyway, so no scent is wasted on it.
-fn dab(shoot: ShootId) {
+pub fn dab(shoot: ShootId) {
   if shoot != trunk { report(play.dab(shoot)) }
 }
 

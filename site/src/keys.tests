@@ -1,0 +1,37 @@
+import test_tabs { BrowserTab, wait }
+import ./helpers { open_plant, text_of }
+
+with test_tabs
+
+// Presses each key, and returns the kind of shoot that's in focus and its number of aphids.
+fn after(tab: BrowserTab, presses: Str) -> Text {
+  for key in presses.split(' ') { tab.press(key) }
+  text_of(tab, ".inspector h2, .inspector dd:first-of-type")
+}
+
+test "the arrows walk the plant, and stop at its ends" {
+  tab = open_plant()
+  expect after(tab, "up") == "Firm stem | 5"
+  expect after(tab, "right") == "Firm stem | 0"
+  expect after(tab, "up right up") == "Fresh tip | 3"
+  expect after(tab, "left") == "Fresh tip | 0"
+  expect after(tab, "down down down") == "Woody trunk | 0"
+}
+
+test "the ants carry three aphids along a trail that's laid by keys" {
+  tab = open_plant()
+  expect after(tab, "left c right up c") == "Fresh tip | 0" and text_of(tab, "#dabs") == "8 dabs"
+  wait(10s)
+  expect after(tab, "p") == "Fresh tip | 3" and tab.is_visible("Resume")
+  expect after(tab, "down left") == "Firm stem | 2"
+}
+
+test "a slip of the keys costs nothing, and D then dabs" {
+  tab = open_plant()
+  _ = after(tab, "d c right c")
+  expect text_of(tab, ".caption") == "There are no aphids there to carry."
+  _ = after(tab, "left c escape up c")
+  expect text_of(tab, "#dabs") == "10 dabs" and tab.is_visible("Start")
+  _ = after(tab, "d")
+  expect text_of(tab, "#dabs, .inspector dd:last-child") == "9 dabs | 98%"
+}

@@ -57,7 +57,7 @@ h2 { margin-bottom: 0.5rem; font-size: 1.2rem }
 .inspector small { display: block; color: var(--muted-foreground) }
 .dab { color: var(--violet) }
 .carry { color: var(--blue) }
-.facts { display: grid; grid-template-columns: 1fr auto; gap: 0.15rem 1rem; margin: 0 0 0.5rem }
+.facts { display: grid; grid-template-columns: 1fr auto; align-items: baseline; gap: 0.15rem 1rem; margin: 0 0 0.5rem }
 .facts dd { margin: 0; font-weight: 600; font-variant-numeric: tabular-nums; text-align: right }
 
 .legend ul { display: grid; gap: 0.25rem; margin: 0 0 0.5rem; padding: 0 }
@@ -78,7 +78,7 @@ h2 { margin-bottom: 0.5rem; font-size: 1.2rem }
 /* The report in fall */
 
 .harvest { width: 27rem; background: var(--paper) }
-.harvest h2 { margin: 0; font-size: 1.9rem; color: #2f5a2b; outline: none }
+.harvest h2 { margin: 0; font-family: var(--font-heading); font-size: 1.9rem; color: #2f5a2b; outline: none }
 .harvest .total { margin: 0.4rem 0 }
 .total b { font-size: 3rem; line-height: 1; color: #a86400 }
 .months { display: flex; align-items: end; gap: 0.6rem; margin: 0.8rem 0; padding: 0 }

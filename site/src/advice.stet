@@ -40,9 +40,10 @@ fn trouble_on(field: Pasture, shoot: ShootId, flows: [Flow]) -> Trouble? {
 
   is_robbed = field.plant.tree.way_down(shoot)[1..].any(below => flows[below].drunk > 0)
   if is_robbed and flows[shoot].drunk < drops.size * thirst { return :thirsty }
-  if plant.is_overgrazed(flows[shoot]) { return :overgrazed }
+  stage = field.plant.shoots[shoot].stage()
+  if stage == :wilted or plant.is_overgrazed(flows[shoot]) { return :overgrazed }
   if drops.any(drop => drop > 3 * ripe_drop) { return :unmilked }
-  if field.plant.shoots[shoot].stage() == :woody { :stale } else { none }
+  if stage == :woody { :stale } else { none }
 }
 
 // Whether fewer than one in seven of the ants that leave the nest would climb straight here.

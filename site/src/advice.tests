@@ -29,3 +29,9 @@ test "a herd that's being moved is in trouble only if the ants go elsewhere, or 
   field.ladybugs.push(Ladybug { shoot: 1, height: 100 })
   expect trouble(field, 1) == :raided
 }
+
+test "a small herd on a shoot that's still wilted isn't called well" {
+  var field = spring()
+  field.plant.shoots[6].vigor = 0
+  expect trouble(field, 6) == :overgrazed
+}

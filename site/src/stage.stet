@@ -19,7 +19,7 @@ fn paint(canvas: HTMLCanvasElement) {
   loop {
     _ = await Window.next_frame()
     size = Point { x: F64(canvas.client_width), y: F64(canvas.client_height) }
-    if size.x == 0.0 or size.y == 0.0 { continue }
+    if size.x == 0.0 or size.y <= camera.gauges_height { continue }
 
     density = min(window.device_pixel_ratio, 2.0)
     resize(canvas, size * density)

@@ -28,13 +28,12 @@ pub fn Effect.draw(self, pen: Pen, now: F64) {
   escape = Pose { at: @at, angle: lean }
   pen.global_alpha = 1.0 - age * age * age
   match @kind {
-    :stored =>
-      plus_one(pen, @at + Point { x: 26.0.copysign(lean) + 22.0 * lean, y: -20.0 - 34.0 * age })
+    :stored => ripple(pen, @at, age, figures.gold)
     :dripped | :spilled => {
       falling = @at + Point { x: 16.0 * lean, y: 14.0 + 420.0 * age * age }
       if falling.y < 0.0 { figures.drop(pen, falling, 6.0) }
     }
-    :born | :settled => ripple(pen, @at, age)
+    :born | :settled => ripple(pen, @at, age, "#ffffff")
     :eaten => crumbs(pen, @at, age)
     :flew_off => posed(pen, escape.ahead(170.0 * age), 1.0, () => {
       figures.wings(pen, 11.0, now)
@@ -49,17 +48,10 @@ pub fn Effect.draw(self, pen: Pen, now: F64) {
   pen.global_alpha = 1
 }
 
-fn plus_one(pen: Pen, at: Point) {
-  pen.font = "700 16px system-ui, sans-serif"
-  pen.text_align = :center
-  pen.fill_style = figures.gold
-  pen.fill_text("+1", at.x, at.y)
-}
-
-fn ripple(pen: Pen, at: Point, age: F64) {
+fn ripple(pen: Pen, at: Point, age: F64, color: Str) {
   pen.begin_path()
   pen.arc(at.x, at.y, 12.0 + 26.0 * age.sqrt(), 0, tau)
-  outline(pen, 3.1 - 3.0 * age, "#ffffff")
+  outline(pen, 3.1 - 3.0 * age, color)
 }
 
 fn crumbs(pen: Pen, at: Point, age: F64) {

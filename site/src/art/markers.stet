@@ -2,6 +2,7 @@
 import browser
 import math { tau }
 import ../advice { Alert }
+import ../camera { Camera }
 import ../places { Pose }
 import ../rules/game { Game }
 import ../rules/ladybug { full_nerve }
@@ -10,6 +11,9 @@ import ../rules/scent
 import ../rules/tree { ShootId, trunk }
 import ./brush { Pen, line, outline, posed }
 import ./trails
+
+const red = "#cf2a22"
+const widest_label = 108.0
 
 pub fn halo(pen: Pen, game: Game, shoot: ShootId, color: Str) {
   line(pen, places.spine(game, shoot), places.thickness(game, shoot) + 26.0, color)
@@ -30,12 +34,25 @@ pub fn odds(pen: Pen, game: Game, shoot: ShootId, zoom: F64) {
   }
 }
 
-// Names the three worst troubles, each above its herd.
-pub fn alerts(pen: Pen, game: Game, found: [Alert], zoom: F64) {
-  for alert in found[..min(found.size, 3)].reversed() {
-    middle = places.on_stem(game, alert.shoot, places.length(game, alert.shoot) * 0.7).at
-    color = if alert.trouble == :raided { "#cf2a22" } else { "#6b4a2bdd" }
-    label(pen, alert.trouble.label, middle - Point { y: 36.0 + 11.0 / zoom }, color, zoom)
+// Names the three worst troubles, each above its herd. A label that would cover another is left
+// out.
+pub fn alerts(pen: Pen, game: Game, found: [Alert], lens: Camera) {
+  var taken = List<Point>()
+  for alert in found {
+    herd = places.on_stem(game, alert.shoot, places.length(game, alert.shoot) * 0.7).at
+    above = lens.to_pixel(herd - Point { y: 36.0 })
+    pixel = Point {
+      x: above.x.clamp(widest_label / 2.0, lens.size.x - widest_label / 2.0),
+      y: above.y - 11.0,
+    }
+
+    is_covering =
+      taken.any(it => (it.x - pixel.x).abs() < widest_label and (it.y - pixel.y).abs() < 24.0)
+    if is_covering or taken.size == 3 { continue }
+
+    taken.push(pixel)
+    color = if alert.trouble == :raided { red } else { "#6b4a2bdd" }
+    label(pen, alert.trouble.label, lens.to_world(pixel), color, lens.scale)
   }
 }
 
@@ -47,7 +64,7 @@ pub fn raids(pen: Pen, game: Game, time: F64) {
     pen.begin_path()
     pen.arc(at.x, at.y, radius, 0, tau * F64(max(bug.nerve, 0)) / F64(full_nerve))
     outline(pen, 5.5, "#ffffffc0")
-    outline(pen, 3.0, "#cf2a22")
+    outline(pen, 3.0, red)
   }
 }
 

@@ -55,7 +55,7 @@ pub fn draw(pen: Pen, game: Game, frame: Frame) {
 fn annotate(pen: Pen, game: Game, frame: Frame, time: F64) {
   zoom = frame.lens.scale
   markers.raids(pen, game, time)
-  markers.alerts(pen, game, frame.alerts, zoom)
+  markers.alerts(pen, game, frame.alerts, frame.lens)
   if frame.shows_lessons { markers.lessons(pen, game, zoom) }
   match (frame.chosen_herd, frame.focus) {
     (some(from), some(to)) => markers.route(pen, game, from, to, time)

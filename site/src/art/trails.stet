@@ -45,7 +45,7 @@ fn wisps(pen: Pen, game: Game, shoot: ShootId, level: F64, time: F64) {
 pub fn carrying(pen: Pen, game: Game, time: F64) {
   for shoot, there in game.field.scents {
     if there.carrying == 0 { continue }
-    pen.global_alpha = F64(there.carrying) / F64(strongest)
+    pen.global_alpha = (F64(there.carrying) / F64(strongest)).powi(2)
     arrows(pen, game, Way { shoot, heading: there.heading }, time)
   }
 

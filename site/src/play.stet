@@ -19,6 +19,9 @@ pub var season = Game(first_seed())
 pub var phase = Phase.waiting
 pub var is_fast = false
 
+// How many times the season has changed, which tells the canvas when to paint.
+pub var changes = 0
+
 // How far the clock has gone toward the next tick, from 0 to 1.
 pub var between = 0.0
 
@@ -44,6 +47,7 @@ fn any_seed() -> Seed { 1 + Random.below(seed_count) }
 // The plant's number goes in the address, so that it can be shared.
 pub fn begin(seed: Seed) {
   @season = Game(seed)
+  @changes += 1
   @phase = :waiting
   @between = 0.0
   @recent = []
@@ -81,6 +85,8 @@ pub fn lay_trail(from: ShootId, to: ShootId) -> Refusal? {
 }
 
 fn after_move() {
+  @changes += 1
+  @alerts = advice.alerts(@season)
   sound.scent_laid()
   if @phase == :waiting { @phase = :running }
 }
@@ -114,6 +120,7 @@ fn finish() {
 }
 
 fn play_tick() {
+  @changes += 1
   for happening in @season.advance() {
     @recent.push(Effect(@season, happening))
     sound.announce(happening.kind, @season.colony.stored)

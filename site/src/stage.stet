@@ -16,23 +16,32 @@ fn under(event: PointerEvent) -> Target? {
 
 fn paint(canvas: HTMLCanvasElement) {
   pen = canvas.get_context("2d") else return
+  var painted: (scene.Frame, Int, F64)? = none
   loop {
     _ = await Window.next_frame()
     size = Point { x: F64(canvas.client_width), y: F64(canvas.client_height) }
     if size.x == 0.0 or size.y <= camera.gauges_height { continue }
 
-    density = min(window.device_pixel_ratio, 2.0)
+    // While the clock is stopped, most frames would be the same as the last.
+    (frame, density) = (frame_for(size), min(window.device_pixel_ratio, 2.0))
+    if painted == (frame, play.changes, density) { continue }
+    painted = (frame, play.changes, density)
+
     resize(canvas, size * density)
     pen.set_transform(density, 0, 0, density, 0, 0)
-    scene.draw(pen, play.season, scene.Frame {
-      lens: lens_for(size),
-      between: play.between,
-      focus: hand.focus,
-      chosen_herd: hand.chosen_herd,
-      alerts: play.alerts,
-      recent: play.recent,
-      shows_lessons: play.phase == :waiting and hand.chosen_herd is none,
-    })
+    scene.draw(pen, play.season, frame)
+  }
+}
+
+fn frame_for(size: Point) -> scene.Frame {
+  scene.Frame {
+    lens: lens_for(size),
+    between: play.between,
+    focus: hand.focus,
+    chosen_herd: hand.chosen_herd,
+    alerts: play.alerts,
+    recent: play.recent,
+    shows_lessons: play.phase == :waiting and hand.chosen_herd is none,
   }
 }
 

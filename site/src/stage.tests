@@ -1,6 +1,6 @@
 import test_tabs { wait }
 import ./art/nest
-import ./helpers { color, game_at, open_plant }
+import ./helpers { click, color, game_at, open_plant, ring_of }
 import ./places
 import ./rules/point { toward }
 
@@ -56,4 +56,16 @@ test "the nest shows a bead for each stored drop, and every ant is where the rul
     across = [-4.0, -2.0, 0.0, 2.0, 4.0].map(by => color(tab, game, tail.aside(by).at))
     expect across.any(found => found is "#21130f" | "#21120e" | "#20120e")
   }
+}
+
+test "a dab shows on its fork's rings even while the season is paused" {
+  (tab, game) = (open_plant(), game_at(0))
+  tab.click("Start")
+  tab.click("Pause")
+  helpers.point_to(tab, ring_of(5))
+  wait(500ms)
+  click(tab, ring_of(5))
+  wait(500ms)
+  expect color(tab, game, ring_of(5) + toward(3.9, 4.5)) == "#8b3fd9"
+  expect color(tab, game, ring_of(6) + toward(2.4, 4.5)) == "#ffffff"
 }

@@ -67,20 +67,30 @@ fn smell(load: Load, option: (Way, Scent)) -> Strength {
   if there.heading == way.heading { there.carrying } else { 0 }
 }
 
-// No scent matters but that on the three shoots that meet at the fork ahead.
+// Take two plants of the same shape, which smell the same at the fork ahead. With the same luck, an
+// ant goes the same way on both, however else they differ.
 pub proof fn only_local_scent_matters(
   ant: Ant,
+  luck: Luck,
   ground: Plant,
   scents: [Scent],
-  others: [Scent],
-  luck: Luck,
+  other_ground: Plant,
+  other_scents: [Scent],
 ) {
-  require scents.size == shoot_count and others.size == shoot_count
+  require scents.size == shoot_count and other_scents.size == shoot_count
+  require have_same_shape(ground, other_ground)
   require every shoot: ShootId {
-    if meets_ahead(ant, shoot, ground) { scents[shoot] == others[shoot] }
+    if meets_ahead(ant, shoot, ground) { scents[shoot] == other_scents[shoot] }
   }
 
-  claim ant.walked(ground, scents, luck) == ant.walked(ground, others, luck)
+  claim ant.walked(ground, scents, luck) == ant.walked(other_ground, other_scents, luck)
+}
+
+spec fn have_same_shape(one: Plant, other: Plant) -> Bool {
+  one.tree == other.tree and every id, shoot in one.shoots {
+    twin = other.shoots[id]
+    shoot.length() == twin.length() and shoot.has_sprouted() == twin.has_sprouted()
+  }
 }
 
 spec fn meets_ahead(ant: Ant, shoot: ShootId, ground: Plant) -> Bool {

@@ -15,6 +15,10 @@ pub fn work(edit worker: Ant, edit field: Pasture, luck: Luck) -> Kind? {
   claim ant.is_one_stride(old worker, worker, old field.plant)
   claim identical(field.plant, old field.plant)
 
+  // Whatever else an ant attends to, only its walk takes it through a fork.
+  claim worker.shoot == old worker.shoot
+    or worker == (old worker).walked(old field.plant, old field.scents, luck)
+
   // A drop is stored when an ant stands in the nest with it, and at no other time.
   claim (result == :stored) == (old worker).is_delivering()
 
@@ -22,6 +26,11 @@ pub fn work(edit worker: Ant, edit field: Pasture, luck: Luck) -> Kind? {
   claim (result == :milked) == (old worker.load != :drop and worker.load == :drop)
   claim (result == :stored or result == :spilled)
     == (old worker.load == :drop and worker.load != :drop)
+
+  // Milking takes a ripe drop from the herd that the ant is standing in.
+  claim if result == :milked {
+    field.herds[worker.shoot].ripe_count() == (old field.herds)[worker.shoot].ripe_count() - 1
+  }
 
   if worker.is_delivering() {
     worker = Ant { ..worker, load: :nothing, busy: luck % longest_rest }
@@ -100,6 +109,12 @@ fn lift(edit worker: Ant, edit field: Pasture, wanted: Int) -> Kind? {
 
 // Puts an aphid down where its trail ends. An ant that has lost the trail makes do with any tip.
 fn settle(edit worker: Ant, edit field: Pasture) -> Kind? {
+  // Turning back for a seat never takes an ant off its shoot.
+  claim if worker.heading != old worker.heading {
+    length = field.plant.shoots[worker.shoot].length()
+    if worker.heading == :up { worker.height < length } else { worker.height > 0 }
+  }
+
   shoot = worker.shoot
   here = field.scents[shoot]
   will_do = here.sign == :settle or (here.carrying == 0 and field.plant.is_tip(shoot))

@@ -79,6 +79,7 @@ pub fn Colony.work(edit self, edit field: Pasture, edit rng: Rng) -> List<Event>
 // Hatches a worker if the store has grown enough to feed another.
 pub fn Colony.hatch(edit self) {
   claim @stored == old @stored
+  claim @ants == old @ants or @ants == old @ants + [Ant {}]
 
   if @ants.size < min(first_workers + @stored / drops_per_worker, most_workers) {
     @ants.push(Ant {})

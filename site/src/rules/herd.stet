@@ -35,7 +35,11 @@ pub fn seconds_to_ripen(stage: Stage) -> Int? {
 }
 
 // How far up a shoot of this length an aphid sits.
-pub fn seat_height(seat: Int, length: Int) -> Int { length * (40 + 10 * seat) / 100 }
+pub fn seat_height(seat: Int, length: Int) -> Int {
+  claim if 0 <= seat < largest_herd and length >= 0 { 0 <= result <= length }
+
+  length * (40 + 10 * seat) / 100
+}
 
 // Feeds for one tick on the sap that arrives at the shoot.
 pub fn Herd.feed(edit self, arriving: Sap, stage: Stage) -> List<Change> {
@@ -78,6 +82,8 @@ pub fn Herd.remove(edit self) -> Bool {
 
 // Takes an aphid's drop, or returns false if it isn't ripe.
 pub fn Herd.milk(edit self, seat: Int) -> Bool {
+  claim if result { @ripe_count() == old @ripe_count() - 1 } else { identical(self, old self) }
+
   if @drops[seat] < ripe_drop { return false }
   @drops[seat] = 0
   true

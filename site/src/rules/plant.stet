@@ -32,7 +32,7 @@ pub table Stage | title: Str | sweetness: Int {
 }
 
 // A shoot whose age is 0 hasn't sprouted yet.
-pub data Shoot { full_length: Int, age: Int = 0, vigor: Int = full_vigor }
+pub data Shoot { full_length: Size, age: Size = 0, vigor: Int = full_vigor }
 
 pub data Plant { tree: Tree, shoots: List<Shoot> } where shoots.size == shoot_count
 

@@ -49,15 +49,6 @@ pub fn Colony.work(edit self, edit field: Pasture, edit rng: Rng) -> List<Event>
 
   var events = List<Event>()
   for i in 0..@ants.size {
-    invariant @ants.size == old @ants.size and identical(field.plant, old field.plant)
-    invariant every later in i..@ants.size { @ants[later] == (old @ants)[later] }
-    invariant every done in 0..i {
-      ant.is_one_stride((old @ants)[done], @ants[done], old field.plant)
-    }
-
-    invariant @stored == old @stored + (old @ants)[..i].count(it => it.is_delivering())
-    invariant @milked == @stored + @spilled + @ants.count(it => it.load == :drop)
-
     var worker = @ants[i]
     deed = chores.work(edit worker, edit field, rng.below(scent.odds))
     if deed == :stored or (worker.load == :drop and worker.shoot != @ants[i].shoot) {

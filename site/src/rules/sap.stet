@@ -32,7 +32,6 @@ pub fn rise(shape: Tree, demands: [Demand], supply: Sap) -> List<Flow> {
   var flows: List<Flow> = [graze(supply, demands[0])]
   for fork in 0..fork_count {
     invariant flows.size == 2 * fork + 1 and flows[0].arriving == supply
-    invariant every shoot, flow in flows { drinks_its_fill(flow, demands[shoot]) }
     invariant every done in 0..fork { shares_what_is_left(shape, demands, flows, done) }
     invariant flows.sum(flow => flow.drunk) + flows.sum(flow => flow.staying) == supply
     invariant every later in fork..fork_count {

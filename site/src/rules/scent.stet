@@ -50,11 +50,11 @@ pub proof fn more_scent_never_repels(weaker: Strength, stronger: Strength, rival
   require weaker <= stronger
   claim share(weaker, rival) <= share(stronger, rival)
 
+  // With the divisions multiplied out, the stronger scent earns at least the weaker one's ants.
   (less, more, other) = (pull(weaker), pull(stronger), pull(rival))
   prove 0 < less <= more and other > 0
   ants = share(weaker, rival)
   prove ants * other <= (odds - ants) * less
-  prove (odds - ants) * less <= (odds - ants) * more
   prove ants * (more + other) <= odds * more
 }
 

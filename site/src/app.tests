@@ -85,3 +85,10 @@ test "an address with no such plant gets some other" {
   tab = open_tab(each("/", "/?plant=0", "/?plant=1000", "/?plant=fern"))
   expect text_of(tab, "#plant").starts_with("Plant ") and tab.is_visible("Start")
 }
+
+test "pressing things at random breaks nothing" {
+  set_time_limit(120s)
+  tab = open_plant()
+  tab.resize(360, 640)
+  expect tab.run_random_steps(40) succeeds
+}

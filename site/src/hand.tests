@@ -69,7 +69,7 @@ test "a drag that ends in the air costs nothing" {
   expect not is_asking_where(tab) and text_of(tab, "#dabs") == "10 dabs"
 }
 
-test "a finger can drag a herd on a phone" {
+test "a finger can drag a herd on a phone, and a second that brushes the screen is ignored" {
   tab = test_tabs.open_blank_tab()
   tab.add_touch_screen()
   tab.resize(390, 800)
@@ -77,6 +77,10 @@ test "a finger can drag a herd on a phone" {
   (from, to) =
     (helpers.pixel(tab, game_at(0), herd_on(1)), helpers.pixel(tab, game_at(0), tip_of(5)))
   tab.finger_down(css("canvas"), from.x, from.y)
+  stray = helpers.pixel(tab, game_at(0), ring_of(2))
+  tab.finger_down(css("canvas"), stray.x, stray.y, finger: 2)
+  tab.finger_up(finger: 2)
+  expect is_asking_where(tab) and text_of(tab, "#dabs") == "10 dabs"
   tab.finger_move(css("canvas"), to.x, to.y)
   tab.finger_up()
   expect text_of(tab, "#dabs") == "8 dabs"

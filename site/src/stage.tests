@@ -1,6 +1,6 @@
-import test_tabs { wait }
+import test_tabs { BrowserTab, wait }
 import ./art/nest
-import ./helpers { click, color, game_at, open_plant, ring_of }
+import ./helpers { click, color, game_at, herd_on, open_plant, ring_of, tip_of }
 import ./places
 import ./rules/point { toward }
 
@@ -68,4 +68,34 @@ test "a dab shows on its fork's rings even while the season is paused" {
   wait(500ms)
   expect color(tab, game, ring_of(5) + toward(3.9, 4.5)) == "#8b3fd9"
   expect color(tab, game, ring_of(6) + toward(2.4, 4.5)) == "#ffffff"
+}
+
+// Arrowheads are 20 apart, so this looks along that much of a stem.
+fn has_arrows(tab: BrowserTab, shoot: Int) -> Bool {
+  game = game_at(0)
+  spots = List.filled_by(14, step => places.on_stem(game, shoot, 70.0 + 1.5 * F64(step)).at)
+  spots.any(spot => color(tab, game, spot) == "#1273d4")
+}
+
+test "a carrying trail is drawn along its route and nowhere else, before and after it's laid" {
+  tab = open_plant()
+  tab.click("Start")
+  tab.click("Pause")
+  click(tab, herd_on(1))
+  if each(false, true) { click(tab, tip_of(5)) } else { helpers.point_to(tab, tip_of(5)) }
+  wait(500ms)
+  expect [2, 5, 4].map(shoot => has_arrows(tab, shoot)) == [true, true, false]
+}
+
+test "a ladybug's perch is circled before it lands" {
+  (tab, game) = (open_plant(), game_at(870))
+  tab.click("Double speed")
+  tab.click("Start")
+  wait(14.5s)
+  tab.click("Pause")
+  wait(500ms)
+  bug = game.field.ladybugs[0]
+  perch = places.on_stem(game, bug.shoot, F64(bug.height))
+  radii = List.filled_by(9, step => 20.0 + F64(step))
+  expect radii.any(radius => color(tab, game, perch.at + Point { y: radius }) == "#cf2a22")
 }

@@ -46,3 +46,17 @@ test "a whole season ends in a report that adds up, and the best is kept" {
   tab.reload()
   expect text_of(tab, "#plant") == "Plant 1 · your best is {stored}"
 }
+
+test "a poorer season doesn't replace the best" {
+  set_time_limit(5m)
+  tab = open_plant()
+  tab.resize(360, 640)
+  tab.store(:local, "best", "480")
+  tab.click("Double speed")
+  tab.click("Start")
+  wait(121s)
+  expect text_of(tab, "#comparison").ends_with("Your best is 480.")
+  tab.click("Another plant")
+  plant = text_of(tab, "#plant")
+  expect plant.ends_with("your best is 480") and not plant.starts_with("Plant 1 ")
+}

@@ -99,3 +99,17 @@ test "a ladybug's perch is circled before it lands" {
   radii = List.filled_by(9, step => 20.0 + F64(step))
   expect radii.any(radius => color(tab, game, perch.at + Point { y: radius }) == "#cf2a22")
 }
+
+test "only a scented branch has a violet haze" {
+  (tab, game) = (open_plant(), game_at(0))
+  are_hazy = [1, 2].map(shoot => {
+    beside = places.on_stem(game, shoot, 42.0).aside(-12.0 * places.outward(shoot))
+    at = helpers.pixel(tab, game, beside.at)
+    found = tab.color_at(test_tabs.css("canvas"), at.x, at.y)
+
+    // The sky behind these branches is greener than it's blue.
+    found.b > found.g
+  })
+
+  expect are_hazy == [true, false]
+}

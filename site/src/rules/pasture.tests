@@ -25,3 +25,11 @@ test "an unopposed ladybug eats four aphids, or the whole of a smaller herd, and
   expect kinds == List.filled(meals, Kind.eaten) + [Kind.sated]
   expect field.herds[0].size() == aphids - meals and field.ladybugs.is_empty()
 }
+
+test "with no ants to renew them, all the trails are gone in a minute" {
+  var field = Pasture(Plant(layout.plan(1)))
+  for shoot in field.plant.sprouted() { field.scents[shoot].add_milking(scent.strongest) }
+  scent.lay_carrying_trail(edit field.scents, field.plant.tree, 3, 6)
+  for tick in 0..60 * second { _ = field.pass_time(tick) }
+  expect field.scents.all(it => it.milking == 0 and it.carrying == 0 and it.sign == :pass)
+}

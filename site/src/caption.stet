@@ -33,7 +33,7 @@ pub view Caption() {
 
   <p class="caption" role="status">
     if hand.chosen_herd is not none {
-      "Where to? Pick a shoot, and ants that come by will carry three aphids there."
+      "Where to? Pick a shoot, and ants that come by will carry up to three aphids there."
     } else if hand.refusal is some(refusal) {
       <strong>{excuse(refusal)}</strong>
     } else {

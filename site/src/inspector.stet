@@ -53,6 +53,6 @@ view Moves() {
   </p>
   <p>
     <b class="carry">"Carry."</b>
-    " Drag from a herd to another shoot. For two dabs, ants that come by will take three aphids along the trail."
+    " Drag from a herd to another shoot. For two dabs, ants that come by will take up to three aphids along the trail."
   </p>
 }

@@ -91,7 +91,7 @@ pub fn lessons(pen: Pen, game: Game, zoom: F64) {
     pen,
     "…to a fresh tip",
     places.tip(game, 4).at,
-    Point { x: -52.0, y: -56.0 },
+    Point { x: -86.0, y: -10.0 },
     trails.blue,
     zoom,
   )

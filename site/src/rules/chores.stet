@@ -1,9 +1,11 @@
 // What one ant does in a tick. It deals with whatever is under its feelers, or else walks on.
 import ./ant { Ant }
 import ./event { Kind }
+import ./herd
 import ./ladybug { Ladybug }
 import ./pasture { Pasture }
 import ./scent { Luck }
+import ./tree { ShootId }
 
 const reach = 2
 const handling_time = 18
@@ -30,6 +32,11 @@ pub fn work(edit worker: Ant, edit field: Pasture, luck: Luck) -> Kind? {
   // Milking takes a ripe drop from the herd that the ant is standing in.
   claim if result == :milked {
     field.herds[worker.shoot].ripe_count() == (old field.herds)[worker.shoot].ripe_count() - 1
+  }
+
+  // No chore makes a drop swell.
+  claim every shoot: ShootId {
+    herd.has_made_nothing((old field.herds)[shoot], field.herds[shoot])
   }
 
   if worker.is_delivering() {

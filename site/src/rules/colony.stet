@@ -3,8 +3,10 @@ import random { Rng }
 import ./ant { Ant }
 import ./chores
 import ./event { Event }
+import ./herd
 import ./pasture { Pasture }
 import ./scent
+import ./tree { ShootId }
 
 pub const first_workers = 12
 pub const most_workers = 50
@@ -46,6 +48,12 @@ pub fn Colony.work(edit self, edit field: Pasture, edit rng: Rng) -> List<Event>
   // To get there, an ant has to walk every stride of the way.
   claim @ants.size == old @ants.size
   claim every i, worker in @ants { ant.is_one_stride((old @ants)[i], worker, old field.plant) }
+
+  // The ants don't change the plant, and make no honeydew.
+  claim identical(field.plant, old field.plant)
+  claim every shoot: ShootId {
+    herd.has_made_nothing((old field.herds)[shoot], field.herds[shoot])
+  }
 
   var events = List<Event>()
   for i in 0..@ants.size {

@@ -108,6 +108,13 @@ pub fn Game.advance(edit self) -> List<Event> {
     @colony.stored == old @colony.stored + (old @colony.ants).count(it => it.is_delivering())
   }
 
+  // Once the ants have milked and moved them, the herds make drops from their own shares of the
+  // sap.
+  claim (old self).is_over() or every shoot: ShootId {
+    pasture.has_fed_on_its_share((old self).field_after_work(), @field, shoot)
+      or has_the_only_aphid(@field, shoot)
+  }
+
   if @is_over() { return [] }
   var events = @colony.work(edit @field, edit @rng)
   @colony.hatch()
@@ -127,8 +134,26 @@ pub fn Game.advance(edit self) -> List<Event> {
   events
 }
 
+// The field partway through the next tick, when only the ants have moved. It's for claims to call.
+fn Game.field_after_work(self) -> Pasture {
+  var game = self
+  _ = game.colony.work(edit game.field, edit game.rng)
+  game.field
+}
+
+// The aphid that flies to a bare plant brings a drop with it.
+spec fn has_the_only_aphid(field: Pasture, shoot: ShootId) -> Bool {
+  field.herds[shoot].drops == [herd.ripe_drop] and every other: ShootId {
+    other == shoot or field.herds[other].size() == 0 or not field.plant.shoots[other].has_sprouted()
+  }
+}
+
 // Sends a ladybug to one of the herds. If there are none left, a winged aphid founds a new one.
 fn visit(edit field: Pasture, edit rng: Rng) -> Event? {
+  claim every id: ShootId {
+    field.herds[id] == (old field.herds)[id] or has_the_only_aphid(field, id)
+  }
+
   shoots = field.plant.sprouted()
   grazed = shoots.filter(it => field.herds[it].size() > 0)
   if grazed.is_empty() {

@@ -43,6 +43,8 @@ pub fn seat_height(seat: Int, length: Int) -> Int {
 
 // Feeds for one tick on the sap that arrives at the shoot.
 pub fn Herd.feed(edit self, arriving: Sap, stage: Stage) -> List<Change> {
+  claim has_fed_on(old self, self, arriving, stage)
+
   var changes = List<Change>(), is_hungry = false
   for seat in 0..@drops.size {
     honeydew = sap.sip(arriving, seat) * stage.sweetness
@@ -66,6 +68,24 @@ pub fn Herd.feed(edit self, arriving: Sap, stage: Stage) -> List<Change> {
   @hunger = if is_hungry { @hunger + 1 } else { 0 }
   if @hunger >= patience and @remove() { changes.push(:flew_off(@size())) }
   changes
+}
+
+// Each drop has swollen by just its own aphid's sip, or has fallen for being too heavy. A newborn
+// has no drop.
+pub spec fn has_fed_on(before: Herd, after: Herd, arriving: Sap, stage: Stage) -> Bool {
+  every seat, drop in after.drops {
+    if seat < before.drops.size {
+      swollen = before.drops[seat] + sap.sip(arriving, seat) * stage.sweetness
+      drop == if swollen < heaviest_drop { swollen } else { 0 }
+    } else {
+      drop == 0
+    }
+  }
+}
+
+// Each drop is as it was, or has been taken.
+pub spec fn has_made_nothing(before: Herd, after: Herd) -> Bool {
+  every seat, drop in after.drops { drop == 0 or before.drops.get(seat) == drop }
 }
 
 pub fn Herd.add(edit self) {

@@ -13,7 +13,7 @@ pub data Pasture {
   herds: List<Herd>,
   scents: List<Scent>,
   ladybugs: List<Ladybug> = [],
-}
+} where herds.size == shoot_count and scents.size == shoot_count
 
 pub fn Pasture.new(ground: Plant) -> Pasture {
   Pasture {
@@ -23,7 +23,11 @@ pub fn Pasture.new(ground: Plant) -> Pasture {
   }
 }
 
-pub fn Pasture.flows(self) -> List<Flow> { @plant.flows(@herds.map(it => it.size())) }
+pub fn Pasture.flows(self) -> List<Flow> {
+  claim plant.is_drunk_on_the_way_up(result, @plant, @herds.map(it => Int(it.drops.size)))
+
+  @plant.flows(@herds.map(it => it.size()))
+}
 
 // Of a thousand empty ants that climb to this branch's fork, how many take the branch.
 pub fn Pasture.share(self, branch: ShootId) -> Int {
@@ -45,9 +49,14 @@ pub fn Pasture.seat_height(self, shoot: ShootId, seat: Int) -> Int {
 // Lets one tick pass, in which the herds feed, the scents fade, the plant grows and the ladybugs
 // hunt.
 pub fn Pasture.pass_time(edit self, tick: Int) -> List<Event> {
+  claim every shoot: ShootId { has_fed_on_its_share(old self, self, shoot) }
+
   flows = @flows()
   var events = List<Event>()
-  for shoot in @plant.sprouted() {
+  for shoot in 0..shoot_count {
+    invariant every done in 0..shoot { has_fed_on_its_share(old self, self, done) }
+    invariant every later in shoot..shoot_count { @herds[later] == (old @herds)[later] }
+
     @scents[shoot].fade()
     for change in @herds[shoot].feed(flows[shoot].arriving, @plant.shoots[shoot].stage()) {
       (kind, place) = match change {
@@ -64,7 +73,15 @@ pub fn Pasture.pass_time(edit self, tick: Int) -> List<Event> {
   events + @let_ladybugs_hunt()
 }
 
+// A herd's drops are made from the sap that the herds below it have left.
+pub spec fn has_fed_on_its_share(before: Pasture, after: Pasture, shoot: ShootId) -> Bool {
+  (arriving, stage) = (before.flows()[shoot].arriving, before.plant.shoots[shoot].stage())
+  herd.has_fed_on(before.herds[shoot], after.herds[shoot], arriving, stage)
+}
+
 fn Pasture.let_ladybugs_hunt(edit self) -> List<Event> {
+  claim every shoot: ShootId { has_only_lost_aphids((old @herds)[shoot], @herds[shoot]) }
+
   var events = List<Event>(), staying = List<Ladybug>()
   for edit bug in @ladybugs {
     (shoot, height) = (bug.shoot, bug.height)
@@ -83,6 +100,11 @@ fn Pasture.let_ladybugs_hunt(edit self) -> List<Event> {
 
   @ladybugs = staying
   events
+}
+
+spec fn has_only_lost_aphids(before: Herd, after: Herd) -> Bool {
+  after.drops.size <= before.drops.size
+    and every seat, drop in after.drops { drop == before.drops[seat] }
 }
 
 pub fn Pasture.is_raided(self, shoot: ShootId) -> Bool { @ladybugs.any(bug => bug.shoot == shoot) }

@@ -75,13 +75,38 @@ pub fn Plant.sprouted(self) -> List<ShootId> {
 
 // How the sap flows, given the number of aphids on each shoot.
 pub fn Plant.flows(self, aphids: [Int]) -> List<Flow> {
+  claim is_drunk_on_the_way_up(result, self, aphids)
+
   var demands = aphids.map(count => Demand { aphids: u8(count), tips: 0 })
   for shoot in reverse 1..shoot_count {
+    invariant every done in shoot..shoot_count {
+      if @shoots[done].has_sprouted() {
+        demands[done].tips > 0 and demands[@tree.parent(done)].tips > 0
+      }
+    }
+
     if @is_tip(shoot) { demands[shoot].tips = 1 }
     demands[@tree.parent(shoot)].tips += demands[shoot].tips
   }
 
   sap.rise(@tree, demands, Int(demands[trunk].tips) * supply_per_tip)
+}
+
+// Every herd drinks its fill, or all that reaches it. A fork's branches share what's left below
+// them, and so the herds together never drink more than the roots give.
+pub spec fn is_drunk_on_the_way_up(flows: [Flow], ground: Plant, aphids: [Int]) -> Bool {
+  flows.size == shoot_count
+    and aphids.size == shoot_count
+    and every shoot, flow in flows { flow.drunk == min(flow.arriving, aphids[shoot] * sap.thirst) }
+    and every fork: ForkId { passes_on_what_is_left(flows, ground, fork) }
+    and flows.sum(flow => flow.drunk) <= flows[trunk].arriving
+}
+
+spec fn passes_on_what_is_left(flows: [Flow], ground: Plant, fork: ForkId) -> Bool {
+  (left, right) = tree.branches(fork)
+  below = flows[ground.tree.stalks[fork]]
+  taken = below.drunk + flows[left].arriving + flows[right].arriving
+  if ground.is_open(fork) { taken == below.arriving } else { taken <= below.arriving }
 }
 
 // Grows for one tick.

@@ -1,3 +1,6 @@
+import ./helpers { OpenForks, grown_plant }
+import ./layout { Seed }
+
 // Grows the plant with this many aphids on one shoot, and none elsewhere.
 fn graze(edit plant: Plant, shoot: ShootId, aphids: Int, ticks: Int) {
   herds = List.filled_by(shoot_count, it => if it == shoot { aphids } else { 0 })
@@ -36,4 +39,33 @@ test "a wilted tip doesn't fork until it has been rested" {
   expect plant.shoots[stalk].stage() == :wilted and plant.is_tip(stalk)
   graze(edit plant, stalk, 0, 20 * second)
   expect plant.shoots[stalk].stage() == :fresh and not plant.is_tip(stalk)
+}
+
+// A slow, plain model of the sap, which works from each shoot down to the roots.
+fn tips_above(plant: Plant, shoot: ShootId) -> Int {
+  branches = plant.sprouted().filter(it => it != trunk and plant.tree.stalks[(it - 1) / 2] == shoot)
+  if branches.is_empty() { 1 } else { branches.sum(it => tips_above(plant, it)) }
+}
+
+fn sap_reaching(plant: Plant, aphids: [Int], shoot: ShootId) -> Int {
+  if plant.shoots[shoot].age == 0 { return 0 }
+  if shoot == trunk { return 60 * tips_above(plant, trunk) }
+  stalk = plant.tree.stalks[(shoot - 1) / 2]
+  left = max(sap_reaching(plant, aphids, stalk) - 10 * aphids[stalk], 0)
+  (drawn, tips) = (left * tips_above(plant, shoot), tips_above(plant, stalk))
+
+  // What doesn't divide evenly goes to the right.
+  if shoot % 2 == 1 { drawn / tips } else { drawn.ceil_div(tips) }
+}
+
+test "at any size, the roots give 60 a tip, and each fork splits its sap by tips" (
+  seed: Seed,
+  forks: OpenForks,
+  herds: [u8; shoot_count],
+) {
+  plant = grown_plant(seed, forks: forks)
+  aphids = herds.map(it => Int(it % 7))
+  for shoot, flow in plant.flows(aphids) {
+    expect flow.arriving == sap_reaching(plant, aphids, shoot)
+  }
 }

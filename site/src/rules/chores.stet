@@ -39,6 +39,11 @@ pub fn work(edit worker: Ant, edit field: Pasture, luck: Luck) -> Kind? {
     herd.has_made_nothing((old field.herds)[shoot], field.herds[shoot])
   }
 
+  // Nor does one lay or remove any scent.
+  claim every shoot: ShootId {
+    scent.is_topped_up((old field.scents)[shoot], field.scents[shoot], 0)
+  }
+
   if worker.is_delivering() {
     worker = Ant { ..worker, load: :nothing, busy: luck % longest_rest }
     return :stored

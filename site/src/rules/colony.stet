@@ -55,8 +55,19 @@ pub fn Colony.work(edit self, edit field: Pasture, edit rng: Rng) -> List<Event>
     herd.has_made_nothing((old field.herds)[shoot], field.herds[shoot])
   }
 
+  // They lay scent only where they've carried a drop.
+  claim every shoot: ShootId {
+    laid = scent_laid(old @ants, @ants, shoot, @ants.size)
+    scent.is_topped_up((old field.scents)[shoot], field.scents[shoot], laid)
+  }
+
   var events = List<Event>()
   for i in 0..@ants.size {
+    invariant every shoot: ShootId {
+      laid = scent_laid(old @ants, @ants, shoot, i)
+      scent.is_topped_up((old field.scents)[shoot], field.scents[shoot], laid)
+    }
+
     var worker = @ants[i]
     deed = chores.work(edit worker, edit field, rng.below(scent.odds))
     if deed == :stored or (worker.load == :drop and worker.shoot != @ants[i].shoot) {
@@ -73,6 +84,15 @@ pub fn Colony.work(edit self, edit field: Pasture, edit rng: Rng) -> List<Event>
   }
 
   events
+}
+
+// What the first so many ants have laid on a shoot, by carrying a drop off the foot of it.
+pub spec fn scent_laid(before: [Ant], after: [Ant], shoot: ShootId, ants: Int) -> Int {
+  success_scent * range_list(0, ants).count(i => carries_a_drop_off(shoot, before[i], after[i]))
+}
+
+spec fn carries_a_drop_off(shoot: ShootId, before: Ant, after: Ant) -> Bool {
+  before.load == :drop and before.shoot == shoot and (before.is_home() or after.shoot != shoot)
 }
 
 // Hatches a worker if the store has grown enough to feed another.

@@ -1,5 +1,6 @@
 import ./calendar { second }
 import ./event { Kind }
+import ./helpers { grown_plant }
 import ./herd { Herd }
 import ./ladybug { Ladybug }
 import ./layout
@@ -30,6 +31,18 @@ test "a drop counts only once it has been carried to the nest, and its way home 
   while not it.colony.ants[0].is_home() { expect it.run(1) == [] and it.colony.stored == 0 }
   expect it.run(1) == [:stored] and it.colony.stored == 1
   expect it.field.scents[..7].map(there => there.milking) == [1200, 1200, 0, 1200, 0, 0, 0]
+}
+
+test "from any shoot of a full-grown plant, a drop gets home and scents just the way that it came" {
+  start = ShootId(each(0..tree.shoot_count))
+  var it = scene([Ant { shoot: start }])
+  it.field.plant = grown_plant(1)
+  it.field.herds[start] = Herd { drops: [herd.ripe_drop] }
+  expect it.run(20 * second) == [:milked, :stored]
+  way = it.field.plant.tree.way_down(start)
+  for shoot, there in it.field.scents {
+    expect there.milking == if way.has(shoot) { 1200 } else { 0 }
+  }
 }
 
 test "ants that find nothing lay no scent" {

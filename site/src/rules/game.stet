@@ -115,6 +115,20 @@ pub fn Game.advance(edit self) -> List<Event> {
       or has_the_only_aphid(@field, shoot)
   }
 
+  // Each shoot's scent gains what ants with drops lay on it and nothing else, and then fades.
+  claim (old self).is_over() or every shoot: ShootId {
+    laid = colony.scent_laid(old @colony.ants, @colony.ants, shoot, old @colony.ants.size)
+    scent.has_faded((old @field.scents)[shoot], @field.scents[shoot], laid)
+  }
+
+  // So no scent lingers on a shoot where nobody is carrying a drop.
+  claim (old self).is_over() or every shoot, was in old @field.scents {
+    now = @field.scents[shoot]
+    is_renewed = any worker in old @colony.ants { worker.load == :drop and worker.shoot == shoot }
+    (now.milking == 0 or now.milking < was.milking or is_renewed)
+      and (now.carrying == 0 or now.carrying < was.carrying)
+  }
+
   if @is_over() { return [] }
   var events = @colony.work(edit @field, edit @rng)
   @colony.hatch()

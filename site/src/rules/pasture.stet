@@ -50,6 +50,7 @@ pub fn Pasture.seat_height(self, shoot: ShootId, seat: Int) -> Int {
 // hunt.
 pub fn Pasture.pass_time(edit self, tick: Int) -> List<Event> {
   claim every shoot: ShootId { has_fed_on_its_share(old self, self, shoot) }
+  claim every shoot: ShootId { scent.has_faded((old @scents)[shoot], @scents[shoot], 0) }
 
   flows = @flows()
   var events = List<Event>()

@@ -1,4 +1,5 @@
 import ./calendar { second }
+import ./helpers { grown_plant }
 import ./layout
 
 test "a herd low on a stem leaves the one above it short" {
@@ -32,4 +33,13 @@ test "with no ants to renew them, all the trails are gone in a minute" {
   scent.lay_carrying_trail(edit field.scents, field.plant.tree, 3, 6)
   for tick in 0..60 * second { _ = field.pass_time(tick) }
   expect field.scents.all(it => it.milking == 0 and it.carrying == 0 and it.sign == :pass)
+}
+
+test "on a full-grown plant, every shoot's scent halves in nine seconds and is gone in a minute" {
+  var field = Pasture(grown_plant(1))
+  field.scents.fill(Scent { milking: 10_000, carrying: 10_000, sign: :settle })
+  for tick in 0..9 * second { _ = field.pass_time(tick) }
+  expect field.scents.all(it => 4900 < it.milking < 5100 and it.sign == :settle)
+  for tick in 9 * second..60 * second { _ = field.pass_time(tick) }
+  expect field.scents.all(it => it == Scent {})
 }

@@ -62,14 +62,42 @@ pub fn Scent.add_milking(edit self, amount: Strength) {
   @milking = min(@milking + amount, strongest)
 }
 
+// The scent has gained this much milking scent, and its carrying trail runs as it did.
+pub spec fn is_topped_up(before: Scent, after: Scent, laid: Int) -> Bool {
+  after.milking == min(before.milking + laid, strongest)
+    and after.carrying == before.carrying
+    and after.heading == before.heading
+    and asks_no_more(before.sign, after.sign)
+}
+
 pub fn Scent.fade(edit self) {
   claim @milking < old @milking or @milking == 0
   claim @carrying < old @carrying or @carrying == 0
   claim if @carrying == 0 { @sign == :pass }
+  claim has_faded(old self, self, 0)
 
   @milking -= @milking.ceil_div(milking_lifetime)
   @carrying = max(@carrying - carrying_loss, 0)
   if @carrying == 0 { @sign = :pass }
+}
+
+// The scent has been topped up by this much milking scent, and has then faded for one tick.
+pub spec fn has_faded(before: Scent, after: Scent, laid: Int) -> Bool {
+  topped_up = min(before.milking + laid, strongest)
+  after.milking == topped_up - topped_up.ceil_div(milking_lifetime)
+    and after.carrying == max(before.carrying - carrying_loss, 0)
+    and after.heading == before.heading
+    and (if after.carrying == 0 { after.sign == :pass })
+    and (if after.carrying > 0 { asks_no_more(before.sign, after.sign) })
+}
+
+// A sign stays as it was laid, unless it asks for aphids and some have been fetched.
+spec fn asks_no_more(before: Sign, after: Sign) -> Bool {
+  match (before, after) {
+    (:lift(wanted), :lift(still_wanted)) => still_wanted <= wanted
+    (:lift(_), :pass) => true
+    else => after == before
+  }
 }
 
 // The shortest walk from one shoot to another, including both.

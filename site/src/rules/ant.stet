@@ -25,6 +25,13 @@ pub fn Ant.walked(self, ground: Plant, scents: [Scent], luck: Luck) -> Ant {
   claim result.load == @load
   claim is_one_stride(self, result, ground)
 
+  // It keeps going until its shoot ends, and there the scent and its luck decide.
+  claim if is_at_end(self, ground) {
+    Way { shoot: result.shoot, heading: result.heading } == way_on(self, ground, scents, luck)
+  } else {
+    keeps_going(self, result, ground)
+  }
+
   length = ground.shoots[@shoot].length()
   if @heading == :up and @height < length {
     return Ant { ..self, height: min(@height + stride, length) }
@@ -67,6 +74,39 @@ fn smell(load: Load, option: (Way, Scent)) -> Strength {
   if there.heading == way.heading { there.carrying } else { 0 }
 }
 
+spec fn is_at_end(ant: Ant, ground: Plant) -> Bool {
+  if ant.heading == :up { is_at_top(ant, ground) } else { ant.height <= 0 }
+}
+
+spec fn keeps_going(from: Ant, to: Ant, ground: Plant) -> Bool {
+  gained = if from.heading == :up { to.height - from.height } else { from.height - to.height }
+  to == Ant { ..from, height: to.height } and (gained == stride or is_at_end(to, ground))
+}
+
+// The rule for an ant at the end of its shoot. It turns back only at a tip or in the nest.
+spec fn way_on(ant: Ant, ground: Plant, scents: [Scent], luck: Luck) -> Way {
+  if ant.heading == :up {
+    fork = ground.fork_on(ant.shoot) else return Way { shoot: ant.shoot, heading: :down }
+    left = Way { shoot: tree.branches(fork).0, heading: :up }
+    right = Way { shoot: tree.branches(fork).1, heading: :up }
+    return if luck < odds_for(left, right, ant.load, scents) { left } else { right }
+  }
+
+  if ant.shoot == trunk { return Way { shoot: trunk, heading: :up } }
+  down = Way { shoot: ground.tree.parent(ant.shoot), heading: :down }
+  across = Way { shoot: tree.sibling(ant.shoot), heading: :up }
+  if ant.load == :drop or luck < odds_for(down, across, ant.load, scents) { down } else { across }
+}
+
+spec fn odds_for(way: Way, rival: Way, load: Load, scents: [Scent]) -> Int {
+  (one, other) = (scents[way.shoot], scents[rival.shoot])
+  if load != :aphid { return scent.share(one.milking, other.milking) }
+  scent.share(
+    if one.heading == way.heading { one.carrying } else { 0 },
+    if other.heading == rival.heading { other.carrying } else { 0 },
+  )
+}
+
 // Take two plants of the same shape, which smell the same at the fork ahead. With the same luck, an
 // ant goes the same way on both, however else they differ.
 pub proof fn only_local_scent_matters(
@@ -86,14 +126,14 @@ pub proof fn only_local_scent_matters(
   claim ant.walked(ground, scents, luck) == ant.walked(other_ground, other_scents, luck)
 }
 
-spec fn have_same_shape(one: Plant, other: Plant) -> Bool {
+pub spec fn have_same_shape(one: Plant, other: Plant) -> Bool {
   one.tree == other.tree and every id, shoot in one.shoots {
     twin = other.shoots[id]
     shoot.length() == twin.length() and shoot.has_sprouted() == twin.has_sprouted()
   }
 }
 
-spec fn meets_ahead(ant: Ant, shoot: ShootId, ground: Plant) -> Bool {
+pub spec fn meets_ahead(ant: Ant, shoot: ShootId, ground: Plant) -> Bool {
   if ant.heading == :up {
     return shoot == ant.shoot or grows_from(shoot, ant.shoot, ground)
   }

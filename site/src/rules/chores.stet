@@ -4,7 +4,8 @@ import ./event { Kind }
 import ./herd
 import ./ladybug { Ladybug }
 import ./pasture { Pasture }
-import ./scent { Luck }
+import ./plant { Plant }
+import ./scent { Luck, Scent }
 import ./tree { ShootId }
 
 const reach = 2
@@ -21,6 +22,16 @@ pub fn work(edit worker: Ant, edit field: Pasture, luck: Luck) -> Kind? {
   claim worker.shoot == old worker.shoot
     or worker == (old worker).walked(old field.plant, old field.scents, luck)
 
+  // And it does walk on, unless there's something to do where it stands.
+  claim walks_or_works(
+    old worker,
+    worker,
+    old field.plant,
+    old field.scents,
+    old field.ladybugs,
+    luck,
+  )
+
   // A drop is stored when an ant stands in the nest with it, and at no other time.
   claim (result == :stored) == (old worker).is_delivering()
 
@@ -33,6 +44,9 @@ pub fn work(edit worker: Ant, edit field: Pasture, luck: Luck) -> Kind? {
   claim if result == :milked {
     field.herds[worker.shoot].ripe_count() == (old field.herds)[worker.shoot].ripe_count() - 1
   }
+
+  // An empty ant picks up whatever is there for it.
+  claim if old worker.load == :nothing { worker.load == within_reach(old worker, old field) }
 
   // No chore makes a drop swell.
   claim every shoot: ShootId {
@@ -80,8 +94,89 @@ pub fn work(edit worker: Ant, edit field: Pasture, luck: Luck) -> Kind? {
   deed
 }
 
+// All that can become of an ant in one tick.
+pub spec fn walks_or_works(
+  before: Ant,
+  after: Ant,
+  ground: Plant,
+  scents: [Scent],
+  ladybugs: [Ladybug],
+  luck: Luck,
+) -> Bool {
+  if before.is_delivering() {
+    return after == Ant { ..before, load: :nothing, busy: luck % longest_rest }
+  }
+
+  if before.busy > 0 { return after == Ant { ..before, busy: before.busy - 1 } }
+  if any bug in ladybugs { bug.is_bitten_by(before) } {
+    return after == Ant { ..before, load: :nothing, busy: biting_time }
+  }
+
+  (here, handling) = (scents[before.shoot], Ant { ..before, load: after.load, busy: handling_time })
+  match (before.load, after.load) {
+    (:nothing, :drop) => after == Ant { ..handling, heading: :down }
+    (:nothing, :aphid) => after == Ant { ..handling, heading: here.heading }
+    (:aphid, :nothing) => after == handling
+    // Where it may put its aphid down, a carrier can turn toward the free seat.
+    (:aphid, :aphid) if after != before.walked(ground, scents, luck) => after.shoot == before.shoot
+      and (here.sign == :settle or (here.carrying == 0 and ground.is_tip(before.shoot)))
+    else => after == before.walked(ground, scents, luck)
+  }
+}
+
+// Take two fields of the same shape, which are alike on an ant's own shoot and smell the same at
+// the fork ahead. With the same luck it does the same in both, whatever is on their other shoots.
+pub proof fn nothing_far_off_matters(worker: Ant, luck: Luck, one: Pasture, other: Pasture) {
+  require ant.have_same_shape(one.plant, other.plant)
+  require one.herds[worker.shoot] == other.herds[worker.shoot]
+  require every bug in one.ladybugs {
+    if bug.is_on(worker.shoot) { other.ladybugs.has(bug) }
+  }
+
+  require every bug in other.ladybugs {
+    if bug.is_on(worker.shoot) { one.ladybugs.has(bug) }
+  }
+
+  require every shoot: ShootId {
+    is_near = shoot == worker.shoot or ant.meets_ahead(worker, shoot, one.plant)
+    if is_near { one.scents[shoot] == other.scents[shoot] }
+  }
+
+  claim after_work(worker, one, luck) == after_work(worker, other, luck)
+
+  ant.only_local_scent_matters(worker, luck, one.plant, one.scents, other.plant, other.scents)
+  prove one.plant.shoots[worker.shoot].length() == other.plant.shoots[worker.shoot].length()
+  prove is_at_a_ripe_drop(worker, one) == is_at_a_ripe_drop(worker, other)
+  prove one.plant.is_tip(worker.shoot) == other.plant.is_tip(worker.shoot)
+  prove one.ladybugs.any(bug => bug.is_on(worker.shoot))
+    == other.ladybugs.any(bug => bug.is_on(worker.shoot))
+  prove one.ladybugs.any(bug => bug.is_bitten_by(worker))
+    == other.ladybugs.any(bug => bug.is_bitten_by(worker))
+  prove within_reach(worker, one) == within_reach(worker, other)
+  prove if worker.load == :drop {
+    after_work(worker, one, luck) == after_work(worker, other, luck)
+  }
+
+  prove if worker.load == :aphid {
+    after_work(worker, one, luck) == after_work(worker, other, luck)
+  }
+
+  prove if worker.load == :nothing {
+    after_work(worker, one, luck) == after_work(worker, other, luck)
+  }
+}
+
+// A claim can't call `work` itself, since that edits its arguments.
+fn after_work(take worker: Ant, take field: Pasture, luck: Luck) -> Ant {
+  _ = work(edit worker, edit field, luck)
+  worker
+}
+
 // Returns false if there's no ladybug within reach.
 fn bite(worker: Ant, edit ladybugs: [Ladybug]) -> Bool {
+  claim result == any bug in old ladybugs { bug.is_bitten_by(worker) }
+  claim result or identical(ladybugs, old ladybugs)
+
   for edit bug in ladybugs {
     if bug.is_bitten_by(worker) {
       bug.nerve -= 1
@@ -96,7 +191,26 @@ fn is_at_seat(worker: Ant, field: Pasture, seat: Int) -> Bool {
   (worker.height - field.seat_height(worker.shoot, seat)).abs() <= reach
 }
 
+spec fn within_reach(worker: Ant, field: Pasture) -> ant.Load {
+  if worker.busy > 0 or any bug in field.ladybugs { bug.is_on(worker.shoot) } { return :nothing }
+  if field.scents[worker.shoot].sign is :lift(_) {
+    aphids = field.herds[worker.shoot].size()
+    return if aphids > 0 and is_at_seat(worker, field, aphids - 1) { :aphid } else { :nothing }
+  }
+
+  if is_at_a_ripe_drop(worker, field) { :drop } else { :nothing }
+}
+
+spec fn is_at_a_ripe_drop(worker: Ant, field: Pasture) -> Bool {
+  length = field.plant.shoots[worker.shoot].length()
+  any seat, drop in field.herds[worker.shoot].drops {
+    drop >= herd.ripe_drop and -reach <= worker.height - herd.seat_height(seat, length) <= reach
+  }
+}
+
 fn milk(edit worker: Ant, edit field: Pasture) -> Kind? {
+  claim (result == :milked) == is_at_a_ripe_drop(old worker, old field)
+
   for seat in 0..field.herds[worker.shoot].size() {
     if is_at_seat(worker, field, seat) and field.herds[worker.shoot].milk(seat) {
       worker = Ant { ..worker, load: :drop, heading: :down }

@@ -45,6 +45,16 @@ test "from any shoot of a full-grown plant, a drop gets home and scents just the
   }
 }
 
+test "an ant climbs any bare shoot to its end, though there's no herd beyond it" {
+  (shoot, load) = (ShootId(each(0..tree.shoot_count)), each(ant.Load.nothing, ant.Load.aphid))
+  var it = scene([Ant { shoot, load }])
+  it.field.plant = grown_plant(1)
+  it.field.scents[shoot].carrying = 100
+  height = it.field.plant.shoots[shoot].length()
+  expect it.run(height.ceil_div(4)) == []
+  expect it.colony.ants == [Ant { shoot, height, load }]
+}
+
 test "ants that find nothing lay no scent" {
   var it = scene(Colony().ants)
   expect it.run(30 * second) == []

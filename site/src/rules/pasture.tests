@@ -1,3 +1,4 @@
+import ./ant { Ant }
 import ./calendar { second }
 import ./helpers { grown_plant }
 import ./layout
@@ -42,4 +43,15 @@ test "on a full-grown plant, every shoot's scent halves in nine seconds and is g
   expect field.scents.all(it => 4900 < it.milking < 5100 and it.sign == :settle)
   for tick in 9 * second..60 * second { _ = field.pass_time(tick) }
   expect field.scents.all(it => it == Scent {})
+}
+
+test "the share that a branch's ring shows is the share of climbing ants that take it" {
+  var field = Pasture(grown_plant(1))
+  for shoot in 0..shoot_count { field.scents[shoot].milking = shoot * 3700 % 10_000 }
+  for branch in 1..shoot_count {
+    stalk = field.plant.tree.parent(branch)
+    climber = Ant { shoot: stalk, height: field.plant.shoots[stalk].length() }
+    ants = List.filled_by(1000, luck => climber.walked(field.plant, field.scents, luck))
+    expect ants.count(it => it.shoot == branch) == field.share(branch)
+  }
 }

@@ -58,6 +58,9 @@ pub fn Plant.new(plan: Layout) -> Plant {
 // The fork at the top of this shoot, or none while it's still a tip.
 pub fn Plant.fork_on(self, shoot: ShootId) -> ForkId? {
   claim if result is some(found) { @tree.stalks[found] == shoot }
+  claim every it: ForkId {
+    (result == it) == (@tree.stalks[it] == shoot and @shoots[tree.branches(it).0].age > 0)
+  }
 
   fork = try @tree.stalks.find(shoot)
   if @is_open(fork) { fork } else { none }

@@ -4,7 +4,6 @@ import ./event { Kind }
 import ./herd
 import ./ladybug { Ladybug }
 import ./pasture { Pasture }
-import ./plant { Plant }
 import ./scent { Luck, Scent }
 import ./tree { ShootId }
 
@@ -17,20 +16,14 @@ const biting_time = 14
 pub fn work(edit worker: Ant, edit field: Pasture, luck: Luck) -> Kind? {
   claim ant.is_one_stride(old worker, worker, old field.plant)
   claim identical(field.plant, old field.plant)
+  claim have_stayed_put(old field.ladybugs, field.ladybugs)
 
   // Whatever else an ant attends to, only its walk takes it through a fork.
   claim worker.shoot == old worker.shoot
     or worker == (old worker).walked(old field.plant, old field.scents, luck)
 
   // And it does walk on, unless there's something to do where it stands.
-  claim walks_or_works(
-    old worker,
-    worker,
-    old field.plant,
-    old field.scents,
-    old field.ladybugs,
-    luck,
-  )
+  claim walks_or_works(old worker, worker, old field, old field.scents, luck)
 
   // A drop is stored when an ant stands in the nest with it, and at no other time.
   claim (result == :stored) == (old worker).is_delivering()
@@ -94,13 +87,12 @@ pub fn work(edit worker: Ant, edit field: Pasture, luck: Luck) -> Kind? {
   deed
 }
 
-// All that can become of an ant in one tick.
+// All that can become of an ant in one tick, if the field has these scents when its turn comes.
 pub spec fn walks_or_works(
   before: Ant,
   after: Ant,
-  ground: Plant,
+  field: Pasture,
   scents: [Scent],
-  ladybugs: [Ladybug],
   luck: Luck,
 ) -> Bool {
   if before.is_delivering() {
@@ -108,11 +100,12 @@ pub spec fn walks_or_works(
   }
 
   if before.busy > 0 { return after == Ant { ..before, busy: before.busy - 1 } }
-  if any bug in ladybugs { bug.is_bitten_by(before) } {
+  if any bug in field.ladybugs { bug.is_bitten_by(before) } {
     return after == Ant { ..before, load: :nothing, busy: biting_time }
   }
 
-  (here, handling) = (scents[before.shoot], Ant { ..before, load: after.load, busy: handling_time })
+  (ground, here) = (field.plant, scents[before.shoot])
+  handling = Ant { ..before, load: after.load, busy: handling_time }
   match (before.load, after.load) {
     (:nothing, :drop) => after == Ant { ..handling, heading: :down }
     (:nothing, :aphid) => after == Ant { ..handling, heading: here.heading }
@@ -122,6 +115,12 @@ pub spec fn walks_or_works(
       and (here.sign == :settle or (here.carrying == 0 and ground.is_tip(before.shoot)))
     else => after == before.walked(ground, scents, luck)
   }
+}
+
+// A bite costs a ladybug only its nerve.
+pub spec fn have_stayed_put(before: [Ladybug], after: [Ladybug]) -> Bool {
+  after.size == before.size
+    and every i, bug in after { bug == Ladybug { ..before[i], nerve: bug.nerve } }
 }
 
 // Take two fields of the same shape, which are alike on an ant's own shoot and smell the same at
@@ -176,6 +175,7 @@ fn after_work(take worker: Ant, take field: Pasture, luck: Luck) -> Ant {
 fn bite(worker: Ant, edit ladybugs: [Ladybug]) -> Bool {
   claim result == any bug in old ladybugs { bug.is_bitten_by(worker) }
   claim result or identical(ladybugs, old ladybugs)
+  claim have_stayed_put(old ladybugs, ladybugs)
 
   for edit bug in ladybugs {
     if bug.is_bitten_by(worker) {

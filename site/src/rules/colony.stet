@@ -5,7 +5,7 @@ import ./chores
 import ./event { Event }
 import ./herd
 import ./pasture { Pasture }
-import ./scent
+import ./scent { Luck, Scent }
 import ./tree { ShootId }
 
 pub const first_workers = 12
@@ -61,6 +61,11 @@ pub fn Colony.work(edit self, edit field: Pasture, edit rng: Rng) -> List<Event>
     scent.is_topped_up((old field.scents)[shoot], field.scents[shoot], laid)
   }
 
+  // Each one goes by the scent and by its own draw from the generator.
+  claim every i in 0..@ants.size { took_its_turn(old @ants, @ants[..i + 1], old field, old rng) }
+  claim identical(rng, lucks_to_come(old rng, @ants.size).1)
+
+  lucks = draw_lucks(edit rng, @ants.size)
   var events = List<Event>()
   for i in 0..@ants.size {
     invariant every shoot: ShootId {
@@ -68,13 +73,26 @@ pub fn Colony.work(edit self, edit field: Pasture, edit rng: Rng) -> List<Event>
       scent.is_topped_up((old field.scents)[shoot], field.scents[shoot], laid)
     }
 
+    invariant every done in 0..i {
+      took_its_turn(old @ants, @ants[..done + 1], old field, old rng)
+    }
+
+    invariant chores.have_stayed_put(old field.ladybugs, field.ladybugs)
+
+    spec found = field
+    spec waiting = @ants
     var worker = @ants[i]
-    deed = chores.work(edit worker, edit field, rng.below(scent.odds))
+    deed = chores.work(edit worker, edit field, lucks[i])
     if deed == :stored or (worker.load == :drop and worker.shoot != @ants[i].shoot) {
       field.scents[@ants[i].shoot].add_milking(success_scent)
     }
 
     @ants[i] = worker
+    prove every done in 0..i { @ants[..done + 1] == waiting[..done + 1] }
+    prove is_marked_by((old @ants)[..i], @ants[..i + 1], old field.scents, found.scents)
+    prove chores.walks_or_works((old @ants)[i], worker, old field, found.scents, lucks[i])
+    prove took_its_turn(old @ants, @ants[..i + 1], old field, old rng)
+
     if deed == :milked { @milked += 1 }
     if deed == :stored { @stored += 1 }
     if deed == :spilled { @spilled += 1 }
@@ -84,6 +102,38 @@ pub fn Colony.work(edit self, edit field: Pasture, edit rng: Rng) -> List<Event>
   }
 
   events
+}
+
+// This isn't shown the field or the ants, so luck can't depend on them.
+fn draw_lucks(edit rng: Rng, ants: Size) -> List<Luck> {
+  List.filled_by(ants, _ => rng.below(scent.odds))
+}
+
+// The same draws, and the generator after them. It's for claims to call, so it works on a copy.
+pub fn lucks_to_come(rng: Rng, ants: Size) -> (List<Luck>, Rng) {
+  var twin = rng
+  lucks = draw_lucks(edit twin, ants)
+  (lucks, twin)
+}
+
+// The last of the ants that have moved went by its own luck, and by the scent as those before it
+// had just left it.
+pub spec fn took_its_turn(before: [Ant], moved: [Ant], field: Pasture, rng: Rng) -> Bool {
+  opaque
+
+  turn = moved.size - 1
+  luck = lucks_to_come(rng, before.size).0[turn]
+  any scents: [Scent] {
+    is_marked_by(before[..turn], moved, field.scents, scents)
+      and chores.walks_or_works(before[turn], moved[turn], field, scents, luck)
+  }
+}
+
+// The scent has gained what these ants laid as they moved, and nothing else.
+spec fn is_marked_by(before: [Ant], after: [Ant], was: [Scent], now: [Scent]) -> Bool {
+  now.size == tree.shoot_count and every shoot: ShootId {
+    scent.is_topped_up(was[shoot], now[shoot], scent_laid(before, after, shoot, before.size))
+  }
 }
 
 // What the first so many ants have laid on a shoot, by carrying a drop off the foot of it.

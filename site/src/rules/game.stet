@@ -108,6 +108,16 @@ pub fn Game.advance(edit self) -> List<Event> {
     @colony.stored == old @colony.stored + (old @colony.ants).count(it => it.is_delivering())
   }
 
+  // Each ant walks by the scent and its seeded luck, unless it has a chore where it stands.
+  claim (old self).is_over() or every turn in 0..old @colony.ants.size {
+    colony.took_its_turn(old @colony.ants, @colony.ants[..turn + 1], old @field, old @rng)
+  }
+
+  // Nothing else disturbs the luck to come, except when a visitor picks its shoot.
+  claim if not (old self).is_over() and old @tick < old @next_raid {
+    identical(@rng, colony.lucks_to_come(old @rng, old @colony.ants.size).1)
+  }
+
   // Once the ants have milked and moved them, the herds make drops from their own shares of the
   // sap.
   claim (old self).is_over() or every shoot: ShootId {

@@ -1,3 +1,5 @@
+import ./scent { Scent }
+
 fn Game.wait(edit self, ticks: Int) {
   for _ in 0..ticks { _ = @advance() }
 }
@@ -24,19 +26,34 @@ fn Game.move_a_herd(edit self) {
   @steer_to(from)
 }
 
-// Plays a season as a steady player would, who looks up every four seconds.
+// The moves of a steady player, who looks up every four seconds.
+fn Game.tend(edit self, dabs: Bool, carries: Bool) {
+  if @tick % (4 * second) != 0 { return }
+  if carries and @tick % (8 * second) == 0 { @move_a_herd() }
+  neediest = @field.plant.sprouted()
+    .max_by(it => @field.herds[it].ripe_count() + if @field.is_raided(it) { 9 } else { 0 })
+  if dabs and neediest is some(goal) { @steer_to(goal) }
+}
+
 fn play(seed: Seed, dabs: Bool, carries: Bool) -> Game {
   var game = Game(seed)
   while not game.is_over() {
-    if carries and game.tick % (8 * second) == 0 { game.move_a_herd() }
-    neediest = game.field.plant.sprouted().max_by(
-      it => game.field.herds[it].ripe_count() + if game.field.is_raided(it) { 9 } else { 0 }
-    )
-    if dabs and neediest is some(goal) { game.steer_to(goal) }
-    game.wait(4 * second)
+    game.tend(dabs, carries)
+    game.wait(1)
   }
 
   game
+}
+
+// Shows each tick of a tended season to the watcher, as the game before it and the game after.
+fn watch(seed: Seed, watcher: fn(Game, Game)) {
+  var game = Game(seed)
+  while not game.is_over() {
+    game.tend(true, true)
+    before = game
+    game.wait(1)
+    watcher(before, game)
+  }
 }
 
 test "the same seed and the same moves give the same season" {
@@ -112,4 +129,52 @@ test "whatever the player does, every aphid and drop is accounted for" (
   }
 
   expect game.is_over()
+}
+
+test "all season, luck is the seed's own stream: a draw for each ant, and one for each ladybug" {
+  seed = each(1, 42, 999)
+  var stream = random.stream(seed, 1)
+  watch(seed, (before, after) => {
+    ants = before.colony.ants.size
+    expect colony.lucks_to_come(before.rng, ants).0 == List.filled_by(ants, _ => stream.below(1000))
+    if after.count(:sighted) > before.count(:sighted) { _ = stream.next() }
+  })
+}
+
+// Changes all that no ant can sense: what lives on the shoots that have no ant, the scent away from
+// their forks, the plant's health and the player's gland.
+fn Game.scramble_the_distance(edit self, edit dice: Rng) {
+  shape = @field.plant.tree
+  walked = @colony.ants.map(it => it.shoot)
+  var smelled = copy walked
+  for fork, stalk in shape.stalks {
+    meeting = [stalk, tree.branches(fork).0, tree.branches(fork).1]
+    if meeting.any(it => walked.has(it)) { smelled.extend(meeting) }
+  }
+
+  @gland = dice.below(full_gland)
+  @field.ladybugs.retain(bug => bug.has_landed() and walked.has(bug.shoot))
+  for shoot in @field.plant.sprouted() {
+    @field.plant.shoots[shoot].vigor = dice.below(plant.full_vigor)
+    if dice.chance(0.1) { @field.ladybugs.push(Ladybug { shoot, height: 0 }) }
+    if walked.has(shoot) { continue }
+    @field.herds[shoot] = Herd(dice.below(2) * dice.below(7))
+    if dice.chance(0.2) {
+      @field.ladybugs.push(Ladybug { shoot, height: 0, lands_in: 0 })
+    }
+
+    if smelled.has(shoot) { continue }
+    @field.scents[shoot] = Scent { milking: dice.below(10_000), carrying: dice.below(10_000) }
+  }
+}
+
+test "all season, the ants do the same whatever is out of their reach" {
+  seed = each(1, 42, 999)
+  var dice = random.new(seed)
+  watch(seed, (before, after) => {
+    var other = copy before
+    other.scramble_the_distance(edit dice)
+    other.wait(1)
+    expect other.colony == after.colony
+  })
 }

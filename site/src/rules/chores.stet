@@ -38,6 +38,9 @@ pub fn work(edit worker: Ant, edit field: Pasture, luck: Luck) -> Kind? {
     field.herds[worker.shoot].ripe_count() == (old field.herds)[worker.shoot].ripe_count() - 1
   }
 
+  // That drop is then gone from the field.
+  claim field.ripe_drops() + Int(result == :milked) <= (old field).ripe_drops()
+
   // An empty ant picks up whatever is there for it.
   claim if old worker.load == :nothing { worker.load == within_reach(old worker, old field) }
 

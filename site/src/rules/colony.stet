@@ -26,7 +26,7 @@ pub type Colony {
 
 // Half of the first workers are already climbing the trunk, and the rest follow one at a time.
 pub fn Colony.new() -> Colony {
-  claim result.stored == 0
+  claim result.stored == 0 and result.drops_on_the_way() == 0
 
   ants = List.filled_by(first_workers, place => if place % 2 == 0 {
     Ant { height: 24 + place * 13 }
@@ -48,6 +48,9 @@ pub fn Colony.work(edit self, edit field: Pasture, edit rng: Rng) -> List<Event>
   // To get there, an ant has to walk every stride of the way.
   claim @ants.size == old @ants.size
   claim every i, worker in @ants { ant.is_one_stride((old @ants)[i], worker, old field.plant) }
+
+  // No drop is milked twice.
+  claim @milked + field.ripe_drops() <= old @milked + (old field).ripe_drops()
 
   // The ants don't change the plant, and make no honeydew.
   claim identical(field.plant, old field.plant)

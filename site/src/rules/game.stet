@@ -1,5 +1,6 @@
 // One season on one plant. The player's only moves are to lay one scent or the other.
 import random { Rng }
+import ./ant { Ant }
 import ./calendar { Month, season, second }
 import ./colony { Colony }
 import ./event { Event, Kind }
@@ -34,7 +35,7 @@ pub type Game {
 }
 
 pub fn Game.new(seed: Seed) -> Game {
-  claim result.colony.stored == 0
+  claim result.colony.stored == 0 and result.colony.drops_on_the_way() == 0
 
   plan = layout.plan(seed)
   var field = Pasture(Plant(plan))
@@ -105,8 +106,22 @@ pub fn Game.advance(edit self) -> List<Event> {
   claim if (old self).is_over() {
     identical(self, old self)
   } else {
-    @colony.stored == old @colony.stored + (old @colony.ants).count(it => it.is_delivering())
+    @colony.stored == old @colony.stored + (old @colony.ants).count(is_in_the_nest_with_a_drop)
   }
+
+  // No ant is lost or takes a shortcut, and a new one starts empty in the nest.
+  claim @colony.ants.size >= old @colony.ants.size
+  claim every i, worker in @colony.ants {
+    match (old @colony.ants).get(i) {
+      some(was) => ant.is_one_stride(was, worker, old @field.plant)
+      none => worker == Ant {}
+    }
+  }
+
+  // Each drop that an ant picks up is a ripe one that the herds no longer have.
+  claim (old self).is_over()
+    or @colony.milked - old @colony.milked
+      <= (old @field).ripe_drops() - (old self).field_after_work().ripe_drops()
 
   // Each ant walks by the scent and its seeded luck, unless it has a chore where it stands.
   claim (old self).is_over() or every turn in 0..old @colony.ants.size {
@@ -156,6 +171,11 @@ pub fn Game.advance(edit self) -> List<Event> {
   @gland = min(@gland + 1, full_gland)
   @tick += 1
   events
+}
+
+// This doesn't call `is_delivering`, so that a slip there can't change the claim too.
+spec fn is_in_the_nest_with_a_drop(worker: Ant) -> Bool {
+  worker.load == :drop and worker.shoot == tree.trunk and worker.height <= 0
 }
 
 // The field partway through the next tick, when only the ants have moved. It's for claims to call.

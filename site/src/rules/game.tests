@@ -178,3 +178,19 @@ test "all season, the ants do the same whatever is out of their reach" {
     expect other.colony == after.colony
   })
 }
+
+test "all season, a drop is picked up beside its aphid, and is home or spilled within 12 seconds" {
+  var ticks_carried = List.filled(colony.most_workers, 0)
+  watch(each(1, 42, 999), (before, after) => {
+    for i, was in before.colony.ants {
+      ticks_carried[i] = if after.colony.ants[i].load == :drop { ticks_carried[i] + 1 } else { 0 }
+      expect ticks_carried[i] <= 12 * second
+      if ticks_carried[i] != 1 { continue }
+
+      drops = before.field.herds[was.shoot].drops
+      ripe_seats =
+        List.filled_by(drops.size, seat => seat).filter(it => drops[it] >= herd.ripe_drop)
+      expect ripe_seats.any(it => (before.field.seat_height(was.shoot, it) - was.height).abs() <= 2)
+    }
+  })
+}

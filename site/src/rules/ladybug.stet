@@ -24,7 +24,13 @@ pub data Ladybug {
 }
 
 pub fn Ladybug.has_landed(self) -> Bool { @lands_in == 0 }
-pub fn Ladybug.is_on(self, shoot: ShootId) -> Bool { @has_landed() and @shoot == shoot }
+
+pub fn Ladybug.is_on(self, shoot: ShootId) -> Bool {
+  // What an ant may know of ladybugs is stated in terms of this, so it mustn't reach any further.
+  claim if result { @shoot == shoot and @lands_in == 0 }
+
+  @has_landed() and @shoot == shoot
+}
 
 // Every ant that comes near joins the fight, unless it's carrying an aphid.
 pub fn Ladybug.is_bitten_by(self, worker: Ant) -> Bool {

@@ -29,6 +29,8 @@ pub fn Pasture.flows(self) -> List<Flow> {
   @plant.flows(@herds.map(it => it.size()))
 }
 
+pub spec fn Pasture.ripe_drops(self) -> Int { @herds.sum(it => it.ripe_count()) }
+
 // Of a thousand empty ants that climb to this branch's fork, how many take the branch.
 pub fn Pasture.share(self, branch: ShootId) -> Int {
   (left, right) = tree.branches(tree.fork_under(branch))

@@ -1,12 +1,18 @@
 import widgets/dialog
 import widgets/tooltips
 import ./caption { Caption }
+import ./hand
 import ./harvest { Harvest }
 import ./inspector { Inspector }
 import ./keys
 import ./panels
 import ./play
+import ./rules/game
 import ./stage { Stage }
+
+// Only the player's pointer and keys make a move. No task or other handler lays scent for them.
+claim never uses game.Game.dab except [hand.press, hand.move, keys.press]
+claim never uses game.Game.lay_trail except [hand.press, hand.release, keys.press]
 
 view Page() {
   <main class="light" on.keydown={keys.press(event)}>

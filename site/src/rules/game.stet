@@ -9,7 +9,7 @@ import ./ladybug { Ladybug }
 import ./layout { Seed, Stem }
 import ./pasture { Pasture }
 import ./plant { Plant }
-import ./scent
+import ./scent { Scent }
 import ./tree { ShootId }
 
 // The gland that the player's scent comes from refills by one at each tick.
@@ -69,6 +69,12 @@ pub fn Game.count(self, kind: Kind) -> Int { Month.all.sum(month => @count_in(mo
 pub fn Game.dab(edit self, shoot: ShootId) {
   claim differs_only_in_scent(old self, self)
   claim if fails { identical(self, old self) }
+  claim succeeds == (can_spend(old self, dab_cost) and @field.plant.shoots[shoot].has_sprouted())
+  claim if succeeds { @gland == old @gland - dab_cost }
+  claim fails or every id, was in old @field.scents {
+    laid = if id == shoot { dab_strength } else { 0 }
+    @field.scents[id] == Scent { ..was, milking: min(was.milking + laid, scent.strongest) }
+  }
 
   if not @field.plant.shoots[shoot].has_sprouted() { fail Refusal.no_such_shoot }
   @spend(dab_cost)
@@ -79,6 +85,9 @@ pub fn Game.dab(edit self, shoot: ShootId) {
 pub fn Game.lay_trail(edit self, from: ShootId, to: ShootId) {
   claim differs_only_in_scent(old self, self)
   claim if fails { identical(self, old self) }
+  claim succeeds == (can_spend(old self, trail_cost) and can_carry(@field, from, to))
+  claim if succeeds { @gland == old @gland - trail_cost }
+  claim fails or scent.has_new_trail(old @field.scents, @field.scents, @field.plant.tree, from, to)
 
   if not @field.plant.shoots[to].has_sprouted() { fail Refusal.no_such_shoot }
   if from == to { fail Refusal.same_shoot }
@@ -92,6 +101,15 @@ pub fn Game.lay_trail(edit self, from: ShootId, to: ShootId) {
 spec fn differs_only_in_scent(before: Game, after: Game) -> Bool {
   field = Pasture { ..before.field, scents: after.field.scents }
   identical(after, Game { ..before, field, gland: after.gland })
+}
+
+spec fn can_spend(game: Game, cost: Int) -> Bool { game.tick < season and game.gland >= cost }
+
+spec fn can_carry(field: Pasture, from: ShootId, to: ShootId) -> Bool {
+  from != to
+    and field.plant.shoots[to].has_sprouted()
+    and field.herds[from].size() > 0
+    and field.herds[to].size() < herd.largest_herd
 }
 
 fn Game.spend(edit self, cost: Int) {
@@ -153,6 +171,10 @@ pub fn Game.advance(edit self) -> List<Event> {
     (now.milking == 0 or now.milking < was.milking or is_renewed)
       and (now.carrying == 0 or now.carrying < was.carrying)
   }
+
+  // The player's scent comes back only with time, and only until the gland is full.
+  claim (old self).is_over()
+    or (@tick == old @tick + 1 and @gland == min(old @gland + 1, full_gland))
 
   if @is_over() { return [] }
   var events = @colony.work(edit @field, edit @rng)

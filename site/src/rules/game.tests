@@ -1,5 +1,3 @@
-import ./scent { Scent }
-
 fn Game.wait(edit self, ticks: Int) {
   for _ in 0..ticks { _ = @advance() }
 }

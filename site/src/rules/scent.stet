@@ -110,6 +110,8 @@ pub fn route(shape: Tree, from: ShootId, to: ShootId) -> List<Way> {
 
 // Lays a carrying trail, which replaces any older one on the shoots that it crosses.
 pub fn lay_carrying_trail(edit scents: [Scent], shape: Tree, from: ShootId, to: ShootId) {
+  claim has_new_trail(old scents, scents, shape, from, to)
+
   for way in route(shape, from, to) {
     edit scent = scents[way.shoot]
     scent.carrying = strongest
@@ -119,4 +121,22 @@ pub fn lay_carrying_trail(edit scents: [Scent], shape: Tree, from: ShootId, to: 
 
   scents[from].sign = :lift(aphids_per_trail)
   scents[to].sign = :settle
+}
+
+// A fresh trail runs along the route and nowhere else, and the milking scent is as it was.
+pub spec fn has_new_trail(
+  before: [Scent],
+  after: [Scent],
+  shape: Tree,
+  from: ShootId,
+  to: ShootId,
+) -> Bool {
+  ways = route(shape, from, to)
+  after[to].sign == :settle
+    and (from == to or after[from].sign == :lift(aphids_per_trail))
+    and every way in ways { after[way.shoot].carrying == strongest }
+    and every shoot, now in after {
+      is_on_route = shoot == from or shoot == to or any way in ways { way.shoot == shoot }
+      if is_on_route { now.milking == before[shoot].milking } else { now == before[shoot] }
+    }
 }

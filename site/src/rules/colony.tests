@@ -95,8 +95,10 @@ test "every eighth drop hatches a worker, up to fifty" {
 
 test "four guards break a ladybug's nerve in four seconds, and one takes fifteen" {
   (guards, seconds) = each((4, 4), (1, 15))
-  var it = scene(List.filled(guards, Ant { shoot: 3, height: 85 }))
-  it.field.ladybugs.push(Ladybug { shoot: 3, height: 100, lands_in: 0 })
+  shoot = ShootId(each(0..tree.shoot_count))
+  var it = scene(List.filled(guards, Ant { shoot, height: 85 }))
+  it.field.plant = grown_plant(1)
+  it.field.ladybugs.push(Ladybug { shoot, height: 100, lands_in: 0 })
   _ = it.run((seconds - 1) * second)
   expect it.field.ladybugs[0].nerve > 0
   _ = it.run(second)

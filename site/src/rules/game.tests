@@ -192,3 +192,38 @@ test "all season, a drop is picked up beside its aphid, and is home or spilled w
     }
   })
 }
+
+test "all season, scent weakens at every tick, except where an ant has a drop" {
+  watch(each(1, 42, 999), (before, after) => {
+    for shoot, was in before.field.scents {
+      if before.colony.ants.any(it => it.shoot == shoot and it.load == :drop) { continue }
+      expect after.field.scents[shoot].milking <= max(was.milking - 1, 0)
+    }
+  })
+}
+
+test "all season, workers hatch as the store grows, and a ladybug picks a herd that has none" {
+  watch(each(1, 42, 999), (before, after) => {
+    expect after.colony.ants.size == min(12 + after.colony.stored / 8, 50)
+    if after.count(:sighted) == before.count(:sighted) { return }
+    shoot = after.field.ladybugs.last()?.shoot else panic("there's no ladybug")
+    expect after.field.herds[shoot].size() > 0
+    expect after.field.ladybugs.count(it => it.shoot == shoot) == 1
+  })
+}
+
+// These figures were recorded from the game, and not worked out. They show that seasons have
+// changed, and not which version is right. If a change is meant, record them again.
+test "seasons play out as they did" {
+  (seed, is_tended, counts) = each(
+    (1, false, [83, 82, 0, 24, 0, 0, 5, 0, 13, 7, 10, 2]),
+    (1, true, [466, 443, 2, 39, 67, 67, 69, 19, 13, 6, 11, 1]),
+    (42, false, [79, 77, 1, 11, 0, 0, 4, 3, 13, 5, 11, 1]),
+    (42, true, [393, 375, 6, 23, 63, 63, 59, 17, 13, 8, 12, 0]),
+    (999, false, [93, 93, 0, 16, 0, 0, 8, 0, 13, 10, 10, 2]),
+    (999, true, [424, 413, 0, 26, 69, 69, 58, 19, 13, 8, 11, 1]),
+  )
+
+  game = play(seed, is_tended, is_tended)
+  expect Kind.all.map(kind => game.count(kind)) == counts
+}

@@ -28,6 +28,40 @@ test "an unopposed ladybug eats four aphids, or the whole of a smaller herd, and
   expect field.herds[0].size() == aphids - meals and field.ladybugs.is_empty()
 }
 
+// Lets the last seconds of the season pass, and returns all that happened apart from drips.
+fn Pasture.see_out(edit self, seconds: Int) -> List<Kind> {
+  var kinds = List<Kind>()
+  for tick in calendar.season - seconds * second..calendar.season {
+    kinds.append(@pass_time(tick).map(it => it.kind).filter(kind => kind != :dripped))
+  }
+
+  kinds
+}
+
+test "on any fresh shoot of a full-grown plant, three aphids breed a fourth in 15 seconds" {
+  var field = Pasture(grown_plant(1))
+  field.herds[each(0..shoot_count)] = Herd { drops: [0, 0, 0] }
+  expect field.see_out(14) == [] and field.see_out(1) == [:born]
+}
+
+test "six aphids wilt any tip of a full-grown plant in 13 seconds, and no other shoot" {
+  var field = Pasture(grown_plant(1))
+  shoot = ShootId(each(0..shoot_count))
+  field.herds[shoot] = Herd(6)
+  _ = field.see_out(13)
+  for id, it in field.plant.shoots {
+    expect (it.stage() == :wilted) == (id == shoot and field.plant.is_tip(shoot))
+  }
+}
+
+test "a ladybug eats the herd on any shoot of a full-grown plant, and no other" {
+  var field = Pasture(grown_plant(1))
+  shoot = ShootId(each(0..shoot_count))
+  field.herds.fill(Herd(1))
+  field.ladybugs.push(Ladybug { shoot, height: 100 })
+  expect field.see_out(15) == [:eaten, :sated] and field.herds[shoot].size() == 0
+}
+
 test "with no ants to renew them, all the trails are gone in a minute" {
   var field = Pasture(Plant(layout.plan(1)))
   for shoot in field.plant.sprouted() { field.scents[shoot].add_milking(scent.strongest) }

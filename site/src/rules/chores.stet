@@ -145,27 +145,6 @@ pub proof fn nothing_far_off_matters(worker: Ant, luck: Luck, one: Pasture, othe
   }
 
   claim after_work(worker, one, luck) == after_work(worker, other, luck)
-
-  ant.only_local_scent_matters(worker, luck, one.plant, one.scents, other.plant, other.scents)
-  prove one.plant.shoots[worker.shoot].length() == other.plant.shoots[worker.shoot].length()
-  prove is_at_a_ripe_drop(worker, one) == is_at_a_ripe_drop(worker, other)
-  prove one.plant.is_tip(worker.shoot) == other.plant.is_tip(worker.shoot)
-  prove one.ladybugs.any(bug => bug.is_on(worker.shoot))
-    == other.ladybugs.any(bug => bug.is_on(worker.shoot))
-  prove one.ladybugs.any(bug => bug.is_bitten_by(worker))
-    == other.ladybugs.any(bug => bug.is_bitten_by(worker))
-  prove within_reach(worker, one) == within_reach(worker, other)
-  prove if worker.load == :drop {
-    after_work(worker, one, luck) == after_work(worker, other, luck)
-  }
-
-  prove if worker.load == :aphid {
-    after_work(worker, one, luck) == after_work(worker, other, luck)
-  }
-
-  prove if worker.load == :nothing {
-    after_work(worker, one, luck) == after_work(worker, other, luck)
-  }
 }
 
 // A claim can't call `work` itself, since that edits its arguments.

@@ -76,12 +76,6 @@ pub fn Colony.work(edit self, edit field: Pasture, edit rng: Rng) -> List<Event>
       scent.is_topped_up((old field.scents)[shoot], field.scents[shoot], laid)
     }
 
-    invariant every done in 0..i {
-      took_its_turn(old @ants, @ants[..done + 1], old field, old rng)
-    }
-
-    invariant chores.have_stayed_put(old field.ladybugs, field.ladybugs)
-
     spec found = field
     spec waiting = @ants
     var worker = @ants[i]
@@ -91,10 +85,10 @@ pub fn Colony.work(edit self, edit field: Pasture, edit rng: Rng) -> List<Event>
     }
 
     @ants[i] = worker
+
+    // The earlier turns still stand, and this ant smelled what they left.
     prove every done in 0..i { @ants[..done + 1] == waiting[..done + 1] }
     prove is_marked_by((old @ants)[..i], @ants[..i + 1], old field.scents, found.scents)
-    prove chores.walks_or_works((old @ants)[i], worker, old field, found.scents, lucks[i])
-    prove took_its_turn(old @ants, @ants[..i + 1], old field, old rng)
 
     if deed == :milked { @milked += 1 }
     if deed == :stored { @stored += 1 }

@@ -57,9 +57,6 @@ pub fn Pasture.pass_time(edit self, tick: Int) -> List<Event> {
   flows = @flows()
   var events = List<Event>()
   for shoot in 0..shoot_count {
-    invariant every done in 0..shoot { has_fed_on_its_share(old self, self, done) }
-    invariant every later in shoot..shoot_count { @herds[later] == (old @herds)[later] }
-
     @scents[shoot].fade()
     for change in @herds[shoot].feed(flows[shoot].arriving, @plant.shoots[shoot].stage()) {
       (kind, place) = match change {

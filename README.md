@@ -26,35 +26,51 @@ such as `?plant=42` picks one. The browser keeps your best harvest, but not a se
 
 ## The rules, and what's proved
 
-The rules are in site/src/rules, which knows nothing of the page. The proofs are about calls that
-return, so they don't rule out a panic.
+The rules are in site/src/rules, which knows nothing of the page. The page can change a season only by
+its two moves and by `Game.advance`, which plays one tick, so begin with the claims on those three in
+game.stet. They hold on every shoot of any plant. The proofs are about calls that return, so they
+don't rule out a panic. They also share the code's numbers, such as a dab's strength and the length
+of the season, which only tests check.
 
 **An ant chooses at each fork from the local scent and seeded chance alone.**
-- Proved: with the same luck, an ant goes the same way on any two plants of the same shape that
-  smell the same at the fork ahead, and nothing else that an ant does takes it through a fork
-  (ant.stet, chores.stet). The odds never close a way, and more scent never lowers them (scent.stet).
-- Only tested: that an ant goes by those odds and heeds the right scent, and that the same seed and
-  moves give the same season.
+- Proved of every tick: each ant walks on, unless it's resting, fighting a ladybug beside it, or picking
+  up or putting down a load. It turns back only at a tip, in the nest, on picking something up, or on
+  a shoot where it may put its aphid down. At a fork, its own draw from the game's generator is set
+  against the odds of the two scents there, and nothing else counts (ant.stet, colony.stet).
+- Proved of one ant's turn: it does the same whatever herds and ladybugs are on other shoots, and
+  whatever the scent is beyond the fork ahead (chores.stet). The odds never close a way, and more
+  scent never lowers them (scent.stet).
+- Only tested, at each tick of three seasons: that the draws are the seed's own stream, and that in a
+  whole tick nothing far off changes which chores get done. Ants and ladybugs share that stream, so a
+  hatching or a visit shifts which draws the ants get later. The formula for the odds is only tested too.
 
 **Sap taken low on a stem is unavailable above it.**
-- Proved: a herd drinks its fill or all that reaches it, the two branches above share exactly what's
-  left, and the herds together never drink more than the roots give. On one shoot, an aphid gets only
-  what those below it leave (sap.stet).
-- Only tested: how a fork splits its sap, and that each herd's drops are made from its own share.
+- Proved of the game's own herds: each drinks its fill or all that reaches it, the two branches above
+  share exactly what's left, and together they never drink more than the roots give (plant.stet,
+  pasture.stet). On one shoot, an aphid gets only what those below it leave (sap.stet).
+- Proved of every tick: a drop swells by just its own aphid's sap times the shoot's sweetness. The one
+  exception is the aphid that flies to a bare plant, which brings a ripe drop.
+- Only tested, against a plain model on plants of all sizes: how much the roots give, and how a fork
+  splits its sap.
 
 **A drop counts only when an ant has carried it all the way to the nest.**
-- Proved: the store starts empty, and each tick adds exactly one drop for each ant that stands in the
-  nest with one, until fall. An ant gets a drop only by taking a ripe one from the herd on its shoot,
-  and moves at most a stride at a time along joined stems. Every drop milked is stored, spilled or
-  still being carried (chores.stet, colony.stet, game.stet).
-- Only tested: that ants do find drops and get home with them.
+- Proved of every tick: the store gains exactly one drop for each ant that stands in the nest with one,
+  until fall. An ant moves at most a stride along joined stems, and the ants pick up no more drops than
+  the herds lose. The store and every ant start empty, and every drop milked is stored, spilled or
+  still being carried (colony.stet, game.stet).
+- Proved of one ant's turn, and tested of the tick: its drop comes from the herd that it stands in.
+- Only tested: that ants do find drops and get home with them, and the report's counts by month.
 
 **The player has only scent, and it fades.**
-- Proved: a move changes nothing but the scent on the plant and the dabs left, and a refused move
-  changes nothing at all (game.stet). Each step of fading weakens a scent that isn't gone (scent.stet).
-- Only tested: where a move's scent goes, and that every shoot's scent does fade as time passes.
+- Proved of the moves: when each is accepted, and what it costs. It changes nothing but the scent on its
+  shoot or route and the dabs left, and a refused move changes nothing at all (game.stet). The compiler
+  checks that a move is made only through the functions for the pointer and the keys (app.stet).
+- Proved of every tick: a shoot gains scent only as an ant carries a drop off it, and then both its
+  scents fade. Where no ant has a drop, any scent that isn't gone gets weaker.
+- Only tested: which route a carrying trail takes, and that it points the right way along it.
 
-Growth, wilting, breeding, ladybugs, carrying, the gestures and what the page shows are only tested.
+Growth, wilting, breeding, hatching, ladybugs, carrying, the gestures and what the page shows are only
+tested. game.tests also has the recorded tallies of six seasons, to show when a change alters play.
 The page tests read back the figures and sample the canvas. The labels on the plant and the passing
 effects were only checked by eye, and nobody has listened to the sound.
 
@@ -64,7 +80,8 @@ effects were only checked by eye, and nobody has listened to the sound.
 - Aphids are carried by ants, along a second scent that fades too. A carrier that loses its trail, or
   finds the shoot full at six, puts its aphid on another tip. Where two trails cross, the newer wins.
 - An unmilked drop falls in the end, and an ant that meets a ladybug spills its drop to fight.
-- Aphids fly off a dry or wilted shoot. If the plant loses them all, one arrives to start again.
+- Aphids fly off a dry or wilted shoot. If the plant loses them all, one arrives to start again,
+  with a ripe drop.
 - You can lay scent while paused, but get no dabs back. The trunk takes none, as all ants climb it.
 
 ## The code

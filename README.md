@@ -29,8 +29,8 @@ such as `?plant=42` picks one. The browser keeps your best harvest, but not a se
 The rules are in site/src/rules, which knows nothing of the page. The page can change a season only by
 its two moves and by `Game.advance`, which plays one tick, so begin with the claims on those three in
 game.stet. They hold on every shoot of any plant. The proofs are about calls that return, so they
-don't rule out a panic. They also share the code's numbers, such as a dab's strength and the length
-of the season, which only tests check.
+don't rule out a panic. They also share numbers and small helpers with the code, such as a dab's
+strength, a shoot's length and when the season ends, which only tests check.
 
 **An ant chooses at each fork from the local scent and seeded chance alone.**
 - Proved of every tick: each ant walks on, unless it's resting, fighting a ladybug beside it, or picking

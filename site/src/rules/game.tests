@@ -100,6 +100,13 @@ test "a plant that has lost every aphid gets a new herd" {
   expect game.aphid_count() == 1 and game.field.ladybugs.is_empty()
 }
 
+test "the aphid that flies to a bare plant has no drop until it has fed" {
+  var game = Game(1)
+  game.field.herds.fill(Herd {})
+  game.wait(first_raid + 1)
+  expect game.field.herds.flat_map(it => it.drops) == [0]
+}
+
 // Shoots are counted round those that have sprouted, so that most moves are accepted.
 type Move = dab(u8) | carry(u8, u8)
 

@@ -155,7 +155,6 @@ pub fn Game.advance(edit self) -> List<Event> {
   // sap.
   claim (old self).is_over() or every shoot: ShootId {
     pasture.has_fed_on_its_share((old self).field_after_work(), @field, shoot)
-      or has_the_only_aphid(@field, shoot)
   }
 
   // Each shoot's scent gains what ants with drops lay on it and nothing else, and then fades.

@@ -48,8 +48,8 @@ strength, a shoot's length and when the season ends, which only tests check.
 - Proved of the game's own herds: each drinks its fill or all that reaches it, the two branches above
   share exactly what's left, and together they never drink more than the roots give (plant.stet,
   pasture.stet). On one shoot, an aphid gets only what those below it leave (sap.stet).
-- Proved of every tick: a drop swells by just its own aphid's sap times the shoot's sweetness. The one
-  exception is the aphid that flies to a bare plant, which brings a ripe drop.
+- Proved of every tick: a drop swells by just its own aphid's sap times the shoot's sweetness, and an
+  aphid that's new to a shoot has none.
 - Only tested, against a plain model on plants of all sizes: how much the roots give, and how a fork
   splits its sap.
 
@@ -80,8 +80,7 @@ effects were only checked by eye, and nobody has listened to the sound.
 - Aphids are carried by ants, along a second scent that fades too. A carrier that loses its trail, or
   finds the shoot full at six, puts its aphid on another tip. Where two trails cross, the newer wins.
 - An unmilked drop falls in the end, and an ant that meets a ladybug spills its drop to fight.
-- Aphids fly off a dry or wilted shoot. If the plant loses them all, one arrives to start again,
-  with a ripe drop.
+- Aphids fly off a dry or wilted shoot. If the plant loses them all, one arrives to start again.
 - You can lay scent while paused, but get no dabs back. The trunk takes none, as all ants climb it.
 
 ## The code

@@ -178,11 +178,13 @@ pub fn Game.advance(edit self) -> List<Event> {
   if @is_over() { return [] }
   var events = @colony.work(edit @field, edit @rng)
   @colony.hatch()
+  is_bare = @field.herds.all(it => it.size() == 0)
   events.append(@field.pass_time(@tick))
   if @tick >= @next_raid {
     // Visitors come every 24 seconds in spring, and twice as often by fall.
     @next_raid += 24 * second - 12 * second * @tick / season
-    if visit(edit @field, edit @rng) is some(arrival) { events.push(arrival) }
+    visitor = if is_bare { found_a_herd(edit @field) } else { send_ladybug(edit @field, edit @rng) }
+    if visitor is some(arrival) { events.push(arrival) }
   }
 
   for it in events {
@@ -206,27 +208,16 @@ fn Game.field_after_work(self) -> Pasture {
   game.field
 }
 
-// The aphid that flies to a bare plant brings a drop with it.
-spec fn has_the_only_aphid(field: Pasture, shoot: ShootId) -> Bool {
-  field.herds[shoot].drops == [herd.ripe_drop] and every other: ShootId {
-    other == shoot or field.herds[other].size() == 0 or not field.plant.shoots[other].has_sprouted()
-  }
+// A winged aphid settles on the youngest shoot.
+fn found_a_herd(edit field: Pasture) -> Event? {
+  shoot = try field.plant.sprouted().min_by(it => field.plant.shoots[it].age)
+  field.herds[shoot] = Herd { drops: [0] }
+  Event { kind: :born, shoot, height: field.seat_height(shoot, 0) }
 }
 
-// Sends a ladybug to one of the herds. If there are none left, a winged aphid founds a new one.
-fn visit(edit field: Pasture, edit rng: Rng) -> Event? {
-  claim every id: ShootId {
-    field.herds[id] == (old field.herds)[id] or has_the_only_aphid(field, id)
-  }
-
-  shoots = field.plant.sprouted()
-  grazed = shoots.filter(it => field.herds[it].size() > 0)
-  if grazed.is_empty() {
-    youngest = try shoots.min_by(it => field.plant.shoots[it].age)
-    field.herds[youngest] = Herd(1)
-    return Event { kind: :born, shoot: youngest, height: field.seat_height(youngest, 0) }
-  }
-
+// A ladybug makes for one of the herds, unless each has one already.
+fn send_ladybug(edit field: Pasture, edit rng: Rng) -> Event? {
+  grazed = field.plant.sprouted().filter(it => field.herds[it].size() > 0)
   shoot = try rng.choice(grazed.filter(it => not field.is_raided(it)))
   height = field.plant.shoots[shoot].length()
   field.ladybugs.push(Ladybug { shoot, height })

@@ -107,6 +107,17 @@ test "the aphid that flies to a bare plant has no drop until it has fed" {
   expect game.field.herds.flat_map(it => it.drops) == [0]
 }
 
+test "a plant whose last aphid is being carried hasn't lost it, and gets no other" {
+  var game = Game(1)
+  game.field.herds.fill(Herd {})
+  game.field.herds[1] = Herd(1)
+  game.lay_trail(1, 6)
+  while game.colony.aphids_on_the_way() == 0 { game.wait(1) }
+  game.next_raid = game.tick
+  game.wait(1)
+  expect game.aphid_count() == 1
+}
+
 // Shoots are counted round those that have sprouted, so that most moves are accepted.
 type Move = dab(u8) | carry(u8, u8)
 

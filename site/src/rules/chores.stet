@@ -41,6 +41,10 @@ pub fn work(edit worker: Ant, edit field: Pasture, luck: Luck) -> Kind? {
   // That drop is then gone from the field.
   claim field.ripe_drops() + Int(result == :milked) <= (old field).ripe_drops()
 
+  // An aphid is either in a herd or in the ant's jaws.
+  claim field.aphid_count() + Int(worker.load == :aphid)
+    == (old field).aphid_count() + Int(old worker.load == :aphid)
+
   // An empty ant picks up whatever is there for it.
   claim if old worker.load == :nothing { worker.load == within_reach(old worker, old field) }
 

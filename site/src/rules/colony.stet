@@ -52,6 +52,10 @@ pub fn Colony.work(edit self, edit field: Pasture, edit rng: Rng) -> List<Event>
   // No drop is milked twice.
   claim @milked + field.ripe_drops() <= old @milked + (old field).ripe_drops()
 
+  // Carrying neither loses an aphid nor makes one.
+  claim field.aphid_count() + @aphids_on_the_way()
+    == (old field).aphid_count() + (old self).aphids_on_the_way()
+
   // The ants don't change the plant, and make no honeydew.
   claim identical(field.plant, old field.plant)
   claim every shoot: ShootId {

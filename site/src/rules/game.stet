@@ -57,9 +57,7 @@ pub fn untended_harvest(seed: Seed) -> Int {
 
 pub fn Game.is_over(self) -> Bool { @tick >= season }
 
-pub fn Game.aphid_count(self) -> Int {
-  @field.herds.sum(it => it.size()) + @colony.aphids_on_the_way()
-}
+pub fn Game.aphid_count(self) -> Int { @field.aphid_count() + @colony.aphids_on_the_way() }
 
 // How often this happened in one month, and in the whole season so far.
 pub fn Game.count_in(self, month: Month, kind: Kind) -> Int { @counts.get((month, kind)) else 0 }
@@ -155,6 +153,13 @@ pub fn Game.advance(edit self) -> List<Event> {
   // sap.
   claim (old self).is_over() or every shoot: ShootId {
     pasture.has_fed_on_its_share((old self).field_after_work(), @field, shoot)
+  }
+
+  // A herd starts with no ant's help only if there wasn't an aphid left, on the plant or in an
+  // ant's jaws.
+  claim (old self).is_over() or every shoot: ShootId {
+    was_empty = (old self).field_after_work().herds[shoot].size() == 0
+    if was_empty and @field.herds[shoot].size() > 0 { (old self).aphid_count() == 0 }
   }
 
   // Each shoot's scent gains what ants with drops lay on it and nothing else, and then fades.

@@ -16,7 +16,7 @@ const patience = 9 * second
 // The list has the size of each aphid's drop, from the lowest aphid up. Aphids join and leave at
 // the top.
 pub data Herd { drops: List<Int> = [], brood: Int = 0, hunger: Int = 0 }
-  where drops.size <= largest_herd
+  where drops.size <= largest_herd and brood < cost_of_birth
 
 pub type Change = dripped(seat: Int) | born(seat: Int) | flew_off(seat: Int)
 
@@ -44,12 +44,13 @@ pub fn seat_height(seat: Int, length: Int) -> Int {
 // Feeds for one tick on the sap that arrives at the shoot.
 pub fn Herd.feed(edit self, arriving: Sap, stage: Stage) -> List<Change> {
   claim has_fed_on(old self, self, arriving, stage)
+  claim if old @drops.is_empty() { @drops.is_empty() }
 
-  var changes = List<Change>(), is_hungry = false
+  var changes = List<Change>(), brood = @brood, is_hungry = false
   for seat in 0..@drops.size {
     honeydew = sap.sip(arriving, seat) * stage.sweetness
     is_hungry = honeydew == 0
-    @brood += honeydew
+    brood += honeydew
     @drops[seat] += honeydew
     if @drops[seat] >= heaviest_drop {
       @drops[seat] = 0
@@ -57,7 +58,9 @@ pub fn Herd.feed(edit self, arriving: Sap, stage: Stage) -> List<Change> {
     }
   }
 
-  if @brood >= cost_of_birth {
+  if brood < cost_of_birth {
+    @brood = brood
+  } else {
     @brood = 0
     if @has_room() {
       changes.push(:born(@size()))

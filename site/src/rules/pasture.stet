@@ -29,6 +29,7 @@ pub fn Pasture.flows(self) -> List<Flow> {
   @plant.flows(@herds.map(it => it.size()))
 }
 
+pub fn Pasture.aphid_count(self) -> Int { @herds.sum(it => it.size()) }
 pub spec fn Pasture.ripe_drops(self) -> Int { @herds.sum(it => it.ripe_count()) }
 
 // Of a thousand empty ants that climb to this branch's fork, how many take the branch.
@@ -52,6 +53,10 @@ pub fn Pasture.seat_height(self, shoot: ShootId, seat: Int) -> Int {
 // hunt.
 pub fn Pasture.pass_time(edit self, tick: Int) -> List<Event> {
   claim every shoot: ShootId { has_fed_on_its_share(old self, self, shoot) }
+  claim every shoot: ShootId {
+    if (old @herds)[shoot].size() == 0 { @herds[shoot].size() == 0 }
+  }
+
   claim every shoot: ShootId { scent.has_faded((old @scents)[shoot], @scents[shoot], 0) }
 
   flows = @flows()

@@ -69,8 +69,9 @@ strength, a shoot's length and when the season ends, which only tests check.
   scents fade. Where no ant has a drop, any scent that isn't gone gets weaker.
 - Only tested: which route a carrying trail takes, and that it points the right way along it.
 
-Growth, wilting, breeding, hatching, ladybugs, carrying, the gestures and what the page shows are only
-tested. game.tests also has the recorded tallies of six seasons, to show when a change alters play.
+It's also proved that carrying neither loses an aphid nor makes one, and that one flies in only when none
+is left. Growth, wilting, breeding, hatching, ladybugs, where carried aphids end up, the gestures and
+what the page shows are only tested. game.tests also has the recorded tallies of six seasons, to show when a change alters play.
 The page tests read back the figures and sample the canvas. The labels on the plant and the passing
 effects were only checked by eye, and nobody has listened to the sound.
 

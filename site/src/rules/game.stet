@@ -183,7 +183,7 @@ pub fn Game.advance(edit self) -> List<Event> {
   if @is_over() { return [] }
   var events = @colony.work(edit @field, edit @rng)
   @colony.hatch()
-  is_bare = @field.herds.all(it => it.size() == 0)
+  is_bare = @aphid_count() == 0
   events.append(@field.pass_time(@tick))
   if @tick >= @next_raid {
     // Visitors come every 24 seconds in spring, and twice as often by fall.
@@ -215,6 +215,10 @@ fn Game.field_after_work(self) -> Pasture {
 
 // A winged aphid settles on the youngest shoot.
 fn found_a_herd(edit field: Pasture) -> Event? {
+  claim every id: ShootId {
+    field.herds[id] == (old field.herds)[id] or field.herds[id].drops == [0]
+  }
+
   shoot = try field.plant.sprouted().min_by(it => field.plant.shoots[it].age)
   field.herds[shoot] = Herd { drops: [0] }
   Event { kind: :born, shoot, height: field.seat_height(shoot, 0) }

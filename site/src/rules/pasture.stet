@@ -29,7 +29,12 @@ pub fn Pasture.flows(self) -> List<Flow> {
   @plant.flows(@herds.map(it => it.size()))
 }
 
-pub fn Pasture.aphid_count(self) -> Int { @herds.sum(it => it.size()) }
+pub fn Pasture.aphid_count(self) -> Int {
+  claim (result == 0) == every shoot: ShootId { @herds[shoot].drops.size == 0 }
+
+  @herds.sum(it => it.size())
+}
+
 pub spec fn Pasture.ripe_drops(self) -> Int { @herds.sum(it => it.ripe_count()) }
 
 // Of a thousand empty ants that climb to this branch's fork, how many take the branch.

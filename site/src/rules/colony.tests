@@ -61,6 +61,15 @@ test "ants that find nothing lay no scent" {
   expect it.field.scents.all(there => there.milking == 0)
 }
 
+test "a new worker that's asleep in the nest doesn't change which way another goes" {
+  var alone = scene([Ant {}]), in_company = scene([Ant {}, Ant { busy: 60 * second }])
+  for _ in 0..30 * second {
+    _ = alone.run(1)
+    _ = in_company.run(1)
+    expect alone.colony.ants[0] == in_company.colony.ants[0]
+  }
+}
+
 test "of two ants that reach a drop together, only one gets it" {
   var it = scene([Ant { shoot: 3 }, Ant { shoot: 3 }])
   it.field.herds[3] = Herd { drops: [herd.ripe_drop] }

@@ -157,6 +157,14 @@ test "all season, luck is the seed's own stream: a draw for each ant, and one fo
   })
 }
 
+test "a ladybug that's still in the air doesn't change which way any ant goes" {
+  var calm = Game(1), threatened = Game(1)
+  threatened.next_raid = 0
+  calm.wait(ladybug.approach_time)
+  threatened.wait(ladybug.approach_time)
+  expect threatened.count(:sighted) == 1 and threatened.colony.ants == calm.colony.ants
+}
+
 // Changes all that no ant can sense: what lives on the shoots that have no ant, the scent away from
 // their forks, the plant's health and the player's gland.
 fn Game.scramble_the_distance(edit self, edit dice: Rng) {

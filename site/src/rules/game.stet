@@ -144,10 +144,9 @@ pub fn Game.advance(edit self) -> List<Event> {
     colony.took_its_turn(old @colony.ants, @colony.ants[..turn + 1], old @field, old @rng)
   }
 
-  // Nothing else disturbs the luck to come, except when a visitor picks its shoot.
-  claim if not (old self).is_over() and old @tick < old @next_raid {
-    identical(@rng, colony.lucks_to_come(old @rng, old @colony.ants.size).1)
-  }
+  // Every tick uses up the same draws, so nothing that happens in it changes the luck to come.
+  claim (old self).is_over()
+    or identical(@rng, colony.lucks_to_come(old @rng, colony.most_workers).1)
 
   // Once the ants have milked and moved them, the herds make drops from their own shares of the
   // sap.

@@ -36,13 +36,13 @@ strength, a shoot's length and when the season ends, which only tests check.
 - Proved of every tick: each ant walks on, unless it's resting, fighting a ladybug beside it, or picking
   up or putting down a load. It turns back only at a tip, in the nest, on picking something up, or on
   a shoot where it may put its aphid down. At a fork, its own draw from the game's generator is set
-  against the odds of the two scents there, and nothing else counts (ant.stet, colony.stet).
+  against the odds of the two scents there, and nothing else counts (ant.stet, colony.stet). Nothing
+  that happens, and no move, changes the draws to come (game.stet).
 - Proved of one ant's turn: it does the same whatever herds and ladybugs are on other shoots, and
   whatever the scent is beyond the fork ahead (chores.stet). The odds never close a way, and more
   scent never lowers them (scent.stet).
 - Only tested, at each tick of three seasons: that the draws are the seed's own stream, and that in a
-  whole tick nothing far off changes which chores get done. Ants and ladybugs share that stream, so a
-  hatching or a visit shifts which draws the ants get later. The formula for the odds is only tested too.
+  whole tick nothing far off changes which chores get done. The formula for the odds is only tested too.
 
 **Sap taken low on a stem is unavailable above it.**
 - Proved of the game's own herds: each drinks its fill or all that reaches it, the two branches above

@@ -23,6 +23,7 @@ pub type Colony {
 }
   // Every drop that was ever milked is in the store, on the ground or in an ant's jaws.
   claim @milked == @stored + @spilled + @ants.count(it => it.load == :drop)
+  claim @ants.size <= most_workers
 
 // Half of the first workers are already climbing the trunk, and the rest follow one at a time.
 pub fn Colony.new() -> Colony {
@@ -70,9 +71,9 @@ pub fn Colony.work(edit self, edit field: Pasture, edit rng: Rng) -> List<Event>
 
   // Each one goes by the scent and by its own draw from the generator.
   claim every i in 0..@ants.size { took_its_turn(old @ants, @ants[..i + 1], old field, old rng) }
-  claim identical(rng, lucks_to_come(old rng, @ants.size).1)
+  claim identical(rng, lucks_to_come(old rng).1)
 
-  lucks = draw_lucks(edit rng, @ants.size)
+  lucks = draw_lucks(edit rng)
   var events = List<Event>()
   for i in 0..@ants.size {
     invariant every shoot: ShootId {
@@ -105,15 +106,16 @@ pub fn Colony.work(edit self, edit field: Pasture, edit rng: Rng) -> List<Event>
   events
 }
 
-// This isn't shown the field or the ants, so luck can't depend on them.
-fn draw_lucks(edit rng: Rng, ants: Size) -> List<Luck> {
-  List.filled_by(ants, _ => rng.below(scent.odds))
+// This isn't shown the field or the ants, so luck can't depend on them. It draws for the workers
+// that haven't hatched too, so that a hatching changes nobody's luck.
+fn draw_lucks(edit rng: Rng) -> List<Luck> {
+  List.filled_by(most_workers, _ => rng.below(scent.odds))
 }
 
 // The same draws, and the generator after them. It's for claims to call, so it works on a copy.
-pub fn lucks_to_come(rng: Rng, ants: Size) -> (List<Luck>, Rng) {
+pub fn lucks_to_come(rng: Rng) -> (List<Luck>, Rng) {
   var twin = rng
-  lucks = draw_lucks(edit twin, ants)
+  lucks = draw_lucks(edit twin)
   (lucks, twin)
 }
 
@@ -123,7 +125,7 @@ pub spec fn took_its_turn(before: [Ant], moved: [Ant], field: Pasture, rng: Rng)
   opaque
 
   turn = moved.size - 1
-  luck = lucks_to_come(rng, before.size).0[turn]
+  luck = lucks_to_come(rng).0[turn]
   any scents: [Scent] {
     is_marked_by(before[..turn], moved, field.scents, scents)
       and chores.walks_or_works(before[turn], moved[turn], field, scents, luck)

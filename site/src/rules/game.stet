@@ -31,7 +31,8 @@ pub type Game {
   pub readonly gland: Int = full_gland,
   counts: Map<(Month, Kind), Int> = Map(),
   next_raid: Int = first_raid,
-  rng: Rng,
+  ant_rng: Rng,
+  ladybug_rng: Rng,
 }
 
 pub fn Game.new(seed: Seed) -> Game {
@@ -45,7 +46,14 @@ pub fn Game.new(seed: Seed) -> Game {
   field.herds[1] = Herd(5)
   for shoot in [tree.trunk, 1] { field.scents[shoot].add_milking(6000) }
   field.herds[6] = Herd(3)
-  Game { seed, stems: plan.stems, field, colony: Colony(), rng: random.stream(seed, 1) }
+  Game {
+    seed,
+    stems: plan.stems,
+    field,
+    colony: Colony(),
+    ant_rng: random.stream(seed, 1),
+    ladybug_rng: random.stream(seed, 2),
+  }
 }
 
 // What the colony would store on this plant if the player did nothing.
@@ -141,12 +149,11 @@ pub fn Game.advance(edit self) -> List<Event> {
 
   // Each ant walks by the scent and its seeded luck, unless it has a chore where it stands.
   claim (old self).is_over() or every turn in 0..old @colony.ants.size {
-    colony.took_its_turn(old @colony.ants, @colony.ants[..turn + 1], old @field, old @rng)
+    colony.took_its_turn(old @colony.ants, @colony.ants[..turn + 1], old @field, old @ant_rng)
   }
 
   // Every tick uses up the same draws, so nothing that happens in it changes the luck to come.
-  claim (old self).is_over()
-    or identical(@rng, colony.lucks_to_come(old @rng, colony.most_workers).1)
+  claim (old self).is_over() or identical(@ant_rng, colony.lucks_to_come(old @ant_rng).1)
 
   // Once the ants have milked and moved them, the herds make drops from their own shares of the
   // sap.
@@ -180,15 +187,28 @@ pub fn Game.advance(edit self) -> List<Event> {
     or (@tick == old @tick + 1 and @gland == min(old @gland + 1, full_gland))
 
   if @is_over() { return [] }
-  var events = @colony.work(edit @field, edit @rng)
+  var events = @colony.work(edit @field, edit @ant_rng)
   @colony.hatch()
   is_bare = @aphid_count() == 0
+  spec worked = @field
+  prove identical(worked, (old self).field_after_work())
   events.append(@field.pass_time(@tick))
+  prove every shoot: ShootId { pasture.has_fed_on_its_share(worked, @field, shoot) }
   if @tick >= @next_raid {
     // Visitors come every 24 seconds in spring, and twice as often by fall.
     @next_raid += 24 * second - 12 * second * @tick / season
-    visitor = if is_bare { found_a_herd(edit @field) } else { send_ladybug(edit @field, edit @rng) }
+    visitor = if is_bare {
+      found_a_herd(edit @field)
+    } else {
+      send_ladybug(edit @field, edit @ladybug_rng)
+    }
+
     if visitor is some(arrival) { events.push(arrival) }
+  }
+
+  prove every shoot: ShootId { pasture.has_fed_on_its_share(worked, @field, shoot) }
+  prove every shoot: ShootId {
+    pasture.has_fed_on_its_share((old self).field_after_work(), @field, shoot)
   }
 
   for it in events {
@@ -208,15 +228,14 @@ spec fn is_in_the_nest_with_a_drop(worker: Ant) -> Bool {
 // The field partway through the next tick, when only the ants have moved. It's for claims to call.
 fn Game.field_after_work(self) -> Pasture {
   var game = self
-  _ = game.colony.work(edit game.field, edit game.rng)
+  _ = game.colony.work(edit game.field, edit game.ant_rng)
   game.field
 }
 
 // A winged aphid settles on the youngest shoot.
 fn found_a_herd(edit field: Pasture) -> Event? {
-  claim every id: ShootId {
-    field.herds[id] == (old field.herds)[id] or field.herds[id].drops == [0]
-  }
+  proved require field.aphid_count() == 0
+  claim every id: ShootId { field.herds[id].drops.all(drop => drop == 0) }
 
   shoot = try field.plant.sprouted().min_by(it => field.plant.shoots[it].age)
   field.herds[shoot] = Herd { drops: [0] }
@@ -225,6 +244,8 @@ fn found_a_herd(edit field: Pasture) -> Event? {
 
 // A ladybug makes for one of the herds, unless each has one already.
 fn send_ladybug(edit field: Pasture, edit rng: Rng) -> Event? {
+  claim identical(field, Pasture { ..old field, ladybugs: field.ladybugs })
+
   grazed = field.plant.sprouted().filter(it => field.herds[it].size() > 0)
   shoot = try rng.choice(grazed.filter(it => not field.is_raided(it)))
   height = field.plant.shoots[shoot].length()

@@ -147,13 +147,11 @@ test "whatever the player does, every aphid and drop is accounted for" (
   expect game.is_over()
 }
 
-test "all season, luck is the seed's own stream: a draw for each ant, and one for each ladybug" {
+test "all season, luck is the seed's own stream: fifty draws a tick, whatever happens" {
   seed = each(1, 42, 999)
   var stream = random.stream(seed, 1)
-  watch(seed, (before, after) => {
-    ants = before.colony.ants.size
-    expect colony.lucks_to_come(before.rng, ants).0 == List.filled_by(ants, _ => stream.below(1000))
-    if after.count(:sighted) > before.count(:sighted) { _ = stream.next() }
+  watch(seed, (before, _) => {
+    expect colony.lucks_to_come(before.ant_rng).0 == List.filled_by(50, _ => stream.below(1000))
   })
 }
 
@@ -242,12 +240,12 @@ test "all season, workers hatch as the store grows, and a ladybug picks a herd t
 // changed, and not which version is right. If a change is meant, record them again.
 test "seasons play out as they did" {
   (seed, is_tended, counts) = each(
-    (1, false, [83, 82, 0, 24, 0, 0, 5, 0, 13, 7, 10, 2]),
-    (1, true, [466, 443, 2, 39, 67, 67, 69, 19, 13, 6, 11, 1]),
-    (42, false, [79, 77, 1, 11, 0, 0, 4, 3, 13, 5, 11, 1]),
-    (42, true, [393, 375, 6, 23, 63, 63, 59, 17, 13, 8, 12, 0]),
-    (999, false, [93, 93, 0, 16, 0, 0, 8, 0, 13, 10, 10, 2]),
-    (999, true, [424, 413, 0, 26, 69, 69, 58, 19, 13, 8, 11, 1]),
+    (1, false, [82, 81, 1, 21, 0, 0, 6, 0, 13, 8, 10, 2]),
+    (1, true, [489, 466, 10, 24, 69, 69, 69, 18, 13, 8, 11, 1]),
+    (42, false, [81, 79, 0, 9, 0, 0, 6, 1, 13, 7, 10, 2]),
+    (42, true, [446, 437, 1, 45, 69, 69, 78, 24, 13, 7, 12, 0]),
+    (999, false, [82, 82, 0, 14, 0, 0, 8, 0, 13, 11, 9, 3]),
+    (999, true, [401, 389, 1, 43, 70, 70, 62, 16, 13, 9, 11, 1]),
   )
 
   game = play(seed, is_tended, is_tended)

@@ -85,6 +85,8 @@ pub fn Pasture.pass_time(edit self, tick: Int) -> List<Event> {
 
 // A herd's drops are made from the sap that the herds below it have left.
 pub spec fn has_fed_on_its_share(before: Pasture, after: Pasture, shoot: ShootId) -> Bool {
+  opaque
+
   (arriving, stage) = (before.flows()[shoot].arriving, before.plant.shoots[shoot].stage())
   herd.has_fed_on(before.herds[shoot], after.herds[shoot], arriving, stage)
 }

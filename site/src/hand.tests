@@ -1,6 +1,7 @@
 import test_tabs { BrowserTab, css, wait }
 import ./helpers { click, game_at, herd_on, open_plant, point_to, ring_of, sky, text_of, tip_of }
 import ./places
+import ./rules/game { Game }
 
 with test_tabs
 
@@ -19,6 +20,15 @@ test "a click on a ring costs a dab, starts the season and sends the ants that w
   for _ in 0..600 { _ = game.advance() }
   expect game.colony.stored > game_at(600).colony.stored
   expect text_of(tab, "#stored, #dabs") == "{game.colony.stored} | 10 dabs"
+}
+
+test "a click on the side of a ring that's next to a herd dabs, and doesn't pick the herd" {
+  (tab, game) = (test_tabs.open_tab("/?plant=10"), Game(10))
+  at = helpers.pixel(tab, game, places.on_stem(game, 6, 33.0).at)
+  tab.point_at(css("canvas"), at.x, at.y)
+  tab.pointer_down()
+  tab.pointer_up()
+  expect not is_asking_where(tab) and text_of(tab, "#dabs") == "9 dabs"
 }
 
 test "a sweep up from the trunk dabs each branch once, and hovering dabs none" {

@@ -4,6 +4,8 @@ import ./rules/game { Game }
 import ./rules/point { Point, toward }
 import ./rules/tree { ShootId, trunk }
 
+const ring_height = 26.0
+
 // A place, and the way that something there is facing.
 pub data Pose { at: Point, angle: F64 }
 
@@ -56,5 +58,10 @@ pub fn honeydew(game: Game, shoot: ShootId, seat: Int) -> Point {
 
 // The ring near the foot of a branch, where it's dabbed.
 pub fn ring(game: Game, shoot: ShootId) -> Point {
-  on_stem(game, shoot, min(26.0, length(game, shoot))).at
+  on_stem(game, shoot, min(ring_height, length(game, shoot))).at
+}
+
+// A new shoot's ring grows with it.
+pub fn ring_radius(game: Game, shoot: ShootId) -> F64 {
+  9.5 * min(length(game, shoot) / ring_height, 1.0)
 }

@@ -15,4 +15,33 @@ test "all season, each ring picks its own branch, and each aphid its own herd" {
   }
 }
 
+// Tries to move the largest herd to the youngest shoot, where the seats are nearest to the ring.
+fn crowd_the_youngest(edit game: Game) {
+  shoots = game.field.plant.sprouted()
+  from = shoots.max_by(it => game.field.herds[it].size()) else return
+  to = shoots.min_by(it => game.field.plant.shoots[it].age) else return
+  game.lay_trail(from, to) catch _ { return }
+}
+
+test "all season, every part of a ring dabs its branch, and every aphid can still be picked" {
+  set_time_limit(120s)
+  var game = Game(each(7..=10))
+  while not game.is_over() {
+    crowd_the_youngest(edit game)
+    for _ in 0..160 { _ = game.advance() }
+    for shoot in game.field.plant.sprouted()[1..] {
+      for angle in 0..8 {
+        offset = point.toward(F64(angle) * 0.785, 0.95 * places.ring_radius(game, shoot))
+        found = at(game, places.ring(game, shoot) + offset)
+        expect found?.shoot == shoot and found?.is_on_herd == false
+      }
+
+      for seat in 0..game.field.herds[shoot].size() {
+        found = at(game, places.aphid(game, shoot, seat).ahead(10.0).at)
+        expect found?.shoot == shoot and found?.is_on_herd == true
+      }
+    }
+  }
+}
+
 expect at(Game(1), Point { x: 200.0, y: -20.0 }) is none

@@ -10,7 +10,6 @@ import ./brush { Pen, disc, line, outline, scatter }
 
 pub const violet = "#8b3fd9"
 pub const blue = "#1273d4"
-pub const ring_radius = 9.5
 
 // Faint scent still sways the ants, so it's drawn stronger than its plain share would be.
 fn visibility(strength: Strength) -> F64 { (F64(strength) / F64(strongest)).sqrt() }
@@ -77,7 +76,7 @@ pub fn rings(pen: Pen, game: Game) {
   for shoot in game.field.plant.sprouted() {
     if shoot == trunk { continue }
     at = places.ring(game, shoot)
-    radius = ring_radius * min(places.length(game, shoot) / 26.0, 1.0)
+    radius = places.ring_radius(game, shoot)
     disc(pen, at, radius, "#ffffff")
     outline(pen, 1.5, violet)
 

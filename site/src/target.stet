@@ -2,7 +2,7 @@
 import ./places
 import ./rules/game { Game }
 import ./rules/point { Point }
-import ./rules/tree { ShootId }
+import ./rules/tree { ShootId, trunk }
 
 // How far from a stem the pointer may be, which leaves room for a finger.
 const slack = 40.0
@@ -14,7 +14,10 @@ const joint_radius = 18.0
 pub data Target { shoot: ShootId, is_on_herd: Bool, is_at_joint: Bool }
 
 pub fn at(game: Game, spot: Point) -> Target? {
-  shoot = try game.field.plant.sprouted().min_by(it => distance(game, it, spot))
+  // A ring is drawn over the aphids, so a spot inside one is never on a herd.
+  shoots = game.field.plant.sprouted()
+  ringed = shoots.first_where(it => is_in_ring(game, it, spot))
+  shoot = ringed else try shoots.min_by(it => distance(game, it, spot))
   if distance(game, shoot, spot) > slack { return none }
 
   from_foot = spot.distance_to(game.stems[shoot].from)
@@ -22,9 +25,13 @@ pub fn at(game: Game, spot: Point) -> Target? {
     not game.field.plant.is_tip(shoot) and from_foot > places.length(game, shoot) - joint_radius
   Target {
     shoot,
-    is_on_herd: distance_to_herd(game, shoot, spot) < herd_margin,
+    is_on_herd: ringed is none and distance_to_herd(game, shoot, spot) < herd_margin,
     is_at_joint: from_foot < joint_radius or is_under_fork,
   }
+}
+
+fn is_in_ring(game: Game, shoot: ShootId, spot: Point) -> Bool {
+  shoot != trunk and spot.distance_to(places.ring(game, shoot)) <= places.ring_radius(game, shoot)
 }
 
 // A shoot's aphids count as part of it, even where they lean toward another.

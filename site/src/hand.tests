@@ -42,6 +42,15 @@ test "a sweep up from the trunk dabs each branch once, and hovering dabs none" {
   expect text_of(tab, "#dabs") == "8 dabs"
 }
 
+test "a flick from the trunk to a tip dabs the branch between them too" {
+  tab = open_plant()
+  point_to(tab, places.on_stem(game_at(0), 0, 110.0).at)
+  tab.pointer_down()
+  point_to(tab, tip_of(5))
+  tab.pointer_up()
+  expect text_of(tab, "#dabs") == "8 dabs"
+}
+
 test "the eleventh dab is refused, and the page says why for a moment" {
   tab = open_plant()
   for _ in 0..11 { click(tab, ring_of(2)) }

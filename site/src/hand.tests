@@ -51,6 +51,33 @@ test "a flick from the trunk to a tip dabs the branch between them too" {
   expect text_of(tab, "#dabs") == "8 dabs"
 }
 
+test "a sweep dabs the same route however few of its branches the pointer is seen on" {
+  (stops, route) = each(
+    ([0, 0, 3], [1, 3]),
+    ([0, 1, 3], [1, 3]),
+    ([6, 6, 0], [6, 2]),
+    ([4, 0, 5], [4, 1, 2, 5]),
+    ([0, 2, 5], [2, 5]),
+    // A stray onto a branch of another route isn't a sweep along all that joins them.
+    ([4, 4, 5], [4, 5]),
+  )
+  tab = open_plant()
+  tab.click("Start")
+  tab.click("Pause")
+  point_to(tab, ring_of(stops[0]))
+  tab.pointer_down()
+  for shoot in stops { point_to(tab, ring_of(shoot)) }
+  tab.pointer_up()
+  expect text_of(tab, "#dabs") == "{10 - route.size} dabs"
+
+  var game = game_at(0)
+  for shoot in route { game.dab(shoot) }
+  for shoot in [1, 3, 5] {
+    point_to(tab, ring_of(shoot))
+    expect text_of(tab, ".inspector dd:last-child") == "{game.field.percent_share(shoot)}%"
+  }
+}
+
 test "the eleventh dab is refused, and the page says why for a moment" {
   tab = open_plant()
   for _ in 0..11 { click(tab, ring_of(2)) }

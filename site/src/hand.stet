@@ -2,10 +2,15 @@
 // A drag from a herd, or a click on it and then another, lays a carrying trail.
 import ./play
 import ./rules/game { Refusal }
+import ./rules/scent
 import ./rules/tree { ShootId, trunk }
 import ./target { Target }
 
-type Grip = free | sweeping(dabbed: List<ShootId>) | dragging(ShootId) | holding(ShootId)
+type Grip =
+  | free
+  | sweeping(on: ShootId, dabbed: List<ShootId>)
+  | dragging(ShootId)
+  | holding(ShootId)
 
 var grip = Grip.free
 
@@ -42,7 +47,7 @@ pub fn press(under: Target?) {
   } else if found.is_on_herd {
     @grip = :dragging(found.shoot)
   } else {
-    @grip = :sweeping([found.shoot])
+    @grip = :sweeping(found.shoot, [found.shoot])
     dab(found.shoot)
   }
 }
@@ -50,10 +55,18 @@ pub fn press(under: Target?) {
 pub fn move(under: Target?) {
   look_at(under)
   found = under else return
-  :sweeping(dabbed) = @grip else return
-  if found.is_at_joint or dabbed.has(found.shoot) { return }
-  @grip = :sweeping(dabbed + [found.shoot])
-  dab(found.shoot)
+  :sweeping(last, dabbed) = @grip else return
+  if found.is_at_joint or found.shoot == last { return }
+  reached = swept(last, found.shoot).filter(shoot => not dabbed.has(shoot))
+  @grip = :sweeping(found.shoot, dabbed + reached)
+  for shoot in reached { dab(shoot) }
+}
+
+// A quick pointer isn't reported on every shoot that it passes. If it has gone straight up or down
+// the plant, it has swept those in between too.
+fn swept(from: ShootId, to: ShootId) -> List<ShootId> {
+  ways = scent.route(play.season.field.plant.tree, from, to)
+  if ways.all(way => way.heading == ways[0].heading) { ways.map(way => way.shoot) } else { [to] }
 }
 
 pub fn release(under: Target?) {

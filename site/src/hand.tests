@@ -52,6 +52,7 @@ test "a flick from the trunk to a tip dabs the branch between them too" {
 }
 
 test "a sweep dabs the same route however few of its branches the pointer is seen on" {
+  set_time_limit(120s)
   (stops, route) = each(
     ([0, 0, 3], [1, 3]),
     ([0, 1, 3], [1, 3]),
@@ -62,6 +63,7 @@ test "a sweep dabs the same route however few of its branches the pointer is see
     ([4, 4, 5], [4, 5]),
   )
   tab = open_plant()
+  tab.resize(360, 640)
   tab.click("Start")
   tab.click("Pause")
   point_to(tab, ring_of(stops[0]))

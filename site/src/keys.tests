@@ -35,3 +35,12 @@ test "a slip of the keys costs nothing, and D then dabs" {
   _ = after(tab, "d")
   expect text_of(tab, "#dabs, .inspector dd:last-child") == "9 dabs | 98%"
 }
+
+test "holding D down dabs once" {
+  tab = open_plant()
+  tab.press("right")
+  tab.key_down("d")
+  for _ in 0..12 { tab.key_repeat("d") }
+  tab.key_up("d")
+  expect text_of(tab, "#dabs") == "9 dabs"
+}

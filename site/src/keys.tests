@@ -44,3 +44,22 @@ test "holding D down dabs once" {
   tab.key_up("d")
   expect text_of(tab, "#dabs") == "9 dabs"
 }
+
+test "a key that's held does its job once, apart from the arrows" {
+  set_time_limit(120s)
+  command = commands[each(0..commands.size)]
+  if command.id is :look(_) { return }
+  tab = open_plant()
+  tab.press("left")
+  tab.key_down(command.keys)
+  once = tab.screen()
+  tab.key_repeat(command.keys)
+  expect tab.screen() == once
+}
+
+test "an arrow that's held keeps going" {
+  tab = open_plant()
+  tab.key_down("up")
+  tab.key_repeat("up")
+  expect text_of(tab, ".inspector h2") == "Fresh tip"
+}

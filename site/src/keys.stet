@@ -25,7 +25,12 @@ const commands: List<Command<Action>> = [
 var listener = shortcuts.Listener()
 
 pub fn press(event: KeyEvent) {
-  match @listener.press(event, commands) else return {
+  chosen = @listener.press(event, commands) else return
+
+  // A held key would spend all the scent, or switch something on and off.
+  if event.repeat and chosen is not :look(_) { return }
+
+  match chosen {
     :look(direction) =>
       hand.turn_to(neighbor(play.season.field.plant, hand.focus else trunk, direction))
     :dab => hand.dab(hand.focus else return)

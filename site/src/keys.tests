@@ -63,3 +63,9 @@ test "an arrow that's held keeps going" {
   tab.key_repeat("up")
   expect text_of(tab, ".inspector h2") == "Fresh tip"
 }
+
+test "Escape calls off a carry, and then brings back the instructions" {
+  tab = open_plant()
+  expect after(tab, "left c escape") == "Firm stem | 5"
+  expect after(tab, "escape") == "Your two moves"
+}

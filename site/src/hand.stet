@@ -90,6 +90,11 @@ pub fn turn_to(shoot: ShootId) { @focus = shoot }
 
 pub fn let_go() { @grip = :free }
 
+// Calls off the gesture, or looks away from the plant if there is none.
+pub fn back_out() {
+  if @grip == :free { look_at(none) } else { let_go() }
+}
+
 fn look_at(under: Target?) {
   @focus = under?.shoot
   @is_over_herd = under?.is_on_herd else false

@@ -16,7 +16,7 @@ const commands: List<Command<Action>> = [
   Command { id: :look(:right), label: "The fork's right branch", keys: "right" },
   Command { id: :dab, label: "Dab this branch", keys: "d" },
   Command { id: :carry, label: "Carry from here, then to here", keys: "c" },
-  Command { id: :cancel, label: "Don't carry after all", keys: "escape" },
+  Command { id: :cancel, label: "Don't carry, or look away", keys: "escape" },
   Command { id: :pause, label: "Start or pause", keys: "p" },
   Command { id: :speed, label: "Double speed", keys: "f" },
   Command { id: :mute, label: "Sound", keys: "m" },
@@ -35,7 +35,7 @@ pub fn press(event: KeyEvent) {
       hand.turn_to(neighbor(play.season.field.plant, hand.focus else trunk, direction))
     :dab => hand.dab(hand.focus else return)
     :carry => hand.carry(hand.focus else return)
-    :cancel => hand.let_go()
+    :cancel => hand.back_out()
     :pause => play.toggle()
     :speed => play.toggle_speed()
     :mute => sound.toggle()

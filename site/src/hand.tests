@@ -88,6 +88,13 @@ test "the eleventh dab is refused, and the page says why for a moment" {
   expect text_of(tab, "#dabs") == "3 dabs" and not tab.has_text(css(".caption"), "out of scent")
 }
 
+test "a trail is refused with one dab left, and the page doesn't say that there are none" {
+  tab = open_plant()
+  for _ in 0..9 { click(tab, ring_of(2)) }
+  for spot in [herd_on(1), tip_of(5)] { click(tab, spot) }
+  expect text_of(tab, "#dabs, .caption").starts_with("1 dab | That takes more scent than you have.")
+}
+
 test "a drag from a herd lays a carrying trail for two dabs" {
   tab = open_plant()
   point_to(tab, herd_on(1))

@@ -7,7 +7,7 @@ import ./rules/game { Refusal }
 const all_is_well = "All is well. Keep the herds small, on fresh tips, and on the ants' way."
 
 table excuse(refusal: Refusal) -> Str {
-  :gland_dry     => "You're out of scent. A dab comes back each second that the season runs."
+  :gland_dry     => "That takes more scent than you have. A dab comes back each second of play."
   :no_room       => "That shoot is full. Six aphids is all that fit."
   :no_aphids     => "There are no aphids there to carry."
   :same_shoot    => "Those aphids are there already."

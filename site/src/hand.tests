@@ -83,9 +83,10 @@ test "a sweep dabs the same route however few of its branches the pointer is see
 test "the eleventh dab is refused, and the page says why for a moment" {
   tab = open_plant()
   for _ in 0..11 { click(tab, ring_of(2)) }
-  expect text_of(tab, "#dabs, .caption").starts_with("0 dabs | You're out of scent.")
+  expect text_of(tab, "#dabs, .caption")
+    .starts_with("0 dabs | That takes more scent than you have.")
   wait(3.5s)
-  expect text_of(tab, "#dabs") == "3 dabs" and not tab.has_text(css(".caption"), "out of scent")
+  expect text_of(tab, "#dabs") == "3 dabs" and not tab.has_text(css(".caption"), "more scent")
 }
 
 test "a trail is refused with one dab left, and the page doesn't say that there are none" {

@@ -56,6 +56,15 @@ test "the caption warns of drops that are about to fall, and of a ladybug" {
   expect text_of(tab, ".caption").starts_with("A ladybug!")
 }
 
+test "a new plant doesn't get the last one's advice" {
+  tab = open_plant()
+  tab.click("Start")
+  wait(29.5s)
+  expect text_of(tab, ".caption").starts_with("A ladybug!")
+  for button in ["New plant", "Give it up", "Start"] { tab.click(button) }
+  expect text_of(tab, ".caption").starts_with("All is well.")
+}
+
 test "the sound stays off once it's turned off" {
   tab = open_plant()
   expect tab.attribute("Sound", "aria-pressed") == "true"

@@ -65,6 +65,19 @@ test "a new plant doesn't get the last one's advice" {
   expect text_of(tab, ".caption").starts_with("All is well.")
 }
 
+test "a second season starts just as it would on a fresh page, whatever the first left behind" {
+  set_time_limit(120s)
+  tab = open_plant()
+  tab.click("Start")
+  wait(each(9.5s, 29.5s))
+  for key in each("right c", "left c").split(' ') { tab.press(key) }
+  for button in ["New plant", "Give it up", "Start"] { tab.click(button) }
+
+  fresh = open_tab(tab.address())
+  fresh.click("Start")
+  expect text_of(tab, "main") == text_of(fresh, "main")
+}
+
 test "the sound stays off once it's turned off" {
   tab = open_plant()
   expect tab.attribute("Sound", "aria-pressed") == "true"

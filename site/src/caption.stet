@@ -21,6 +21,8 @@ pub view Caption() {
 
   // Advice stays up long enough to be read, unless a ladybug comes.
   task follow_alerts {
+    run while play.phase != :waiting
+
     loop {
       await until @latest != @worst
       @worst = @latest

@@ -108,6 +108,14 @@ test "an address with no such plant gets some other" {
   expect text_of(tab, "#plant").starts_with("Plant ") and tab.is_visible("Start")
 }
 
+test "the address names the plant from the start, so that it can be shared or reloaded" {
+  tab = open_tab(each("/", "/?plant=7", "/?plant=0", "/?plant=fern"))
+  plant = text_of(tab, "#plant")
+  expect tab.address() == plant.replace("Plant ", "/?plant=")
+  tab.reload()
+  expect text_of(tab, "#plant") == plant
+}
+
 test "pressing things at random breaks nothing" {
   set_time_limit(120s)
   tab = open_plant()

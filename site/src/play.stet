@@ -45,6 +45,12 @@ fn first_seed() -> Seed {
 fn any_seed() -> Seed { 1 + Random.below(seed_count) }
 
 // The plant's number goes in the address, so that it can be shared.
+task keep_address {
+  restart on @season.seed
+
+  router.replace("?plant={@season.seed}")
+}
+
 pub fn begin(seed: Seed) {
   @season = Game(seed)
   @changes += 1
@@ -52,7 +58,6 @@ pub fn begin(seed: Seed) {
   @between = 0.0
   @recent = []
   @alerts = []
-  router.replace("?plant={seed}")
 }
 
 pub fn begin_another() {

@@ -103,6 +103,14 @@ test "a season under way isn't given up without asking, and the new plant can be
   expect text_of(tab, "#plant") == plant
 }
 
+test "a reload doesn't throw away a season under way without asking" {
+  tab = open_plant()
+  tab.click("Start")
+  wait(2s)
+  tab.reload()
+  expect tab.browser_messages() == ["Leave site?"]
+}
+
 test "an address with no such plant gets some other" {
   tab = open_tab(each("/", "/?plant=0", "/?plant=1000", "/?plant=fern"))
   expect text_of(tab, "#plant").starts_with("Plant ") and tab.is_visible("Start")

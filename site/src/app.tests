@@ -111,6 +111,16 @@ test "a reload doesn't throw away a season under way without asking" {
   expect tab.browser_messages() == ["Leave site?"]
 }
 
+test "the browser asks before a reload if a season is under way, and only then" {
+  set_time_limit(120s)
+  tab = open_plant()
+  presses: List<Str> = each([], ["Start"], ["Start", "Pause"], ["Start", "New plant", "Give it up"])
+  for button in presses { tab.click(button) }
+  is_under_way = not tab.is_visible("Start")
+  tab.reload()
+  expect tab.browser_messages() == if is_under_way { ["Leave site?"] } else { [] }
+}
+
 test "an address with no such plant gets some other" {
   tab = open_tab(each("/", "/?plant=0", "/?plant=1000", "/?plant=fern"))
   expect text_of(tab, "#plant").starts_with("Plant ") and tab.is_visible("Start")

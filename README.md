@@ -22,7 +22,8 @@ wilts under five, and feeds fewer if a herd sits below it. Ladybugs eat aphids u
 come to bite them. Every eighth drop hatches a worker, up to fifty.
 
 The arrows, D and C play it from the keyboard, and P pauses. There are 999 plants, and an address
-such as `?plant=42` picks one. The browser keeps your best harvest, but not a season under way.
+such as `?plant=42` picks one. The browser keeps your best harvest, but not a season under way, so
+it asks before you leave one.
 
 ## The rules, and what's proved
 

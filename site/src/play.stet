@@ -96,6 +96,13 @@ fn after_move() {
   if @phase == :waiting { @phase = :running }
 }
 
+// A season isn't saved, so it mustn't be left by accident.
+task guard_season {
+  run while @phase is :running | :paused
+
+  await router.ask_before_leaving("Give up this season?")
+}
+
 task keep_time {
   run while @phase == :running
 

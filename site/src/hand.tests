@@ -142,6 +142,19 @@ test "a finger can drag a herd on a phone, and a second that brushes the screen 
   expect text_of(tab, "#dabs") == "8 dabs"
 }
 
+test "a drag goes on when the browser cancels some other pointer" {
+  tab = open_plant()
+  (from, to) =
+    (helpers.pixel(tab, game_at(0), herd_on(1)), helpers.pixel(tab, game_at(0), tip_of(5)))
+  tab.finger_down(css("canvas"), from.x, from.y)
+
+  // An event that a test fires comes from the mouse.
+  tab.fire_event(css("canvas"), "pointercancel")
+  tab.finger_move(css("canvas"), to.x, to.y)
+  tab.finger_up()
+  expect text_of(tab, "#dabs") == "8 dabs"
+}
+
 test "a herd that was picked is forgotten on a new plant" {
   tab = open_plant()
   click(tab, herd_on(1))

@@ -155,6 +155,18 @@ test "a drag goes on when the browser cancels some other pointer" {
   expect text_of(tab, "#dabs") == "8 dabs"
 }
 
+test "a drag whose own touch is canceled costs nothing, and the next touch is heard" {
+  tab = open_plant()
+  (from, to) =
+    (helpers.pixel(tab, game_at(0), herd_on(1)), helpers.pixel(tab, game_at(0), ring_of(2)))
+  tab.finger_down(css("canvas"), from.x, from.y)
+  tab.cancel_touch()
+  expect not is_asking_where(tab)
+  tab.finger_down(css("canvas"), to.x, to.y)
+  tab.finger_up()
+  expect text_of(tab, "#dabs") == "9 dabs"
+}
+
 test "a herd that was picked is forgotten on a new plant" {
   tab = open_plant()
   click(tab, herd_on(1))

@@ -75,6 +75,7 @@ pub view Stage() {
       hand.release(under(event))
     }
     on.pointercancel={
+      if @pressing != event.id { return }
       @pressing = none
       hand.let_go()
     }

@@ -45,7 +45,7 @@ pub fn Ant.walked(self, ground: Plant, scents: [Scent], luck: Luck) -> Ant {
   Ant { ..self, shoot: way.shoot, heading: way.heading, height }
 }
 
-fn Ant.turned(self) -> Ant {
+pub fn Ant.turned(self) -> Ant {
   Ant { ..self, heading: if @heading == :up { :down } else { :up } }
 }
 

@@ -119,6 +119,7 @@ pub spec fn walks_or_works(
     (:aphid, :nothing) => after == handling
     // Where it may put its aphid down, a carrier can turn toward the free seat.
     (:aphid, :aphid) if after != before.walked(ground, scents, luck) => after.shoot == before.shoot
+      and after == before.turned().walked(ground, scents, luck)
       and (here.sign == :settle or (here.carrying == 0 and ground.is_tip(before.shoot)))
     else => after == before.walked(ground, scents, luck)
   }

@@ -42,6 +42,10 @@ pub fn share(first: Strength, second: Strength) -> Int {
   claim if first == second { result == odds / 2 }
   claim if first > second { result >= odds / 2 } else { result <= odds / 2 }
 
+  // Scent does steer. A way that leads by a tenth of the strongest scent gets 54 in a hundred.
+  claim if first - second >= strongest / 10 { result >= 540 }
+  claim if second - first >= strongest / 10 { result <= 460 }
+
   odds * pull(first) / (pull(first) + pull(second))
 }
 

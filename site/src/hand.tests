@@ -63,7 +63,6 @@ test "a sweep dabs the same route however few of its branches the pointer is see
     ([4, 4, 5], [4, 5]),
   )
   tab = open_plant()
-  tab.resize(360, 640)
   tab.click("Start")
   tab.click("Pause")
   point_to(tab, ring_of(stops[0]))

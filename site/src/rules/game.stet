@@ -189,6 +189,8 @@ pub fn Game.advance(edit self) -> List<Event> {
   if @is_over() { return [] }
   var events = @colony.work(edit @field, edit @ant_rng)
   @colony.hatch()
+
+  // This is judged before the herds feed, so that a newcomer never takes a seat that has just fed.
   is_bare = @aphid_count() == 0
   spec worked = @field
   prove identical(worked, (old self).field_after_work())
@@ -206,6 +208,7 @@ pub fn Game.advance(edit self) -> List<Event> {
     if visitor is some(arrival) { events.push(arrival) }
   }
 
+  // A visitor leaves the herds' drops as the sap made them.
   prove every shoot: ShootId { pasture.has_fed_on_its_share(worked, @field, shoot) }
   prove every shoot: ShootId {
     pasture.has_fed_on_its_share((old self).field_after_work(), @field, shoot)

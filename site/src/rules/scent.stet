@@ -58,6 +58,8 @@ pub proof fn more_scent_never_repels(weaker: Strength, stronger: Strength, rival
   (less, more, other) = (pull(weaker), pull(stronger), pull(rival))
   prove 0 < less <= more and other > 0
   ants = share(weaker, rival)
+
+  // The weaker scent earns those ants against the rival, and so the stronger does too.
   prove ants * other <= (odds - ants) * less
   prove ants * (more + other) <= odds * more
 }

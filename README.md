@@ -9,6 +9,16 @@ It's written in Stet, whose pages are experimental. This one has been tried only
     stet test           # the page's tests need Chromium
     stet prove
 
+## Open questions for the owner
+
+- **Should a new carrying trail rub out an older one where they part?** Today it replaces the older
+  only on the shoots that they share. So if you send a herd to one tip and then to its neighbor, carriers
+  smell both at the last fork. About half go to the first tip if the trails are five seconds apart, and a
+  fifth if they're twenty. Rubbing out the older would mend that, but two herds that are sent to
+  neighboring tips at once would then both end up on the second.
+- **Should a season under way be saved?** Today the browser asks before you leave one, but a crash, or a
+  phone that closes the tab, loses it. Saving the moves would let it be played back to where it was.
+
 ## How to play
 
 - **Dab.** Click a branch, or sweep up a whole route, to draw ants that way. The ring on each branch
@@ -40,17 +50,17 @@ strength, a shoot's length and when the season ends, which only tests check.
   against the odds of the two scents there, and nothing else counts (ant.stet, colony.stet). Nothing
   that happens, and no move, changes the draws to come (game.stet).
 - Proved of one ant's turn: it does the same whatever herds and ladybugs are on other shoots, and
-  whatever the scent is beyond the fork ahead (chores.stet). The odds never close a way, and more
-  scent never lowers them (scent.stet).
+  whatever the scent is beyond the fork ahead (chores.stet). The odds never close a way, more scent
+  never lowers them, and a lead of a tenth of the strongest scent wins at least 54% (scent.stet).
 - Only tested, at each tick of three seasons: that the draws are the seed's own stream, and that in a
-  whole tick nothing far off changes which chores get done. The formula for the odds is only tested too.
+  whole tick nothing far off changes which chores get done. So is the exact formula for the odds.
 
 **Sap taken low on a stem is unavailable above it.**
 - Proved of the game's own herds: each drinks its fill or all that reaches it, the two branches above
   share exactly what's left, and together they never drink more than the roots give (plant.stet,
   pasture.stet). On one shoot, an aphid gets only what those below it leave (sap.stet).
 - Proved of every tick: a drop swells by just its own aphid's sap times the shoot's sweetness, and an
-  aphid that's new to a shoot has none.
+  aphid that's born or flies in has none. The two herds that you start with have drops already.
 - Only tested, against a plain model on plants of all sizes: how much the roots give, and how a fork
   splits its sap.
 
@@ -70,20 +80,24 @@ strength, a shoot's length and when the season ends, which only tests check.
   scents fade. Where no ant has a drop, any scent that isn't gone gets weaker.
 - Only tested: which route a carrying trail takes, and that it points the right way along it.
 
-It's also proved that carrying neither loses an aphid nor makes one, and that one flies in only when none
-is left. Growth, wilting, breeding, hatching, ladybugs, where carried aphids end up, the gestures and
-what the page shows are only tested. game.tests also has the recorded tallies of six seasons, to show when a change alters play.
-The page tests read back the figures and sample the canvas. The labels on the plant and the passing
-effects were only checked by eye, and nobody has listened to the sound.
+It's also proved that carrying neither loses an aphid nor makes one, and that a herd starts by itself
+only when no aphid is left.
+
+Growth, wilting, breeding, hatching, ladybugs, where carried aphids end up, the gestures and what the
+page shows are only tested. game.tests also has the recorded tallies of six seasons, to show when a
+change alters play. The page tests read back the figures and sample the canvas. The labels on the plant
+and the passing effects were only checked by eye, and nobody has listened to the sound.
 
 ## Where the brief is silent
 
 - An ant with a drop has no choice to make at a fork. It goes downhill.
 - Aphids are carried by ants, along a second scent that fades too. A carrier that loses its trail, or
-  finds the shoot full at six, puts its aphid on another tip. Where two trails cross, the newer wins.
+  finds the shoot full at six, puts its aphid on another tip. A shoot holds one trail, the newest,
+  so one that's laid through a waiting herd calls off that herd's move.
 - An unmilked drop falls in the end, and an ant that meets a ladybug spills its drop to fight.
 - Aphids fly off a dry or wilted shoot. If the plant loses them all, one arrives to start again.
 - You can lay scent while paused, but get no dabs back. The trunk takes none, as all ants climb it.
+- A sweep straight up or down the plant dabs every branch between, however quick it is.
 
 ## The code
 

@@ -10,7 +10,8 @@ import ./play
 import ./rules/game
 import ./stage { Stage }
 
-// Only the player's pointer and keys make a move. No task or other handler lays scent for them.
+// A move is made only through the functions for the pointer and the keys. Who calls those isn't
+// checked.
 claim never uses game.Game.dab except [hand.press, hand.move, keys.press]
 claim never uses game.Game.lay_trail except [hand.press, hand.release, keys.press]
 

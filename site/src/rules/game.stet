@@ -190,7 +190,7 @@ pub fn Game.advance(edit self) -> List<Event> {
   var events = @colony.work(edit @field, edit @ant_rng)
   @colony.hatch()
 
-  // This is judged before the herds feed, so that a newcomer never takes a seat that has just fed.
+  // A plant that goes bare later in this tick gets its new aphid at the next visit.
   is_bare = @aphid_count() == 0
   spec worked = @field
   prove identical(worked, (old self).field_after_work())

@@ -9,16 +9,6 @@ It's written in Stet, whose pages are experimental. This one has been tried only
     stet test           # the page's tests need Chromium
     stet prove
 
-## Open questions for the owner
-
-- **Should a new carrying trail rub out an older one where they part?** Today it replaces the older
-  only on the shoots that they share. So if you send a herd to one tip and then to its neighbor, carriers
-  smell both at the last fork. About half go to the first tip if the trails are five seconds apart, and a
-  fifth if they're twenty. Rubbing out the older would mend that, but two herds that are sent to
-  neighboring tips at once would then both end up on the second.
-- **Should a season under way be saved?** Today the browser asks before you leave one, but a crash, or a
-  phone that closes the tab, loses it. Saving the moves would let it be played back to where it was.
-
 ## How to play
 
 - **Dab.** Click a branch, or sweep up a whole route, to draw ants that way. The ring on each branch
@@ -32,8 +22,7 @@ wilts under five, and feeds fewer if a herd sits below it. Ladybugs eat aphids u
 come to bite them. Every eighth drop hatches a worker, up to fifty.
 
 The arrows, D and C play it from the keyboard, and P pauses. There are 999 plants, and an address
-such as `?plant=42` picks one. The browser keeps your best harvest, but not a season under way, so
-it asks before you leave one.
+such as `?plant=42` picks one. The browser keeps your best harvest.
 
 ## The rules, and what's proved
 
@@ -94,6 +83,14 @@ and the passing effects were only checked by eye, and nobody has listened to the
 - Aphids are carried by ants, along a second scent that fades too. A carrier that loses its trail, or
   finds the shoot full at six, puts its aphid on another tip. A shoot holds one trail, the newest,
   so one that's laid through a waiting herd calls off that herd's move.
+- A new trail doesn't rub out an older one where they part, since old scent that misleads is the heart
+  of the game. Carriers smell both there, and some go the old way.
+- So the caption warns you. With a herd picked, and the pointer or the arrows on another shoot that
+  isn't full, it takes the trail as if it were laid now, and multiplies a carrier's odds of keeping to it
+  at each fork. If that's under 90% it gives the figure, to the nearest whole number, as the scent fades.
+- A finger can't point first, so the warning also stays for three seconds of real time after such a
+  trail is laid, with the figure as it was then. A refusal, picking a herd, fall or a new season ends it.
+- A season under way isn't saved. It lasts four minutes, and the browser asks before you leave one.
 - An unmilked drop falls in the end, and an ant that meets a ladybug spills its drop to fight.
 - Aphids fly off a dry or wilted shoot. If the plant loses them all, one arrives to start again.
 - You can lay scent while paused, but get no dabs back. The trunk takes none, as all ants climb it.

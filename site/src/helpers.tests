@@ -4,6 +4,7 @@ import test_tabs { BrowserTab, css, open_tab, wait }
 import ./camera { Camera }
 import ./places
 import ./rules/game { Game }
+import ./rules/layout { Seed }
 import ./rules/point { Point }
 
 pub fn open_plant() -> BrowserTab {
@@ -13,9 +14,17 @@ pub fn open_plant() -> BrowserTab {
   tab
 }
 
-// Plant 1, after this many ticks with no moves.
-pub fn game_at(ticks: Int) -> Game {
-  var game = Game(1)
+// Starts the season at double speed, in a window too low to paint in, which makes a long wait quick.
+pub fn play_unseen(tab: BrowserTab, time: Duration) {
+  tab.resize(360, 100)
+  tab.click("Double speed")
+  tab.click("Start")
+  wait(time)
+}
+
+// A plant after this many ticks with no moves.
+pub fn game_at(ticks: Int, seed: Seed = 1) -> Game {
+  var game = Game(seed)
   for _ in 0..ticks { _ = game.advance() }
   game
 }

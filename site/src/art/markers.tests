@@ -1,0 +1,92 @@
+// These tests find the trouble labels by their pixels, and so don't rely on how they were placed.
+import test_tabs { BrowserTab, css, open_tab, wait }
+import ../helpers { pixel, text_of }
+import ../rules/calendar { second }
+import ../rules/layout { Seed }
+
+with test_tabs
+
+type Paint = red | brown | white | other
+
+// A label's edges on the canvas, with its outline.
+data Pill { paint: Paint, left: F64, right: F64, top: F64 }
+
+// An untended plant, paused after this many seconds of play, and a game that has come as far.
+fn pause_after(seed: Seed, seconds: Int, width: Int) -> (BrowserTab, Game) {
+  tab = open_tab("/?plant={seed}")
+  tab.set_frame_rate(4)
+  helpers.play_unseen(tab, (seconds - 6) * 500ms)
+  tab.resize(width, 800)
+  wait(3s)
+  tab.click("Pause")
+  wait(500ms)
+  (tab, helpers.game_at(seconds * second, seed: seed))
+}
+
+// A brown label lets a little of the picture through.
+fn paint_at(tab: BrowserTab, x: F64, y: F64) -> Paint {
+  found = tab.color_at(css("canvas"), x, y)
+  match (Int(found.r), Int(found.g), Int(found.b)) {
+    (0xcf, 0x2a, 0x22) => :red
+    (92..=127, 64..=98, 37..=72) => :brown
+    (230..=255, 220..=255, 210..=255) => :white
+    else => :other
+  }
+}
+
+// The last pixel that has the same paint as this one, going by this step.
+fn end_of_paint(tab: BrowserTab, from: Point, step: Point) -> Point {
+  paint = paint_at(tab, from.x, from.y)
+  var at = from
+  while paint_at(tab, at.x + step.x, at.y + step.y) == paint { at = at + step }
+  at
+}
+
+// A label has a strip of plain paint above its words and another below, and white letters between.
+fn pill_under(tab: BrowserTab, spot: Point) -> Pill? {
+  paint = paint_at(tab, spot.x, spot.y)
+  if paint is :white | :other { return none }
+  top = end_of_paint(tab, spot, Point { y: -1.0 }).y
+  strip = Point { x: spot.x, y: top + 2.0 }
+  if paint_at(tab, strip.x, strip.y) != paint { return none }
+  left = end_of_paint(tab, strip, Point { x: -1.0 }).x
+  right = end_of_paint(tab, strip, Point { x: 1.0 }).x
+  if right - left < 36.0 { return none }
+  across = List.filled_by(24, step => (left + right) / 2.0 - 12.0 + F64(step))
+  is_label = across.all(x => paint_at(tab, x, top + 18.0) == paint)
+    and across.any(x => paint_at(tab, x, top + 10.0) == :white)
+  if is_label {
+    Pill { paint, left: left - 6.0, right: right + 7.0, top: top - 2.0 }
+  } else {
+    none
+  }
+}
+
+// The labels above the ground that come within 90 pixels of the middle of a shoot.
+fn pills_near(tab: BrowserTab, game: Game, shoot: ShootId) -> List<Pill> {
+  middle = pixel(tab, game, places.on_stem(game, shoot, places.length(game, shoot) * 0.6).at)
+  ground = pixel(tab, game, Point { y: -20.0 }).y
+  var found = List<Pill>()
+  for row in 0..60 {
+    for column in -4..=4 {
+      spot = middle + Point { x: 25.0 * F64(column), y: 3.0 * F64(row) - 100.0 }
+      if spot.y > ground or found.any(it => it.covers(spot)) { continue }
+      if pill_under(tab, spot) is some(pill) { found.push(pill) }
+    }
+  }
+
+  found
+}
+
+fn Pill.covers(self, spot: Point) -> Bool {
+  (from, to) =
+    (Point { x: @left + 12.0, y: @top + 12.0 }, Point { x: @right - 12.0, y: @top + 12.0 })
+  spot.distance_to_segment(from, to) < 12.0
+}
+
+test "a ladybug is named on the plant, on a wide screen or a phone" {
+  set_time_limit(120s)
+  (tab, game) = pause_after(42, 151, each(1280, 390))
+  expect text_of(tab, "#date") == "July 30"
+  expect pills_near(tab, game, 1).map(it => it.paint) == [:red]
+}

@@ -2,10 +2,11 @@
 // same seed as the page's.
 import test_tabs { BrowserTab, css, open_tab, wait }
 import ./camera { Camera }
-import ./places
+import ./places { Pose }
 import ./rules/game { Game }
 import ./rules/layout { Seed }
 import ./rules/point { Point }
+import ./rules/tree
 
 pub fn open_plant() -> BrowserTab {
   tab = open_tab("/?plant=1")
@@ -40,6 +41,28 @@ pub fn color(tab: BrowserTab, game: Game, spot: Point) -> Text {
   at = pixel(tab, game, spot)
   found = tab.color_at(css("canvas"), at.x, at.y)
   "#{found.r.hex(2)}{found.g.hex(2)}{found.b.hex(2)}"
+}
+
+// Spots all over an aphid with this pose, out to its feet and the tips of its tail.
+pub fn spots_on_aphid(pose: Pose) -> List<Point> {
+  half = [(0.0, -2.4), (9.3, -1.5), (7.8, 7.7), (7.2, 11.0), (6.7, 20.2), (0.0, 19.6), (0.0, 10.0)]
+  half.flat_map(((across, up)) => [across, -across].map(by => pose.ahead(up).aside(by).at))
+}
+
+// Spots all over every ring, and every aphid in a herd.
+pub fn spots_to_keep_in_sight(game: Game) -> List<Point> {
+  var spots = List<Point>()
+  for shoot in game.field.plant.sprouted() {
+    for seat in 0..game.field.herds[shoot].size() {
+      spots.extend(spots_on_aphid(places.aphid(game, shoot, seat)))
+    }
+
+    if shoot == tree.trunk { continue }
+    (middle, radius) = (places.ring(game, shoot), places.ring_radius(game, shoot) + 0.75)
+    spots.extend(List.filled_by(16, step => middle + point.toward(F64(step) * 0.3927, radius)))
+  }
+
+  spots
 }
 
 // These are places on the plant before its first new fork, 16 seconds in.

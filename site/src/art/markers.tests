@@ -84,9 +84,28 @@ fn Pill.covers(self, spot: Point) -> Bool {
   spot.distance_to_segment(from, to) < 12.0
 }
 
-test "a ladybug is named on the plant, on a wide screen or a phone" {
+fn spots_hidden_by(pills: [Pill], tab: BrowserTab, game: Game) -> Int {
+  spots = helpers.spots_to_keep_in_sight(game).map(spot => pixel(tab, game, spot))
+  spots.count(spot => pills.any(it => it.covers(spot)))
+}
+
+test "a ladybug is named on the plant, clear of the rings and aphids, on a wide screen or a phone" {
   set_time_limit(120s)
   (tab, game) = pause_after(42, 151, each(1280, 390))
   expect text_of(tab, "#date") == "July 30"
-  expect pills_near(tab, game, 1).map(it => it.paint) == [:red]
+  pills = pills_near(tab, game, 1)
+  expect pills.map(it => it.paint) == [:red]
+  expect spots_hidden_by(pills, tab, game) == 0
+}
+
+test "a woody herd and an unmilked one are both named, clear of the rings and aphids" {
+  set_time_limit(120s)
+  (tab, game) = pause_after(1, 61, 1280)
+  expect text_of(tab, "#date") == "June 6"
+  pills = pills_near(tab, game, 1) + pills_near(tab, game, 6)
+  expect pills.map(it => it.paint) == [:brown, :brown]
+
+  // "Woody" is a shorter word than "Unmilked".
+  expect pills[0].right - pills[0].left + 10.0 < pills[1].right - pills[1].left
+  expect spots_hidden_by(pills, tab, game) == 0
 }

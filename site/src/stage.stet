@@ -1,5 +1,7 @@
 // The canvas that the game is played on.
 import browser
+import ./art/labels { Label }
+import ./art/markers
 import ./art/scene
 import ./camera { Camera }
 import ./hand
@@ -17,6 +19,7 @@ fn under(event: PointerEvent) -> Target? {
 fn paint(canvas: HTMLCanvasElement) {
   pen = canvas.get_context("2d") else return
   var painted: (scene.Frame, Int, F64)? = none
+  var shown = List<Label>()
   loop {
     _ = await Window.next_frame()
     size = Point { x: F64(canvas.client_width), y: F64(canvas.client_height) }
@@ -29,7 +32,8 @@ fn paint(canvas: HTMLCanvasElement) {
 
     resize(canvas, size * density)
     pen.set_transform(density, 0, 0, density, 0, 0)
-    scene.draw(pen, play.season, frame)
+    shown = labels.place(play.season, frame, shown, words => markers.label_width(pen, words))
+    scene.draw(pen, play.season, frame, shown)
   }
 }
 

@@ -1,8 +1,6 @@
 // What's drawn over the plant to show what the player is pointing at, and what needs them.
 import browser
 import math { tau }
-import ../advice { Alert }
-import ../camera { Camera }
 import ../places { Pose }
 import ../rules/game { Game }
 import ../rules/ladybug { full_nerve }
@@ -10,10 +8,11 @@ import ../rules/point { Point }
 import ../rules/scent
 import ../rules/tree { ShootId, trunk }
 import ./brush { Pen, line, outline, posed }
+import ./labels { Label }
 import ./trails
 
 const red = "#cf2a22"
-const widest_label = 108.0
+const font = "600 13px system-ui, sans-serif"
 
 pub fn halo(pen: Pen, game: Game, shoot: ShootId, color: Str) {
   line(pen, places.spine(game, shoot), places.thickness(game, shoot) + 26.0, color)
@@ -34,25 +33,10 @@ pub fn odds(pen: Pen, game: Game, shoot: ShootId, zoom: F64) {
   }
 }
 
-// Names the three worst troubles, each above its herd. A label that would cover another is left
-// out.
-pub fn alerts(pen: Pen, game: Game, found: [Alert], lens: Camera) {
-  var taken = List<Point>()
-  for alert in found {
-    herd = places.on_stem(game, alert.shoot, places.length(game, alert.shoot) * 0.7).at
-    above = lens.to_pixel(herd - Point { y: 36.0 })
-    pixel = Point {
-      x: above.x.clamp(widest_label / 2.0, lens.size.x - widest_label / 2.0),
-      y: above.y - 11.0,
-    }
-
-    is_covering =
-      taken.any(it => (it.x - pixel.x).abs() < widest_label and (it.y - pixel.y).abs() < 24.0)
-    if is_covering or taken.size == 3 { continue }
-
-    taken.push(pixel)
-    color = if alert.trouble == :raided { red } else { "#6b4a2bdd" }
-    label(pen, alert.trouble.label, lens.to_world(pixel), color, lens.scale)
+pub fn alerts(pen: Pen, shown: [Label], zoom: F64) {
+  for it in shown {
+    color = if it.alert.trouble == :raided { red } else { "#6b4a2bdd" }
+    label(pen, it.alert.trouble.label, it.at, color, zoom)
   }
 }
 
@@ -104,11 +88,16 @@ fn callout(pen: Pen, words: Str, spot: Point, offset: Point, color: Str, zoom: F
   label(pen, words, at, color, zoom)
 }
 
+pub fn label_width(pen: Pen, words: Str) -> F64 {
+  pen.font = font
+  pen.measure_text(words).width + 16.0
+}
+
 // A label is the same size on the screen, however far the camera has zoomed.
 pub fn label(pen: Pen, words: Str, at: Point, color: Str, zoom: F64) {
   posed(pen, Pose { at, angle: 0.0 }, 1.0 / zoom, () => {
-    pen.font = "600 13px system-ui, sans-serif"
-    width = pen.measure_text(words).width + 16.0
+    pen.font = font
+    width = label_width(pen, words)
     pen.begin_path()
     pen.round_rect(-width / 2.0, -11, width, 22, 11)
     pen.fill_style = color

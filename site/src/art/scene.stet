@@ -9,6 +9,7 @@ import ./brush { Pen }
 import ./creatures
 import ./effects { Effect }
 import ./foliage
+import ./labels { Label }
 import ./markers
 import ./nest
 import ./scenery
@@ -26,7 +27,7 @@ pub data Frame {
   shows_lessons: Bool,
 }
 
-pub fn draw(pen: Pen, game: Game, frame: Frame) {
+pub fn draw(pen: Pen, game: Game, frame: Frame, shown: [Label]) {
   (lens, between) = (frame.lens, frame.between)
   year = F64(game.tick) / F64(season)
   time = (F64(game.tick) + between) / F64(second)
@@ -49,13 +50,13 @@ pub fn draw(pen: Pen, game: Game, frame: Frame) {
   creatures.ants(pen, game, between, time)
   creatures.ladybugs(pen, game, between, time)
   for effect in frame.recent { effect.draw(pen, F64(game.tick) + between) }
-  annotate(pen, game, frame, time)
+  annotate(pen, game, frame, shown, time)
 }
 
-fn annotate(pen: Pen, game: Game, frame: Frame, time: F64) {
+fn annotate(pen: Pen, game: Game, frame: Frame, shown: [Label], time: F64) {
   zoom = frame.lens.scale
   markers.raids(pen, game, time)
-  markers.alerts(pen, game, frame.alerts, frame.lens)
+  markers.alerts(pen, shown, zoom)
   if frame.shows_lessons { markers.lessons(pen, game, zoom) }
   match (frame.chosen_herd, frame.focus) {
     (some(from), some(to)) => markers.route(pen, game, from, to, time)

@@ -72,9 +72,16 @@ strength, a shoot's length and when the season ends, which only tests check.
 It's also proved that carrying neither loses an aphid nor makes one, and that a herd starts by itself
 only when no aphid is left.
 
+**A trouble label never hides a ring or an aphid.**
+- Proved of the placing: a label shares no pixel with another, or with any area that it's told to keep
+  in sight. It stays within its bounds, and keeps its place while that's clear (art/room.stet).
+- Only tested, through whole seasons on many plants and canvases: that those areas cover every ring and
+  aphid, that the bounds leave out the gauges, that the worst trouble always finds room, and that a
+  label is near its herd. The page tests find the labels on the canvas by their color and width.
+
 Growth, wilting, breeding, hatching, ladybugs, where carried aphids end up, the gestures and what the
 page shows are only tested. game.tests also has the recorded tallies of six seasons, to show when a
-change alters play. The page tests read back the figures and sample the canvas. The labels on the plant
+change alters play. The page tests read back the figures and sample the canvas. The words on the plant
 and the passing effects were only checked by eye, and nobody has listened to the sound.
 
 ## Where the brief is silent
@@ -95,11 +102,17 @@ and the passing effects were only checked by eye, and nobody has listened to the
 - Aphids fly off a dry or wilted shoot. If the plant loses them all, one arrives to start again.
 - You can lay scent while paused, but get no dabs back. The trunk takes none, as all ants climb it.
 - A sweep straight up or down the plant dabs every branch between, however quick it is.
+- The three worst troubles are named on the plant. A label covers no ring, no other trouble label and no
+  aphid, whether that's in a herd, carried or flying off. It stays on the canvas and below the gauges.
+- A label stands near its herd, with a line to it if it isn't beside it, and keeps its place by the plant
+  while that's clear. A lesser one may be left out for want of room, but in a window of at least 360 by
+  640 the worst never is.
 
 ## The code
 
 In site/src, play.stet holds the season and its clock, hand.stet the gestures, and stage.stet the
 canvas. art/ draws, and places.stet tells both the drawing and the pointer where things are.
+art/labels.stet lists what a trouble label mustn't cover, and art/room.stet finds it a place.
 
 The page uses Stet's look, icons, dialog, tooltips and shortcuts. It leaves out extra/zoomable,
 because a drag on the plant is already a move, and toasts, because advice comes every few seconds and

@@ -32,10 +32,12 @@ pub fn game_at(ticks: Int, seed: Seed = 1) -> Game {
 
 pub fn text_of(tab: BrowserTab, selector: Str) -> Text { tab.texts(css(selector)).join(" | ") }
 
-pub fn pixel(tab: BrowserTab, game: Game, spot: Point) -> Point {
+pub fn lens_of(tab: BrowserTab, game: Game) -> Camera {
   box = tab.bounding_box(css("canvas"))
-  Camera(game, Point { x: box.width, y: box.height }).to_pixel(spot)
+  Camera(game, Point { x: box.width, y: box.height })
 }
+
+pub fn pixel(tab: BrowserTab, game: Game, spot: Point) -> Point { lens_of(tab, game).to_pixel(spot) }
 
 pub fn color(tab: BrowserTab, game: Game, spot: Point) -> Text {
   at = pixel(tab, game, spot)

@@ -2,7 +2,7 @@
 import browser
 import math { pi }
 import ../places { Pose }
-import ../rules/ant { Ant, stride }
+import ../rules/ant { stride }
 import ../rules/game { Game }
 import ../rules/herd { heaviest_drop, ripe_drop }
 import ../rules/ladybug { Ladybug, approach_time }
@@ -11,6 +11,11 @@ import ../rules/point { Point }
 import ../rules/sap
 import ./brush { Pen, posed, scatter }
 import ./figures
+
+const ant_scale = 0.92
+
+// Where an ant holds its load, in its own frame.
+const jaws = Point { y: -13.0 }
 
 pub fn aphids(pen: Pen, game: Game, time: F64) {
   flows = game.field.flows()
@@ -39,12 +44,11 @@ pub fn ants(pen: Pen, game: Game, between: F64, time: F64) {
     pose = match game.field.ladybugs.first_where(bug => bug.is_bitten_by(worker)) {
       some(bug) => fighting_pose(game, bug, number, gait)
       none if worker.is_home() and worker.busy > 0 => resting_pose(number)
-      none => walking_pose(game, worker, between).aside(4.0 * scatter(number))
+      none => walking_pose(game, number, between)
     }
 
-    posed(pen, pose, 0.92, () => {
+    posed(pen, pose, ant_scale, () => {
       figures.ant(pen, gait)
-      jaws = Point { y: -13.0 }
       match worker.load {
         :nothing => {}
         :drop => figures.drop(pen, jaws, 5.8)
@@ -54,6 +58,17 @@ pub fn ants(pen: Pen, game: Game, between: F64, time: F64) {
       }
     })
   }
+}
+
+// The middle of each aphid that's in an ant's jaws. A carrier neither rests in the nest nor fights.
+pub fn carried_aphids(game: Game, between: F64) -> List<Point> {
+  var spots = List<Point>()
+  for number, worker in game.colony.ants {
+    if worker.load != :aphid { continue }
+    spots.push(walking_pose(game, number, between).ahead(-jaws.y * ant_scale).at)
+  }
+
+  spots
 }
 
 fn resting_pose(number: Int) -> Pose {
@@ -68,11 +83,12 @@ fn fighting_pose(game: Game, bug: Ladybug, number: Int, gait: F64) -> Pose {
 }
 
 // The rules move an ant in strides, so between ticks it's drawn part of the way to the next.
-fn walking_pose(game: Game, worker: Ant, between: F64) -> Pose {
+fn walking_pose(game: Game, number: Int, between: F64) -> Pose {
+  worker = game.colony.ants[number]
   lead = if worker.busy > 0 { 0.0 } else { F64(stride) * between }
   (step, turn) = if worker.heading == :up { (lead, 0.0) } else { (-lead, pi) }
   height = (F64(worker.height) + step).clamp(0.0, places.length(game, worker.shoot))
-  places.on_stem(game, worker.shoot, height).turned(turn)
+  places.on_stem(game, worker.shoot, height).turned(turn).aside(4.0 * scatter(number))
 }
 
 pub fn ladybugs(pen: Pen, game: Game, between: F64, time: F64) {

@@ -21,21 +21,29 @@ pub fn Effect.new(game: Game, cause: Event) -> Effect {
   }
 }
 
-// `now` is in ticks.
+// `now` is in ticks, here and below.
+fn Effect.age(self, now: F64) -> F64 { min((now - F64(@tick)) / F64(lifetime), 1.0) }
+
+fn Effect.escape(self) -> Pose { Pose { at: @at, angle: (scatter(@tick) - 0.5) * 2.0 } }
+fn Effect.flight(self, now: F64) -> Pose { @escape().ahead(170.0 * @age(now)) }
+
+// Where the aphid is, if this shows one flying off.
+pub fn Effect.flier(self, now: F64) -> Point? {
+  if @kind == :flew_off { @flight(now).at } else { none }
+}
+
 pub fn Effect.draw(self, pen: Pen, now: F64) {
-  age = min((now - F64(@tick)) / F64(lifetime), 1.0)
-  lean = (scatter(@tick) - 0.5) * 2.0
-  escape = Pose { at: @at, angle: lean }
+  (age, escape) = (@age(now), @escape())
   pen.global_alpha = 1.0 - age * age * age
   match @kind {
     :stored => ripple(pen, @at, age, figures.gold)
     :dripped | :spilled => {
-      falling = @at + Point { x: 16.0 * lean, y: 14.0 + 420.0 * age * age }
+      falling = @at + Point { x: 16.0 * escape.angle, y: 14.0 + 420.0 * age * age }
       if falling.y < 0.0 { figures.drop(pen, falling, 6.0) }
     }
     :born | :settled => ripple(pen, @at, age, "#ffffff")
     :eaten => crumbs(pen, @at, age)
-    :flew_off => posed(pen, escape.ahead(170.0 * age), 1.0, () => {
+    :flew_off => posed(pen, @flight(now), 1.0, () => {
       figures.wings(pen, 11.0, now)
       figures.aphid(pen, false)
     })

@@ -6,6 +6,7 @@ import ../places { Pose }
 import ../rules/ant { stride }
 import ../rules/calendar { second }
 import ../rules/layout { Seed }
+import ../target
 import ./brush { scatter }
 import ./effects { Effect }
 
@@ -76,6 +77,11 @@ fn gap(label: Label, lens: Camera, pixel: Point) -> F64 {
   max(offset.x.abs() - label.width / 2.0, offset.y.abs() - 11.0) - 0.75
 }
 
+fn touches(one: Label, other: Label, lens: Camera) -> Bool {
+  apart = (one.at - other.at) * lens.scale
+  apart.x.abs() <= (one.width + other.width) / 2.0 + 2.0 and apart.y.abs() <= 24.0
+}
+
 fn expect_nothing_hidden(game: Game, frame: Frame, shown: [Label]) {
   (lens, pixels) = (frame.lens, pixels_to_keep_in_sight(game, frame))
   expect shown.size <= 3 and shown.first()?.alert == frame.alerts.first()
@@ -84,10 +90,7 @@ fn expect_nothing_hidden(game: Game, frame: Frame, shown: [Label]) {
     (middle, half_width) = (lens.to_pixel(label.at), label.width / 2.0 + 0.75)
     expect half_width <= middle.x <= lens.size.x - half_width
     expect camera.gauges_height + 11.75 <= middle.y <= lens.size.y - 11.75
-    for other in shown[..i] {
-      apart = lens.to_pixel(other.at) - middle
-      expect apart.x.abs() >= half_width + other.width / 2.0 + 0.75 or apart.y.abs() >= 23.5
-    }
+    expect not shown[..i].any(it => touches(it, label, lens))
   }
 }
 
@@ -100,4 +103,61 @@ test "all season, the worst trouble is named, and no label hides anything or is 
   watch(seed, Point { x: F64(width), y: F64(height) }, (game, frame, _, shown) => {
     expect_nothing_hidden(game, frame, shown)
   })
+}
+
+// The aphids of a label's own herd, in pixels.
+fn herd_of(label: Label, game: Game, lens: Camera) -> List<Point> {
+  shoot = label.alert.shoot
+  List
+    .filled_by(game.field.herds[shoot].size(), seat => places.aphid(game, shoot, seat))
+    .flat_map(pose => helpers.spots_on_aphid(pose).map(spot => lens.to_pixel(spot)))
+}
+
+test "each of the three worst troubles stands beside its herd, or near it with a line to it" {
+  size = each(Point { x: 360.0, y: 451.0 }, Point { x: 968.0, y: 749.0 })
+  var lines = 0, neighbors = 0
+  watch(each(1..=4), size, (game, frame, _, shown) => {
+    lens = frame.lens
+    expect shown.map(it => it.alert) == frame.alerts[..min(frame.alerts.size, 3)]
+    for label in shown {
+      gaps = herd_of(label, game, lens).map(pixel => gap(label, lens, pixel))
+      expect gaps.any(it => it < 120.0)
+      if label.line is some((from, to)) {
+        lines += 1
+        expect gap(label, lens, lens.to_pixel(from)) < 0.0
+        expect target.at(game, to)?.shoot == label.alert.shoot
+      } else {
+        neighbors += 1
+        expect gaps.any(it => it < 11.0 + 15.0 * lens.scale)
+      }
+    }
+  })
+
+  expect lines > 0 and neighbors > 0
+}
+
+test "a label keeps its place by the plant while that's clear, and so seldom moves" {
+  size = each(Point { x: 360.0, y: 451.0 }, Point { x: 968.0, y: 749.0 })
+  var stays = 0, moves = 0
+  watch(each(1..=4), size, (game, frame, last, shown) => {
+    lens = frame.lens
+    for i, label in shown {
+      before = last.first_where(it => it.alert.shoot == label.alert.shoot) else continue
+      if label.at.distance_to(before.at) < 0.001 {
+        stays += 1
+        continue
+      }
+
+      // Something has come to its old place, allowing for a drop or a flier's wings.
+      moves += 1
+      (unmoved, middle) = (Label { ..label, at: before.at }, lens.to_pixel(before.at))
+      expect pixels_to_keep_in_sight(game, frame)
+          .any(pixel => gap(unmoved, lens, pixel) < 1.0 + 24.0 * lens.scale)
+        or shown[..i].any(it => touches(it, unmoved, lens))
+        or not label.width / 2.0 + 1.0 < middle.x < size.x - label.width / 2.0 - 1.0
+        or not camera.gauges_height + 12.0 < middle.y < size.y - 12.0
+    }
+  })
+
+  expect stays > 1000 and moves < 20
 }

@@ -35,9 +35,21 @@ pub fn odds(pen: Pen, game: Game, shoot: ShootId, zoom: F64) {
 
 pub fn alerts(pen: Pen, shown: [Label], zoom: F64) {
   for it in shown {
-    color = if it.alert.trouble == :raided { red } else { "#6b4a2bdd" }
-    label(pen, it.alert.trouble.label, it.at, color, zoom)
+    label(pen, it.alert.trouble.label, it.at, color_of(it), zoom)
   }
+}
+
+// These are drawn before the rings and the aphids, so that a line hides none of them either.
+pub fn lines_to_herds(pen: Pen, shown: [Label], zoom: F64) {
+  for it in shown {
+    (from, to) = it.line else continue
+    line(pen, [from, to], 4.0 / zoom, "#ffffffc0")
+    outline(pen, 2.0 / zoom, color_of(it))
+  }
+}
+
+fn color_of(named: Label) -> Str {
+  if named.alert.trouble == :raided { red } else { "#6b4a2bdd" }
 }
 
 // A circle marks each ladybug's perch, and shrinks to an arc as the ants wear its nerve down.
@@ -99,7 +111,7 @@ pub fn label(pen: Pen, words: Str, at: Point, color: Str, zoom: F64) {
     pen.font = font
     width = label_width(pen, words)
     pen.begin_path()
-    pen.round_rect(-width / 2.0, -11, width, 22, 11)
+    pen.round_rect(-width / 2.0, -labels.height / 2.0, width, labels.height, labels.height / 2.0)
     pen.fill_style = color
     pen.fill()
     outline(pen, 1.5, "#ffffff")

@@ -1,5 +1,6 @@
 // These tests find the trouble labels by their pixels, and so don't rely on how they were placed.
 import test_tabs { BrowserTab, css, open_tab, wait }
+import ../camera
 import ../helpers { pixel, text_of }
 import ../rules/calendar { second }
 import ../rules/layout { Seed }
@@ -85,8 +86,9 @@ fn Pill.covers(self, spot: Point) -> Bool {
 }
 
 fn spots_hidden_by(pills: [Pill], tab: BrowserTab, game: Game) -> Int {
-  spots = helpers.spots_to_keep_in_sight(game).map(spot => pixel(tab, game, spot))
-  spots.count(spot => pills.any(it => it.covers(spot)))
+  lens = helpers.lens_of(tab, game)
+  helpers.spots_to_keep_in_sight(game)
+    .count(spot => pills.any(it => it.covers(lens.to_pixel(spot))))
 }
 
 test "a ladybug is named on the plant, clear of the rings and aphids, on a wide screen or a phone" {
@@ -108,4 +110,37 @@ test "a woody herd and an unmilked one are both named, clear of the rings and ap
   // "Woody" is a shorter word than "Unmilked".
   expect pills[0].right - pills[0].left + 10.0 < pills[1].right - pills[1].left
   expect spots_hidden_by(pills, tab, game) == 0
+}
+
+fn place_by_the_plant(pill: Pill, tab: BrowserTab, game: Game) -> Point {
+  middle = Point { x: (pill.left + pill.right) / 2.0, y: pill.top + 12.0 }
+  helpers.lens_of(tab, game).to_world(middle)
+}
+
+test "a label keeps its place by the plant as the window grows, and then has a line to its herd" {
+  set_time_limit(120s)
+  (tab, game) = pause_after(42, 151, 390)
+  before = place_by_the_plant(pills_near(tab, game, 1)[0], tab, game)
+  tab.resize(1280, 800)
+  wait(500ms)
+  pill = pills_near(tab, game, 1)[0]
+  expect place_by_the_plant(pill, tab, game).distance_to(before) < 6.0
+
+  // The herd is up and to the right. A thin line has its full color only here and there.
+  corner = Point { x: pill.right + 8.0, y: pill.top + 12.0 }
+  spots = List.filled_by(200, i => corner + Point { x: F64(i % 5), y: -F64(i / 5) })
+  expect spots.any(spot => paint_at(tab, spot.x, spot.y) == :red)
+}
+
+test "the gauges keep to the strip that labels stay out of, however narrow the canvas is" {
+  set_time_limit(120s)
+  tab = helpers.open_plant()
+  helpers.play_unseen(tab, 115s)
+  for width in [360, 641, 1280] {
+    tab.resize(width, 640)
+    expect tab.bounding_boxes(css(".gauge")).map(it => it.y + it.height <= camera.gauges_height)
+      == [true, true, true]
+    canvas = tab.bounding_box(css("canvas"))
+    expect canvas.width >= 329.0 and canvas.height >= 451.0
+  }
 }

@@ -45,6 +45,7 @@ pub fn draw(pen: Pen, game: Game, frame: Frame, shown: [Label]) {
   scenery.ground(pen, lens, year, time)
   nest.draw(pen, game.colony.stored, time)
   trails.carrying(pen, game, time)
+  markers.lines_to_herds(pen, shown, lens.scale)
   creatures.aphids(pen, game, time)
   trails.rings(pen, game)
   creatures.ants(pen, game, between, time)

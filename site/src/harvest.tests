@@ -1,5 +1,6 @@
-import test_tabs { css, wait }
+import test_tabs { BrowserTab, becomes_true, css, open_tab, wait }
 import ./helpers { click, game_at, herd_on, open_plant, ring_of, text_of, tip_of }
+import ./places
 import ./rules/calendar { season }
 
 with test_tabs
@@ -59,4 +60,57 @@ test "a poorer season doesn't replace the best" {
   tab.click("Another plant")
   plant = text_of(tab, "#plant")
   expect plant.ends_with("your best is 480") and not plant.starts_with("Plant 1 ")
+}
+
+// Plant 42, untended and at double speed, a second before fall.
+fn near_fall() -> BrowserTab {
+  tab = open_tab("/?plant=42")
+  tab.set_frame_rate(4)
+  helpers.play_unseen(tab, 119s)
+  tab.resize(1280, 800)
+  tab
+}
+
+fn is_reporting(tab: BrowserTab) -> Bool { tab.count(css(".harvest")) == 1 }
+
+fn wait_for_report(tab: BrowserTab) {
+  expect not is_reporting(tab) and becomes_true(2s, () => is_reporting(tab))
+}
+
+fn click_outside(tab: BrowserTab) {
+  tab.point_at(css(".harvest"), -100.0, 200.0)
+  tab.pointer_down()
+  tab.pointer_up()
+}
+
+test "a last dab doesn't close the report, but a later click does, and reopened it answers at once" {
+  set_time_limit(120s)
+  tab = near_fall()
+  wait_for_report(tab)
+  wait(500ms)
+  click_outside(tab)
+  expect is_reporting(tab)
+  tab.click("Another plant")
+  expect text_of(tab, ".total") == "79 drops stored by fall"
+  wait(2.5s)
+  click_outside(tab)
+  expect not is_reporting(tab)
+  tab.click("Harvest")
+  tab.click("Same plant again")
+  expect text_of(tab, "#date") == "May 1"
+}
+
+test "a press on a branch that's held into fall doesn't close the report" {
+  set_time_limit(120s)
+  tab = near_fall()
+  game = game_at(season - 60, seed: 42)
+  at = helpers.pixel(tab, game, places.ring(game, 1))
+  tab.point_at(css("canvas"), at.x, at.y)
+  tab.pointer_down()
+  expect text_of(tab, "#dabs") == "9 dabs"
+  wait_for_report(tab)
+  wait(3s)
+  tab.point_at(css(".harvest"), -100.0, 200.0)
+  tab.pointer_up()
+  expect is_reporting(tab)
 }

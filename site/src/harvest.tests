@@ -2,6 +2,7 @@ import test_tabs { BrowserTab, becomes_true, css, open_tab, wait }
 import ./helpers { click, game_at, herd_on, open_plant, ring_of, text_of, tip_of }
 import ./places
 import ./rules/calendar { season }
+import ./rules/game { Game }
 
 with test_tabs
 
@@ -112,5 +113,97 @@ test "a press on a branch that's held into fall doesn't close the report" {
   wait(3s)
   tab.point_at(css(".harvest"), -100.0, 200.0)
   tab.pointer_up()
+  expect is_reporting(tab)
+}
+
+type Pointer = mouse | finger
+type Aim = outside | same_plant | another_plant
+
+fn put_down(tab: BrowserTab, pointer: Pointer, aim: Aim) {
+  (target, x) = match aim {
+    :outside => (css(".harvest"), -100.0)
+    :same_plant => (css(".harvest button:first-child"), 20.0)
+    :another_plant => (css(".harvest button:last-child"), 20.0)
+  }
+
+  if pointer == :finger { return tab.finger_down(target, x, 15.0) }
+  tab.point_at(target, x, 15.0)
+  tab.pointer_down()
+}
+
+fn lift(tab: BrowserTab, pointer: Pointer) {
+  if pointer == :finger { tab.finger_up() } else { tab.pointer_up() }
+}
+
+test "no press that begins in the report's first two seconds does anything, and the next one does" {
+  set_time_limit(5m)
+  (pointer, aim) = (each(Pointer.mouse, :finger), each(Aim.outside, :same_plant, :another_plant))
+  tab = near_fall()
+  wait_for_report(tab)
+  report = text_of(tab, "main")
+
+  // The last of these begins with 50 ms to go, and ends well after.
+  for (pause, hold) in [(0ms, 0ms), (500ms, 100ms), (900ms, 300ms), (150ms, 400ms)] {
+    wait(pause)
+    put_down(tab, pointer, aim)
+    wait(hold)
+    lift(tab, pointer)
+    expect is_reporting(tab) and text_of(tab, "main") == report
+  }
+
+  put_down(tab, pointer, aim)
+  lift(tab, pointer)
+  expect not is_reporting(tab)
+  expect text_of(tab, "#date") == if aim == :outside { "September 22" } else { "May 1" }
+  expect text_of(tab, "#plant").starts_with("Plant 42 ") == (aim != :another_plant)
+}
+
+test "an early press does nothing however long it's held, even if another comes and goes" {
+  set_time_limit(5m)
+  tab = near_fall()
+  wait_for_report(tab)
+  put_down(tab, :mouse, each(Aim.outside, :another_plant))
+  wait(10s)
+  if each(false, true) { tab.tap(css(".total")) }
+  lift(tab, :mouse)
+  expect is_reporting(tab)
+}
+
+test "the keys work the report at once, and so does a click if it has been reopened" {
+  set_time_limit(5m)
+  tab = near_fall()
+  wait_for_report(tab)
+  click_outside(tab)
+  if each(false, true) {
+    tab.press("escape")
+    expect not is_reporting(tab)
+    tab.click("Harvest")
+    tab.click("Same plant again")
+  } else {
+    tab.press_in("Same plant again", "enter")
+  }
+
+  expect text_of(tab, "#date") == "May 1"
+}
+
+test "a finger that's held into fall spoils neither the report nor the next season" {
+  set_time_limit(5m)
+  tab = near_fall()
+  tab.finger_down(css("canvas"), 100.0, 400.0)
+  wait_for_report(tab)
+  wait(3s)
+  tab.finger_up()
+  tab.tap("Same plant again")
+  at = helpers.pixel(tab, Game(42), places.ring(Game(42), 2))
+  tab.finger_down(css("canvas"), at.x, at.y)
+  tab.finger_up()
+  expect text_of(tab, "#dabs") == "9 dabs"
+
+  // The next report holds off a click just as the first did.
+  tab.resize(360, 100)
+  wait(119s)
+  tab.resize(1280, 800)
+  wait_for_report(tab)
+  click_outside(tab)
   expect is_reporting(tab)
 }

@@ -107,6 +107,9 @@ and the passing effects were only checked by eye, and nobody has listened to the
 - A label stands near its herd, with a line to it if it isn't beside it, and keeps its place by the plant
   while that's clear. A lesser one may be left out for want of room, but in a window of at least 360 by
   640 the worst never is.
+- For two seconds of real time after the report opens by itself, no click or tap closes it or works its
+  buttons, and nor does a press that began by then, however late it's released. The keys work at any
+  time, and a report that's reopened by "Harvest" answers at once.
 
 ## The code
 

@@ -1,4 +1,5 @@
 // The report at the end of a season.
+import browser
 import widgets/dialog
 import ./play
 import ./rules/calendar { Month }
@@ -32,6 +33,38 @@ pub view Harvest(on.close) {
       <button class="primary" on.click={play.begin_another()}>"Another plant"</button>
     </footer>
   </dialog.Dialog>
+  if play.is_report_sudden { <StrayClickGuard/> }
+}
+
+// The player may still be dabbing when the report opens. This keeps from it any click whose press
+// began before two seconds were up.
+view StrayClickGuard() {
+  var is_too_soon = true
+  var pressed_since = Set<Int>()
+  var is_release_stray = false
+
+  fn stop_if_stray(click: browser.PointerEvent) {
+    // A click that a key makes has a count of 0.
+    if click.detail > 0 and (@is_too_soon or @is_release_stray) { click.stop_propagation() }
+    @is_release_stray = false
+  }
+
+  task guard {
+    window.on_pointerdown(
+      it => if not @is_too_soon { @pressed_since.add(it.pointer_id) },
+      capture: true,
+    )
+    window.on_pointerup(
+      it => @is_release_stray = not @pressed_since.has(it.pointer_id),
+      capture: true,
+    )
+    window.on_click(it => stop_if_stray(it), capture: true)
+    await sleep(2s)
+    @is_too_soon = false
+
+    // The listeners last as long as this task does.
+    await until false
+  }
 }
 
 view Months() {

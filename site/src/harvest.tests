@@ -56,7 +56,7 @@ test "a poorer season doesn't replace the best" {
   tab.store(:local, "best", "480")
   tab.click("Double speed")
   tab.click("Start")
-  wait(121s)
+  wait(123s)
   expect text_of(tab, "#comparison").ends_with("Your best is 480.")
   tab.click("Another plant")
   plant = text_of(tab, "#plant")

@@ -33,6 +33,9 @@ pub var alerts: List<Alert> = []
 live record = storage.slot("best", 0)
 pub live best: Int? = @record.found
 
+// Whether the report opened by itself, and not because the player asked for it.
+pub var is_report_sudden = false
+
 // What the latest harvest is measured against.
 pub var earlier_best: Int? = none
 pub var untended = 0
@@ -66,6 +69,7 @@ pub fn begin_another() {
 
 // Starts or stops the clock. After the season, it shows or hides the report.
 pub fn toggle() {
+  @is_report_sudden = false
   @phase = match @phase {
     :waiting | :paused => :running
     :running => :paused
@@ -128,6 +132,7 @@ fn finish() {
   @untended = game.untended_harvest(@season.seed)
   @recent = []
   @alerts = []
+  @is_report_sudden = true
   @phase = :reporting
 }
 

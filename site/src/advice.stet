@@ -1,4 +1,5 @@
 // Spots the trouble on the plant, and picks the one thing most worth telling the player.
+import ./rules/ant
 import ./rules/game { Game }
 import ./rules/herd { ripe_drop }
 import ./rules/pasture { Pasture }
@@ -6,6 +7,9 @@ import ./rules/plant
 import ./rules/sap { Flow, thirst }
 import ./rules/scent
 import ./rules/tree { ShootId, trunk }
+
+// A trail needs no warning if this percentage of its carriers will keep to it.
+const sure_enough = 90.0
 
 // What can be wrong with a herd, from the most urgent down. The label goes on the plant.
 pub table Trouble | label: Str     | remedy: Str {
@@ -44,6 +48,29 @@ fn trouble_on(field: Pasture, shoot: ShootId, flows: [Flow]) -> Trouble? {
   if stage == :wilted or plant.is_overgrazed(flows[shoot]) { return :overgrazed }
   if drops.any(drop => drop > 3 * ripe_drop) { return :unmilked }
   if stage == :woody { :stale } else { none }
+}
+
+// The percentage of carriers that would keep to this trail if it were laid now, if that's low
+// enough to warn of.
+pub fn trail_warning(field: Pasture, from: ShootId, to: ShootId) -> Int? {
+  if from == to or not field.herds[to].has_room() { return none }
+  percent = percent_keeping_to(field, from, to)
+  if percent < sure_enough { percent.round().to_int_clamped() } else { none }
+}
+
+fn percent_keeping_to(field: Pasture, from: ShootId, to: ShootId) -> F64 {
+  var scents = copy field.scents
+  scent.lay_carrying_trail(edit scents, field.plant.tree, from, to)
+  ways = scent.route(field.plant.tree, from, to)
+
+  // A long trail's product is too large for an Int. Dividing only once keeps an exact half exact.
+  var kept = 100.0, all = 1.0
+  for i in 1..ways.size {
+    kept *= F64(ant.carrier_odds(ways[i - 1], ways[i], field.plant, scents))
+    all *= F64(scent.odds)
+  }
+
+  kept / all
 }
 
 // Whether fewer than one in seven of the ants that leave the nest would climb straight here.

@@ -67,6 +67,29 @@ fn choose(load: Load, first: (Way, Scent), second: (Way, Scent), luck: Luck) -> 
   if luck < scent.share(smell(load, first), smell(load, second)) { first.0 } else { second.0 }
 }
 
+// Of the thousand kinds of luck, how many take a carrier from the end of one way onto the next.
+pub fn carrier_odds(from: Way, onto: Way, ground: Plant, scents: [Scent]) -> Int {
+  // These are the odds that the carrier walks by. That many lucks take it on, counting from one end
+  // of their range or the other, and no others do.
+  claim 0 <= result <= scent.odds
+  claim every luck: Luck { goes_on(from, onto, ground, scents, luck) == (luck < result) }
+    or every luck: Luck { goes_on(from, onto, ground, scents, luck) == (luck >= scent.odds - result) }
+
+  carrier = Ant { shoot: from.shoot, heading: from.heading, load: :aphid }
+  (first, second) = carrier.ways_ahead(ground) else return 0
+  to_first =
+    scent.share(smell(:aphid, (first, scents[first.shoot])), smell(:aphid, (second, scents[second.shoot])))
+  if onto == first { to_first } else if onto == second { scent.odds - to_first } else { 0 }
+}
+
+// With this luck, a carrier at the end of one way steps onto the other.
+spec fn goes_on(from: Way, onto: Way, ground: Plant, scents: [Scent], luck: Luck) -> Bool {
+  height = if from.heading == :up { ground.shoots[from.shoot].length() } else { 0 }
+  carrier = Ant { shoot: from.shoot, height, heading: from.heading, load: :aphid }
+  after = carrier.walked(ground, scents, luck)
+  after.shoot != from.shoot and after.shoot == onto.shoot and after.heading == onto.heading
+}
+
 // An ant with an aphid heeds only a carrying trail that runs its way.
 fn smell(load: Load, option: (Way, Scent)) -> Strength {
   (way, there) = option

@@ -34,7 +34,11 @@ pub view Caption() {
   }
 
   <p class="caption" role="status">
-    if hand.chosen_herd is not none {
+    if hand.warning is some(percent) {
+      <strong>
+        "An older trail will draw some carriers off. About {percent}% will keep to this one."
+      </strong>
+    } else if hand.chosen_herd is not none {
       "Where to? Pick a shoot, and ants that come by will carry up to three aphids there."
     } else if hand.refusal is some(refusal) {
       <strong>{excuse(refusal)}</strong>

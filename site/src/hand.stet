@@ -1,5 +1,6 @@
 // The player's gestures. A press on a branch dabs it, and a sweep dabs each branch along its way.
 // A drag from a herd, or a click on it and then another, lays a carrying trail.
+import ./advice
 import ./play
 import ./rules/game { Refusal }
 import ./rules/scent
@@ -24,6 +25,12 @@ pub var refusal: Refusal? = none
 // The herd that's waiting to be given somewhere to go.
 pub live chosen_herd: ShootId? = match @grip {
   :dragging(shoot) | :holding(shoot) => shoot
+  else => none
+}
+
+// The percentage of carriers that would keep to the trail that's being aimed, if it's low.
+pub live warning: Int? = match (@chosen_herd, @focus) {
+  (some(from), some(to)) => advice.trail_warning(play.season.field, from, to)
   else => none
 }
 

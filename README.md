@@ -79,6 +79,12 @@ only when no aphid is left.
   aphid, that the bounds leave out the gauges, that the worst trouble always finds room, and that a
   label is near its herd. The page tests find the labels on the canvas by their color and width.
 
+**The warning gives the odds that carriers really go by, and looking at it changes nothing.**
+- Proved of each fork: its odds are the number of draws in a thousand that take a carrier on along the
+  trail (ant.stet). The trail is tried on a copy of the scent, and a caption can't change the season.
+- Only tested, against carriers that walk with every draw: that the right forks are multiplied, the
+  rounding, and the line at 90%.
+
 Growth, wilting, breeding, hatching, ladybugs, where carried aphids end up, the gestures and what the
 page shows are only tested. game.tests also has the recorded tallies of six seasons, to show when a
 change alters play. The page tests read back the figures and sample the canvas. The words on the plant

@@ -1,5 +1,6 @@
-import test_tabs { BrowserTab, wait }
-import ./helpers { click, herd_on, open_plant, point_to, text_of, tip_of }
+import test_tabs { BrowserTab, css, wait }
+import ./helpers { click, game_at, herd_on, open_plant, point_to, text_of, tip_of }
+import ./rules/point { Point }
 
 with test_tabs
 
@@ -59,4 +60,82 @@ test "there's no warning of an older trail that runs toward the fork" {
   for spot in [herd_on(6), herd_on(1), herd_on(1)] { click(tab, spot) }
   point_to(tab, tip_of(5))
   expect caption(tab) == where_to and text_of(tab, "#dabs") == "8 dabs"
+}
+
+fn tap(tab: BrowserTab, spot: Point) {
+  at = helpers.pixel(tab, game_at(0), spot)
+  tab.finger_down(css("canvas"), at.x, at.y)
+  tab.finger_up()
+}
+
+test "after a trail is laid by taps, its warning stays for three seconds" {
+  tab = paused_plant()
+  for spot in [herd_on(1), tip_of(3)] { tap(tab, spot) }
+  expect caption(tab).starts_with("Paused.")
+  for spot in [herd_on(1), tip_of(4)] { tap(tab, spot) }
+  wait(2.9s)
+  expect caption(tab) == warning_of(50)
+  wait(100ms)
+  expect caption(tab).starts_with("Paused.") and text_of(tab, "#dabs") == "6 dabs"
+
+  // A trail's arrows have their full color only at its full strength.
+  expect helpers.has_arrows(tab, 3) and helpers.has_arrows(tab, 4)
+}
+
+// Sends the old herd to the left tip and then to the right, and leaves the arrows on the right.
+const cross_trails = "left c up c down c up right c"
+
+test "a warning that stays keeps its figure, and outlasts a dab and double speed" {
+  tab = open_plant()
+  press_keys(tab, "f {cross_trails} d")
+  wait(2.9s)
+  expect caption(tab) == warning_of(50)
+  wait(100ms)
+  expect not caption(tab).starts_with("An older trail")
+}
+
+test "a second warning gets its own three seconds" {
+  tab = paused_plant()
+  press_keys(tab, cross_trails)
+  wait(2s)
+  press_keys(tab, "down c up c")
+  wait(2.9s)
+  expect caption(tab) == warning_of(50)
+}
+
+type Ending = no_herd | no_scent | key_pick | click_pick | new_plant
+
+test "a refusal, picking a herd or a new season ends the warning for good" {
+  set_time_limit(120s)
+  tab = paused_plant()
+  press_keys(tab, cross_trails)
+  expect caption(tab) == warning_of(50)
+  (ending, expected) = each(
+    (Ending.no_herd, "There are no aphids there"),
+    (Ending.no_scent, "That takes more scent"),
+    (Ending.key_pick, "Paused."),
+    (Ending.click_pick, "Paused."),
+    (Ending.new_plant, "The ants are stuck"),
+  )
+  match ending {
+    :no_herd => tab.press("c")
+    // This trail would be warned of, but there's only one dab left to lay it with.
+    :no_scent => press_keys(tab, "d d d d d down c up c")
+    :key_pick => press_keys(tab, "down c escape")
+    :click_pick => for _ in 0..2 { click(tab, herd_on(1)) }
+    :new_plant => for button in ["New plant", "Give it up"] { tab.click(button) }
+  }
+
+  expect caption(tab).starts_with(expected)
+}
+
+test "fall ends the warning" {
+  set_time_limit(120s)
+  tab = open_plant()
+  helpers.play_unseen(tab, 119s)
+  press_keys(tab, cross_trails)
+  expect caption(tab).starts_with("An older trail")
+  wait(1.5s)
+  tab.press("escape")
+  expect caption(tab) == "Fall has come."
 }

@@ -28,10 +28,13 @@ pub live chosen_herd: ShootId? = match @grip {
   else => none
 }
 
-// The percentage of carriers that would keep to the trail that's being aimed, if it's low.
+// A finger can't point first, so a trail's warning stays for a moment after it's laid.
+var lingering: Int? = none
+
+// The percentage of carriers that will keep to the trail that's being aimed or was just laid, if it's low.
 pub live warning: Int? = match (@chosen_herd, @focus) {
   (some(from), some(to)) => advice.trail_warning(play.season.field, from, to)
-  else => none
+  else => @lingering
 }
 
 // No gesture outlasts the season or the plant that it began on.
@@ -44,6 +47,7 @@ task forget {
   let_go()
   look_at(none)
   @refusal = none
+  @lingering = none
 }
 
 pub fn press(under: Target?) {
@@ -52,7 +56,7 @@ pub fn press(under: Target?) {
   if @grip is :holding(from) {
     send(from, found.shoot)
   } else if found.is_on_herd {
-    @grip = :dragging(found.shoot)
+    pick(:dragging(found.shoot))
   } else {
     @grip = :sweeping(found.shoot, [found.shoot])
     dab(found.shoot)
@@ -89,8 +93,13 @@ pub fn carry(shoot: ShootId) {
   } else if play.season.field.herds[shoot].size() == 0 {
     report(Refusal.no_aphids)
   } else {
-    @grip = :holding(shoot)
+    pick(:holding(shoot))
   }
+}
+
+fn pick(grip: Grip) {
+  @grip = grip
+  @lingering = none
 }
 
 pub fn turn_to(shoot: ShootId) { @focus = shoot }
@@ -115,13 +124,24 @@ pub fn dab(shoot: ShootId) {
 // Sending a herd to where it already is calls the move off.
 fn send(from: ShootId, to: ShootId) {
   let_go()
-  if from != to { report(play.lay_trail(from, to)) }
+  if from == to { return }
+  linger(advice.trail_warning(play.season.field, from, to))
+  report(play.lay_trail(from, to))
+}
+
+action linger(percent: Int?) {
+  restart if running
+
+  @lingering = percent
+  await sleep(3s)
+  @lingering = none
 }
 
 action report(outcome: Refusal?) {
   restart if running
 
   @refusal = outcome
+  if outcome is not none { @lingering = none }
   await sleep(3s)
   @refusal = none
 }

@@ -45,6 +45,13 @@ pub fn color(tab: BrowserTab, game: Game, spot: Point) -> Text {
   "#{found.r.hex(2)}{found.g.hex(2)}{found.b.hex(2)}"
 }
 
+// Arrowheads are 20 apart, so this looks along that much of a stem.
+pub fn has_arrows(tab: BrowserTab, shoot: Int) -> Bool {
+  game = game_at(0)
+  spots = List.filled_by(14, step => places.on_stem(game, shoot, 70.0 + 1.5 * F64(step)).at)
+  spots.any(spot => color(tab, game, spot) == "#1273d4")
+}
+
 // Spots all over an aphid with this pose, out to its feet and the tips of its tail.
 pub fn spots_on_aphid(pose: Pose) -> List<Point> {
   half = [(0.0, -2.4), (9.3, -1.5), (7.8, 7.7), (7.2, 11.0), (6.7, 20.2), (0.0, 19.6), (0.0, 10.0)]

@@ -1,6 +1,6 @@
-import test_tabs { BrowserTab, wait }
+import test_tabs { wait }
 import ./art/nest
-import ./helpers { click, color, game_at, herd_on, open_plant, ring_of, tip_of }
+import ./helpers { click, color, game_at, has_arrows, herd_on, open_plant, ring_of, tip_of }
 import ./places
 import ./rules/point { toward }
 
@@ -68,13 +68,6 @@ test "a dab shows on its fork's rings even while the season is paused" {
   wait(500ms)
   expect color(tab, game, ring_of(5) + toward(3.9, 4.5)) == "#8b3fd9"
   expect color(tab, game, ring_of(6) + toward(2.4, 4.5)) == "#ffffff"
-}
-
-// Arrowheads are 20 apart, so this looks along that much of a stem.
-fn has_arrows(tab: BrowserTab, shoot: Int) -> Bool {
-  game = game_at(0)
-  spots = List.filled_by(14, step => places.on_stem(game, shoot, 70.0 + 1.5 * F64(step)).at)
-  spots.any(spot => color(tab, game, spot) == "#1273d4")
 }
 
 test "a carrying trail is drawn along its route and nowhere else, before and after it's laid" {

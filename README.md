@@ -76,12 +76,13 @@ only when no aphid is left.
 - Proved of the placing: a label shares no pixel with another, or with any area that it's told to keep
   in sight. It stays within its bounds, and keeps its place while that's clear (art/room.stet).
 - Only tested, through whole seasons on many plants and canvases: that those areas cover every ring and
-  aphid, that the bounds leave out the gauges, that the worst trouble always finds room, and that a
-  label is near its herd. The page tests find the labels on the canvas by their color and width.
+  aphid, that the bounds leave out the gauges, that the worst trouble always finds room, that a
+  label is near its herd, and that its place follows the plant from frame to frame. The page tests find
+  the labels on the canvas by their color and width.
 
 **The warning gives the odds that carriers really go by, and looking at it changes nothing.**
 - Proved of each fork: its odds are the number of draws in a thousand that take a carrier on along the
-  trail (ant.stet). The trail is tried on a copy of the scent, and a caption can't change the season.
+  trail (ant.stet). The compiler checks that working out a warning can't change the season.
 - Only tested, against carriers that walk with every draw: that the right forks are multiplied, the
   rounding, and the line at 90%.
 

@@ -31,7 +31,8 @@ pub live chosen_herd: ShootId? = match @grip {
 // A finger can't point first, so a trail's warning stays for a moment after it's laid.
 var lingering: Int? = none
 
-// The percentage of carriers that will keep to the trail that's being aimed or was just laid, if it's low.
+// The percentage of carriers that will keep to the trail that's being aimed or was just laid, if
+// it's low.
 pub live warning: Int? = match (@chosen_herd, @focus) {
   (some(from), some(to)) => advice.trail_warning(play.season.field, from, to)
   else => @lingering

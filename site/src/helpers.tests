@@ -15,7 +15,8 @@ pub fn open_plant() -> BrowserTab {
   tab
 }
 
-// Starts the season at double speed, in a window too low to paint in, which makes a long wait quick.
+// Starts the season at double speed, in a window too low to paint in, which makes a long wait
+// quick.
 pub fn play_unseen(tab: BrowserTab, time: Duration) {
   tab.resize(360, 100)
   tab.click("Double speed")
@@ -37,7 +38,9 @@ pub fn lens_of(tab: BrowserTab, game: Game) -> Camera {
   Camera(game, Point { x: box.width, y: box.height })
 }
 
-pub fn pixel(tab: BrowserTab, game: Game, spot: Point) -> Point { lens_of(tab, game).to_pixel(spot) }
+pub fn pixel(tab: BrowserTab, game: Game, spot: Point) -> Point {
+  lens_of(tab, game).to_pixel(spot)
+}
 
 pub fn color(tab: BrowserTab, game: Game, spot: Point) -> Text {
   at = pixel(tab, game, spot)

@@ -73,12 +73,16 @@ pub fn carrier_odds(from: Way, onto: Way, ground: Plant, scents: [Scent]) -> Int
   // of their range or the other, and no others do.
   claim 0 <= result <= scent.odds
   claim every luck: Luck { goes_on(from, onto, ground, scents, luck) == (luck < result) }
-    or every luck: Luck { goes_on(from, onto, ground, scents, luck) == (luck >= scent.odds - result) }
+    or every luck: Luck {
+      goes_on(from, onto, ground, scents, luck) == (luck >= scent.odds - result)
+    }
 
   carrier = Ant { shoot: from.shoot, heading: from.heading, load: :aphid }
   (first, second) = carrier.ways_ahead(ground) else return 0
-  to_first =
-    scent.share(smell(:aphid, (first, scents[first.shoot])), smell(:aphid, (second, scents[second.shoot])))
+  to_first = scent.share(
+    smell(:aphid, (first, scents[first.shoot])),
+    smell(:aphid, (second, scents[second.shoot])),
+  )
   if onto == first { to_first } else if onto == second { scent.odds - to_first } else { 0 }
 }
 

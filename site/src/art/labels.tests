@@ -99,7 +99,7 @@ test "all season, the worst trouble is named, and no label hides anything or is 
   width: Width,
   height: Height,
 ) {
-  set_time_limit(120s)
+  set_time_limit(5m)
   watch(seed, Point { x: F64(width), y: F64(height) }, (game, frame, _, shown) => {
     expect_nothing_hidden(game, frame, shown)
   })

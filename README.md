@@ -15,13 +15,20 @@ It's written in Stet, whose pages are experimental. This one has been tried only
   shows the share of climbing ants that take it. You hold ten dabs, and get one back each second.
 - **Carry.** Drag from a herd to another shoot, or click one and then the other. That lays a blue
   trail for two dabs, and ants that come by take up to three aphids along it.
+- **Guard.** Pick a herd and press "Guard". That lays orange alarm scent on its shoot for three dabs,
+  which fades evenly over 20 seconds. Up to three empty ants on that shoot stand guard until it's gone,
+  and no ladybug eats there meanwhile. Alarm draws no ant at a fork, so you still have to dab them to it.
 
 An ant that brings a drop home scents its whole route, so old routes keep their ants long after
 they've stopped paying. Fresh shoots yield six times what woody ones do. A tip feeds four aphids,
-wilts under five, and feeds fewer if a herd sits below it. Ladybugs eat aphids until enough ants
-come to bite them. Every eighth drop hatches a worker, up to fifty.
+wilts under five, and feeds fewer if a herd sits below it. Every eighth drop hatches a worker, up to
+fifty.
 
-The arrows, D and C play it from the keyboard, and P pauses. There are 999 plants, and an address
+A ladybug never gets full. It takes 120 bites to drive one off, and a guard's bite counts five. Once its
+shoot is bare it flies for six seconds to a herd that has no ladybug, keeping the bites that it has
+taken. If there's no such herd it leaves, and doesn't count as driven off.
+
+The arrows, D, C and G play it from the keyboard, and P pauses. There are 999 plants, and an address
 such as `?plant=42` picks one. The browser keeps your best harvest.
 
 ## The rules, and what's proved
@@ -107,7 +114,17 @@ and the passing effects were only checked by eye, and nobody has listened to the
 - A season under way isn't saved. It lasts four minutes, and the browser asks before you leave one.
 - An unmilked drop falls in the end, and an ant that meets a ladybug spills its drop to fight.
 - Aphids fly off a dry or wilted shoot. If the plant loses them all, one arrives to start again.
-- You can lay scent while paused, but get no dabs back. The trunk takes none, as all ants climb it.
+- You can lay scent while paused, but get no dabs back. The trunk takes no dab, as all ants climb it,
+  but it does take alarm.
+- The "Guard" button needs a picked herd. Only G falls back on the shoot that the pointer or the arrows
+  are on. Fall, and then too few dabs, are given as the reason for a refusal before any other.
+- Alarm that's laid again lasts the full 20 seconds, keeps its guards, and counts in "Alarms laid".
+- An empty ant becomes a guard at the next tick, even if it's resting or fighting, so none does while
+  you're paused. If more than three could, the oldest do. The nest counts as part of the trunk.
+- A guard stands at the top aphid, or at the lowest seat if the herd has gone, and goes to meet a ladybug
+  that has landed on its shoot. A ladybug's meal starts over when a guard comes, or when it flies on.
+- A herd with a ladybug on it or bound for it is labeled "Ladybug!", or "Needs guards" if it has alarm.
+  With a guard, only its other troubles are named. Advice on a ladybug goes as soon as it's out of date.
 - A sweep straight up or down the plant dabs every branch between, however quick it is.
 - The three worst troubles are named on the plant. A label covers no ring, no other trouble label and no
   aphid, whether that's in a herd, carried or flying off. It stays on the canvas and below the gauges.

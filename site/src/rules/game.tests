@@ -251,3 +251,31 @@ test "seasons play out as they did" {
   game = play(seed, is_tended, is_tended)
   expect Kind.all.map(kind => game.count(kind)) == counts
 }
+
+// Boils down where every ant and ladybug is, and each shoot's drops and scent.
+fn Game.fingerprint(self) -> Int {
+  numbers = @colony.ants.flat_map(it => [Int(it.shoot), it.height, Int(it.load), it.busy])
+    + @field.ladybugs.flat_map(it => [Int(it.shoot), it.height, it.lands_in])
+    + @field.herds.flat_map(it => it.drops)
+    + @field.scents.flat_map(it => [Int(it.milking), Int(it.carrying)])
+  var sum = @colony.stored
+  for number in numbers { sum = (sum * 31 + number) % 1_000_000_007 }
+  sum
+}
+
+fn opening(seed: Seed, is_tended: Bool) -> Int {
+  var game = Game(seed)
+  while not game.field.ladybugs.any(bug => bug.has_landed()) {
+    game.tend(is_tended, is_tended)
+    game.wait(1)
+  }
+
+  game.fingerprint()
+}
+
+// These were recorded before there were guards, and aren't to be recorded again for them.
+test "with no alarm, forty plants play as they always have until the first ladybug lands" {
+  set_time_limit(120s)
+  (is_tended, recorded) = each((false, 20_377_589_563), (true, 20_491_160_886))
+  expect List.filled_by(40, i => opening(1 + 25 * i, is_tended)).sum() == recorded
+}

@@ -131,9 +131,16 @@ test "a refusal, picking a herd or a new season ends the warning for good" {
 
 test "fall ends the warning" {
   set_time_limit(120s)
-  tab = open_plant()
+  tab = test_tabs.open_tab("/?plant=42")
+  tab.set_frame_rate(4)
   helpers.play_unseen(tab, 119s)
-  press_keys(tab, cross_trails)
+
+  // The only herd that's left by now is on shoot 29. It's sent across its fork, and then down.
+  for shoot in game_at(0, seed: 42).field.plant.tree.way_down(29).reversed()[1..] {
+    press_keys(tab, if shoot % 2 == 1 { "up" } else { "up right" })
+  }
+
+  press_keys(tab, "c right c left c down c")
   expect caption(tab).starts_with("An older trail")
   wait(1.5s)
   tab.press("escape")

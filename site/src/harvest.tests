@@ -92,7 +92,7 @@ test "a last dab doesn't close the report, but a later click does, and reopened 
   click_outside(tab)
   expect is_reporting(tab)
   tab.click("Another plant")
-  expect text_of(tab, ".total") == "79 drops stored by fall"
+  expect text_of(tab, ".total") == "58 drops stored by fall"
   wait(2.5s)
   click_outside(tab)
   expect not is_reporting(tab)

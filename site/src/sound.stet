@@ -19,7 +19,7 @@ pub fn scent_laid() { glide(300.0, 520.0, 0.12, 0.09) }
 pub fn announce(kind: Kind, stored: Int) {
   match kind {
     :stored => glide(scale[stored % scale.size], scale[stored % scale.size], 0.5, 0.035)
-    :sighted => glide(190.0, 140.0, 1.1, 0.14)
+    :sighted | :moved_on => glide(190.0, 140.0, 1.1, 0.14)
     :eaten => glide(240.0, 70.0, 0.2, 0.12)
     :routed => glide(330.0, 990.0, 0.4, 0.07)
     else => {}

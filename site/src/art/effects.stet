@@ -47,10 +47,10 @@ pub fn Effect.draw(self, pen: Pen, now: F64) {
       figures.wings(pen, 11.0, now)
       figures.aphid(pen, false)
     })
-    :routed | :sated => posed(pen, escape.ahead(520.0 * age * age), 1.0 + age * 0.5, () => {
+    :routed | :left => posed(pen, escape.ahead(520.0 * age * age), 1.0 + age * 0.5, () => {
       figures.ladybug(pen, now, true)
     })
-    :milked | :lifted | :sighted => {}
+    :milked | :lifted | :sighted | :moved_on => {}
   }
 
   pen.global_alpha = 1

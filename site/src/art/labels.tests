@@ -29,9 +29,9 @@ fn frame_of(game: Game, size: Point, between: F64 = 0.0, recent: [Effect] = []) 
   }
 }
 
-// Plays a season in which herds are sent all over the plant, and shows the watcher about four
-// frames of each second, with the labels of the frame before and its own.
-fn watch(seed: Seed, size: Point, watcher: fn(Game, Frame, [Label], [Label])) {
+// Plays a season in which herds are sent all over the plant, and shows the watcher a frame every
+// so many ticks, with the labels of the frame before and its own.
+fn watch(seed: Seed, size: Point, ticks: Int, watcher: fn(Game, Frame, [Label], [Label])) {
   var game = Game(seed), rng = random.new(seed), recent = List<Effect>(), last = List<Label>()
   while not game.is_over() {
     if game.tick % (6 * second) == 0 {
@@ -42,7 +42,7 @@ fn watch(seed: Seed, size: Point, watcher: fn(Game, Frame, [Label], [Label])) {
 
     for happening in game.advance() { recent.push(Effect(game, happening)) }
     recent.retain(it => it.tick > game.tick - effects.lifetime)
-    if game.tick % 7 != 0 { continue }
+    if game.tick % ticks != 0 { continue }
     frame = frame_of(game, size, between: rng.float(), recent: recent)
     shown = place(game, frame, last, wide_font)
     watcher(game, frame, last, shown)
@@ -100,7 +100,7 @@ test "all season, the worst trouble is named, and no label hides anything or is 
   height: Height,
 ) {
   set_time_limit(5m)
-  watch(seed, Point { x: F64(width), y: F64(height) }, (game, frame, _, shown) => {
+  watch(seed, Point { x: F64(width), y: F64(height) }, 7, (game, frame, _, shown) => {
     expect_nothing_hidden(game, frame, shown)
   })
 }
@@ -116,7 +116,7 @@ fn herd_of(label: Label, game: Game, lens: Camera) -> List<Point> {
 test "each of the three worst troubles stands beside its herd, or near it with a line to it" {
   size = each(Point { x: 360.0, y: 451.0 }, Point { x: 968.0, y: 749.0 })
   var lines = 0, neighbors = 0
-  watch(each(1..=4), size, (game, frame, _, shown) => {
+  watch(each(1..=4), size, 7, (game, frame, _, shown) => {
     lens = frame.lens
     expect shown.map(it => it.alert) == frame.alerts[..min(frame.alerts.size, 3)]
     for label in shown {
@@ -139,7 +139,7 @@ test "each of the three worst troubles stands beside its herd, or near it with a
 test "a label keeps its place by the plant while that's clear, and so seldom moves" {
   size = each(Point { x: 360.0, y: 451.0 }, Point { x: 968.0, y: 749.0 })
   var stays = 0, moves = 0
-  watch(each(1..=4), size, (game, frame, last, shown) => {
+  watch(each(1..=4), size, 4, (game, frame, last, shown) => {
     lens = frame.lens
     for i, label in shown {
       before = last.first_where(it => it.alert.shoot == label.alert.shoot) else continue

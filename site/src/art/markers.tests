@@ -102,8 +102,8 @@ test "a ladybug is named on the plant, clear of the rings and aphids, on a wide 
 
 test "a woody herd and an unmilked one are both named, clear of the rings and aphids" {
   set_time_limit(120s)
-  (tab, game) = pause_after(1, 61, 1280)
-  expect text_of(tab, "#date") == "June 6"
+  (tab, game) = pause_after(1, 66, 1280)
+  expect text_of(tab, "#date") == "June 9"
   pills = pills_near(tab, game, 1) + pills_near(tab, game, 6)
   expect pills.map(it => it.paint) == [:brown, :brown]
 
@@ -126,9 +126,9 @@ test "a label keeps its place by the plant as the window grows, and then has a l
   pill = pills_near(tab, game, 1)[0]
   expect place_by_the_plant(pill, tab, game).distance_to(before) < 6.0
 
-  // The herd is up and to the right. A thin line has its full color only here and there.
-  corner = Point { x: pill.right + 8.0, y: pill.top + 12.0 }
-  spots = List.filled_by(200, i => corner + Point { x: F64(i % 5), y: -F64(i / 5) })
+  // The herd is to the left. A thin line has its full color only here and there.
+  corner = Point { x: pill.left - 8.0, y: pill.top + 2.0 }
+  spots = List.filled_by(200, i => corner + Point { x: -F64(i % 5), y: F64(i / 5) })
   expect spots.any(spot => paint_at(tab, spot.x, spot.y) == :red)
 }
 

@@ -102,10 +102,10 @@ test "every eighth drop hatches a worker, up to fifty" {
   expect colony.ants.size == workers
 }
 
-test "four guards break a ladybug's nerve in four seconds, and one takes fifteen" {
-  (guards, seconds) = each((4, 4), (1, 15))
+test "four workers break a ladybug's nerve in fifteen seconds, and one takes sixty" {
+  (workers, seconds) = each((4, 15), (1, 60))
   shoot = ShootId(each(0..tree.shoot_count))
-  var it = scene(List.filled(guards, Ant { shoot, height: 85 }))
+  var it = scene(List.filled(workers, Ant { shoot, height: 85 }))
   it.field.plant = grown_plant(1)
   it.field.ladybugs.push(Ladybug { shoot, height: 100, lands_in: 0 })
   _ = it.run((seconds - 1) * second)

@@ -12,7 +12,8 @@ pub type Kind =
   | sighted
   | eaten
   | routed
-  | sated
+  | moved_on
+  | left
 
 // Something that happened during a tick, for the page to show and to count.
 pub data Event { kind: Kind, shoot: ShootId, height: Int }

@@ -5,7 +5,6 @@ import ./calendar { Month, season, second }
 import ./colony { Colony }
 import ./event { Event, Kind }
 import ./herd { Herd }
-import ./ladybug { Ladybug }
 import ./layout { Seed, Stem }
 import ./pasture { Pasture }
 import ./plant { Plant }
@@ -195,6 +194,7 @@ pub fn Game.advance(edit self) -> List<Event> {
   spec worked = @field
   prove identical(worked, (old self).field_after_work())
   events.append(@field.pass_time(@tick))
+  events.append(@field.let_ladybugs_move_on(edit @ladybug_rng))
   prove every shoot: ShootId { pasture.has_fed_on_its_share(worked, @field, shoot) }
   if @tick >= @next_raid {
     // Visitors come every 24 seconds in spring, and twice as often by fall.
@@ -249,9 +249,7 @@ fn found_a_herd(edit field: Pasture) -> Event? {
 fn send_ladybug(edit field: Pasture, edit rng: Rng) -> Event? {
   claim identical(field, Pasture { ..old field, ladybugs: field.ladybugs })
 
-  grazed = field.plant.sprouted().filter(it => field.herds[it].size() > 0)
-  shoot = try rng.choice(grazed.filter(it => not field.is_raided(it)))
-  height = field.plant.shoots[shoot].length()
-  field.ladybugs.push(Ladybug { shoot, height })
-  Event { kind: :sighted, shoot, height }
+  bug = try field.next_raider(edit rng)
+  field.ladybugs.push(bug)
+  Event { kind: :sighted, shoot: bug.shoot, height: bug.height }
 }

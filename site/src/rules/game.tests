@@ -1,3 +1,5 @@
+import ./ladybug { Ladybug }
+
 fn Game.wait(edit self, ticks: Int) {
   for _ in 0..ticks { _ = @advance() }
 }
@@ -240,12 +242,12 @@ test "all season, workers hatch as the store grows, and a ladybug picks a herd t
 // changed, and not which version is right. If a change is meant, record them again.
 test "seasons play out as they did" {
   (seed, is_tended, counts) = each(
-    (1, false, [82, 81, 1, 21, 0, 0, 6, 0, 13, 8, 10, 2]),
-    (1, true, [489, 466, 10, 24, 69, 69, 69, 18, 13, 8, 11, 1]),
-    (42, false, [81, 79, 0, 9, 0, 0, 6, 1, 13, 7, 10, 2]),
-    (42, true, [446, 437, 1, 45, 69, 69, 78, 24, 13, 7, 12, 0]),
-    (999, false, [82, 82, 0, 14, 0, 0, 8, 0, 13, 11, 9, 3]),
-    (999, true, [401, 389, 1, 43, 70, 70, 62, 16, 13, 9, 11, 1]),
+    (1, false, [55, 55, 0, 19, 0, 0, 10, 0, 10, 17, 8, 1, 2]),
+    (1, true, [221, 215, 0, 28, 47, 47, 39, 1, 13, 30, 11, 8, 0]),
+    (42, false, [59, 58, 0, 8, 0, 0, 9, 1, 10, 15, 6, 0, 3]),
+    (42, true, [286, 272, 3, 44, 60, 60, 55, 6, 13, 29, 10, 6, 0]),
+    (999, false, [61, 59, 0, 11, 0, 0, 10, 0, 9, 17, 5, 1, 3]),
+    (999, true, [226, 218, 0, 35, 55, 55, 41, 4, 13, 36, 11, 10, 0]),
   )
 
   game = play(seed, is_tended, is_tended)

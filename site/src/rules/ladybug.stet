@@ -1,4 +1,5 @@
-// A ladybug lands above a herd and eats it from the top, until it's full or the ants drive it off.
+// A ladybug lands above a herd and eats it from the top, until the ants drive it off. It never
+// gets full.
 import ./ant { Ant }
 import ./calendar { second }
 import ./herd { Herd }
@@ -7,10 +8,9 @@ import ./tree { ShootId }
 pub const approach_time = 6 * second
 
 // It takes this many bites to drive one off.
-pub const full_nerve = 30
+pub const full_nerve = 120
 
 const meal_time = 4 * second
-const full_appetite = 4
 const jaw_reach = 16
 const fighting_range = 20
 
@@ -19,7 +19,6 @@ pub data Ladybug {
   height: Int,
   lands_in: Int = approach_time,
   nerve: Int = full_nerve,
-  appetite: Int = full_appetite,
   chewing: Int = 0,
 }
 
@@ -55,6 +54,5 @@ pub fn Ladybug.hunt(edit self, edit prey: Herd, length: Int) -> Bool {
   @chewing += 1
   if @chewing < meal_time { return false }
   @chewing = 0
-  @appetite -= 1
   prey.remove()
 }

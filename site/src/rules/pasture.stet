@@ -1,5 +1,6 @@
 // Everything that the ants work among: the plant, the herd and the scent on each of its shoots, and
 // the ladybugs.
+import random { Rng }
 import ./event { Event, Kind }
 import ./herd { Herd }
 import ./ladybug { Ladybug }
@@ -99,8 +100,6 @@ fn Pasture.let_ladybugs_hunt(edit self) -> List<Event> {
     (shoot, height) = (bug.shoot, bug.height)
     if bug.nerve <= 0 {
       events.push(Event { kind: :routed, shoot, height })
-    } else if bug.has_landed() and (bug.appetite == 0 or @herds[shoot].size() == 0) {
-      events.push(Event { kind: :sated, shoot, height })
     } else {
       if bug.hunt(edit @herds[shoot], @plant.shoots[shoot].length()) {
         events.push(Event { kind: :eaten, shoot, height })
@@ -120,3 +119,26 @@ spec fn has_only_lost_aphids(before: Herd, after: Herd) -> Bool {
 }
 
 pub fn Pasture.is_raided(self, shoot: ShootId) -> Bool { @ladybugs.any(bug => bug.shoot == shoot) }
+
+// A ladybug that's bound for one of the herds, or none if each has one already.
+pub fn Pasture.next_raider(self, edit rng: Rng) -> Ladybug? {
+  grazed = @plant.sprouted().filter(it => @herds[it].size() > 0)
+  shoot = try rng.choice(grazed.filter(it => not @is_raided(it)))
+  Ladybug { shoot, height: @plant.shoots[shoot].length() }
+}
+
+// Each ladybug on a bare shoot flies to another herd, or leaves if there's none for it.
+pub fn Pasture.let_ladybugs_move_on(edit self, edit rng: Rng) -> List<Event> {
+  claim identical(self, Pasture { ..old self, ladybugs: @ladybugs })
+
+  var events = List<Event>()
+  for bug in @ladybugs.filter(it => it.has_landed() and @herds[it.shoot].size() == 0) {
+    @ladybugs.retain(it => it.shoot != bug.shoot)
+    next = @next_raider(edit rng)
+    if next is some(raider) { @ladybugs.push(Ladybug { ..raider, nerve: bug.nerve }) }
+    kind = if next is none { Kind.left } else { Kind.moved_on }
+    events.push(Event { kind, shoot: bug.shoot, height: bug.height })
+  }
+
+  events
+}

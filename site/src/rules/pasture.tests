@@ -14,18 +14,17 @@ test "a herd low on a stem leaves the one above it short" {
   expect field.herds[5].drops == [60, 60, 60, 60, 60]
 }
 
-test "an unopposed ladybug eats four aphids, or the whole of a smaller herd, and leaves" {
-  (aphids, meals) = each((5, 4), (2, 2))
+test "an unopposed ladybug never gets full, and eats the whole herd" {
+  aphids = each(5, 2)
   var field = Pasture(Plant(layout.plan(1))), kinds = List<Kind>()
   field.herds[0] = Herd(aphids)
   field.ladybugs.push(Ladybug { shoot: 0, height: 160 })
-  for tick in 0..30 * second {
+  for tick in 0..35 * second {
     if tick == 10 * second { expect field.herds[0].size() == aphids }
     kinds.append(field.pass_time(tick).map(it => it.kind).filter(kind => kind != :dripped))
   }
 
-  expect kinds == List.filled(meals, Kind.eaten) + [Kind.sated]
-  expect field.herds[0].size() == aphids - meals and field.ladybugs.is_empty()
+  expect kinds == List.filled(aphids, Kind.eaten) and field.herds[0].size() == 0
 }
 
 // Lets the last seconds of the season pass, and returns all that happened apart from drips.
@@ -59,7 +58,7 @@ test "a ladybug eats the herd on any shoot of a full-grown plant, and no other" 
   shoot = ShootId(each(0..shoot_count))
   field.herds.fill(Herd(1))
   field.ladybugs.push(Ladybug { shoot, height: 100 })
-  expect field.see_out(15) == [:eaten, :sated] and field.herds[shoot].size() == 0
+  expect field.see_out(15) == [:eaten] and field.herds[shoot].size() == 0
 }
 
 test "with no ants to renew them, all the trails are gone in a minute" {
@@ -88,4 +87,39 @@ test "the share that a branch's ring shows is the share of climbing ants that ta
     ants = List.filled_by(1000, luck => climber.walked(field.plant, field.scents, luck))
     expect ants.count(it => it.shoot == branch) == field.share(branch)
   }
+}
+
+// A ladybug that has been bitten, and whose herd has gone in the middle of a meal.
+const stranded = Ladybug { shoot: 3, height: 50, lands_in: 0, nerve: 70, chewing: 60 }
+
+test "from a bare shoot, a ladybug makes for a herd that has none, and keeps its bites" {
+  var field = Pasture(grown_plant(1)), goals = Set<ShootId>(), rng = random.new(1)
+  for shoot in [0, 4, 5, 6] { field.herds[shoot] = Herd(1) }
+  others = [Ladybug { shoot: 4, height: 50, lands_in: 0 }, Ladybug { shoot: 5, height: 50 }]
+  for _ in 0..20 {
+    field.ladybugs = [stranded] + others
+    expect field.let_ladybugs_move_on(edit rng).map(it => it.kind) == [:moved_on]
+    bug = field.ladybugs[2]
+    expect field.ladybugs[..2] == others
+    expect bug.lands_in == 6 * second and bug.nerve == 70 and bug.chewing == 0
+    goals.add(bug.shoot)
+  }
+
+  expect goals.size == 2 and goals.has(0) and goals.has(6)
+}
+
+test "of two ladybugs on bare shoots, one gets the last herd and the other leaves" {
+  var field = Pasture(grown_plant(1)), rng = random.new(1)
+  field.herds[6] = Herd(1)
+  field.ladybugs = [stranded, Ladybug { ..stranded, shoot: 4 }]
+  expect field.let_ladybugs_move_on(edit rng).map(it => it.kind) == [:moved_on, :left]
+  expect field.ladybugs.map(it => it.shoot) == [6]
+}
+
+test "a ladybug whose herd goes while it's in the air lands before it moves on" {
+  var field = Pasture(grown_plant(1)), rng = random.new(1)
+  field.ladybugs = [Ladybug { ..stranded, lands_in: 1 }]
+  expect field.let_ladybugs_move_on(edit rng) == []
+  _ = field.pass_time(0)
+  expect field.let_ladybugs_move_on(edit rng).map(it => it.kind) == [:left]
 }

@@ -99,15 +99,22 @@ pub fn ladybugs(pen: Pen, game: Game, between: F64, time: F64) {
       posed(pen, munching, 1.0, () => figures.ladybug(pen, time * 8.0, false))
     } else {
       away = (F64(bug.lands_in) - between) / F64(approach_time)
-      (here, next) = (flight(bug, perch.at, away), flight(bug, perch.at, away - 0.01))
+      (here, next) = (flight(game, bug, perch.at, away), flight(game, bug, perch.at, away - 0.01))
       pose = Pose { at: here, angle: (next - here).angle() }
-      posed(pen, pose, 1.0 + away * 0.6, () => figures.ladybug(pen, time * 20.0, true))
+      altitude = if bug.took_off is none { away } else { (pi * away).sin() }
+      posed(pen, pose, 1.0 + altitude * 0.6, () => figures.ladybug(pen, time * 20.0, true))
     }
   }
 }
 
-// A ladybug spirals in from the sky. `away` falls from 1 to 0 as it nears its perch.
-fn flight(bug: Ladybug, perch: Point, away: F64) -> Point {
+// A ladybug spirals in from the sky, or arches over from its last herd. `away` falls from 1 to 0 as
+// it nears its perch.
+fn flight(game: Game, bug: Ladybug, perch: Point, away: F64) -> Point {
+  if bug.took_off is some((shoot, height)) {
+    start = places.on_stem(game, shoot, F64(height)).at
+    return perch.mix(start, away) - Point { y: 110.0 * (pi * away).sin() }
+  }
+
   distance = 160.0 * away + 800.0 * away * away * away
   perch + point.toward(places.outward(bug.shoot) * 7.0 * (1.0 - away) * (1.0 - away), distance)
 }

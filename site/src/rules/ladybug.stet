@@ -14,12 +14,14 @@ const meal_time = 4 * second
 const jaw_reach = 16
 const fighting_range = 20
 
+// If it has come from another herd, `took_off` is the shoot and the height that it left.
 pub data Ladybug {
   shoot: ShootId,
   height: Int,
   lands_in: Int = approach_time,
   nerve: Int = full_nerve,
   chewing: Int = 0,
+  took_off: (ShootId, Int)? = none,
 }
 
 pub fn Ladybug.has_landed(self) -> Bool { @lands_in == 0 }

@@ -135,7 +135,10 @@ pub fn Pasture.let_ladybugs_move_on(edit self, edit rng: Rng) -> List<Event> {
   for bug in @ladybugs.filter(it => it.has_landed() and @herds[it.shoot].size() == 0) {
     @ladybugs.retain(it => it.shoot != bug.shoot)
     next = @next_raider(edit rng)
-    if next is some(raider) { @ladybugs.push(Ladybug { ..raider, nerve: bug.nerve }) }
+    if next is some(raider) {
+      @ladybugs.push(Ladybug { ..raider, nerve: bug.nerve, took_off: (bug.shoot, bug.height) })
+    }
+
     kind = if next is none { Kind.left } else { Kind.moved_on }
     events.push(Event { kind, shoot: bug.shoot, height: bug.height })
   }

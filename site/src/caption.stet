@@ -7,12 +7,14 @@ import ./rules/game { Refusal }
 const all_is_well = "All is well. Keep the herds small, on fresh tips, and on the ants' way."
 
 table excuse(refusal: Refusal) -> Str {
-  :gland_dry     => "That takes more scent than you have. A dab comes back each second of play."
-  :no_room       => "That shoot is full. Six aphids is all that fit."
-  :no_aphids     => "There are no aphids there to carry."
-  :same_shoot    => "Those aphids are there already."
-  :no_such_shoot => "That shoot hasn't sprouted yet."
-  :season_over   => "The season is over."
+  :gland_dry        => "That takes more scent than you have. A dab comes back each second of play."
+  :no_room          => "That shoot is full. Six aphids is all that fit."
+  :no_aphids        => "There are no aphids there to carry."
+  :same_shoot       => "Those aphids are there already."
+  :no_such_shoot    => "That shoot hasn't sprouted yet."
+  :season_over      => "The season is over."
+  :no_herd_picked   => "Pick a herd to guard first."
+  :nothing_to_guard => "There are no aphids there to guard."
 }
 
 pub view Caption() {

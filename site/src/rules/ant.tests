@@ -24,6 +24,11 @@ test "a climbing ant goes by the milking scent on the two branches" {
   expect chances(climber, 1, [(1, Scent { carrying: 400 }), (3, Scent { milking: 400 })]) == 500
 }
 
+test "alarm draws no ant at a fork" {
+  climber = Ant { height: trunk_top, load: each(Load.nothing, :aphid) }
+  expect chances(climber, 1, [(1, Scent { alarm: scent.alarm_time })]) == 500
+}
+
 test "an empty ant on its way down may try the other branch, but one with a drop never does" {
   lure = [(ShootId(2), Scent { milking: 800 })]
   expect chances(Ant { shoot: 1, heading: :down }, 2, lure) == 900

@@ -1,4 +1,4 @@
-// One season on one plant. The player's only moves are to lay one scent or the other.
+// One season on one plant. The player's only moves are to lay one of three scents.
 import random { Rng }
 import ./ant { Ant }
 import ./calendar { Month, season, second }
@@ -14,12 +14,21 @@ import ./tree { ShootId }
 // The gland that the player's scent comes from refills by one at each tick.
 pub const dab_cost = 30
 pub const trail_cost = 2 * dab_cost
+pub const alarm_cost = 3 * dab_cost
 pub const full_gland = 10 * dab_cost
 
 const dab_strength = 3500
 const first_raid = 28 * second
 
-pub type Refusal = season_over | gland_dry | no_such_shoot | no_aphids | same_shoot | no_room
+pub type Refusal =
+  | season_over
+  | gland_dry
+  | no_such_shoot
+  | no_aphids
+  | same_shoot
+  | no_room
+  | no_herd_picked
+  | nothing_to_guard
 
 pub type Game {
   pub readonly seed: Seed,
@@ -28,6 +37,7 @@ pub type Game {
   pub readonly colony: Colony,
   pub readonly tick: Int = 0,
   pub readonly gland: Int = full_gland,
+  pub readonly alarms_laid: Int = 0,
   counts: Map<(Month, Kind), Int> = Map(),
   next_raid: Int = first_raid,
   ant_rng: Rng,
@@ -72,7 +82,7 @@ pub fn Game.count(self, kind: Kind) -> Int { Month.all.sum(month => @count_in(mo
 
 // Adds milking scent to a shoot.
 pub fn Game.dab(edit self, shoot: ShootId) {
-  claim differs_only_in_scent(old self, self)
+  claim differs_only_in_scent(old self, self) and @alarms_laid == old @alarms_laid
   claim if fails { identical(self, old self) }
   claim succeeds == (can_spend(old self, dab_cost) and @field.plant.shoots[shoot].has_sprouted())
   claim if succeeds { @gland == old @gland - dab_cost }
@@ -88,7 +98,7 @@ pub fn Game.dab(edit self, shoot: ShootId) {
 
 // Lays a trail that asks the ants to carry aphids from one shoot to another.
 pub fn Game.lay_trail(edit self, from: ShootId, to: ShootId) {
-  claim differs_only_in_scent(old self, self)
+  claim differs_only_in_scent(old self, self) and @alarms_laid == old @alarms_laid
   claim if fails { identical(self, old self) }
   claim succeeds == (can_spend(old self, trail_cost) and can_carry(@field, from, to))
   claim if succeeds { @gland == old @gland - trail_cost }
@@ -102,10 +112,32 @@ pub fn Game.lay_trail(edit self, from: ShootId, to: ShootId) {
   scent.lay_carrying_trail(edit @field.scents, @field.plant.tree, from, to)
 }
 
+// Lays alarm on the shoot that the player has picked, if any, so that ants there stand guard.
+pub fn Game.lay_alarm(edit self, picked: ShootId?) {
+  claim differs_only_in_scent(old self, self)
+  claim if fails { identical(self, old self) }
+  claim succeeds
+    == (can_spend(old self, alarm_cost) and picked is some(it) and @field.herds[it].size() > 0)
+  claim if succeeds {
+    @gland == old @gland - alarm_cost and @alarms_laid == old @alarms_laid + 1
+  }
+
+  claim fails or every id, was in old @field.scents {
+    @field.scents[id] == if picked == id { Scent { ..was, alarm: 20 * second } } else { was }
+  }
+
+  @check_gland(alarm_cost)
+  shoot = picked else fail Refusal.no_herd_picked
+  if @field.herds[shoot].size() == 0 { fail Refusal.nothing_to_guard }
+  @spend(alarm_cost)
+  @field.scents[shoot].alarm = scent.alarm_time
+  @alarms_laid += 1
+}
+
 // A move touches no ant, aphid, drop or ladybug, and doesn't change the luck to come.
 spec fn differs_only_in_scent(before: Game, after: Game) -> Bool {
   field = Pasture { ..before.field, scents: after.field.scents }
-  identical(after, Game { ..before, field, gland: after.gland })
+  identical(after, Game { ..before, field, gland: after.gland, alarms_laid: after.alarms_laid })
 }
 
 spec fn can_spend(game: Game, cost: Int) -> Bool { game.tick < season and game.gland >= cost }
@@ -117,9 +149,13 @@ spec fn can_carry(field: Pasture, from: ShootId, to: ShootId) -> Bool {
     and field.herds[to].size() < herd.largest_herd
 }
 
-fn Game.spend(edit self, cost: Int) {
+fn Game.check_gland(self, cost: Int) {
   if @is_over() { fail Refusal.season_over }
   if @gland < cost { fail Refusal.gland_dry }
+}
+
+fn Game.spend(edit self, cost: Int) {
+  @check_gland(cost)
   @gland -= cost
 }
 
@@ -179,6 +215,7 @@ pub fn Game.advance(edit self) -> List<Event> {
     is_renewed = any worker in old @colony.ants { worker.load == :drop and worker.shoot == shoot }
     (now.milking == 0 or now.milking < was.milking or is_renewed)
       and (now.carrying == 0 or now.carrying < was.carrying)
+      and (now.alarm == 0 or now.alarm < was.alarm)
   }
 
   // The player's scent comes back only with time, and only until the gland is full.

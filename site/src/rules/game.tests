@@ -95,6 +95,33 @@ test "a refused move says why" {
   expect game.dab(2) fails Refusal.season_over
 }
 
+test "alarm is refused for fall or too few dabs, and otherwise for want of a herd" {
+  var game = Game(1)
+  expect game.lay_alarm(none) fails Refusal.no_herd_picked
+  for bare in [3, 7] { expect game.lay_alarm(bare) fails Refusal.nothing_to_guard }
+  for _ in 0..8 { game.dab(2) }
+  picked: ShootId? = each(none, some(1), some(3))
+  expect game.lay_alarm(picked) fails Refusal.gland_dry
+  game.wait(season)
+  expect game.lay_alarm(picked) fails Refusal.season_over
+  expect game.alarms_laid == 0
+}
+
+test "alarm costs three dabs on any herd, fades evenly for 20 seconds, and can be renewed" {
+  var game = Game(1)
+  shoot = ShootId(each(tree.trunk, 1, 6))
+  game.field.herds[shoot] = Herd(3)
+  game.lay_alarm(shoot)
+  expect game.gland == 7 * dab_cost
+  game.wait(5 * second)
+  expect game.field.scents[shoot].alarm == 15 * second
+  game.lay_alarm(shoot)
+  game.wait(20 * second - 1)
+  expect game.field.scents[shoot].alarm == 1 and game.field.scents.sum(it => Int(it.alarm)) == 1
+  game.wait(1)
+  expect game.field.scents[shoot].alarm == 0 and game.alarms_laid == 2
+}
+
 test "a plant that has lost every aphid gets a new herd" {
   var game = Game(1)
   game.field.herds.fill(Herd {})

@@ -1,4 +1,5 @@
-// The two scents that steer the ants, and how an ant chooses between two ways by them.
+// The scents on a shoot, and how an ant chooses between two ways by the two that steer it.
+import ./calendar
 import ./tree { ShootId, Tree }
 
 pub const strongest = 10_000
@@ -12,8 +13,10 @@ const milking_lifetime = 400
 const carrying_loss = 8
 
 pub const aphids_per_trail = 3
+pub const alarm_time = 20 * calendar.second
 
 pub type Strength = Int where 0 <= it <= strongest
+pub type AlarmTicks = Int where 0 <= it <= alarm_time
 pub type Luck = Int where 0 <= it < odds
 pub type Heading = up | down
 
@@ -23,12 +26,14 @@ pub data Way { shoot: ShootId, heading: Heading }
 // What a carrying trail tells an ant to do on a shoot.
 pub type Sign = pass | lift(aphids: Int) | settle
 
-// The scent on one shoot. A carrying trail runs one way, which is its heading.
+// The scent on one shoot. A carrying trail runs one way, which is its heading. Alarm steers
+// nobody, and is measured by the ticks that it has left.
 pub data Scent {
   milking: Strength = 0,
   carrying: Strength = 0,
   heading: Heading = :up,
   sign: Sign = :pass,
+  alarm: AlarmTicks = 0,
 }
 
 // Ants overreact: twice the scent draws up to four times the ants. That's what lets one route
@@ -68,10 +73,11 @@ pub fn Scent.add_milking(edit self, amount: Strength) {
   @milking = min(@milking + amount, strongest)
 }
 
-// The scent has gained this much milking scent, and its carrying trail runs as it did.
+// The scent has gained this much milking scent, and its carrying trail and alarm are as they were.
 pub spec fn is_topped_up(before: Scent, after: Scent, laid: Int) -> Bool {
   after.milking == min(before.milking + laid, strongest)
     and after.carrying == before.carrying
+    and after.alarm == before.alarm
     and after.heading == before.heading
     and asks_no_more(before.sign, after.sign)
 }
@@ -79,12 +85,14 @@ pub spec fn is_topped_up(before: Scent, after: Scent, laid: Int) -> Bool {
 pub fn Scent.fade(edit self) {
   claim @milking < old @milking or @milking == 0
   claim @carrying < old @carrying or @carrying == 0
+  claim @alarm < old @alarm or @alarm == 0
   claim if @carrying == 0 { @sign == :pass }
   claim has_faded(old self, self, 0)
 
   @milking -= @milking.ceil_div(milking_lifetime)
   @carrying = max(@carrying - carrying_loss, 0)
   if @carrying == 0 { @sign = :pass }
+  @alarm = max(@alarm - 1, 0)
 }
 
 // The scent has been topped up by this much milking scent, and has then faded for one tick.
@@ -92,6 +100,7 @@ pub spec fn has_faded(before: Scent, after: Scent, laid: Int) -> Bool {
   topped_up = min(before.milking + laid, strongest)
   after.milking == topped_up - topped_up.ceil_div(milking_lifetime)
     and after.carrying == max(before.carrying - carrying_loss, 0)
+    and after.alarm == max(before.alarm - 1, 0)
     and after.heading == before.heading
     and (if after.carrying == 0 { after.sign == :pass })
     and (if after.carrying > 0 { asks_no_more(before.sign, after.sign) })
@@ -129,7 +138,7 @@ pub fn lay_carrying_trail(edit scents: [Scent], shape: Tree, from: ShootId, to: 
   scents[to].sign = :settle
 }
 
-// A fresh trail runs along the route and nowhere else, and the milking scent is as it was.
+// A fresh trail runs along the route and nowhere else, and the other scents are as they were.
 pub spec fn has_new_trail(
   before: [Scent],
   after: [Scent],
@@ -143,6 +152,7 @@ pub spec fn has_new_trail(
     and every way in ways { after[way.shoot].carrying == strongest }
     and every shoot, now in after {
       is_on_route = shoot == from or shoot == to or any way in ways { way.shoot == shoot }
-      if is_on_route { now.milking == before[shoot].milking } else { now == before[shoot] }
+      was = before[shoot]
+      if is_on_route { now.milking == was.milking and now.alarm == was.alarm } else { now == was }
     }
 }

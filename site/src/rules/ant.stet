@@ -8,21 +8,23 @@ pub const stride = 4
 pub type Load = nothing | drop | aphid
 
 // Its height is measured from the foot of its shoot, and the foot of the trunk is the nest. It
-// stands still for as many ticks as it's busy.
+// stands still for as many ticks as it's busy. A guard keeps to its shoot.
 pub data Ant {
   shoot: ShootId = trunk,
   height: Int = 0,
   heading: Heading = :up,
   load: Load = :nothing,
   busy: Int = 0,
+  is_guard: Bool = false,
 }
 
 pub fn Ant.is_home(self) -> Bool { @shoot == trunk and @height <= 0 }
 pub fn Ant.is_delivering(self) -> Bool { @is_home() and @load == :drop }
+pub fn Ant.is_guarding(self, shoot: ShootId) -> Bool { @is_guard and @shoot == shoot }
 
 // Returns the ant after one stride.
 pub fn Ant.walked(self, ground: Plant, scents: [Scent], luck: Luck) -> Ant {
-  claim result.load == @load
+  claim result.load == @load and result.is_guard == @is_guard
   claim is_one_stride(self, result, ground)
 
   // It keeps going until its shoot ends, and there the scent and its luck decide.
@@ -43,6 +45,13 @@ pub fn Ant.walked(self, ground: Plant, scents: [Scent], luck: Luck) -> Ant {
   way = choose(@load, (first, scents[first.shoot]), (second, scents[second.shoot]), luck)
   height = if way.heading == :up { 0 } else { ground.shoots[way.shoot].length() }
   Ant { ..self, shoot: way.shoot, heading: way.heading, height }
+}
+
+// Returns the ant after a stride toward a height on its own shoot, or less if that's nearer.
+pub fn Ant.walked_toward(self, goal: Int) -> Ant {
+  if goal == @height { return self }
+  height = @height + (goal - @height).clamp(-stride, stride)
+  Ant { ..self, height, heading: if goal > @height { :up } else { :down } }
 }
 
 pub fn Ant.turned(self) -> Ant {

@@ -12,6 +12,9 @@ const handling_time = 18
 const longest_rest = 30
 const biting_time = 14
 
+// A guard's bite counts for this many.
+const guard_bite = 5
+
 // Returns what the ant got done, if anything.
 pub fn work(edit worker: Ant, edit field: Pasture, luck: Luck) -> Kind? {
   claim ant.is_one_stride(old worker, worker, old field.plant)
@@ -22,7 +25,13 @@ pub fn work(edit worker: Ant, edit field: Pasture, luck: Luck) -> Kind? {
   claim worker.shoot == old worker.shoot
     or worker == (old worker).walked(old field.plant, old field.scents, luck)
 
-  // And it does walk on, unless there's something to do where it stands.
+  // A guard stays on its shoot, and picks nothing up.
+  claim worker.is_guard == old worker.is_guard
+  claim if worker.is_guard and old worker.load == :nothing {
+    worker.shoot == old worker.shoot and worker.load == :nothing
+  }
+
+  // Any other ant does walk on, unless there's something to do where it stands.
   claim walks_or_works(old worker, worker, old field, old field.scents, luck)
 
   // A drop is stored when an ant stands in the nest with it, and at no other time.
@@ -45,7 +54,7 @@ pub fn work(edit worker: Ant, edit field: Pasture, luck: Luck) -> Kind? {
   claim field.aphid_count() + Int(worker.load == :aphid)
     == (old field).aphid_count() + Int(old worker.load == :aphid)
 
-  // An empty ant picks up whatever is there for it.
+  // An empty worker picks up whatever is there for it.
   claim if old worker.load == :nothing { worker.load == within_reach(old worker, old field) }
 
   // No chore makes a drop swell.
@@ -73,6 +82,11 @@ pub fn work(edit worker: Ant, edit field: Pasture, luck: Luck) -> Kind? {
     had_drop = worker.load == :drop
     worker = Ant { ..worker, load: :nothing, busy: biting_time }
     return if had_drop { :spilled } else { none }
+  }
+
+  if worker.is_guard {
+    worker = worker.walked_toward(field.guard_post(worker.shoot))
+    return none
   }
 
   deed = match worker.load {
@@ -109,6 +123,10 @@ pub spec fn walks_or_works(
   if before.busy > 0 { return after == Ant { ..before, busy: before.busy - 1 } }
   if any bug in field.ladybugs { bug.is_bitten_by(before) } {
     return after == Ant { ..before, load: :nothing, busy: biting_time }
+  }
+
+  if before.is_guard {
+    return after == Ant { ..before, height: after.height, heading: after.heading }
   }
 
   (ground, here) = (field.plant, scents[before.shoot])
@@ -166,7 +184,7 @@ fn bite(worker: Ant, edit ladybugs: [Ladybug]) -> Bool {
 
   for edit bug in ladybugs {
     if bug.is_bitten_by(worker) {
-      bug.nerve -= 1
+      bug.nerve -= if worker.is_guard { guard_bite } else { 1 }
       return true
     }
   }
@@ -179,7 +197,8 @@ fn is_at_seat(worker: Ant, field: Pasture, seat: Int) -> Bool {
 }
 
 spec fn within_reach(worker: Ant, field: Pasture) -> ant.Load {
-  if worker.busy > 0 or any bug in field.ladybugs { bug.is_on(worker.shoot) } { return :nothing }
+  if worker.busy > 0 or worker.is_guard { return :nothing }
+  if any bug in field.ladybugs { bug.is_on(worker.shoot) } { return :nothing }
   if field.scents[worker.shoot].sign is :lift(_) {
     aphids = field.herds[worker.shoot].size()
     return if aphids > 0 and is_at_seat(worker, field, aphids - 1) { :aphid } else { :nothing }

@@ -11,6 +11,7 @@ import ./tree { ShootId }
 pub const first_workers = 12
 pub const most_workers = 50
 pub const drops_per_worker = 8
+const guards_per_shoot = 3
 
 // What an ant with a drop leaves on each shoot that it walks down.
 const success_scent = 1200
@@ -24,6 +25,9 @@ pub type Colony {
   // Every drop that was ever milked is in the store, on the ground or in an ant's jaws.
   claim @milked == @stored + @spilled + @ants.count(it => it.load == :drop)
   claim @ants.size <= most_workers
+  // No shoot has more than three guards, and no guard carries anything.
+  claim every shoot: ShootId { @ants.count(it => it.is_guard and it.shoot == shoot) <= 3 }
+  claim every worker in @ants { not worker.is_guard or worker.load == :nothing }
 
 // Half of the first workers are already climbing the trunk, and the rest follow one at a time.
 pub fn Colony.new() -> Colony {
@@ -41,6 +45,53 @@ pub fn Colony.new() -> Colony {
 pub fn Colony.drops_on_the_way(self) -> Int { @ants.count(it => it.load == :drop) }
 pub fn Colony.aphids_on_the_way(self) -> Int { @ants.count(it => it.load == :aphid) }
 
+pub fn Colony.guard_count(self) -> Int { @ants.count(it => it.is_guard) }
+pub fn Colony.guards_on(self, shoot: ShootId) -> Int { @ants.count(it => it.is_guarding(shoot)) }
+
+pub fn Colony.guarded_shoots(self) -> List<ShootId> {
+  @ants.filter(it => it.is_guard).map(it => it.shoot)
+}
+
+// Makes a guard of each empty ant on a shoot with alarm, while that shoot has room for one.
+pub fn Colony.post_guards(edit self, scents: [Scent]) {
+  claim differs_only_in_duty(old self, self)
+  claim every i, was in old @ants {
+    is_called = was.load == :nothing and scents[was.shoot].alarm > 0
+    if was.is_guard or not is_called {
+      @ants[i] == was
+    } else {
+      @ants[i].is_guard or @guards_on(was.shoot) == 3
+    }
+  }
+
+  for i in 0..@ants.size {
+    shoot = @ants[i].shoot
+    if @ants[i].load != :nothing or scents[shoot].alarm == 0 { continue }
+    if @guards_on(shoot) < guards_per_shoot { @ants[i].is_guard = true }
+  }
+}
+
+// Makes a worker again of each guard whose alarm is gone.
+pub fn Colony.dismiss_guards(edit self, scents: [Scent]) {
+  claim differs_only_in_duty(old self, self)
+  claim every i, was in old @ants {
+    @ants[i].is_guard == (was.is_guard and scents[was.shoot].alarm > 0)
+  }
+
+  for edit worker in @ants {
+    if scents[worker.shoot].alarm == 0 { worker.is_guard = false }
+  }
+}
+
+// Each ant is where it was and has what it had, whether or not it's a guard.
+spec fn differs_only_in_duty(before: Colony, after: Colony) -> Bool {
+  (after.milked, after.stored, after.spilled) == (before.milked, before.stored, before.spilled)
+    and after.ants.size == before.ants.size
+    and every i, worker in after.ants {
+      worker == Ant { ..before.ants[i], is_guard: worker.is_guard }
+    }
+}
+
 // Lets every ant work for one tick.
 pub fn Colony.work(edit self, edit field: Pasture, edit rng: Rng) -> List<Event> {
   // The store gains one drop for each ant that stands in the nest with one, and nothing else.
@@ -49,6 +100,12 @@ pub fn Colony.work(edit self, edit field: Pasture, edit rng: Rng) -> List<Event>
   // To get there, an ant has to walk every stride of the way.
   claim @ants.size == old @ants.size
   claim every i, worker in @ants { ant.is_one_stride((old @ants)[i], worker, old field.plant) }
+
+  // The same ants stand guard, on the same shoots.
+  claim every i, worker in @ants {
+    was = (old @ants)[i]
+    worker.is_guard == was.is_guard and (not was.is_guard or worker.shoot == was.shoot)
+  }
 
   // No drop is milked twice.
   claim @milked + field.ripe_drops() <= old @milked + (old field).ripe_drops()

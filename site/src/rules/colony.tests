@@ -17,6 +17,7 @@ fn scene(ants: List<Ant>) -> Scene {
 fn Scene.run(edit self, ticks: Int) -> List<Kind> {
   var kinds = List<Kind>()
   for _ in 0..ticks {
+    @colony.post_guards(@field.scents)
     kinds.append(@colony.work(edit @field, edit @rng).map(it => it.kind))
   }
 
@@ -119,4 +120,58 @@ test "an ant that meets a ladybug on the way home spills its drop, unless it has
   var it = scene([Ant { shoot: 3, heading: :down, load: :drop }])
   it.field.ladybugs.push(Ladybug { shoot: 1, height: 50, lands_in })
   expect it.run(10 * second) == [outcome] and it.colony.stored == stored
+}
+
+test "of five ants at a ripe drop under alarm, three stand guard and one of the others gets it" {
+  (sign, deed) = each((scent.Sign.pass, Kind.milked), (scent.Sign.lift(3), Kind.lifted))
+  var it = scene([])
+  it.colony.ants = List.filled(5, Ant { shoot: 3, height: it.field.seat_height(3, 0) })
+  it.field.herds[3] = Herd(1)
+  it.field.scents[3] = Scent { alarm: 1, sign }
+  expect it.run(1) == [deed]
+  expect it.colony.ants.map(worker => (worker.is_guard, worker.load == :nothing))
+    == [(true, true), (true, true), (true, true), (false, false), (false, true)]
+}
+
+test "an ant with a drop or an aphid becomes a guard only once it's rid of it" {
+  (load, deed) = each((ant.Load.drop, Kind.stored), (ant.Load.aphid, Kind.settled))
+  var it = scene([Ant { height: 100, heading: :down, load }])
+  it.field.scents[tree.trunk] = Scent { alarm: 1, sign: :settle }
+  while it.colony.ants[0].load == load {
+    expect it.run(1).all(kind => kind == deed) and it.colony.guard_count() == 0
+  }
+
+  expect it.run(1) == [] and it.colony.guards_on(tree.trunk) == 1
+}
+
+test "a guard stands at the top of any herd, stays if it goes, and then works from where it stood" {
+  shoot = ShootId(each(0..tree.shoot_count))
+  var it = scene([Ant { shoot, heading: :down }])
+  it.field.plant = grown_plant(1)
+  it.field.herds[shoot] = Herd(4)
+  it.field.scents[shoot].alarm = 1
+  length = it.field.plant.shoots[shoot].length()
+  expect it.run(5 * second) == []
+  expect it.colony.ants == [Ant { shoot, height: length * 7 / 10, is_guard: true }]
+
+  it.field.herds[shoot] = Herd {}
+  expect it.run(5 * second) == [] and it.colony.guards_on(shoot) == 1
+  height = it.colony.ants[0].height
+  it.field.scents[shoot].alarm = 0
+  it.colony.dismiss_guards(it.field.scents)
+  expect it.run(1) == [] and it.colony.ants == [Ant { shoot, height: height - 4, heading: :down }]
+}
+
+test "a guard walks to a ladybug once it has landed, and bites for five, twice a second" {
+  var it = scene([Ant { shoot: 3 }])
+  it.field.herds[3] = Herd(1)
+  it.field.scents[3].alarm = 1
+  it.field.ladybugs.push(Ladybug { shoot: 3, height: each(5, 110) })
+  _ = it.run(2 * second)
+  expect it.colony.ants[0].height == it.field.seat_height(3, 0)
+  it.field.ladybugs[0].lands_in = 0
+  _ = it.run(second)
+  nerve = it.field.ladybugs[0].nerve
+  _ = it.run(3 * second)
+  expect nerve < 120 and it.field.ladybugs[0].nerve == nerve - 30
 }

@@ -43,6 +43,10 @@ pub type Game {
   ant_rng: Rng,
   ladybug_rng: Rng,
 }
+  // A shoot has no guard once its alarm is gone.
+  claim every worker in @colony.ants {
+    not worker.is_guard or @field.scents[worker.shoot].alarm > 0
+  }
 
 pub fn Game.new(seed: Seed) -> Game {
   claim result.colony.stored == 0 and result.colony.drops_on_the_way() == 0
@@ -223,6 +227,7 @@ pub fn Game.advance(edit self) -> List<Event> {
     or (@tick == old @tick + 1 and @gland == min(old @gland + 1, full_gland))
 
   if @is_over() { return [] }
+  @colony.post_guards(@field.scents)
   var events = @colony.work(edit @field, edit @ant_rng)
   @colony.hatch()
 
@@ -230,7 +235,8 @@ pub fn Game.advance(edit self) -> List<Event> {
   is_bare = @aphid_count() == 0
   spec worked = @field
   prove identical(worked, (old self).field_after_work())
-  events.append(@field.pass_time(@tick))
+  events.append(@field.pass_time(@tick, guarded: @colony.guarded_shoots()))
+  @colony.dismiss_guards(@field.scents)
   events.append(@field.let_ladybugs_move_on(edit @ladybug_rng))
   prove every shoot: ShootId { pasture.has_fed_on_its_share(worked, @field, shoot) }
   if @tick >= @next_raid {
@@ -268,6 +274,7 @@ spec fn is_in_the_nest_with_a_drop(worker: Ant) -> Bool {
 // The field partway through the next tick, when only the ants have moved. It's for claims to call.
 fn Game.field_after_work(self) -> Pasture {
   var game = self
+  game.colony.post_guards(game.field.scents)
   _ = game.colony.work(edit game.field, edit game.ant_rng)
   game.field
 }

@@ -148,7 +148,7 @@ test "a plant whose last aphid is being carried hasn't lost it, and gets no othe
 }
 
 // Shoots are counted round those that have sprouted, so that most moves are accepted.
-type Move = dab(u8) | carry(u8, u8)
+type Move = dab(u8) | carry(u8, u8) | guard(u8)
 
 test "whatever the player does, every aphid and drop is accounted for" (
   seed: Seed,
@@ -162,6 +162,7 @@ test "whatever the player does, every aphid and drop is accounted for" (
     _ = match move {
       :dab(at) => game.dab(shoots[at % shoots.size])
       :carry(from, to) => game.lay_trail(herds[from % herds.size], shoots[to % shoots.size])
+      :guard(at) => game.lay_alarm(herds[at % herds.size])
     } catch _ {
       ()
     }
@@ -215,7 +216,11 @@ fn Game.scramble_the_distance(edit self, edit dice: Rng) {
     }
 
     if smelled.has(shoot) { continue }
-    @field.scents[shoot] = Scent { milking: dice.below(10_000), carrying: dice.below(10_000) }
+    @field.scents[shoot] = Scent {
+      milking: dice.below(10_000),
+      carrying: dice.below(10_000),
+      alarm: dice.below(scent.alarm_time),
+    }
   }
 }
 

@@ -41,7 +41,11 @@ pub fn Ladybug.is_bitten_by(self, worker: Ant) -> Bool {
 }
 
 // Hunts for one tick on a shoot of this length, and returns true if it ate an aphid.
-pub fn Ladybug.hunt(edit self, edit prey: Herd, length: Int) -> Bool {
+pub fn Ladybug.hunt(edit self, edit prey: Herd, length: Int, is_guarded: Bool) -> Bool {
+  // Under guard it eats nothing, and any meal has to start over.
+  claim if is_guarded { not result and identical(prey, old prey) and @chewing == 0 }
+
+  if is_guarded { @chewing = 0 }
   if not @has_landed() {
     @lands_in -= 1
     return false
@@ -53,6 +57,7 @@ pub fn Ladybug.hunt(edit self, edit prey: Herd, length: Int) -> Bool {
     return false
   }
 
+  if is_guarded { return false }
   @chewing += 1
   if @chewing < meal_time { return false }
   @chewing = 0

@@ -55,15 +55,24 @@ pub fn Pasture.seat_height(self, shoot: ShootId, seat: Int) -> Int {
   herd.seat_height(seat, @plant.shoots[shoot].length())
 }
 
+// The height that a shoot's guards make for: a ladybug that has landed, or else the top of the
+// herd.
+pub fn Pasture.guard_post(self, shoot: ShootId) -> Int {
+  raider = @ladybugs.filter(bug => bug.is_on(shoot)).map(bug => bug.height).max()
+  raider else @seat_height(shoot, max(@herds[shoot].size() - 1, 0))
+}
+
 // Lets one tick pass, in which the herds feed, the scents fade, the plant grows and the ladybugs
-// hunt.
-pub fn Pasture.pass_time(edit self, tick: Int) -> List<Event> {
+// hunt on the shoots that aren't guarded.
+pub fn Pasture.pass_time(edit self, tick: Int, guarded: [ShootId] = []) -> List<Event> {
   claim every shoot: ShootId { has_fed_on_its_share(old self, self, shoot) }
   claim every shoot: ShootId {
     if (old @herds)[shoot].size() == 0 { @herds[shoot].size() == 0 }
   }
 
   claim every shoot: ShootId { scent.has_faded((old @scents)[shoot], @scents[shoot], 0) }
+
+  claim every shoot in guarded { @herds[shoot].size() == (old self).size_if_unraided(shoot) }
 
   flows = @flows()
   var events = List<Event>()
@@ -81,7 +90,14 @@ pub fn Pasture.pass_time(edit self, tick: Int) -> List<Event> {
   }
 
   @plant.grow(flows, tick)
-  events + @let_ladybugs_hunt()
+  events + @let_ladybugs_hunt(guarded)
+}
+
+// How many aphids a herd will have after a tick with no ladybug. It's for claims to call.
+pub fn Pasture.size_if_unraided(self, shoot: ShootId) -> Int {
+  var fed = @herds[shoot]
+  _ = fed.feed(@flows()[shoot].arriving, @plant.shoots[shoot].stage())
+  fed.size()
 }
 
 // A herd's drops are made from the sap that the herds below it have left.
@@ -92,7 +108,8 @@ pub spec fn has_fed_on_its_share(before: Pasture, after: Pasture, shoot: ShootId
   herd.has_fed_on(before.herds[shoot], after.herds[shoot], arriving, stage)
 }
 
-fn Pasture.let_ladybugs_hunt(edit self) -> List<Event> {
+fn Pasture.let_ladybugs_hunt(edit self, guarded: [ShootId]) -> List<Event> {
+  claim every shoot in guarded { identical(@herds[shoot], (old @herds)[shoot]) }
   claim every shoot: ShootId { has_only_lost_aphids((old @herds)[shoot], @herds[shoot]) }
 
   var events = List<Event>(), staying = List<Ladybug>()
@@ -101,7 +118,7 @@ fn Pasture.let_ladybugs_hunt(edit self) -> List<Event> {
     if bug.nerve <= 0 {
       events.push(Event { kind: :routed, shoot, height })
     } else {
-      if bug.hunt(edit @herds[shoot], @plant.shoots[shoot].length()) {
+      if bug.hunt(edit @herds[shoot], @plant.shoots[shoot].length(), guarded.has(shoot)) {
         events.push(Event { kind: :eaten, shoot, height })
       }
 

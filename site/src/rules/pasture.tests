@@ -123,3 +123,15 @@ test "a ladybug whose herd goes while it's in the air lands before it moves on" 
   _ = field.pass_time(0)
   expect field.let_ladybugs_move_on(edit rng).map(it => it.kind) == [:left]
 }
+
+test "a guard that stays for just one tick makes a meal start over" {
+  var field = Pasture(grown_plant(1))
+  field.herds[0] = Herd(2)
+  field.ladybugs.push(Ladybug { shoot: 0, height: field.seat_height(0, 1) + 16, lands_in: 0 })
+  for tick in 0..8 * second {
+    expect field.herds[0].size() == 2
+    _ = field.pass_time(tick, guarded: if tick == 4 * second - 1 { [0] } else { [1] })
+  }
+
+  expect field.herds[0].size() == 1
+}

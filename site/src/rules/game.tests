@@ -69,6 +69,35 @@ test "carrying aphids pays, and dabbing as well pays more" {
   expect idle < carried < tended and tended > 2 * idle
 }
 
+// Guards each herd that a ladybug makes for, and dabs the way to it.
+fn Game.answer_ladybugs(edit self) {
+  for shoot in @field.ladybugs.map(bug => bug.shoot) {
+    if @field.scents[shoot].alarm == 0 {
+      @lay_alarm(shoot) catch _ { return }
+    }
+
+    if @colony.guards_on(shoot) == 0 { @steer_to(shoot) }
+  }
+}
+
+fn play_guarded(seed: Seed) -> Game {
+  var game = Game(seed)
+  while not game.is_over() {
+    if game.tick % (2 * second) == 0 { game.answer_ladybugs() }
+    game.tend(true, true)
+    game.wait(1)
+  }
+
+  game
+}
+
+test "guarding against ladybugs pays more still, and saves nearly every aphid" {
+  seed = each(1..=3)
+  (tended, guarded) = (play(seed, true, true), play_guarded(seed))
+  expect guarded.colony.stored > tended.colony.stored
+  expect 10 * guarded.count(:eaten) < tended.count(:eaten)
+}
+
 test "left alone, the old route swallows the workforce" {
   var game = Game(each(1..=5))
   game.wait(12 * second)

@@ -11,6 +11,7 @@
   --gold: #ffc02e;
   --violet: #8b3fd9;
   --blue: #1273d4;
+  --rust: #b84500;
 }
 
 /* The frame */
@@ -30,8 +31,10 @@ aside { display: flex; flex-direction: column; gap: 1rem; padding: 1.25rem; over
 aside section { padding-top: 0.9rem; border-top: 1px solid var(--rule) }
 h1 { font-size: 2.1rem; line-height: 1.1; color: #2f5a2b }
 h2 { margin-bottom: 0.5rem; font-size: 1.2rem }
-.controls { --gap: 0.4rem; flex-wrap: nowrap }
+.controls { --gap: 0.3rem }
+.controls :is(.primary, .guard) { padding-inline: 0.5rem; gap: 0.25rem }
 .controls .primary { flex: 1 }
+.controls .guard { background: #ffe6cf; font-weight: 600 }
 .controls [aria-pressed="true"] { background: #d9e8c0; color: #24501f }
 
 /* The gauges over the canvas */
@@ -52,11 +55,12 @@ h2 { margin-bottom: 0.5rem; font-size: 1.2rem }
 .census dt { color: var(--muted-foreground); font-size: 0.8rem }
 .census dd { margin: 0; font-size: 1.4rem; font-weight: 600; font-variant-numeric: tabular-nums }
 
-.inspector { min-height: 14.2rem }
+.inspector { min-height: 17rem }
 .inspector p { margin: 0 0 0.5rem }
 .inspector small { display: block; color: var(--muted-foreground) }
 .dab { color: var(--violet) }
 .carry { color: var(--blue) }
+.guard { color: var(--rust) }
 .facts { display: grid; grid-template-columns: 1fr auto; align-items: baseline; gap: 0.15rem 1rem; margin: 0 0 0.5rem }
 .facts dd { margin: 0; font-weight: 600; font-variant-numeric: tabular-nums; text-align: right }
 

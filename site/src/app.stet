@@ -10,10 +10,11 @@ import ./play
 import ./rules/game
 import ./stage { Stage }
 
-// A move is made only through the functions for the pointer and the keys. Who calls those isn't
-// checked.
+// A move is made only through the functions for the pointer, the keys and the buttons. Who calls
+// those isn't checked.
 claim never uses game.Game.dab except [hand.press, hand.move, keys.press]
 claim never uses game.Game.lay_trail except [hand.press, hand.release, keys.press]
+claim never uses game.Game.lay_alarm except [panels.press_guard, keys.press]
 
 view Page() {
   <main class="light" on.keydown={keys.press(event)}>

@@ -21,14 +21,15 @@ test "the days pass only while the season runs, and twice as fast at double spee
 
 test "the page shows the colony's own figures, at the start and a while in" {
   tab = open_plant()
-  expect text_of(tab, "#stored, #dabs, .census dd") == "0 | 10 dabs | 12 | 8 | 0"
+  expect text_of(tab, "#stored, #dabs, .census dd") == "0 | 10 dabs | 12 | 0 | 8 | 0"
   tab.click("Start")
   wait(24s)
   game = game_at(720)
   (stored, laden) = (game.colony.stored, game.colony.ants.count(it => it.load == :drop))
   aphids = 8 + game.count(:born) - game.count(:eaten) - game.count(:flew_off)
   expect stored > 8 and laden > 0
-  expect text_of(tab, "#stored, .census dd") == "{stored} | {12 + stored / 8} | {aphids} | {laden}"
+  expect text_of(tab, "#stored, .census dd")
+    == "{stored} | {12 + stored / 8} | 0 | {aphids} | {laden}"
   expect tab.attribute(css(".meter.season"), "aria-valuenow") == "10"
 }
 

@@ -41,7 +41,7 @@ pub view Caption() {
         "An older trail will draw some carriers off. About {percent}% will keep to this one."
       </strong>
     } else if hand.chosen_herd is not none {
-      "Where to? Pick a shoot, and ants that come by will carry up to three aphids there."
+      "Where to? Pick a shoot to carry up to three aphids there, or press Guard."
     } else if hand.refusal is some(refusal) {
       <strong>{excuse(refusal)}</strong>
     } else {

@@ -7,8 +7,7 @@ with test_tabs
 // On plant 1, the old herd is on shoot 1, whose fork has shoot 3 on the left and 4 on the right.
 // The herd of three is on shoot 6, which shares a fork with shoot 5.
 
-const where_to =
-  "Where to? Pick a shoot, and ants that come by will carry up to three aphids there."
+const where_to = "Where to? Pick a shoot to carry up to three aphids there, or press Guard."
 
 fn warning_of(percent: Int) -> Text {
   "An older trail will draw some carriers off. About {percent}% will keep to this one."

@@ -1,5 +1,6 @@
 // The player's gestures. A press on a branch dabs it, and a sweep dabs each branch along its way.
-// A drag from a herd, or a click on it and then another, lays a carrying trail.
+// A drag from a herd, or a click on it and then another, lays a carrying trail. A herd that's
+// picked can be guarded instead.
 import ./advice
 import ./play
 import ./rules/game { Refusal }
@@ -96,6 +97,13 @@ pub fn carry(shoot: ShootId) {
   } else {
     pick(:holding(shoot))
   }
+}
+
+// Lays alarm on the herd that's picked, or on this shoot if none is.
+pub fn guard(otherwise: ShootId?) {
+  shoot = @chosen_herd else otherwise
+  let_go()
+  report(play.lay_alarm(shoot))
 }
 
 fn pick(grip: Grip) {

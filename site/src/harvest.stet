@@ -96,5 +96,7 @@ view Tallies() {
     <dd>{play.season.count(:eaten)}</dd>
     <dt>"Ladybugs driven off"</dt>
     <dd>{play.season.count(:routed)}</dd>
+    <dt>"Alarms laid"</dt>
+    <dd>{play.season.alarms_laid}</dd>
   </dl>
 }

@@ -37,7 +37,7 @@ test "a whole season ends in a report that adds up, and the best is kept" {
 
   spilled = game.count(:spilled)
   stranded = game.count(:milked) - stored - spilled
-  tallies = [game.count(:dripped), spilled, stranded, 3, game.count(:eaten), game.count(:routed)]
+  tallies = [game.count(:dripped), spilled, stranded, 3, game.count(:eaten), game.count(:routed), 0]
   expect tab.texts(css(".harvest dd")) == tallies.map(count => "{count}")
 
   tab.press("escape")

@@ -1,6 +1,7 @@
 // The panel about the shoot that the player is looking at.
 import ./hand
 import ./play
+import ./rules/calendar { second }
 import ./rules/plant { full_vigor }
 import ./rules/sap { thirst }
 import ./rules/tree { ShootId, trunk }
@@ -35,6 +36,10 @@ view Facts(id: ShootId) {
     <dd class.danger={plant.is_overgrazed(@flow)}>{in_aphids(@flow.left())}</dd>
     <dt>"Health"</dt>
     <dd>"{100 * @shoot.vigor / full_vigor}%"</dd>
+    <dt>"Guards here"</dt>
+    <dd>{play.season.colony.guards_on(id)}</dd>
+    <dt>"Seconds of alarm left"</dt>
+    <dd>{Int(play.season.field.scents[id].alarm).ceil_div(second)}</dd>
     if id != trunk {
       <dt>"Ants that turn this way"</dt>
       <dd>"{play.season.field.percent_share(id)}%"</dd>
@@ -46,7 +51,7 @@ view Facts(id: ShootId) {
 }
 
 view Moves() {
-  <h2>"Your two moves"</h2>
+  <h2>"Your three moves"</h2>
   <p>
     <b class="dab">"Dab."</b>
     " Click a ring, or sweep up a whole route, to draw ants that way. An ant that finds a drop adds scent of its own."
@@ -54,5 +59,9 @@ view Moves() {
   <p>
     <b class="carry">"Carry."</b>
     " Drag from a herd to another shoot. For two dabs, ants that come by will take up to three aphids along the trail."
+  </p>
+  <p>
+    <b class="guard">"Guard."</b>
+    " Pick a herd and press Guard. For three dabs, up to three ants that come by will keep ladybugs off it for 20 seconds."
   </p>
 }

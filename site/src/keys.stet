@@ -7,7 +7,7 @@ import ./rules/tree { ShootId, trunk }
 import ./sound
 
 type Direction = up | down | left | right
-type Action = look(Direction) | dab | carry | cancel | pause | speed | mute
+type Action = look(Direction) | dab | carry | guard | cancel | pause | speed | mute
 
 const commands: List<Command<Action>> = [
   Command { id: :look(:up), label: "Go up a fork", keys: "up" },
@@ -16,6 +16,7 @@ const commands: List<Command<Action>> = [
   Command { id: :look(:right), label: "The fork's right branch", keys: "right" },
   Command { id: :dab, label: "Dab this branch", keys: "d" },
   Command { id: :carry, label: "Carry from here, then to here", keys: "c" },
+  Command { id: :guard, label: "Guard the picked herd, or this one", keys: "g" },
   Command { id: :cancel, label: "Don't carry, or look away", keys: "escape" },
   Command { id: :pause, label: "Start or pause", keys: "p" },
   Command { id: :speed, label: "Double speed", keys: "f" },
@@ -35,6 +36,7 @@ pub fn press(event: KeyEvent) {
       hand.turn_to(neighbor(play.season.field.plant, hand.focus else trunk, direction))
     :dab => hand.dab(hand.focus else return)
     :carry => hand.carry(hand.focus else return)
+    :guard => hand.guard(hand.focus)
     :cancel => hand.back_out()
     :pause => play.toggle()
     :speed => play.toggle_speed()

@@ -67,5 +67,5 @@ test "an arrow that's held keeps going" {
 test "Escape calls off a carry, and then brings back the instructions" {
   tab = open_plant()
   expect after(tab, "left c escape") == "Firm stem | 5"
-  expect after(tab, "escape") == "Your two moves"
+  expect after(tab, "escape") == "Your three moves"
 }

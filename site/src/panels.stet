@@ -1,6 +1,7 @@
 // The figures and the buttons round the canvas.
 import icons { Icon }
 import widgets/dialog
+import ./hand
 import ./play
 import ./rules/calendar
 import ./rules/game { dab_cost, full_gland }
@@ -45,6 +46,7 @@ pub view Controls() {
         :reporting | :over => "Harvest"
       }
     </button>
+    <button class="guard" on.click={press_guard()}>"Guard"</button>
     <Tool label="Double speed" aria-pressed={play.is_fast} on.click={play.toggle_speed()}>
       <Icon name={icons.fast_forward}/>
     </Tool>
@@ -54,6 +56,9 @@ pub view Controls() {
     <Tool label="New plant" on.click={await abandon()}><Icon name={icons.sprout}/></Tool>
   </div>
 }
+
+// The button takes only a picked herd, since a finger leaves the focus on whatever it last touched.
+pub fn press_guard() { hand.guard(none) }
 
 fn abandon() {
   if play.phase == :running { play.toggle() }
@@ -77,6 +82,7 @@ view Tool(label: Str, children: view(), ...button) {
 pub view Census() {
   <dl class="census">
     <div><dt>"Workers"</dt><dd>{play.season.colony.ants.size}</dd></div>
+    <div><dt>"Guards"</dt><dd>{play.season.colony.guard_count()}</dd></div>
     <div><dt>"Aphids"</dt><dd>{play.season.aphid_count()}</dd></div>
     <div><dt>"Drops en route"</dt><dd>{play.season.colony.drops_on_the_way()}</dd></div>
   </dl>

@@ -93,6 +93,12 @@ pub fn lay_trail(from: ShootId, to: ShootId) -> Refusal? {
   none
 }
 
+pub fn lay_alarm(picked: ShootId?) -> Refusal? {
+  @season.lay_alarm(picked) catch refusal { return refusal }
+  after_move()
+  none
+}
+
 fn after_move() {
   @changes += 1
   @alerts = advice.alerts(@season)

@@ -1,0 +1,106 @@
+import test_tabs { BrowserTab, css, wait }
+import ./helpers { click, game_at, herd_on, open_plant, point_to, ring_of, text_of }
+
+with test_tabs
+
+fn press_keys(tab: BrowserTab, keys: Str) {
+  for key in keys.split(' ') { tab.press(key) }
+}
+
+fn workforce(tab: BrowserTab) -> Text { text_of(tab, ".census div:nth-child(-n + 2) > *") }
+
+// The guards and the seconds of alarm on the shoot that's in focus.
+fn defenses(tab: BrowserTab) -> Text { tab.texts(css(".inspector dd"))[4..6].join(" | ") }
+
+test "Guard lets go of the herd, starts the season, and posts three of the workers for 20 seconds" {
+  set_time_limit(120s)
+  tab = open_plant()
+  click(tab, herd_on(1))
+  tab.click("Guard")
+  expect text_of(tab, "#dabs") == "7 dabs" and tab.is_visible("Pause")
+  expect text_of(tab, ".caption").starts_with("All is well.")
+  tab.press("left")
+  expect defenses(tab) == "0 | 20" and text_of(tab, ".inspector dd:last-child") == "99%"
+  wait(1s)
+  expect workforce(tab) == "Workers | 12 | Guards | 3"
+  wait(18.5s)
+  expect defenses(tab) == "3 | 1"
+  tab.press("right")
+  expect defenses(tab) == "0 | 0"
+  wait(1.5s)
+  expect workforce(tab).ends_with("Guards | 0")
+}
+
+test "a refused guard says why and costs nothing, and the report counts the alarms that were laid" {
+  set_time_limit(5m)
+  tab = open_plant()
+  for button in ["Start", "Pause", "Guard"] { tab.click(button) }
+  expect text_of(tab, ".caption") == "Pick a herd to guard first."
+  press_keys(tab, "left up g")
+  expect text_of(tab, "#dabs, .caption") == "10 dabs | There are no aphids there to guard."
+  press_keys(tab, "down g g g g")
+  expect text_of(tab, "#dabs, .caption").starts_with("1 dab | That takes more scent than you have.")
+  expect defenses(tab) == "0 | 20" and tab.is_visible("Resume")
+
+  tab.resize(360, 100)
+  press_keys(tab, "f p")
+  wait(121s)
+  expect text_of(tab, ".harvest :is(dt, dd):last-of-type") == "Alarms laid | 3"
+  tab.press("escape")
+  tab.click("Guard")
+  expect text_of(tab, ".caption") == "The season is over."
+}
+
+test "G takes the picked herd before the shoot that's pointed at, and the button takes no other" {
+  tab = open_plant()
+  press_keys(tab, "p p g")
+  expect text_of(tab, ".caption") == "Pick a herd to guard first."
+  tab.press("left")
+  tab.press_in("Guard", "enter")
+  expect text_of(tab, "#dabs, .caption") == "10 dabs | Pick a herd to guard first."
+
+  click(tab, herd_on(1))
+  point_to(tab, ring_of(6))
+  tab.press("g")
+  expect text_of(tab, "#dabs") == "7 dabs" and defenses(tab) == "0 | 0"
+  tab.press("g")
+  expect text_of(tab, "#dabs") == "4 dabs" and defenses(tab) == "0 | 20"
+}
+
+test "a guard that's refused still lets go of the herd" {
+  tab = open_plant()
+  press_keys(tab, "p p left g g g c g")
+  expect text_of(tab, ".caption").starts_with("That takes more scent")
+}
+
+test "on a small phone, a finger can pick a herd and press Guard with the whole plant in sight" {
+  tab = test_tabs.open_blank_tab()
+  tab.add_touch_screen()
+  tab.resize(360, 640)
+  tab.visit("/?plant=1")
+  for box in [tab.bounding_box("Guard"), tab.bounding_box(css("canvas"))] {
+    expect box.x >= 0.0
+      and box.x + box.width <= 360.0
+      and box.y >= 0.0
+      and box.y + box.height <= 640.0
+  }
+
+  at = helpers.pixel(tab, game_at(0), herd_on(1))
+  tab.finger_down(css("canvas"), at.x, at.y)
+  tab.finger_up()
+  tab.tap("Guard")
+  expect text_of(tab, "#dabs") == "7 dabs"
+}
+
+test "the controls and the census fit their panel, whatever the first button says" {
+  tab = open_plant()
+  tab.resize(each(360, 1280), 640)
+  for button in ["Start", "Pause", "Resume"] {
+    for part in [".controls", ".controls .primary", ".census"] {
+      expect not tab.overflows_horizontally(css(part))
+    }
+
+    expect tab.bounding_box("New plant").y == tab.bounding_box(button).y
+    tab.click(button)
+  }
+}

@@ -13,7 +13,8 @@ const sure_enough = 90.0
 
 // What can be wrong with a herd, from the most urgent down. The label goes on the plant.
 pub table Trouble | label: Str     | remedy: Str {
-  raided          | "Ladybug!"     | "A ladybug! Sweep scent up to that herd, and the ants will drive it off."
+  raided          | "Ladybug!"     | "A ladybug! Pick that herd and press Guard."
+  unguarded       | "Needs guards" | "No guard has come. Dab the forks below that herd."
   unfetched       | "Needs ants"   | "Those aphids are waiting for a lift. Dab the forks below them, so that ants come by."
   thirsty         | "Short of sap" | "A herd lower down is drinking the sap before it gets there. Move the lower one."
   overgrazed      | "Overgrazed"   | "An overgrazed shoot wilts. Drag from its herd to an empty fresh tip."
@@ -21,21 +22,27 @@ pub table Trouble | label: Str     | remedy: Str {
   stale           | "Woody"        | "Woody shoots make little honeydew. Drag that herd to a bright green tip."
 }
 
+pub fn is_ladybug(trouble: Trouble?) -> Bool { trouble == :raided or trouble == :unguarded }
+
 pub data Alert { trouble: Trouble, shoot: ShootId }
 
 // Each herd's worst trouble, with the most urgent first.
 pub fn alerts(game: Game) -> List<Alert> {
-  flows = game.field.flows()
+  (flows, guarded) = (game.field.flows(), game.colony.guarded_shoots())
   game.field.plant.sprouted()
-    .filter_map(shoot => trouble_on(game.field, shoot, flows)
-      .map(trouble => Alert { trouble, shoot }))
+    .filter_map(
+      shoot => trouble_on(game.field, shoot, flows, guarded.has(shoot))
+        .map(trouble => Alert { trouble, shoot })
+    )
     .sorted_by(alert => Int(alert.trouble))
 }
 
-fn trouble_on(field: Pasture, shoot: ShootId, flows: [Flow]) -> Trouble? {
+fn trouble_on(field: Pasture, shoot: ShootId, flows: [Flow], is_guarded: Bool) -> Trouble? {
   drops = field.herds[shoot].drops
   if drops.is_empty() { return none }
-  if field.is_raided(shoot) { return :raided }
+  if field.is_raided(shoot) and not is_guarded {
+    return if field.scents[shoot].alarm > 0 { :unguarded } else { :raided }
+  }
 
   // A herd that's being moved needs nothing else, as long as the ants are likely to find it.
   if field.scents[shoot].sign is :lift(_) {

@@ -1,6 +1,6 @@
 import ./rules/ant { Ant }
 import ./rules/calendar { second }
-import ./rules/helpers { grown_plant }
+import ./rules/helpers { grown_plant, play_to, untended }
 import ./rules/herd { Herd }
 import ./rules/ladybug { Ladybug }
 import ./rules/layout { Seed }
@@ -8,7 +8,9 @@ import ./rules/layout { Seed }
 // The spring plant has five aphids and a strong scent on shoot 1, which bears shoots 3 and 4.
 fn spring() -> Pasture { Game(1).field }
 
-fn trouble(field: Pasture, shoot: ShootId) -> Trouble? { trouble_on(field, shoot, field.flows()) }
+fn trouble(field: Pasture, shoot: ShootId) -> Trouble? {
+  trouble_on(field, shoot, field.flows(), false)
+}
 
 expect alerts(Game(1)) == []
 
@@ -33,6 +35,25 @@ test "a herd that's being moved is in trouble only if the ants go elsewhere, or 
   field.ladybugs.push(Ladybug { shoot: 1, height: 100 })
   expect trouble(field, 1) == :raided
 }
+
+test "a ladybug needs alarm, then guards, and then leaves a herd's other troubles to be named" {
+  var game = untended(42, 51)
+  expect alerts(game) == [Alert { trouble: :raided, shoot: 6 }]
+  game.lay_alarm(6)
+  expect alerts(game) == [Alert { trouble: :unguarded, shoot: 6 }]
+  for shoot in [2, 2, 2, 6, 6] { game.dab(shoot) }
+  play_to(edit game, 56)
+  expect game.field.is_raided(6) and not alerts(game).any(it => is_ladybug(it.trouble))
+  expect alerts(game).any(it => it.shoot == 6)
+}
+
+test "alarm with no ladybug is no trouble" {
+  var field = spring()
+  field.scents[6].alarm = 1
+  expect trouble(field, 6) is none
+}
+
+expect Trouble.all[..2].map(it => "{it.label}") == ["Ladybug!", "Needs guards"]
 
 test "a small herd on a shoot that's still wilted isn't called well" {
   var field = spring()

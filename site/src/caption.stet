@@ -1,5 +1,5 @@
 // The line under the plant, which says what to do next.
-import ./advice { Trouble }
+import ./advice { Trouble, is_ladybug }
 import ./hand
 import ./play
 import ./rules/game { Refusal }
@@ -21,16 +21,18 @@ pub view Caption() {
   var worst: Trouble? = none
   live latest = play.alerts.first()?.trouble
 
-  // Advice stays up long enough to be read, unless a ladybug comes.
+  // Advice stays up long enough to be read, unless a ladybug comes. Advice on a ladybug goes as
+  // soon as it has been followed.
   task follow_alerts {
     run while play.phase != :waiting
 
     loop {
       await until @latest != @worst
       @worst = @latest
+      if is_ladybug(@worst) { continue }
       for _ in 0..4 {
         await sleep(1s)
-        if @latest == :raided { break }
+        if is_ladybug(@latest) { break }
       }
     }
   }

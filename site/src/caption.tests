@@ -145,3 +145,42 @@ test "fall ends the warning" {
   tab.press("escape")
   expect caption(tab) == "Fall has come."
 }
+
+const press_guard = "A ladybug! Pick that herd and press Guard."
+const no_guard = "No guard has come. Dab the forks below that herd."
+
+test "advice on a ladybug goes as soon as its herd has guards" {
+  set_time_limit(120s)
+  tab = open_plant()
+  helpers.play_unseen(tab, 15.25s)
+  expect caption(tab) == press_guard
+  press_keys(tab, "f left g")
+  wait(250ms)
+  expect caption(tab).starts_with("Drops are about to fall.")
+}
+
+test "alarm that no ant has come to asks for dabs, until they bring a guard" {
+  set_time_limit(120s)
+  tab = test_tabs.open_tab("/?plant=42")
+  tab.set_frame_rate(4)
+  helpers.play_unseen(tab, 25.5s)
+  press_keys(tab, "f right up right g")
+  expect caption(tab) == no_guard
+  is_dabbed = each(false, true)
+  if is_dabbed { press_keys(tab, "d d down d d d") }
+  wait(5s)
+  expect (caption(tab) == no_guard) == (not is_dabbed) and caption(tab) != press_guard
+}
+
+test "the call for guards replaces other advice within a second" {
+  set_time_limit(120s)
+  tab = test_tabs.open_tab("/?plant=3")
+  tab.set_frame_rate(4)
+  helpers.play_unseen(tab, 13.5s)
+  press_keys(tab, "f right up right g")
+
+  // This advice has three and a half seconds still to run, and the ladybug is seen in two.
+  expect caption(tab).starts_with("Drops are about to fall.")
+  wait(3s)
+  expect caption(tab) == no_guard
+}

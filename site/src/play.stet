@@ -144,6 +144,7 @@ fn finish() {
 
 fn play_tick() {
   @changes += 1
+  guards = @season.colony.guard_count()
   for happening in @season.advance() {
     @recent.push(Effect(@season, happening))
     sound.announce(happening.kind, @season.colony.stored)
@@ -151,5 +152,9 @@ fn play_tick() {
 
   oldest = @season.tick - effects.lifetime
   @recent.retain(effect => effect.tick > oldest)
-  if @season.tick % second == 0 { @alerts = advice.alerts(@season) }
+
+  // "Needs guards" mustn't stay up once they've come.
+  if @season.tick % second == 0 or @season.colony.guard_count() != guards {
+    @alerts = advice.alerts(@season)
+  }
 }

@@ -1,6 +1,7 @@
 // What's drawn over the plant to show what the player is pointing at, and what needs them.
 import browser
 import math { tau }
+import ../advice
 import ../places { Pose }
 import ../rules/game { Game }
 import ../rules/ladybug { full_nerve }
@@ -49,7 +50,7 @@ pub fn lines_to_herds(pen: Pen, shown: [Label], zoom: F64) {
 }
 
 fn color_of(named: Label) -> Str {
-  if named.alert.trouble == :raided { red } else { "#6b4a2bdd" }
+  if advice.is_ladybug(named.alert.trouble) { red } else { "#6b4a2bdd" }
 }
 
 // A circle marks each ladybug's perch, and shrinks to an arc as the ants wear its nerve down.

@@ -144,3 +144,15 @@ test "the gauges keep to the strip that labels stay out of, however narrow the c
     expect canvas.width >= 329.0 and canvas.height >= 451.0
   }
 }
+
+test "alarm with no guard changes a ladybug's label to a longer one, which hides nothing either" {
+  set_time_limit(120s)
+  (tab, game) = pause_after(42, 51, 1280)
+  before = pills_near(tab, game, 6)
+  for key in ["right", "up", "right", "g", "escape"] { tab.press(key) }
+  wait(500ms)
+  after = pills_near(tab, game, 6)
+  expect (before + after).map(it => it.paint) == [:red, :red]
+  expect before[0].right - before[0].left + 15.0 < after[0].right - after[0].left
+  expect spots_hidden_by(after, tab, game) == 0
+}

@@ -55,7 +55,7 @@ h2 { margin-bottom: 0.5rem; font-size: 1.2rem }
 .census dt { color: var(--muted-foreground); font-size: 0.8rem }
 .census dd { margin: 0; font-size: 1.4rem; font-weight: 600; font-variant-numeric: tabular-nums }
 
-.inspector { min-height: 17rem }
+.inspector { min-height: 15.8rem }
 .inspector p { margin: 0 0 0.5rem }
 .inspector small { display: block; color: var(--muted-foreground) }
 .dab { color: var(--violet) }

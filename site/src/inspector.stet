@@ -62,6 +62,6 @@ view Moves() {
   </p>
   <p>
     <b class="guard">"Guard."</b>
-    " Pick a herd and press Guard. For three dabs, up to three ants that come by will keep ladybugs off it for 20 seconds."
+    " Pick a herd and press Guard. For three dabs, orange alarm has up to three ants there fend off ladybugs for 20 seconds."
   </p>
 }

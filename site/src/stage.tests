@@ -2,6 +2,7 @@ import test_tabs { wait }
 import ./art/nest
 import ./helpers { click, color, game_at, has_arrows, herd_on, open_plant, ring_of, tip_of }
 import ./places
+import ./rules/game { Game }
 import ./rules/point { toward }
 
 with test_tabs
@@ -105,4 +106,42 @@ test "only a scented branch has a violet haze" {
   })
 
   expect are_hazy == [true, false]
+}
+
+// How many spots are orange, this far to the side of a shoot and below its herd.
+fn orange_spots(tab: test_tabs.BrowserTab, game: Game, shoot: Int, aside: F64) -> Int {
+  List.filled_by(20, step => places.on_stem(game, shoot, 10.0 + 2.0 * F64(step))).count(pose => {
+    at = helpers.pixel(tab, game, pose.aside(aside * places.outward(shoot)).at)
+    found = tab.color_at(test_tabs.css("canvas"), at.x, at.y)
+    Int(found.r) > Int(found.g) + 15 and Int(found.r) > Int(found.b) + 40
+  })
+}
+
+test "alarm is drawn on its own shoot even while paused, and shrinks until it's gone" {
+  set_time_limit(120s)
+  tab = open_plant()
+  tab.resize(each(1280, 360), 640)
+  for key in ["p", "p", "right", "up", "right", "g", "escape"] { tab.press(key) }
+  wait(500ms)
+  expect orange_spots(tab, game_at(0), 6, 30.0) > 2 and orange_spots(tab, game_at(0), 5, 30.0) == 0
+  tab.press("p")
+  wait(15s)
+  later = game_at(450)
+  expect orange_spots(tab, later, 6, 30.0) == 0 and orange_spots(tab, later, 6, 10.0) > 2
+  wait(5.5s)
+  expect orange_spots(tab, game_at(615), 6, 10.0) == 0
+}
+
+test "three guards are drawn abreast in orange at the top of their herd, on a phone too" {
+  set_time_limit(120s)
+  tab = open_plant()
+  tab.resize(each(1280, 360), 640)
+  for key in ["left", "g", "escape"] { tab.press(key) }
+  wait(5s)
+  game = game_at(150)
+  top = places.on_stem(game, 1, F64(game.field.seat_height(1, 4)) + 20.0)
+  for lane in [-1.0, 0.0, 1.0] {
+    tail = top.aside(18.0 * lane).turned(0.3 * lane).ahead(-9.4)
+    expect color(tab, game, tail.at) == "#e85500"
+  }
 }

@@ -13,6 +13,7 @@ import ./brush { Pen, posed, scatter }
 import ./figures
 
 const ant_scale = 0.92
+const guard_scale = 1.25
 
 // Where an ant holds its load, in its own frame.
 const jaws = Point { y: -13.0 }
@@ -40,6 +41,7 @@ fn drop_radius(drop: Int) -> F64 {
 
 pub fn ants(pen: Pen, game: Game, between: F64, time: F64) {
   for number, worker in game.colony.ants {
+    if worker.is_guard { continue }
     gait = time * (if worker.busy > 0 { 9.0 } else { 30.0 }) + F64(number)
     pose = match game.field.ladybugs.first_where(bug => bug.is_bitten_by(worker)) {
       some(bug) => fighting_pose(game, bug, number, gait)
@@ -58,6 +60,39 @@ pub fn ants(pen: Pen, game: Game, between: F64, time: F64) {
       }
     })
   }
+}
+
+pub fn guards(pen: Pen, game: Game, between: F64, time: F64) {
+  for number, worker in game.colony.ants {
+    if not worker.is_guard { continue }
+    is_at_post = worker.height == game.field.guard_post(worker.shoot)
+    gait = time * (if worker.busy > 0 or is_at_post { 6.0 } else { 30.0 }) + F64(number)
+    pose = guard_pose(game, number, between, gait)
+    posed(pen, pose, guard_scale, () => figures.guard(pen, gait))
+  }
+}
+
+// A shoot's guards keep abreast, or fan out round a ladybug, so that they can be counted.
+fn guard_pose(game: Game, number: Int, between: F64, gait: F64) -> Pose {
+  guard = game.colony.ants[number]
+  lane = [0.0, -1.0, 1.0][game.colony.ants[..number].count(it => it.is_guarding(guard.shoot))]
+  if game.field.ladybugs.first_where(bug => bug.is_bitten_by(guard)) is some(bug) {
+    perch = places.on_stem(game, bug.shoot, F64(bug.height))
+    return perch.turned(pi + 1.1 * lane).ahead(2.0 * gait.sin() - 29.0)
+  }
+
+  next = if guard.busy > 0 {
+    guard
+  } else {
+    guard.walked_toward(game.field.guard_post(guard.shoot))
+  }
+
+  height = F64(guard.height) + F64(next.height - guard.height) * between
+  turn = if next.height < guard.height { pi } else { 0.0 }
+
+  // They're drawn a little ahead, to leave the herd in sight, but short of the rings at the fork.
+  ahead = min(height + 20.0, places.length(game, guard.shoot) - 4.0)
+  places.on_stem(game, guard.shoot, ahead).aside(18.0 * lane).turned(turn + 0.3 * lane)
 }
 
 // The middle of each aphid that's in an ant's jaws. A carrier neither rests in the nest nor fights.

@@ -23,6 +23,19 @@ pub fn ant(pen: Pen, gait: F64) {
   oval(pen, -1.2, 6.5, 1.1, 2.4, "#8a6a5c")
 }
 
+// A guard is a big-headed orange ant on a white shield, which shows up even when it's a few pixels
+// long.
+pub fn guard(pen: Pen, gait: F64) {
+  oval(pen, 0.0, 0.0, 7.5, 16.0, "#ffffff")
+  outline(pen, 1.2, ink)
+  legs(pen, 8.0, gait, 0.9, ink)
+  for (y, half_width, half_height) in [(7.0, 4.0, 5.6), (-0.5, 2.2, 3.8), (-7.0, 4.4, 4.2)] {
+    oval(pen, 0.0, y, half_width, half_height, "#e85500")
+  }
+
+  for side in [-1.0, 1.0] { oval(pen, side * 2.2, -12.0, 1.0, 2.4, ink) }
+}
+
 pub fn queen(pen: Pen, gait: F64) {
   ant(pen, gait)
   oval(pen, 0.0, 12.0, 6.0, 10.0, "#4a2417")

@@ -41,6 +41,7 @@ pub fn draw(pen: Pen, game: Game, frame: Frame, shown: [Label]) {
   if frame.focus is some(shoot) { markers.halo(pen, game, shoot, "#ffffff90") }
   if frame.chosen_herd is some(shoot) { markers.halo(pen, game, shoot, "#1273d470") }
   trails.haze(pen, game, time)
+  trails.alarms(pen, game)
   foliage.stems(pen, game)
   scenery.ground(pen, lens, year, time)
   nest.draw(pen, game.colony.stored, time)
@@ -49,6 +50,7 @@ pub fn draw(pen: Pen, game: Game, frame: Frame, shown: [Label]) {
   creatures.aphids(pen, game, time)
   trails.rings(pen, game)
   creatures.ants(pen, game, between, time)
+  creatures.guards(pen, game, between, time)
   creatures.ladybugs(pen, game, between, time)
   for effect in frame.recent { effect.draw(pen, F64(game.tick) + between) }
   annotate(pen, game, frame, shown, time)

@@ -1,15 +1,17 @@
-// The scents: a violet haze for milking, blue arrows for carrying, and the odds at each fork.
+// The scents: a violet haze for milking, blue arrows for carrying, orange spikes for alarm, and the
+// odds at each fork.
 import browser
 import math { pi, tau }
 import ../places
 import ../rules/game { Game }
 import ../rules/point { Point }
-import ../rules/scent { Strength, Way, odds, strongest }
+import ../rules/scent { Strength, Way, alarm_time, odds, strongest }
 import ../rules/tree { ShootId, trunk }
 import ./brush { Pen, disc, line, outline, scatter }
 
 pub const violet = "#8b3fd9"
 pub const blue = "#1273d4"
+const orange = "#ff7a00"
 
 // Faint scent still sways the ants, so it's drawn stronger than its plain share would be.
 fn visibility(strength: Strength) -> F64 { (F64(strength) / F64(strongest)).sqrt() }
@@ -39,6 +41,30 @@ fn wisps(pen: Pen, game: Game, shoot: ShootId, level: F64, time: F64) {
     pen.global_alpha = 0.8 * level * (1.0 - age)
     disc(pen, start.aside(side * (6.0 + 24.0 * age)).at - Point { y: 10.0 * age }, 1.8, violet)
   }
+}
+
+// Spikes bristle from both sides of a shoot, and shrink and pale as its alarm runs out.
+pub fn alarms(pen: Pen, game: Game) {
+  for shoot, there in game.field.scents {
+    if there.alarm == 0 { continue }
+    level = F64(there.alarm) / F64(alarm_time)
+    pen.begin_path()
+    for side in [-1.0, 1.0] {
+      for step in 0..=14 {
+        part = 0.5 + side * (F64(step) / 14.0 - 0.5)
+        reach = if step % 2 == 0 { 3.0 + 10.0 * level } else { 18.0 + 22.0 * level }
+        edge = places.on_stem(game, shoot, places.length(game, shoot) * part)
+          .aside(side * (places.thickness(game, shoot) / 2.0 + reach))
+        pen.line_to(edge.at.x, edge.at.y)
+      }
+    }
+
+    pen.global_alpha = 0.35 + 0.55 * level
+    pen.fill_style = orange
+    pen.fill()
+  }
+
+  pen.global_alpha = 1
 }
 
 pub fn carrying(pen: Pen, game: Game, time: F64) {

@@ -177,6 +177,10 @@ pub spec fn meets_ahead(ant: Ant, shoot: ShootId, ground: Plant) -> Bool {
   grows_from(ant.shoot, shoot, ground) or share_a_foot(shoot, ant.shoot, ground)
 }
 
+pub spec fn is_alike_but_for_duty(one: Ant, other: Ant) -> Bool {
+  other == Ant { ..one, is_guard: other.is_guard }
+}
+
 // An ant never jumps. It moves a stride along its shoot, or between two shoots where they touch.
 pub spec fn is_one_stride(from: Ant, to: Ant, ground: Plant) -> Bool {
   (to.shoot == from.shoot and -stride <= to.height - from.height <= stride)

@@ -49,6 +49,8 @@ pub fn Colony.guard_count(self) -> Int { @ants.count(it => it.is_guard) }
 pub fn Colony.guards_on(self, shoot: ShootId) -> Int { @ants.count(it => it.is_guarding(shoot)) }
 
 pub fn Colony.guarded_shoots(self) -> List<ShootId> {
+  claim every worker in @ants { not worker.is_guard or result.has(worker.shoot) }
+
   @ants.filter(it => it.is_guard).map(it => it.shoot)
 }
 
@@ -87,9 +89,7 @@ pub fn Colony.dismiss_guards(edit self, scents: [Scent]) {
 spec fn differs_only_in_duty(before: Colony, after: Colony) -> Bool {
   (after.milked, after.stored, after.spilled) == (before.milked, before.stored, before.spilled)
     and after.ants.size == before.ants.size
-    and every i, worker in after.ants {
-      worker == Ant { ..before.ants[i], is_guard: worker.is_guard }
-    }
+    and every i, worker in after.ants { ant.is_alike_but_for_duty(before.ants[i], worker) }
 }
 
 // Lets every ant work for one tick.

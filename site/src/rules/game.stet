@@ -186,9 +186,38 @@ pub fn Game.advance(edit self) -> List<Event> {
     or @colony.milked - old @colony.milked
       <= (old @field).ripe_drops() - (old self).field_after_work().ripe_drops()
 
-  // Each ant walks by the scent and its seeded luck, unless it has a chore where it stands.
+  // Each ant walks by the scent and its seeded luck, unless it's a guard or has a chore where it
+  // stands. Before and after that, nothing about it changes but whether it's a guard.
+  spec posted = (old self).colony_before_work().ants
+  spec moved = (old self).colony_after_work().ants
   claim (old self).is_over() or every turn in 0..old @colony.ants.size {
-    colony.took_its_turn(old @colony.ants, @colony.ants[..turn + 1], old @field, old @ant_rng)
+    colony.took_its_turn(posted, moved[..turn + 1], old @field, old @ant_rng)
+  }
+
+  claim (old self).is_over() or every i, was in old @colony.ants {
+    ant.is_alike_but_for_duty(was, posted[i])
+      and ant.is_alike_but_for_duty(moved[i], @colony.ants[i])
+  }
+
+  // A guard stays one, and on its shoot, for just as long as there's alarm there.
+  claim every i, was in old @colony.ants {
+    now = @colony.ants[i]
+    if was.is_guard {
+      now.shoot == was.shoot and now.is_guard == (@field.scents[was.shoot].alarm > 0)
+    }
+  }
+
+  // No aphid is eaten on a shoot that has a guard, at either end of the tick.
+  claim (old self).is_over() or every worker in old @colony.ants {
+    if worker.is_guard {
+      is_spared((old self).field_after_work(), @field, worker.shoot)
+    }
+  }
+
+  claim (old self).is_over() or every worker in @colony.ants {
+    if worker.is_guard {
+      is_spared((old self).field_after_work(), @field, worker.shoot)
+    }
   }
 
   // Every tick uses up the same draws, so nothing that happens in it changes the luck to come.
@@ -228,17 +257,22 @@ pub fn Game.advance(edit self) -> List<Event> {
 
   if @is_over() { return [] }
   @colony.post_guards(@field.scents)
+  prove @colony.aphids_on_the_way() == (old @colony).aphids_on_the_way()
   var events = @colony.work(edit @field, edit @ant_rng)
   @colony.hatch()
 
   // A plant that goes bare later in this tick gets its new aphid at the next visit.
   is_bare = @aphid_count() == 0
+  prove is_bare == ((old self).aphid_count() == 0)
   spec worked = @field
   prove identical(worked, (old self).field_after_work())
-  events.append(@field.pass_time(@tick, guarded: @colony.guarded_shoots()))
+  guarded = @colony.guarded_shoots()
+  prove every worker in old @colony.ants { not worker.is_guard or guarded.has(worker.shoot) }
+  events.append(@field.pass_time(@tick, guarded: guarded))
+  prove every shoot in guarded { is_spared(worked, @field, shoot) }
+  prove every shoot: ShootId { pasture.has_fed_on_its_share(worked, @field, shoot) }
   @colony.dismiss_guards(@field.scents)
   events.append(@field.let_ladybugs_move_on(edit @ladybug_rng))
-  prove every shoot: ShootId { pasture.has_fed_on_its_share(worked, @field, shoot) }
   if @tick >= @next_raid {
     // Visitors come every 24 seconds in spring, and twice as often by fall.
     @next_raid += 24 * second - 12 * second * @tick / season
@@ -251,7 +285,9 @@ pub fn Game.advance(edit self) -> List<Event> {
     if visitor is some(arrival) { events.push(arrival) }
   }
 
-  // A visitor leaves the herds' drops as the sap made them.
+  // A visitor takes no aphid, and leaves the herds' drops as the sap made them.
+  prove every shoot in guarded { is_spared(worked, @field, shoot) }
+  prove every shoot in guarded { is_spared((old self).field_after_work(), @field, shoot) }
   prove every shoot: ShootId { pasture.has_fed_on_its_share(worked, @field, shoot) }
   prove every shoot: ShootId {
     pasture.has_fed_on_its_share((old self).field_after_work(), @field, shoot)
@@ -271,12 +307,29 @@ spec fn is_in_the_nest_with_a_drop(worker: Ant) -> Bool {
   worker.load == :drop and worker.shoot == tree.trunk and worker.height <= 0
 }
 
-// The field partway through the next tick, when only the ants have moved. It's for claims to call.
+// The herd has as many aphids as it would have with no ladybug.
+spec fn is_spared(before: Pasture, after: Pasture, shoot: ShootId) -> Bool {
+  after.herds[shoot].size() >= before.size_if_unraided(shoot)
+}
+
+// These three are for claims to call. They give the colony and the field partway through the next
+// tick, once the guards are posted, and once the ants have moved too.
+fn Game.colony_before_work(self) -> Colony {
+  var ants = @colony
+  ants.post_guards(@field.scents)
+  ants
+}
+
+fn Game.colony_after_work(self) -> Colony {
+  var ants = @colony_before_work(), field = @field, rng = @ant_rng
+  _ = ants.work(edit field, edit rng)
+  ants
+}
+
 fn Game.field_after_work(self) -> Pasture {
-  var game = self
-  game.colony.post_guards(game.field.scents)
-  _ = game.colony.work(edit game.field, edit game.ant_rng)
-  game.field
+  var ants = @colony_before_work(), field = @field, rng = @ant_rng
+  _ = ants.work(edit field, edit rng)
+  field
 }
 
 // A winged aphid settles on the youngest shoot.

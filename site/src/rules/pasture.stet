@@ -58,6 +58,15 @@ pub fn Pasture.seat_height(self, shoot: ShootId, seat: Int) -> Int {
 // The height that a shoot's guards make for: a ladybug that has landed, or else the top of the
 // herd.
 pub fn Pasture.guard_post(self, shoot: ShootId) -> Int {
+  claim if any bug in @ladybugs { bug.is_on(shoot) } {
+    any bug in @ladybugs { bug.is_on(shoot) and bug.height == result }
+  } else {
+    result == @seat_height(shoot, max(@herds[shoot].size() - 1, 0))
+  }
+
+  // A shoot never has two ladybugs, but if it had, their order wouldn't matter.
+  claim every bug in @ladybugs { not bug.is_on(shoot) or bug.height <= result }
+
   raider = @ladybugs.filter(bug => bug.is_on(shoot)).map(bug => bug.height).max()
   raider else @seat_height(shoot, max(@herds[shoot].size() - 1, 0))
 }

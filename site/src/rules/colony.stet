@@ -133,6 +133,8 @@ pub fn Colony.work(edit self, edit field: Pasture, edit rng: Rng) -> List<Event>
   lucks = draw_lucks(edit rng)
   var events = List<Event>()
   for i in 0..@ants.size {
+    invariant field.aphid_count() + @ants.count(it => it.load == :aphid)
+      == (old field).aphid_count() + (old self).aphids_on_the_way()
     invariant every shoot: ShootId {
       laid = scent_laid(old @ants, @ants, shoot, i)
       scent.is_topped_up((old field.scents)[shoot], field.scents[shoot], laid)

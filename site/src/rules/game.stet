@@ -264,13 +264,17 @@ pub fn Game.advance(edit self) -> List<Event> {
   // A plant that goes bare later in this tick gets its new aphid at the next visit.
   is_bare = @aphid_count() == 0
   prove is_bare == ((old self).aphid_count() == 0)
+  prove not is_bare or every shoot: ShootId { @field.herds[shoot].size() == 0 }
   spec worked = @field
   prove identical(worked, (old self).field_after_work())
+
+  // Guards are dismissed only after the hunt, so they cover the last tick of their alarm too.
   guarded = @colony.guarded_shoots()
   prove every worker in old @colony.ants { not worker.is_guard or guarded.has(worker.shoot) }
   events.append(@field.pass_time(@tick, guarded: guarded))
   prove every shoot in guarded { is_spared(worked, @field, shoot) }
   prove every shoot: ShootId { pasture.has_fed_on_its_share(worked, @field, shoot) }
+  prove not is_bare or @field.aphid_count() == 0
   @colony.dismiss_guards(@field.scents)
   events.append(@field.let_ladybugs_move_on(edit @ladybug_rng))
   if @tick >= @next_raid {

@@ -34,17 +34,17 @@ such as `?plant=42` picks one. The browser keeps your best harvest.
 ## The rules, and what's proved
 
 The rules are in site/src/rules, which knows nothing of the page. The page can change a season only by
-its two moves and by `Game.advance`, which plays one tick, so begin with the claims on those three in
+its three moves and by `Game.advance`, which plays one tick, so begin with the claims on those four in
 game.stet. They hold on every shoot of any plant. The proofs are about calls that return, so they
 don't rule out a panic. They also share numbers and small helpers with the code, such as a dab's
 strength, a shoot's length and when the season ends, which only tests check.
 
 **An ant chooses at each fork from the local scent and seeded chance alone.**
-- Proved of every tick: each ant walks on, unless it's resting, fighting a ladybug beside it, or picking
-  up or putting down a load. It turns back only at a tip, in the nest, on picking something up, or on
-  a shoot where it may put its aphid down. At a fork, its own draw from the game's generator is set
-  against the odds of the two scents there, and nothing else counts (ant.stet, colony.stet). Nothing
-  that happens, and no move, changes the draws to come (game.stet).
+- Proved of every tick: each ant but a guard walks on, unless it's resting, fighting a ladybug beside
+  it, or picking up or putting down a load. It turns back only at a tip, in the nest, on picking something
+  up, or on a shoot where it may put its aphid down. At a fork, its own draw from the game's generator is
+  set against the odds of the milking or carrying scent there, and nothing else counts, not even alarm
+  (ant.stet, colony.stet). Nothing that happens, and no move, changes the ants' draws to come (game.stet).
 - Proved of one ant's turn: it does the same whatever herds and ladybugs are on other shoots, and
   whatever the scent is beyond the fork ahead (chores.stet). The odds never close a way, more scent
   never lowers them, and a lead of a tenth of the strongest scent wins at least 54% (scent.stet).
@@ -70,11 +70,28 @@ strength, a shoot's length and when the season ends, which only tests check.
 
 **The player has only scent, and it fades.**
 - Proved of the moves: when each is accepted, and what it costs. It changes nothing but the scent on its
-  shoot or route and the dabs left, and a refused move changes nothing at all (game.stet). The compiler
-  checks that a move is made only through the functions for the pointer and the keys (app.stet).
-- Proved of every tick: a shoot gains scent only as an ant carries a drop off it, and then both its
+  shoot or route, the dabs left and the count of alarms, and a refused move changes nothing at all
+  (game.stet). The compiler checks that a move is made only through the functions for the pointer, the
+  keys and the "Guard" button (app.stet).
+- Proved of every tick: a shoot gains scent only as an ant carries a drop off it, and then all its
   scents fade. Where no ant has a drop, any scent that isn't gone gets weaker.
 - Only tested: which route a carrying trail takes, and that it points the right way along it.
+
+**No aphid is eaten on a shoot that has a guard.**
+- Proved of every tick: if a shoot has a guard as the tick begins or ends, its herd ends with no fewer
+  aphids than feeding alone would leave it, once the ants have done their carrying (game.stet).
+- Proved of one ladybug's turn: under guard, its meal goes back to the start (ladybug.stet).
+
+**A shoot never has more than three guards, or any once its alarm is gone.**
+- Proved of every game, between any two ticks or moves, and so is that no guard carries anything
+  (colony.stet, game.stet). Alarm is laid with 20 seconds to run, and loses one tick at each tick. A guard
+  stays a guard, and on its shoot, until it's gone.
+- Proved of the posting that comes before the ants' turns: each empty ant on a shoot with alarm becomes a
+  guard unless that shoot has three, and no other ant does (colony.stet).
+- Only tested: that a guard gets to its post, and how often and how hard it bites.
+
+**With no alarm, a season plays as it did before there were guards, until the first ladybug lands.**
+- Only tested, against a recording of forty plants, tended and untended.
 
 It's also proved that carrying neither loses an aphid nor makes one, and that a herd starts by itself
 only when no aphid is left.
@@ -93,7 +110,7 @@ only when no aphid is left.
 - Only tested, against carriers that walk with every draw: that the right forks are multiplied, the
   rounding, and the line at 90%.
 
-Growth, wilting, breeding, hatching, ladybugs, where carried aphids end up, the gestures and what the
+Growth, wilting, breeding, hatching, the rest of what ladybugs do, where carried aphids end up, the gestures and what the
 page shows are only tested. game.tests also has the recorded tallies of six seasons, to show when a
 change alters play. The page tests read back the figures and sample the canvas. The words on the plant
 and the passing effects were only checked by eye, and nobody has listened to the sound.
@@ -124,7 +141,8 @@ and the passing effects were only checked by eye, and nobody has listened to the
 - A guard stands at the top aphid, or at the lowest seat if the herd has gone, and goes to meet a ladybug
   that has landed on its shoot. A ladybug's meal starts over when a guard comes, or when it flies on.
 - A herd with a ladybug on it or bound for it is labeled "Ladybug!", or "Needs guards" if it has alarm.
-  With a guard, only its other troubles are named. Advice on a ladybug goes as soon as it's out of date.
+  With a guard, only its other troubles are named. Advice on a ladybug goes when its label does,
+  where other advice stays for four seconds.
 - A sweep straight up or down the plant dabs every branch between, however quick it is.
 - The three worst troubles are named on the plant. A label covers no ring, no other trouble label and no
   aphid, whether that's in a herd, carried or flying off. It stays on the canvas and below the gauges.

@@ -110,10 +110,11 @@ only when no aphid is left.
 - Only tested, against carriers that walk with every draw: that the right forks are multiplied, the
   rounding, and the line at 90%.
 
-Growth, wilting, breeding, hatching, the rest of what ladybugs do, where carried aphids end up, the gestures and what the
-page shows are only tested. game.tests also has the recorded tallies of six seasons, to show when a
-change alters play. The page tests read back the figures and sample the canvas. The words on the plant
-and the passing effects were only checked by eye, and nobody has listened to the sound.
+Growth, wilting, breeding, hatching, the rest of what ladybugs do, where carried aphids end up, the
+gestures and what the page shows are only tested. game.tests also has the recorded tallies of six
+seasons, to show when a change alters play. The page tests read back the figures and sample the canvas.
+The words on the plant and the passing effects were only checked by eye, and nobody has listened to the
+sound.
 
 ## Where the brief is silent
 

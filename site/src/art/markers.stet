@@ -65,7 +65,7 @@ pub fn raids(pen: Pen, game: Game, time: F64) {
   }
 }
 
-// Shows the two moves on the plant itself, before the season starts.
+// Shows dabbing and carrying on the plant itself, before the season starts.
 pub fn lessons(pen: Pen, game: Game, zoom: F64) {
   route(pen, game, 1, 4, 0.0)
   callout(

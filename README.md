@@ -28,6 +28,10 @@ A ladybug never gets full. It takes 120 bites to drive one off, and a guard's bi
 shoot is bare it flies for six seconds to a herd that has no ladybug, keeping the bites that it has
 taken. If there's no such herd it leaves, and doesn't count as driven off.
 
+At fall there's a last call. The ants that have a drop walk on home, past any ladybug and laying no
+scent, while everything else stands still and every move is refused. The report opens when the last of
+them is in, or after six seconds of play. What they bring in counts like any other drop, in September.
+
 The arrows, D, C and G play it from the keyboard, and P pauses. There are 999 plants, and an address
 such as `?plant=42` picks one. The browser keeps your best harvest.
 
@@ -129,7 +133,14 @@ sound.
   at each fork. If that's under 90% it gives the figure, to the nearest whole number, as the scent fades.
 - A finger can't point first, so the warning also stays for three seconds of real time after such a
   trail is laid, with the figure as it was then. A refusal, picking a herd, fall or a new season ends it.
-- A season under way isn't saved. It lasts four minutes, and the browser asks before you leave one.
+- A season under way isn't saved. It lasts four minutes and its last call, and the browser asks before
+  you leave one. If it's given up, even during the last call, it doesn't count.
+- A drop that's still on its way when the last call's six seconds are up doesn't count, since it hasn't
+  reached the nest. The report has it under "Drops that didn't get home in time".
+- An ant that's still picking up its drop at fall finishes that first. One that's in stays in the nest.
+- During the last call no scent fades, no dab comes back and no trouble is named. Picking a herd is
+  refused like a move, and a refusal takes the caption for its usual three seconds.
+- Passing effects, such as a falling drop, end at fall. A drop that comes in still makes its ripple.
 - An unmilked drop falls in the end, and an ant that meets a ladybug spills its drop to fight.
 - Aphids fly off a dry or wilted shoot. If the plant loses them all, one arrives to start again.
 - You can lay scent while paused, but get no dabs back. The trunk takes no dab, as all ants climb it,

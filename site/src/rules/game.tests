@@ -342,3 +342,16 @@ test "with no alarm, forty plants play as they always have until the first ladyb
   (is_tended, recorded) = each((false, 20_377_589_563), (true, 20_491_160_886))
   expect List.filled_by(40, i => opening(1 + 25 * i, is_tended)).sum() == recorded
 }
+
+// These were recorded before there was a last call, and aren't to be recorded again for it.
+test "ten plants reach fall just as they always have, whether they're left alone or guarded" {
+  set_time_limit(120s)
+  (is_guarded, recorded) = each((false, 5_241_708_127), (true, 3_583_953_246))
+  seasons = List.filled_by(10, i => if is_guarded {
+    play_guarded(1 + 100 * i)
+  } else {
+    play(1 + 100 * i, false, false)
+  })
+
+  expect seasons.sum(game => game.fingerprint()) == recorded
+}

@@ -5,6 +5,9 @@ pub const second = 30
 pub const day = 50
 pub const season = 144 * day
 
+// After fall, the ants have at most this long to bring in the drops that they have.
+pub const last_call = 6 * second
+
 pub table Month | title: Str  | first_day: Int {
   may           | "May"       | 0
   june          | "June"      | 31

@@ -5,6 +5,7 @@ import ./chores
 import ./event { Event }
 import ./herd
 import ./pasture { Pasture }
+import ./plant { Plant }
 import ./scent { Luck, Scent }
 import ./tree { ShootId }
 
@@ -205,6 +206,28 @@ pub spec fn scent_laid(before: [Ant], after: [Ant], shoot: ShootId, ants: Int) -
 
 spec fn carries_a_drop_off(shoot: ShootId, before: Ant, after: Ant) -> Bool {
   before.load == :drop and before.shoot == shoot and (before.is_home() or after.shoot != shoot)
+}
+
+// Lets only the ants that have a drop go on for one tick. This isn't shown the herds or the
+// ladybugs, and can't change the scent.
+pub fn Colony.bring_in_drops(edit self, ground: Plant, scents: [Scent]) -> List<Event> {
+  var events = List<Event>()
+  for i in 0..@ants.size {
+    worker = @ants[i]
+    if worker.load != :drop { continue }
+    if worker.is_delivering() {
+      @ants[i].load = :nothing
+      @stored += 1
+      events.push(Event { kind: :stored, shoot: worker.shoot, height: worker.height })
+    } else if worker.busy > 0 {
+      @ants[i].busy -= 1
+    } else {
+      // An ant with a drop has no choice to make at a fork, so any luck will do.
+      @ants[i] = worker.walked(ground, scents, 0)
+    }
+  }
+
+  events
 }
 
 // Hatches a worker if the store has grown enough to feed another.

@@ -30,12 +30,15 @@ pub type Refusal =
   | no_herd_picked
   | nothing_to_guard
 
+// `tick` stops at fall, and the ticks of the last call are counted in `overtime`.
 pub type Game {
   pub readonly seed: Seed,
   pub readonly stems: List<Stem>,
   pub readonly field: Pasture,
   pub readonly colony: Colony,
   pub readonly tick: Int = 0,
+  pub readonly overtime: Int = 0,
+  pub readonly late_drops: Int = 0,
   pub readonly gland: Int = full_gland,
   pub readonly alarms_laid: Int = 0,
   counts: Map<(Month, Kind), Int> = Map(),
@@ -76,7 +79,13 @@ pub fn untended_harvest(seed: Seed) -> Int {
   game.colony.stored
 }
 
+// The season is over at fall, but the game isn't finished until any last call has ended.
 pub fn Game.is_over(self) -> Bool { @tick >= season }
+pub fn Game.is_finished(self) -> Bool { @is_over() and not @is_last_call() }
+
+pub fn Game.is_last_call(self) -> Bool {
+  @is_over() and @overtime < calendar.last_call and @colony.drops_on_the_way() > 0
+}
 
 pub fn Game.aphid_count(self) -> Int { @field.aphid_count() + @colony.aphids_on_the_way() }
 
@@ -165,8 +174,9 @@ fn Game.spend(edit self, cost: Int) {
 
 // Plays one tick, and returns what happened in it.
 pub fn Game.advance(edit self) -> List<Event> {
-  // The score grows only by the drops that ants have brought into the nest before fall.
-  claim if (old self).is_over() {
+  // The score grows only by the drops that ants have brought into the nest by the end of the last
+  // call.
+  claim if (old self).is_finished() {
     identical(self, old self)
   } else {
     @colony.stored == old @colony.stored + (old @colony.ants).count(is_in_the_nest_with_a_drop)
@@ -255,7 +265,8 @@ pub fn Game.advance(edit self) -> List<Event> {
   claim (old self).is_over()
     or (@tick == old @tick + 1 and @gland == min(old @gland + 1, full_gland))
 
-  if @is_over() { return [] }
+  if @is_finished() { return [] }
+  if @is_over() { return @play_last_call() }
   @colony.post_guards(@field.scents)
   prove @colony.aphids_on_the_way() == (old @colony).aphids_on_the_way()
   var events = @colony.work(edit @field, edit @ant_rng)
@@ -297,13 +308,25 @@ pub fn Game.advance(edit self) -> List<Event> {
     pasture.has_fed_on_its_share((old self).field_after_work(), @field, shoot)
   }
 
-  for it in events {
-    @counts.get_or_insert((calendar.month(@tick), it.kind), 0) += 1
-  }
-
+  @tally(events)
   @gland = min(@gland + 1, full_gland)
   @tick += 1
   events
+}
+
+fn Game.play_last_call(edit self) -> List<Event> {
+  stored = @colony.stored
+  events = @colony.bring_in_drops(@field.plant, @field.scents)
+  @tally(events)
+  @late_drops += @colony.stored - stored
+  @overtime += 1
+  events
+}
+
+fn Game.tally(edit self, events: [Event]) {
+  for it in events {
+    @counts.get_or_insert((calendar.month(@tick), it.kind), 0) += 1
+  }
 }
 
 // This doesn't call `is_delivering`, so that a slip there can't change the claim too.

@@ -46,6 +46,8 @@ pub view Caption() {
       "Where to? Pick a shoot to carry up to three aphids there, or press Guard."
     } else if hand.refusal is some(refusal) {
       <strong>{excuse(refusal)}</strong>
+    } else if play.is_last_call {
+      "Last call! The ants are bringing in the last drops."
     } else {
       match play.phase {
         :waiting => "The ants are stuck on their old route. Click the empty ring to send some the other way."

@@ -142,6 +142,8 @@ test "fall ends the warning" {
   press_keys(tab, "c right c left c down c")
   expect caption(tab).starts_with("An older trail")
   wait(1.5s)
+  expect caption(tab).starts_with("Last call!")
+  wait(1.5s)
   tab.press("escape")
   expect caption(tab) == "Fall has come."
 }

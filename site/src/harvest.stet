@@ -88,6 +88,8 @@ view Tallies() {
     <dd>{play.season.count(:dripped)}</dd>
     <dt>"Drops spilled in fights"</dt>
     <dd>{play.season.colony.spilled}</dd>
+    <dt>"Drops brought in at last call"</dt>
+    <dd>{play.season.late_drops}</dd>
     <dt>"Drops that didn't get home in time"</dt>
     <dd>{play.season.colony.drops_on_the_way()}</dd>
     <dt>"Aphids carried to new shoots"</dt>

@@ -15,7 +15,7 @@ test "a whole season ends in a report that adds up, and the best is kept" {
   tab.store(:local, "best", "20")
   for spot in [herd_on(1), tip_of(5), ring_of(2)] { click(tab, spot) }
   tab.click("Double speed")
-  wait(121s)
+  wait(124s)
 
   var game = game_at(0)
   game.lay_trail(1, 5)
@@ -26,7 +26,11 @@ test "a whole season ends in a report that adds up, and the best is kept" {
     months.push(game.colony.stored - months.sum())
   }
 
-  (stored, untended) = (game.colony.stored, game_at(season).colony.stored)
+  for _ in 0..calendar.last_call { _ = game.advance() }
+  late = game.colony.stored - months.sum()
+  months[4] += late
+
+  (stored, untended) = (game.colony.stored, game_at(season + calendar.last_call).colony.stored)
   expect stored > untended
   expect text_of(tab, ".harvest h2, .total") == "{verdict(stored)} | {stored} drops stored by fall"
   expect text_of(tab, "#comparison")
@@ -37,7 +41,16 @@ test "a whole season ends in a report that adds up, and the best is kept" {
 
   spilled = game.count(:spilled)
   stranded = game.count(:milked) - stored - spilled
-  tallies = [game.count(:dripped), spilled, stranded, 3, game.count(:eaten), game.count(:routed), 0]
+  tallies = [
+    game.count(:dripped),
+    spilled,
+    late,
+    stranded,
+    3,
+    game.count(:eaten),
+    game.count(:routed),
+    0,
+  ]
   expect tab.texts(css(".harvest dd")) == tallies.map(count => "{count}")
 
   tab.press("escape")
@@ -63,7 +76,8 @@ test "a poorer season doesn't replace the best" {
   expect plant.ends_with("your best is 480") and not plant.starts_with("Plant 1 ")
 }
 
-// Plant 42, untended and at double speed, a second before fall.
+// Plant 42, untended and at double speed, a second before fall. Its last call takes a second and a
+// half more.
 fn near_fall() -> BrowserTab {
   tab = open_tab("/?plant=42")
   tab.set_frame_rate(4)
@@ -75,7 +89,7 @@ fn near_fall() -> BrowserTab {
 fn is_reporting(tab: BrowserTab) -> Bool { tab.count(css(".harvest")) == 1 }
 
 fn wait_for_report(tab: BrowserTab) {
-  expect not is_reporting(tab) and becomes_true(2s, () => is_reporting(tab))
+  expect not is_reporting(tab) and becomes_true(3.5s, () => is_reporting(tab))
 }
 
 fn click_outside(tab: BrowserTab) {
@@ -92,7 +106,7 @@ test "a last dab doesn't close the report, but a later click does, and reopened 
   click_outside(tab)
   expect is_reporting(tab)
   tab.click("Another plant")
-  expect text_of(tab, ".total") == "58 drops stored by fall"
+  expect text_of(tab, ".total") == "59 drops stored by fall"
   wait(2.5s)
   click_outside(tab)
   expect not is_reporting(tab)

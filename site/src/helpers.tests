@@ -1,6 +1,6 @@
 // What the page tests share. They find things on the canvas from a game of their own, which has the
 // same seed as the page's.
-import test_tabs { BrowserTab, css, open_tab, wait }
+import test_tabs { BrowserTab, becomes_true, css, open_tab, wait }
 import ./camera { Camera }
 import ./places { Pose }
 import ./rules/game { Game }
@@ -22,6 +22,18 @@ pub fn play_unseen(tab: BrowserTab, time: Duration) {
   tab.click("Double speed")
   tab.click("Start")
   wait(time)
+}
+
+// Plays a plant with no moves, and returns just as fall comes, at the usual speed.
+pub fn play_to_fall(seed: Seed, best: Int? = none) -> BrowserTab {
+  tab = open_tab("/?plant={seed}")
+  tab.set_frame_rate(4)
+  if best is some(drops) { tab.store(:local, "best", "{drops}") }
+  play_unseen(tab, 119s)
+  tab.resize(1280, 800)
+  tab.click("Double speed")
+  expect becomes_true(3s, () => text_of(tab, "#date") == "September 22")
+  tab
 }
 
 // A plant after this many ticks with no moves.

@@ -12,12 +12,14 @@ import ./sound
 // A hidden tab gets no frames, so a longer gap between two, in milliseconds, counts as this.
 const longest_frame = 250.0
 
-// Once the season has ended, the page is either reporting the harvest or just over.
+// The last call is run and paused like the season. After it, the page is either reporting the
+// harvest or just over.
 pub type Phase = waiting | running | paused | reporting | over
 
 pub var season = Game(first_seed())
 pub var phase = Phase.waiting
 pub var is_fast = false
+pub live is_last_call = @season.is_last_call()
 
 // How many times the season has changed, which tells the canvas when to paint.
 pub var changes = 0
@@ -117,7 +119,7 @@ task keep_time {
   run while @phase == :running
 
   var last_frame = await Window.next_frame()
-  while not @season.is_over() {
+  while not @season.is_finished() {
     now = await Window.next_frame()
     seconds = min(now - last_frame, longest_frame) / 1000.0
     last_frame = now

@@ -75,7 +75,7 @@ pub fn Game.new(seed: Seed) -> Game {
 // What the colony would store on this plant if the player did nothing.
 pub fn untended_harvest(seed: Seed) -> Int {
   var game = Game(seed)
-  while not game.is_over() { _ = game.advance() }
+  while not game.is_finished() { _ = game.advance() }
   game.colony.stored
 }
 

@@ -1,0 +1,105 @@
+// The last call, as the page plays it. Times are counted from fall.
+import test_tabs { BrowserTab, becomes_true, css, wait }
+import ./helpers { play_to_fall, text_of }
+
+with test_tabs
+
+const last_call = "Last call! The ants are bringing in the last drops."
+const late_row = "Drops brought in at last call"
+const stranded_row = "Drops that didn't get home in time"
+
+fn is_reporting(tab: BrowserTab) -> Bool { tab.count(css(".harvest")) == 1 }
+
+// The figure beside this name, in the report or the side panel.
+fn figure(tab: BrowserTab, name: Str) -> Text {
+  tab.texts(css("dd"))[tab.texts(css("dt")).find(name) else panic("there's no such row")]
+}
+
+fn september(tab: BrowserTab) -> Text { text_of(tab, ".months li:last-child b") }
+
+test "with no drop en route, the report opens at fall" {
+  set_time_limit(120s)
+  tab = play_to_fall(1)
+  expect text_of(tab, ".total") == "55 drops stored by fall" and figure(tab, late_row) == "0"
+}
+
+test "the report waits for the last drop, which counts for the untended ants too" {
+  set_time_limit(120s)
+  tab = play_to_fall(42)
+  wait(2s)
+  expect not is_reporting(tab) and text_of(tab, "#stored, #date") == "58 | September 22"
+  expect text_of(tab, ".caption") == last_call
+  wait(1.5s)
+  expect text_of(tab, ".total, #comparison")
+    == "59 drops stored by fall | Left to themselves, the ants would have stored 59. This is your first harvest."
+  expect september(tab) == "7" and figure(tab, "Aphids eaten") == "15"
+  expect figure(tab, late_row) == "1" and figure(tab, stranded_row) == "0"
+}
+
+test "the gauge goes up as each drop comes in, and no worker hatches" {
+  set_time_limit(120s)
+  tab = play_to_fall(2)
+  expect text_of(tab, "#stored") == "63" and figure(tab, "Drops en route") == "2"
+  wait(1s)
+  expect text_of(tab, "#stored") == "64" and figure(tab, "Drops en route") == "1"
+  expect figure(tab, "Workers") == "19"
+  wait(4s)
+  expect not is_reporting(tab)
+  wait(800ms)
+  expect text_of(tab, ".total b") == "65" and september(tab) == "3" and figure(tab, late_row) == "2"
+}
+
+test "after six seconds the report opens anyway, without the drop that's still out" {
+  set_time_limit(120s)
+  tab = play_to_fall(7)
+  stored = helpers.game_at(7200, seed: 7).colony.stored + 1
+  expect figure(tab, "Drops en route") == "2"
+  wait(5.7s)
+  expect not is_reporting(tab)
+  wait(600ms)
+  expect text_of(tab, ".total b") == "{stored}"
+  expect text_of(tab, "#comparison").contains("would have stored {stored}.")
+  expect figure(tab, late_row) == "1" and figure(tab, stranded_row) == "1"
+}
+
+test "a late drop can beat the best, and the report's two seconds begin when it opens" {
+  set_time_limit(120s)
+  tab = play_to_fall(42, best: 58)
+  expect becomes_true(4s, () => is_reporting(tab))
+  expect text_of(tab, "#comparison").ends_with("You beat your best of 58!")
+  expect text_of(tab, "#plant") == "Plant 42 · your best is 59"
+  for (pause, stays_open) in [(1s, true), (1.5s, false)] {
+    wait(pause)
+    tab.point_at(css(".harvest"), -100.0, 200.0)
+    tab.pointer_down()
+    tab.pointer_up()
+    expect is_reporting(tab) == stays_open
+  }
+}
+
+test "a new plant asks first during the last call, and a season that's given up doesn't count" {
+  set_time_limit(120s)
+  tab = play_to_fall(2)
+  wait(2s)
+  tab.click("New plant")
+  wait(5s)
+  expect tab.is_visible("Give up this season?")
+  if each(true, false) {
+    for button in ["Keep it", "Resume"] { tab.click(button) }
+    wait(4s)
+    expect text_of(tab, ".total b, #plant") == "Plant 2 · your best is 65 | 65"
+  } else {
+    tab.click("Give it up")
+    wait(7s)
+    expect not is_reporting(tab) and tab.is_visible("Start")
+    expect not text_of(tab, "#plant").contains("best") and tab.stored(:local, "best") is none
+  }
+}
+
+test "the browser asks before a reload during the last call" {
+  set_time_limit(120s)
+  tab = play_to_fall(2)
+  wait(2s)
+  tab.reload()
+  expect tab.browser_messages() == ["Leave site?"] and tab.stored(:local, "best") is none
+}

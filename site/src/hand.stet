@@ -39,12 +39,12 @@ pub live warning: Int? = match (@chosen_herd, @focus) {
   else => @lingering
 }
 
-// No gesture outlasts the season or the plant that it began on.
+// No gesture outlasts the season, the last call or the plant that it began in.
 live has_ended = play.season.is_over()
 live seed = play.season.seed
 
 task forget {
-  restart on @has_ended, @seed
+  restart on @has_ended, play.is_last_call, @seed
 
   let_go()
   look_at(none)
@@ -92,6 +92,8 @@ pub fn release(under: Target?) {
 pub fn carry(shoot: ShootId) {
   if @chosen_herd is some(from) {
     send(from, shoot)
+  } else if play.is_last_call {
+    report(Refusal.season_over)
   } else if play.season.field.herds[shoot].size() == 0 {
     report(Refusal.no_aphids)
   } else {
@@ -106,7 +108,9 @@ pub fn guard(otherwise: ShootId?) {
   report(play.lay_alarm(shoot))
 }
 
+// During the last call there's nothing that a picked herd could be used for.
 fn pick(grip: Grip) {
+  if play.is_last_call { return report(Refusal.season_over) }
   @grip = grip
   @lingering = none
 }

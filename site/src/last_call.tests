@@ -1,6 +1,7 @@
 // The last call, as the page plays it. Times are counted from fall.
 import test_tabs { BrowserTab, becomes_true, css, wait }
 import ./helpers { play_to_fall, text_of }
+import ./places
 
 with test_tabs
 
@@ -102,4 +103,51 @@ test "the browser asks before a reload during the last call" {
   wait(2s)
   tab.reload()
   expect tab.browser_messages() == ["Leave site?"] and tab.stored(:local, "best") is none
+}
+
+fn caption(tab: BrowserTab) -> Text { text_of(tab, ".caption") }
+
+test "the last call can be paused and sped up, and takes no scent" {
+  set_time_limit(120s)
+  tab = play_to_fall(2)
+  wait(2s)
+  tab.click("Pause")
+  wait(10s)
+  expect text_of(tab, "#stored") == "64" and caption(tab) == last_call
+  tab.press("left")
+
+  // This branch has no herd, but that isn't the reason that's given.
+  for key in ["d", "g", "c"] {
+    tab.press(key)
+    expect text_of(tab, "#dabs, .caption") == "10 dabs | The season is over."
+    wait(3s)
+    expect caption(tab) == last_call
+  }
+
+  for button in ["Double speed", "Resume"] { tab.click(button) }
+  wait(2s)
+  expect text_of(tab, ".total b") == "65"
+}
+
+test "a picked herd is let go at the last call, and can't be picked again" {
+  set_time_limit(120s)
+  tab = test_tabs.open_tab("/?plant=2")
+  tab.set_frame_rate(4)
+  helpers.play_unseen(tab, 119.5s)
+  tab.resize(1280, 800)
+  game = helpers.game_at(7200, seed: 2)
+  herd = helpers.pixel(tab, game, places.aphid(game, 29, 0).ahead(10.0).at)
+  for expected in ["Where to?", "The season is over."] {
+    tab.point_at(css("canvas"), herd.x, herd.y)
+    tab.pointer_down()
+    tab.pointer_up()
+    expect caption(tab).starts_with(expected)
+    wait(1s)
+    expect tab.count(css("canvas.carrying")) == 0
+    if expected == "Where to?" { expect caption(tab) == last_call }
+  }
+
+  // Nor does the refusal outlast the last call.
+  expect becomes_true(1.5s, () => is_reporting(tab))
+  expect caption(tab) == "Fall has come."
 }

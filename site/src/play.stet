@@ -139,7 +139,6 @@ fn finish() {
   @record.change(it => it = max(it, stored))
   @untended = game.untended_harvest(@season.seed)
   @recent = []
-  @alerts = []
   @is_report_sudden = true
   @phase = :reporting
 }
@@ -155,8 +154,10 @@ fn play_tick() {
   oldest = @season.tick - effects.lifetime
   @recent.retain(effect => effect.tick > oldest)
 
-  // "Needs guards" mustn't stay up once they've come.
-  if @season.tick % second == 0 or @season.colony.guard_count() != guards {
+  if @season.is_over() {
+    @alerts = []
+  } else if @season.tick % second == 0 or @season.colony.guard_count() != guards {
+    // "Needs guards" mustn't stay up once they've come.
     @alerts = advice.alerts(@season)
   }
 }

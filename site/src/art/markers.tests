@@ -156,3 +156,11 @@ test "alarm with no guard changes a ladybug's label to a longer one, which hides
   expect before[0].right - before[0].left + 15.0 < after[0].right - after[0].left
   expect spots_hidden_by(after, tab, game) == 0
 }
+
+test "no trouble is named during the last call" {
+  set_time_limit(120s)
+  (seconds, paints) = each((239, [Paint.red][..]), (241, [Paint.red][..0]))
+  (tab, game) = pause_after(42, seconds, 1280)
+  expect game.field.is_raided(29) and tab.is_visible("Resume")
+  expect pills_near(tab, game, 29).map(it => it.paint) == paints
+}

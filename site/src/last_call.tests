@@ -1,7 +1,9 @@
 // The last call, as the page plays it. Times are counted from fall.
 import test_tabs { BrowserTab, becomes_true, css, wait }
-import ./helpers { play_to_fall, text_of }
+import ./helpers { color, game_at, play_to_fall, text_of }
 import ./places
+import ./rules/calendar { season }
+import ./rules/point { Point }
 
 with test_tabs
 
@@ -53,7 +55,7 @@ test "the gauge goes up as each drop comes in, and no worker hatches" {
 test "after six seconds the report opens anyway, without the drop that's still out" {
   set_time_limit(120s)
   tab = play_to_fall(7)
-  stored = helpers.game_at(7200, seed: 7).colony.stored + 1
+  stored = game_at(season, seed: 7).colony.stored + 1
   expect figure(tab, "Drops en route") == "2"
   wait(5.7s)
   expect not is_reporting(tab)
@@ -135,7 +137,7 @@ test "a picked herd is let go at the last call, and can't be picked again" {
   tab.set_frame_rate(4)
   helpers.play_unseen(tab, 119.5s)
   tab.resize(1280, 800)
-  game = helpers.game_at(7200, seed: 2)
+  game = game_at(season, seed: 2)
   herd = helpers.pixel(tab, game, places.aphid(game, 29, 0).ahead(10.0).at)
   for expected in ["Where to?", "The season is over."] {
     tab.point_at(css("canvas"), herd.x, herd.y)
@@ -150,4 +152,34 @@ test "a picked herd is let go at the last call, and can't be picked again" {
   // Nor does the refusal outlast the last call.
   expect becomes_true(1.5s, () => is_reporting(tab))
   expect caption(tab) == "Fall has come."
+}
+
+test "on the canvas the last drop goes on down, while the other ants and a flying ladybug keep still" {
+  set_time_limit(120s)
+  (tab, game) = (play_to_fall(42), game_at(season, seed: 42))
+
+  // The drop comes down shoots 3, 1 and 0, so these spots are on the ants that are elsewhere, and
+  // across the ladybug, which is below its perch.
+  others = game.colony.ants.filter(it => it.shoot is not 0 | 1 | 3)
+  perch = places.on_stem(game, 29, F64(game.field.ladybugs[0].height)).at
+  var spots = List.filled_by(30, step => perch + Point { y: 50.0 + 2.0 * F64(step) })
+  for worker in others {
+    for step in -4..=4 {
+      spots.push(places.on_stem(game, worker.shoot, F64(worker.height + 3 * step)).at)
+    }
+  }
+
+  wait(250ms)
+  still = spots.map(spot => color(tab, game, spot))
+  expect still.has("#21130f") and still.has("#e3312a")
+
+  // Frames are seven and a half ticks apart, so every other one falls between two ticks.
+  for ticks in [15, 22, 30, 37] {
+    wait(250ms)
+    expect spots.map(spot => color(tab, game, spot)) == still
+    ants = game_at(season + ticks, seed: 42).colony.ants
+    laden = ants.first_where(it => it.load == :drop) else panic("no ant has a drop")
+    jaws = places.on_stem(game, laden.shoot, F64(laden.height) - 12.0)
+    expect [-4.0, 0.0, 4.0].any(by => color(tab, game, jaws.aside(by).at) == "#ffc02e")
+  }
 }

@@ -151,10 +151,11 @@ fn play_tick() {
     sound.announce(happening.kind, @season.colony.stored)
   }
 
-  oldest = @season.tick - effects.lifetime
+  oldest = @season.ticks_played() - effects.lifetime
   @recent.retain(effect => effect.tick > oldest)
 
   if @season.is_over() {
+    @recent.retain(effect => effect.tick > calendar.season)
     @alerts = []
   } else if @season.tick % second == 0 or @season.colony.guard_count() != guards {
     // "Needs guards" mustn't stay up once they've come.

@@ -9,7 +9,10 @@ import ./play
 import ./rules/point { Point }
 import ./target { Target }
 
-fn lens_for(size: Point) -> Camera { Camera(play.season, size, between: play.between) }
+// From fall on, the clock runs only for the ants that have drops.
+live between = if play.season.is_over() { 0.0 } else { play.between }
+
+fn lens_for(size: Point) -> Camera { Camera(play.season, size, between: @between) }
 
 fn under(event: PointerEvent) -> Target? {
   lens = lens_for(Point { x: event.width, y: event.height })
@@ -40,7 +43,8 @@ fn paint(canvas: HTMLCanvasElement) {
 fn frame_for(size: Point) -> scene.Frame {
   scene.Frame {
     lens: lens_for(size),
-    between: play.between,
+    between: @between,
+    laden_between: play.between,
     focus: hand.focus,
     chosen_herd: hand.chosen_herd,
     alerts: play.alerts,

@@ -3,6 +3,7 @@ import browser
 import math { pi }
 import ../places { Pose }
 import ../rules/ant { stride }
+import ../rules/calendar { second }
 import ../rules/game { Game }
 import ../rules/herd { heaviest_drop, ripe_drop }
 import ../rules/ladybug { Ladybug, approach_time }
@@ -39,17 +40,14 @@ fn drop_radius(drop: Int) -> F64 {
   1.0 + 3.0 * F64(min(drop, ripe_drop)) / F64(ripe_drop) + 4.5 * F64(drop) / F64(heaviest_drop)
 }
 
-pub fn ants(pen: Pen, game: Game, between: F64, time: F64) {
+pub fn ants(pen: Pen, game: Game, between: F64, laden_between: F64) {
   for number, worker in game.colony.ants {
     if worker.is_guard { continue }
+    part = if worker.load == :drop { laden_between } else { between }
+    ticks = if worker.load == :drop { game.ticks_played() } else { game.tick }
+    time = (F64(ticks) + part) / F64(second)
     gait = time * (if worker.busy > 0 { 9.0 } else { 30.0 }) + F64(number)
-    pose = match game.field.ladybugs.first_where(bug => bug.is_bitten_by(worker)) {
-      some(bug) => fighting_pose(game, bug, number, gait)
-      none if worker.is_home() and worker.busy > 0 => resting_pose(number)
-      none => walking_pose(game, number, between)
-    }
-
-    posed(pen, pose, ant_scale, () => {
+    posed(pen, ant_pose(game, number, part, gait), ant_scale, () => {
       figures.ant(pen, gait)
       match worker.load {
         :nothing => {}
@@ -59,6 +57,18 @@ pub fn ants(pen: Pen, game: Game, between: F64, time: F64) {
         })
       }
     })
+  }
+}
+
+fn ant_pose(game: Game, number: Int, between: F64, gait: F64) -> Pose {
+  worker = game.colony.ants[number]
+
+  // At last call, an ant with a drop passes any ladybug.
+  if game.is_over() and worker.load == :drop { return walking_pose(game, number, between) }
+  match game.field.ladybugs.first_where(bug => bug.is_bitten_by(worker)) {
+    some(bug) => fighting_pose(game, bug, number, gait)
+    none if worker.is_home() and worker.busy > 0 => resting_pose(number)
+    none => walking_pose(game, number, between)
   }
 }
 

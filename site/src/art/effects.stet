@@ -17,11 +17,11 @@ pub fn Effect.new(game: Game, cause: Event) -> Effect {
   Effect {
     kind: cause.kind,
     at: places.on_stem(game, cause.shoot, F64(cause.height)).at,
-    tick: game.tick,
+    tick: game.ticks_played(),
   }
 }
 
-// `now` is in ticks, here and below.
+// `now` is in ticks played, here and below.
 fn Effect.age(self, now: F64) -> F64 { min((now - F64(@tick)) / F64(lifetime), 1.0) }
 
 fn Effect.escape(self) -> Pose { Pose { at: @at, angle: (scatter(@tick) - 0.5) * 2.0 } }

@@ -16,10 +16,12 @@ import ./scenery
 import ./trails
 
 // What a frame shows that the rules know nothing of. `between` is how far the clock has gone toward
-// the next tick, from 0 to 1.
+// the next tick, from 0 to 1. It stops at fall, while `laden_between` goes on through the last
+// call, for the ants with drops and the ripples that they make.
 pub data Frame {
   lens: Camera,
   between: F64,
+  laden_between: F64 = 0.0,
   focus: ShootId?,
   chosen_herd: ShootId?,
   alerts: List<Alert>,
@@ -49,10 +51,13 @@ pub fn draw(pen: Pen, game: Game, frame: Frame, shown: [Label]) {
   markers.lines_to_herds(pen, shown, lens.scale)
   creatures.aphids(pen, game, time)
   trails.rings(pen, game)
-  creatures.ants(pen, game, between, time)
+  creatures.ants(pen, game, between, frame.laden_between)
   creatures.guards(pen, game, between, time)
   creatures.ladybugs(pen, game, between, time)
-  for effect in frame.recent { effect.draw(pen, F64(game.tick) + between) }
+  for effect in frame.recent {
+    effect.draw(pen, F64(game.ticks_played()) + frame.laden_between)
+  }
+
   annotate(pen, game, frame, shown, time)
 }
 

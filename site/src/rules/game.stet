@@ -87,6 +87,8 @@ pub fn Game.is_last_call(self) -> Bool {
   @is_over() and @overtime < calendar.last_call and @colony.drops_on_the_way() > 0
 }
 
+pub fn Game.ticks_played(self) -> Int { @tick + @overtime }
+
 pub fn Game.aphid_count(self) -> Int { @field.aphid_count() + @colony.aphids_on_the_way() }
 
 // How often this happened in one month, and in the whole season so far.

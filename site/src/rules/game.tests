@@ -405,9 +405,15 @@ test "at last call each drop comes in when its walk is done, for six seconds, an
   expect stranded > 0 and cut_short > 0 and still_picking_up > 0
 }
 
-test "at last call an ant takes its drop past a ladybug, without a bite or a pause" {
+// Plant 42 at fall, with a ladybug between its last drop and the nest.
+pub fn fall_with_a_ladybug_in_the_way() -> Game {
   var game = play(42, false, false)
   game.field.ladybugs.push(Ladybug { shoot: tree.trunk, height: 100, lands_in: 0 })
+  game
+}
+
+test "at last call an ant takes its drop past a ladybug, without a bite or a pause" {
+  var game = fall_with_a_ladybug_in_the_way()
   bugs = copy game.field.ladybugs
   due = game.colony.ants
     .filter(it => it.load == :drop)

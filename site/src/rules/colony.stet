@@ -29,6 +29,8 @@ pub type Colony {
   // No shoot has more than three guards, and no guard carries anything.
   claim every shoot: ShootId { @ants.count(it => it.is_guard and it.shoot == shoot) <= 3 }
   claim every worker in @ants { not worker.is_guard or worker.load == :nothing }
+  // An ant with a drop is always on its way down.
+  claim every worker in @ants { worker.load != :drop or worker.heading == :down }
 
 // Half of the first workers are already climbing the trunk, and the rest follow one at a time.
 pub fn Colony.new() -> Colony {
@@ -211,6 +213,11 @@ spec fn carries_a_drop_off(shoot: ShootId, before: Ant, after: Ant) -> Bool {
 // Lets only the ants that have a drop go on for one tick. This isn't shown the herds or the
 // ladybugs, and can't change the scent.
 pub fn Colony.bring_in_drops(edit self, ground: Plant, scents: [Scent]) -> List<Event> {
+  claim @stored == old @stored + (old @ants).count(it => it.is_delivering())
+  claim (@milked, @spilled, @ants.size) == (old @milked, old @spilled, old @ants.size)
+  claim every i, worker in @ants { answers_last_call((old @ants)[i], worker, ground) }
+  claim every i, worker in @ants { ant.is_one_stride((old @ants)[i], worker, ground) }
+
   var events = List<Event>()
   for i in 0..@ants.size {
     worker = @ants[i]
@@ -228,6 +235,23 @@ pub fn Colony.bring_in_drops(edit self, ground: Plant, scents: [Scent]) -> List<
   }
 
   events
+}
+
+// All that becomes of an ant in one tick of the last call. One with a drop comes a whole stride
+// nearer the nest, or to the foot of its shoot, or from there to the top of the one below.
+pub spec fn answers_last_call(before: Ant, after: Ant, ground: Plant) -> Bool {
+  if before.load != :drop { return after == before }
+  if before.shoot == tree.trunk and before.height <= 0 {
+    return after == Ant { ..before, load: :nothing }
+  }
+
+  if before.busy > 0 { return after == Ant { ..before, busy: before.busy - 1 } }
+  if before.height > 0 {
+    return after == Ant { ..before, height: max(before.height - ant.stride, 0) }
+  }
+
+  below = ground.tree.parent(before.shoot)
+  after == Ant { ..before, shoot: below, height: ground.shoots[below].length() }
 }
 
 // Hatches a worker if the store has grown enough to feed another.

@@ -53,6 +53,7 @@ pub type Game {
 
 pub fn Game.new(seed: Seed) -> Game {
   claim result.colony.stored == 0 and result.colony.drops_on_the_way() == 0
+  claim result.overtime == 0 and result.late_drops == 0
 
   plan = layout.plan(seed)
   var field = Pasture(Plant(plan))
@@ -84,6 +85,10 @@ pub fn Game.is_over(self) -> Bool { @tick >= season }
 pub fn Game.is_finished(self) -> Bool { @is_over() and not @is_last_call() }
 
 pub fn Game.is_last_call(self) -> Bool {
+  // It runs from fall, for just as long as an ant has a drop, and six seconds at most.
+  spec has_a_drop = any worker in @colony.ants { worker.load == :drop }
+  claim result == (@tick >= season and @overtime < 6 * second and has_a_drop)
+
   @is_over() and @overtime < calendar.last_call and @colony.drops_on_the_way() > 0
 }
 
@@ -184,6 +189,22 @@ pub fn Game.advance(edit self) -> List<Event> {
     @colony.stored == old @colony.stored + (old @colony.ants).count(is_in_the_nest_with_a_drop)
   }
 
+  // The last call's ticks and drops are counted, and no others.
+  spec is_late = (old self).is_last_call()
+  claim @overtime == old @overtime + Int(is_late)
+  claim @late_drops
+    == old @late_drops + if is_late { @colony.stored - old @colony.stored } else { 0 }
+
+  // Nothing is milked, spilled or eaten in it. The ants with drops walk home, and all else stands
+  // still.
+  claim not is_late or differs_only_in_colony(old self, self)
+  claim not is_late
+    or (@colony.milked == old @colony.milked and @colony.spilled == old @colony.spilled)
+  claim not is_late or @colony.ants.size == old @colony.ants.size
+  claim not is_late or every i, was in old @colony.ants {
+    colony.answers_last_call(was, @colony.ants[i], old @field.plant)
+  }
+
   // No ant is lost or takes a shortcut, and a new one starts empty in the nest.
   claim @colony.ants.size >= old @colony.ants.size
   claim every i, worker in @colony.ants {
@@ -268,7 +289,16 @@ pub fn Game.advance(edit self) -> List<Event> {
     or (@tick == old @tick + 1 and @gland == min(old @gland + 1, full_gland))
 
   if @is_finished() { return [] }
-  if @is_over() { return @play_last_call() }
+  if @is_over() {
+    arrivals = @play_last_call()
+    prove every i, was in old @colony.ants {
+      colony.answers_last_call(was, @colony.ants[i], old @field.plant)
+    }
+
+    return arrivals
+  }
+
+  prove not is_late
   @colony.post_guards(@field.scents)
   prove @colony.aphids_on_the_way() == (old @colony).aphids_on_the_way()
   var events = @colony.work(edit @field, edit @ant_rng)
@@ -334,6 +364,18 @@ fn Game.tally(edit self, events: [Event]) {
 // This doesn't call `is_delivering`, so that a slip there can't change the claim too.
 spec fn is_in_the_nest_with_a_drop(worker: Ant) -> Bool {
   worker.load == :drop and worker.shoot == tree.trunk and worker.height <= 0
+}
+
+// The plant, the herds, the ladybugs, the scent, the date, the gland and the luck are as they were.
+spec fn differs_only_in_colony(before: Game, after: Game) -> Bool {
+  (overtime, late_drops) = (after.overtime, after.late_drops)
+  identical(after, Game {
+    ..before,
+    colony: after.colony,
+    counts: after.counts,
+    overtime,
+    late_drops,
+  })
 }
 
 // The herd has as many aphids as it would have with no ladybug.

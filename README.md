@@ -9,6 +9,12 @@ It's written in Stet, whose pages are experimental. This one has been tried only
     stet test           # the page's tests need Chromium
     stet prove
 
+## An open question
+
+Should the last call be longer? The drops en route at fall are meant to be part of the harvest, but from
+a high tip the walk home takes more than its six seconds, and the brief counts a drop only once it's in
+the nest. So those drops don't count, and a good season often still loses one or two.
+
 ## How to play
 
 - **Dab.** Click a branch, or sweep up a whole route, to draw ants that way. The ring on each branch
@@ -41,7 +47,8 @@ The rules are in site/src/rules, which knows nothing of the page. The page can c
 its three moves and by `Game.advance`, which plays one tick, so begin with the claims on those four in
 game.stet. They hold on every shoot of any plant. The proofs are about calls that return, so they
 don't rule out a panic. They also share numbers and small helpers with the code, such as a dab's
-strength, a shoot's length and when the season ends, which only tests check.
+strength, a shoot's length and when the season ends, which only tests check. Below, "every tick" means
+every tick before fall, unless the last call is named.
 
 **An ant chooses at each fork from the local scent and seeded chance alone.**
 - Proved of every tick: each ant but a guard walks on, unless it's resting, fighting a ladybug beside
@@ -65,12 +72,25 @@ strength, a shoot's length and when the season ends, which only tests check.
   splits its sap.
 
 **A drop counts only when an ant has carried it all the way to the nest.**
-- Proved of every tick: the store gains exactly one drop for each ant that stands in the nest with one,
-  until fall. An ant moves at most a stride along joined stems, and the ants pick up no more drops than
-  the herds lose. The store and every ant start empty, and every drop milked is stored, spilled or
-  still being carried (colony.stet, game.stet).
+- Proved of every tick, and of the last call: the store gains exactly one drop for each ant that stands
+  in the nest with one. An ant moves at most a stride along joined stems, and the ants pick up no more
+  drops than the herds lose. The store and every ant start empty, and every drop milked is stored,
+  spilled or still being carried (colony.stet, game.stet).
 - Proved of one ant's turn, and tested of the tick: its drop comes from the herd that it stands in.
 - Only tested: that ants do find drops and get home with them, and the report's counts by month.
+
+**Nothing is milked, spilled or eaten during the last call.**
+- Proved of each of its ticks: an ant with a drop finishes picking it up, walks down toward the nest at
+  the usual stride whatever is in its way, or stores it there. No other ant stirs and none hatches. The
+  plant, the herds, the ladybugs, the scent, the date and the dabs stay as they are (colony.stet,
+  game.stet).
+- Proved too: it lasts while an ant has a drop, for six seconds at most, and its count of drops is just
+  what the store gains in it. No move is accepted from fall on, and once it has ended nothing changes.
+- Only tested: that its drops go in September's bar, the reason that's given for a refusal, and that
+  with no moves your harvest is the report's figure for ants left to themselves.
+
+**Up to fall, a season plays as it did before there was a last call.**
+- Only tested, against a recording of ten plants, left alone and guarded.
 
 **The player has only scent, and it fades.**
 - Proved of the moves: when each is accepted, and what it costs. It changes nothing but the scent on its

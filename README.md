@@ -45,22 +45,32 @@ such as `?plant=42` picks one. The browser keeps your best harvest.
 
 The rules are in site/src/rules, which knows nothing of the page. The page can change a season only by
 its three moves and by `Game.advance`, which plays one tick, so begin with the claims on those four in
-game.stet. They hold on every shoot of any plant. The proofs are about calls that return, so they
-don't rule out a panic. They also share numbers and small helpers with the code, such as a dab's
-strength, a shoot's length and when the season ends, which only tests check. Below, "every tick" means
-every tick before fall, unless the last call is named.
+game.stet. They hold on every shoot of any plant. Below, "every tick" means every tick before fall,
+unless the last call is named.
+
+All the proofs have these limits:
+- They count time in ticks, and say nothing of what the page shows. It's only tested that the page plays
+  thirty ticks a second, that it waits for the last call, and that the gauges, the report and your best
+  give the right figures.
+- They share numbers and small helpers with the code, such as a dab's strength, a shoot's length and
+  when the season ends, which only tests check.
+- They don't rule out a panic.
 
 **An ant chooses at each fork from the local scent and seeded chance alone.**
+- Proved of every tick: at a fork, an ant with a drop goes downhill. Any other goes by its own random
+  draw and the milking or carrying scent there, and nothing else counts, not even alarm (ant.stet,
+  colony.stet). No move, and nothing that happens, changes the draws to come (game.stet).
 - Proved of every tick: each ant but a guard walks on, unless it's resting, fighting a ladybug beside
   it, or picking up or putting down a load. It turns back only at a tip, in the nest, on picking something
-  up, or on a shoot where it may put its aphid down. At a fork, its own draw from the game's generator is
-  set against the odds of the milking or carrying scent there, and nothing else counts, not even alarm
-  (ant.stet, colony.stet). Nothing that happens, and no move, changes the ants' draws to come (game.stet).
+  up, or on a shoot where it may put its aphid down.
 - Proved of one ant's turn: it does the same whatever herds and ladybugs are on other shoots, and
-  whatever the scent is beyond the fork ahead (chores.stet). The odds never close a way, more scent
-  never lowers them, and a lead of a tenth of the strongest scent wins at least 54% (scent.stet).
-- Only tested, at each tick of three seasons: that the draws are the seed's own stream, and that in a
-  whole tick nothing far off changes which chores get done. So is the exact formula for the odds.
+  whatever the scent is beyond the fork ahead (chores.stet).
+- Proved of the odds: neither way is ever closed, and the one with more scent gets at least half the
+  ants. If it leads by a tenth of the strongest scent, it gets at least 54% (scent.stet).
+- Adding scent to a way never lowers its odds. That's proved for the left branch going up, and for the
+  way downhill. For a fork's other way it rests on the formula for the odds, which is only tested.
+- Only tested, at each tick of three seasons: that the draws come from the plant's seed, and that in a
+  whole tick nothing far off changes what the ants do.
 
 **Sap taken low on a stem is unavailable above it.**
 - Proved of the game's own herds: each drinks its fill or all that reaches it, the two branches above
@@ -74,10 +84,10 @@ every tick before fall, unless the last call is named.
 **A drop counts only when an ant has carried it all the way to the nest.**
 - Proved of every tick, and of the last call: the store gains exactly one drop for each ant that stands
   in the nest with one. An ant moves at most a stride along joined stems, and the ants pick up no more
-  drops than the herds lose. The store and every ant start empty, and every drop milked is stored,
-  spilled or still being carried (colony.stet, game.stet).
-- Proved of one ant's turn, and tested of the tick: its drop comes from the herd that it stands in.
-- Only tested: that ants do find drops and get home with them, and the report's counts by month.
+  drops than the herds lose. The store and the ants start with no drops, and every drop milked is
+  stored, spilled or still being carried (colony.stet, game.stet).
+- Proved of one ant's turn, and tested of a whole tick: its drop comes from the herd that it stands in.
+- Only tested: that ants do find drops and get home with them.
 
 **Nothing is milked, spilled or eaten during the last call.**
 - Proved of each of its ticks: an ant with a drop finishes picking it up, walks down toward the nest at
@@ -93,7 +103,7 @@ every tick before fall, unless the last call is named.
 - Only tested, against a recording of ten plants, left alone and guarded.
 
 **The player has only scent, and it fades.**
-- Proved of the moves: when each is accepted, and what it costs. It changes nothing but the scent on its
+- Proved of each move: when it's accepted, and what it costs. It changes nothing but the scent on its
   shoot or route, the dabs left and the count of alarms, and a refused move changes nothing at all
   (game.stet). The compiler checks that a move is made only through the functions for the pointer, the
   keys and the "Guard" button (app.stet).
@@ -102,17 +112,18 @@ every tick before fall, unless the last call is named.
 - Only tested: which route a carrying trail takes, and that it points the right way along it.
 
 **No aphid is eaten on a shoot that has a guard.**
-- Proved of every tick: if a shoot has a guard as the tick begins or ends, its herd ends with no fewer
-  aphids than feeding alone would leave it, once the ants have done their carrying (game.stet).
+- Proved of every tick: a herd loses no aphid to a ladybug if its shoot has a guard as the tick begins
+  or ends. Its aphids can still be carried away, or fly off hungry (game.stet).
 - Proved of one ladybug's turn: under guard, its meal goes back to the start (ladybug.stet).
 
 **A shoot never has more than three guards, or any once its alarm is gone.**
-- Proved of every game, between any two ticks or moves, and so is that no guard carries anything
-  (colony.stet, game.stet). Alarm is laid with 20 seconds to run, and loses one tick at each tick. A guard
-  stays a guard, and on its shoot, until it's gone.
-- Proved of the posting that comes before the ants' turns: each empty ant on a shoot with alarm becomes a
-  guard unless that shoot has three, and no other ant does (colony.stet).
-- Only tested: that a guard gets to its post, and how often and how hard it bites.
+- Proved after every tick and every move (colony.stet, game.stet). It's also proved that no guard
+  carries anything, that alarm lasts 20 seconds unless fall stops the clock, and that a guard stays on
+  duty on its shoot until the alarm is gone.
+- Proved of the step that picks guards: each empty ant on a shoot with alarm is picked unless that shoot
+  has three, and no other ant is (colony.stet).
+- Only tested: that an ant that's picked does stay on as a guard past that first tick, that it gets to
+  its post, and how often and how hard it bites.
 
 **With no alarm, a season plays as it did before there were guards, until the first ladybug lands.**
 - Only tested, against a recording of forty plants, tended and untended.
@@ -121,24 +132,22 @@ It's also proved that carrying neither loses an aphid nor makes one, and that a 
 only when no aphid is left.
 
 **A trouble label never hides a ring or an aphid.**
-- Proved of the placing: a label shares no pixel with another, or with any area that it's told to keep
-  in sight. It stays within its bounds, and keeps its place while that's clear (art/room.stet).
-- Only tested, through whole seasons on many plants and canvases: that those areas cover every ring and
-  aphid, that the bounds leave out the gauges, that the worst trouble always finds room, that a
-  label is near its herd, and that its place follows the plant from frame to frame. The page tests find
-  the labels on the canvas by their color and width.
+- Proved: the space that's found for a label overlaps no other label's space, and no area that's listed
+  to be kept in sight. It's within the bounds given, and stays put while it's clear (art/room.stet).
+- Only tested, through whole seasons on many plants and canvases: that the label fits in its space, that
+  the list has every ring and aphid, and that the bounds leave out the gauges. It's also only tested that
+  the worst trouble always finds room, and that a label stays near its herd as the plant grows.
 
 **The warning gives the odds that carriers really go by, and looking at it changes nothing.**
-- Proved of each fork: its odds are the number of draws in a thousand that take a carrier on along the
-  trail (ant.stet). The compiler checks that working out a warning can't change the season.
+- Proved of each fork: the odds used are a carrier's true chance of keeping to the trail there, with the
+  scent as it is now (ant.stet). The compiler checks that working out a warning can't change the season.
 - Only tested, against carriers that walk with every draw: that the right forks are multiplied, the
   rounding, and the line at 90%.
 
-Growth, wilting, breeding, hatching, the rest of what ladybugs do, where carried aphids end up, the
-gestures and what the page shows are only tested. game.tests also has the recorded tallies of six
-seasons, to show when a change alters play. The page tests read back the figures and sample the canvas.
-The words on the plant and the passing effects were only checked by eye, and nobody has listened to the
-sound.
+Growth, wilting, breeding, hatching, the rest of what ladybugs do, where carried aphids end up and the
+gestures are only tested. game.tests also has the recorded tallies of six seasons, to show when a change
+alters play. The page tests read back the figures and sample the canvas. The words on the plant and the
+passing effects were only checked by eye, and nobody has listened to the sound.
 
 ## Where the brief is silent
 

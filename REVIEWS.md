@@ -47,3 +47,56 @@ Sizes are in CSS pixels, and depend a little on the fonts.
   arrows were on, so D says nothing until an arrow is pressed again. Once the report is closed, a click
   on a herd still asks "Where to?", and C on a bare shoot says that there are no aphids. No scent is laid.
 - **The total reads "drops stored by fall",** though it includes those that came in at last call.
+
+## 2027-01-08, a second look, at ef8f936
+
+Three more bugs, all in what the page tells the player. I found none in the rules or the score. The
+three above are still open, and I saw each again.
+
+**Tried,** on the built page in Chromium, where the first review didn't look: the first screen of 100
+plants on two phones; the odds at every fork beside the trouble labels; the caption once the aphids are
+gone; double clicks and taps on the dialogs' buttons; a finger that's held under a dialog or while the
+phone is turned; Caps Lock, Ctrl and a Russian layout; the keys after each dialog; dark mode, high
+contrast, larger text and very small windows; leaving a season and coming Back; and whether the sound
+starts after a first tap. With the processor slowed four times, a season at double speed kept time, and
+its longest stall was half a second. In a test that isn't committed, I played 150 plants with random
+trails. No ant held an aphid for over 29 seconds or a drop for over nine, and a press on the middle of
+any aphid in a herd picked that herd. Touch was emulated, and I didn't listen to the sound.
+
+### Bugs
+
+Sizes are in CSS pixels, and depend a little on the fonts.
+
+1. **On an upright phone, the first screen's lesson on carrying runs off the left edge.**
+   - Input: open `/?plant=879` on a touch screen of 360 by 640 or 390 by 844, and touch nothing.
+   - Right: "Drag from here…" and "…to a fresh tip" can both be read, as on plant 1. They're all that
+     the first screen says of carrying, and a newcomer gets a plant at random.
+   - Seen: at 360 wide the second reads "esh tip", with 67 of its 124 pixels off the screen. Of plants 1
+     to 100, a lesson is cut by over ten pixels on 56 at 360 wide, and on 36 at 390.
+
+2. **The caption says "All is well" when the last aphid has just been eaten.**
+   - Input: play `/?plant=15` with no moves, and read the caption from August 17 to 26.
+   - Right: it doesn't say that all is well. The herd that the game is about is gone, and nothing on
+     the page says that another aphid will come.
+   - Seen: "A ladybug! Pick that herd and press Guard." turns straight into "All is well. Keep the herds
+     small, on fresh tips, and on the ants' way." That stays for all 15 seconds that "Aphids" is 0.
+     Left alone, 198 of plants 1 to 200 lose every aphid at some point.
+
+3. **On a phone, a fork's odds are printed over a trouble label.**
+   - Input: on a touch screen of 360 by 640, play `/?plant=42` with no moves for 160 seconds, to
+     August 5. Tap the right ring of the fork on top of the trunk's right branch, and lift the finger.
+   - Right: "Ladybug!" can still be read. README.md says that the worst trouble is always named on the
+     plant at this size.
+   - Seen: "2%" and "98%" cover both ends of it, and leave about "ady". They stay after the finger has
+     lifted, and the label doesn't move aside. Plants 1 and 2 lose a third to a half of a label at times.
+
+### For the owner to decide
+
+- **A small window that's wider than it's tall can't be played in.** At 412 by 400, about half of a
+  phone's split screen, the side panel leaves the plant 100 pixels, the gauges lie over the title, and
+  the caption lies over the plant. README.md promises nothing below 360 by 640.
+- **Late in a season, a tap on a phone can cost two dabs.** At 390 by 844 the rings are about eight
+  pixels across by then. On plant 1 in late August, a tap on the trunk's right ring that slid eight
+  pixels to the left counted as a sweep, and cost two. One that slid six cost one.
+- **In high contrast mode the meters and the report's bars are blank,** and the legend's four colors
+  look alike. The figures can still be read.

@@ -1,6 +1,5 @@
 import test_tabs { BrowserTab, css, wait }
-import ./helpers { click, game_at, herd_on, open_plant, point_to, text_of, tip_of }
-import ./rules/point { Point }
+import ./helpers { click, game_at, herd_on, open_plant, point_to, tap, text_of, tip_of }
 
 with test_tabs
 
@@ -61,17 +60,11 @@ test "there's no warning of an older trail that runs toward the fork" {
   expect caption(tab) == where_to and text_of(tab, "#dabs") == "8 dabs"
 }
 
-fn tap(tab: BrowserTab, spot: Point) {
-  at = helpers.pixel(tab, game_at(0), spot)
-  tab.finger_down(css("canvas"), at.x, at.y)
-  tab.finger_up()
-}
-
 test "after a trail is laid by taps, its warning stays for three seconds" {
   tab = paused_plant()
-  for spot in [herd_on(1), tip_of(3)] { tap(tab, spot) }
+  for spot in [herd_on(1), tip_of(3)] { tap(tab, game_at(0), spot) }
   expect caption(tab).starts_with("Paused.")
-  for spot in [herd_on(1), tip_of(4)] { tap(tab, spot) }
+  for spot in [herd_on(1), tip_of(4)] { tap(tab, game_at(0), spot) }
   wait(2.9s)
   expect caption(tab) == warning_of(50)
   wait(100ms)

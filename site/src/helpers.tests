@@ -15,6 +15,17 @@ pub fn open_plant() -> BrowserTab {
   tab
 }
 
+// A plant's first screen in a window of this size, on a touch screen or with a mouse.
+pub fn open_window(seed: Seed, width: Int, height: Int, is_touch: Bool = true) -> BrowserTab {
+  tab = test_tabs.open_blank_tab()
+  if is_touch { tab.add_touch_screen() }
+  tab.resize(width, height)
+  tab.visit("/?plant={seed}")
+  tab.set_frame_rate(4)
+  wait(500ms)
+  tab
+}
+
 // Starts the season at double speed, in a window too low to paint in, which makes a long wait
 // quick.
 pub fn play_unseen(tab: BrowserTab, time: Duration) {
@@ -99,6 +110,12 @@ pub fn herd_on(shoot: Int) -> Point { places.aphid(game_at(0), shoot, 1).ahead(1
 pub fn point_to(tab: BrowserTab, spot: Point) {
   at = pixel(tab, game_at(0), spot)
   tab.point_at(css("canvas"), at.x, at.y)
+}
+
+pub fn tap(tab: BrowserTab, game: Game, spot: Point) {
+  at = pixel(tab, game, spot)
+  tab.finger_down(css("canvas"), at.x, at.y)
+  tab.finger_up()
 }
 
 pub fn click(tab: BrowserTab, spot: Point) {

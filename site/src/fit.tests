@@ -4,7 +4,44 @@ import ./helpers { game_at, open_window, ring_of, text_of }
 
 with test_tabs
 
+// The smallest windows that the game is played in, common ones, and those on either side of where
+// the layout changes. A square window counts as upright.
+const upright = [(360, 640), (390, 844), (480, 640), (481, 640), (640, 640), (896, 897)]
+const squarish = [(641, 640), (720, 640), (792, 640), (793, 640), (897, 1080)]
+const sideways = [(844, 390), (1024, 768), (1366, 650), (1920, 1080)]
+
+fn in_every_window(tab: BrowserTab, look: fn()) {
+  for (width, height) in upright[..] + squarish[..] + sideways[..] {
+    tab.resize(width, height)
+    look()
+  }
+}
+
 fn bottom(box: BoundingBox) -> F64 { box.y + box.height }
+fn right(box: BoundingBox) -> F64 { box.x + box.width }
+
+fn holds(outer: BoundingBox, inner: BoundingBox) -> Bool {
+  outer.x <= inner.x
+    and right(inner) <= right(outer)
+    and outer.y <= inner.y
+    and bottom(inner) <= bottom(outer)
+}
+
+// Each of this element's children holds all that's in it, and is clear of the others.
+fn expect_parts_apart(tab: BrowserTab, parent: Str) {
+  parts = tab.bounding_boxes(css("{parent} > *"))
+  for i, part in parts {
+    expect not parts[..i].any(it => it.overlaps(part))
+    child = "{parent} > :nth-child({i + 1})"
+
+    // A line's letters may have more room than the line, so it's the blocks that are measured.
+    for inner in tab.bounding_boxes(css("{child}, {child} :not(b, small, span)")) {
+      expect holds(part, inner)
+    }
+  }
+
+  expect not tab.overflows_horizontally(css("html, {parent}, {parent} > *"))
+}
 
 test "on a touch screen that's held sideways, the moves and a shoot's figures end above the legend" {
   (width, height) = each((1024, 768), (1180, 820), (844, 390))
@@ -17,4 +54,14 @@ test "on a touch screen that's held sideways, the moves and a shoot's figures en
   for part in [".inspector .facts", ".inspector small"] {
     expect bottom(tab.bounding_box(css(part))) <= tab.bounding_box(css(".legend")).y
   }
+}
+
+test "in any window, each part of the side panel ends before the next begins, whatever it shows" {
+  set_time_limit(120s)
+  tab = open_window(1, 1280, 800, is_touch: each(true, false))
+  in_every_window(tab, () => expect_parts_apart(tab, "aside"))
+  tab.press("left")
+  tab.click("Play by keyboard")
+  expect text_of(tab, ".inspector h2") == "Firm stem" and tab.is_visible("Dab this branch")
+  in_every_window(tab, () => expect_parts_apart(tab, "aside"))
 }

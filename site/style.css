@@ -28,6 +28,7 @@ canvas.carrying { cursor: grabbing }
 .caption strong { color: var(--gold); font-weight: 600 }
 
 aside { display: flex; flex-direction: column; gap: 1rem; padding: 1.25rem; overflow-y: auto }
+aside > * { flex: none }
 aside section { padding-top: 0.9rem; border-top: 1px solid var(--rule) }
 h1 { font-size: 2.1rem; line-height: 1.1; color: #2f5a2b }
 h2 { margin-bottom: 0.5rem; font-size: 1.2rem }

@@ -38,23 +38,25 @@ pub view Caption() {
   }
 
   <p class="caption" role="status">
-    if hand.warning is some(percent) {
-      <strong>
-        "An older trail will draw some carriers off. About {percent}% will keep to this one."
-      </strong>
-    } else if hand.chosen_herd is not none {
-      "Where to? Pick a shoot to carry up to three aphids there, or press Guard."
-    } else if hand.refusal is some(refusal) {
-      <strong>{excuse(refusal)}</strong>
-    } else if play.is_last_call {
-      "Last call! The ants are bringing in the last drops."
-    } else {
-      match play.phase {
-        :waiting => "The ants are stuck on their old route. Click the empty ring to send some the other way."
-        :paused => "Paused. You can still look around and lay scent."
-        :reporting | :over => "Fall has come."
-        :running => "{@worst?.remedy else all_is_well}"
+    <span>
+      if hand.warning is some(percent) {
+        <strong>
+          "An older trail will draw some carriers off. About {percent}% will keep to this one."
+        </strong>
+      } else if hand.chosen_herd is not none {
+        "Where to? Pick a shoot to carry up to three aphids there, or press Guard."
+      } else if hand.refusal is some(refusal) {
+        <strong>{excuse(refusal)}</strong>
+      } else if play.is_last_call {
+        "Last call! The ants are bringing in the last drops."
+      } else {
+        match play.phase {
+          :waiting => "The ants are stuck on their old route. Click the empty ring to send some the other way."
+          :paused => "Paused. You can still look around and lay scent."
+          :reporting | :over => "Fall has come."
+          :running => "{@worst?.remedy else all_is_well}"
+        }
       }
-    }
+    </span>
   </p>
 }

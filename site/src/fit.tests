@@ -65,3 +65,8 @@ test "in any window, each part of the side panel ends before the next begins, wh
   expect text_of(tab, ".inspector h2") == "Firm stem" and tab.is_visible("Dab this branch")
   in_every_window(tab, () => expect_parts_apart(tab, "aside"))
 }
+
+test "the first screen's caption is whole beside the panel in a narrow window" {
+  tab = open_window(1, 641, 640)
+  expect holds(tab.bounding_box(css(".caption")), tab.bounding_box(css(".caption > span")))
+}

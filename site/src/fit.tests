@@ -1,5 +1,6 @@
 // Nothing round the canvas is cut off or printed over anything else.
 import test_tabs { BoundingBox, BrowserTab, css }
+import ./advice { Trouble }
 import ./helpers { game_at, open_window, ring_of, text_of }
 
 with test_tabs
@@ -69,4 +70,26 @@ test "in any window, each part of the side panel ends before the next begins, wh
 test "the first screen's caption is whole beside the panel in a narrow window" {
   tab = open_window(1, 641, 640)
   expect holds(tab.bounding_box(css(".caption")), tab.bounding_box(css(".caption > span")))
+}
+
+test "in any window, each of the long captions is whole" {
+  set_time_limit(120s)
+  tab = open_window(1, 1280, 800, is_touch: each(true, false))
+
+  // Advice takes a season to come by, but none is longer than the first screen's caption.
+  expect Trouble.all.all(it => it.remedy.size <= text_of(tab, ".caption").size)
+  for (keys, start) in [
+    ("escape", "The ants are stuck"),
+    ("p", "All is well."),
+    ("left c", "Where to?"),
+    ("up c down c up right", "An older trail"),
+    ("escape down g g g", "That takes more scent"),
+  ] {
+    for key in keys.split(' ') { tab.press(key) }
+    expect text_of(tab, ".caption").starts_with(start)
+    in_every_window(tab, () => {
+      boxes = tab.bounding_boxes(css("html, .caption, .caption > span"))
+      expect holds(boxes[0], boxes[1]) and holds(boxes[1], boxes[2])
+    })
+  }
 }

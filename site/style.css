@@ -17,7 +17,7 @@
 /* The frame */
 
 main { display: grid; grid-template-columns: minmax(0, 1fr) 19.5rem; height: 100dvh; background: var(--paper) }
-.field { position: relative; display: flex; flex-direction: column; min-height: 0; user-select: none }
+.field { position: relative; display: flex; flex-direction: column; min-height: 0; user-select: none; container-type: inline-size }
 canvas { display: block; flex: 1 1 0; width: 100%; min-height: 0; touch-action: none }
 canvas.on-branch { cursor: pointer }
 canvas.on-herd { cursor: grab }
@@ -89,6 +89,12 @@ h2 { margin-bottom: 0.5rem; font-size: 1.2rem }
 .months { display: flex; align-items: end; gap: 0.6rem; margin: 0.8rem 0; padding: 0 }
 .months li { flex: 1; display: grid; margin: 0; text-align: center }
 .months span { border-radius: 0.5rem 0.5rem 0.15rem 0.15rem; background: linear-gradient(#ffd765, #f0a713) }
+
+/* The field can be narrow on a phone, or beside the panel in a squarish window. */
+
+@container (max-width: 30rem) {
+  .caption { height: 3.8rem; font-size: 0.9rem }
+}
 
 /* On an upright phone or tablet, the panel goes under the plant. */
 

@@ -93,3 +93,14 @@ test "in any window, each of the long captions is whole" {
     })
   }
 }
+
+test "in September all three gauges are whole on a small phone" {
+  set_time_limit(120s)
+  tab = open_window(2, 360, 640)
+  helpers.play_unseen(tab, 115.25s)
+  tab.resize(360, 640)
+  expect text_of(tab, "#stored, #date, #dabs") == "62 | September 16 | 10 dabs"
+  expect tab.bounding_boxes(css(".gauge")).map(it => 0.0 <= it.x and right(it) <= 360.0)
+    == [true, true, true]
+  expect not tab.overflows_horizontally(css("html"))
+}

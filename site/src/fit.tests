@@ -1,6 +1,7 @@
 // Nothing round the canvas is cut off or printed over anything else.
-import test_tabs { BoundingBox, BrowserTab, css }
+import test_tabs { BoundingBox, BrowserTab, css, wait }
 import ./advice { Trouble }
+import ./camera
 import ./helpers { game_at, open_window, ring_of, text_of }
 
 with test_tabs
@@ -103,4 +104,27 @@ test "in September all three gauges are whole on a small phone" {
   expect tab.bounding_boxes(css(".gauge")).map(it => 0.0 <= it.x and right(it) <= 360.0)
     == [true, true, true]
   expect not tab.overflows_horizontally(css("html"))
+}
+
+fn expect_gauges_whole(tab: BrowserTab) {
+  expect_parts_apart(tab, ".gauges")
+  canvas = tab.bounding_box(css("canvas"))
+  strip = BoundingBox { ..canvas, height: camera.gauges_height }
+  expect tab.bounding_boxes(css(".gauge, .gauge *")).all(it => holds(strip, it))
+}
+
+// The store's figures are all as wide as each other, so any three take as much room as 999.
+test "in any window the gauges are whole, over the canvas and above its labels, at their longest" {
+  set_time_limit(5m)
+  tab = open_window(4, 1280, 800, is_touch: each(true, false))
+  in_every_window(tab, () => expect_gauges_whole(tab))
+  helpers.play_unseen(tab, 0s)
+  for _ in 0..12 {
+    for key in "left g right d d up right d g escape".split(' ') { tab.press(key) }
+    wait(9.9s)
+  }
+
+  expect text_of(tab, "#stored").size == 3
+  expect text_of(tab, "#date, #dabs") == "September 20 | 10 dabs"
+  in_every_window(tab, () => expect_gauges_whole(tab))
 }

@@ -44,7 +44,7 @@ h2 { margin-bottom: 0.5rem; font-size: 1.2rem }
 .gauge { margin: 0; display: flex; align-items: center; gap: 0.45rem; padding: 0.4rem 0.85rem; border-radius: 0.9rem; background: #fffdf5dd }
 .gauge:last-child { margin-left: auto }
 .gauge b { font-size: 1.8rem; line-height: 1; font-variant-numeric: tabular-nums }
-.metered { flex: 0 1 9.5rem; flex-direction: column; align-items: stretch; gap: 0.2rem; padding-bottom: 0.6rem; font-weight: 600; white-space: nowrap }
+.metered { flex: 0 1 9.5rem; flex-direction: column; align-items: stretch; gap: 0.2rem; padding-bottom: 0.55rem; font-weight: 600; white-space: nowrap }
 .meter { display: flex; height: 0.5rem; border-radius: 0.25rem; overflow: hidden; background: #0002 }
 .meter.season > span { background: #5c9e2c }
 .meter.gland { mask: linear-gradient(90deg, #000 82%, #0000 0) 0 0 / 10% 100% }
@@ -94,6 +94,12 @@ h2 { margin-bottom: 0.5rem; font-size: 1.2rem }
 
 @container (max-width: 30rem) {
   .caption { height: 3.8rem; font-size: 0.9rem }
+  .gauges { inset-inline: 0.5rem; gap: 0.3rem; font-size: 0.875rem }
+  .gauge { padding-inline: 0.5rem }
+  .store { display: grid; grid-template-columns: auto auto; align-content: center; gap: 0 0.3rem; padding-block: 0 }
+  .store .swatch { grid-row: span 2 }
+  .store b { font-size: 1.4rem }
+  .store small { line-height: 1 }
 }
 
 /* On an upright phone or tablet, the panel goes under the plant. */

@@ -11,7 +11,7 @@ import ./sound
 
 pub view Gauges() {
   <div class="gauges">
-    <p class="gauge">
+    <p class="gauge store">
       <span class="swatch drop"></span>
       <b id="stored">{play.season.colony.stored}</b>
       <small>"stored"</small>

@@ -179,3 +179,29 @@ test "the call for guards replaces other advice within a second" {
   wait(3s)
   expect caption(tab) == no_guard
 }
+
+const no_aphids = "No aphids are left. A new one will arrive unless fall comes first."
+
+fn aphids(tab: BrowserTab) -> Text { text_of(tab, ".census div:nth-child(3) dd") }
+
+test "while no aphid is left the caption says so, unless there's a pause or a refusal to tell of" {
+  set_time_limit(120s)
+  tab = test_tabs.open_tab("/?plant=15")
+  tab.set_frame_rate(4)
+  helpers.play_unseen(tab, 93s)
+  expect text_of(tab, "#date") == "August 20" and aphids(tab) == "0"
+  expect caption(tab) == no_aphids
+  tab.click("Pause")
+  expect caption(tab) == "Paused. You can still look around and lay scent."
+  tab.click("Resume")
+  expect caption(tab) == no_aphids
+  tab.press("g")
+  expect caption(tab) == "Pick a herd to guard first."
+  wait(3s)
+  expect caption(tab) == no_aphids
+  wait(4.5s)
+  expect text_of(tab, "#date") == "August 29" and aphids(tab) == "1"
+  expect caption(tab).starts_with("All is well.")
+  wait(24s)
+  expect text_of(tab, ".total b") == "59"
+}

@@ -11,6 +11,9 @@ import ./rules/tree { ShootId, trunk }
 // A trail needs no warning if this percentage of its carriers will keep to it.
 const sure_enough = 90.0
 
+const all_is_well = "All is well. Keep the herds small, on fresh tips, and on the ants' way."
+const no_aphids = "No aphids are left. A new one will arrive unless fall comes first."
+
 // What can be wrong with a herd, from the most urgent down. The label goes on the plant.
 pub table Trouble | label: Str     | remedy: Str {
   raided          | "Ladybug!"     | "A ladybug! Pick that herd and press Guard."
@@ -23,6 +26,17 @@ pub table Trouble | label: Str     | remedy: Str {
 }
 
 pub fn is_ladybug(trouble: Trouble?) -> Bool { trouble == :raided or trouble == :unguarded }
+
+// What to tell the player while the season runs, given the worst trouble of late.
+pub fn words(game: Game, worst: Trouble?) -> Text {
+  spec has_aphids = any shoot: ShootId { game.field.herds[shoot].drops.size > 0 }
+    or any worker in game.colony.ants { worker.load == :aphid }
+  claim (result == all_is_well) == (has_aphids and worst is none)
+  claim (result == no_aphids) == (not has_aphids)
+  claim if has_aphids and worst is some(trouble) { result == trouble.remedy }
+
+  worst?.remedy else all_is_well
+}
 
 pub data Alert { trouble: Trouble, shoot: ShootId }
 

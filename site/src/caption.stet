@@ -4,8 +4,6 @@ import ./hand
 import ./play
 import ./rules/game { Refusal }
 
-const all_is_well = "All is well. Keep the herds small, on fresh tips, and on the ants' way."
-
 table excuse(refusal: Refusal) -> Str {
   :gland_dry        => "That takes more scent than you have. A dab comes back each second of play."
   :no_room          => "That shoot is full. Six aphids is all that fit."
@@ -54,7 +52,7 @@ pub view Caption() {
           :waiting => "The ants are stuck on their old route. Click the empty ring to send some the other way."
           :paused => "Paused. You can still look around and lay scent."
           :reporting | :over => "Fall has come."
-          :running => "{@worst?.remedy else all_is_well}"
+          :running => "{advice.words(play.season, @worst)}"
         }
       }
     </span>

@@ -205,3 +205,20 @@ test "while no aphid is left the caption says so, unless there's a pause or a re
   wait(24s)
   expect text_of(tab, ".total b") == "59"
 }
+
+// Plant 1 is bare from tick 6218 to 6287, and plant 13 for just tick 5408, between two frames.
+test "advice goes with the last aphid, and doesn't come back with the next" {
+  set_time_limit(120s)
+  (seed, time, bare_frames) = each((1, 103.5s, 5), (13, 90s, 0))
+  tab = test_tabs.open_tab("/?plant={seed}")
+  tab.set_frame_rate(4)
+  helpers.play_unseen(tab, time)
+  expect aphids(tab) == "1" and caption(tab) == press_guard
+  for _ in 0..bare_frames {
+    wait(250ms)
+    expect aphids(tab) == "0" and caption(tab) == no_aphids
+  }
+
+  wait(250ms)
+  expect aphids(tab) == "1" and caption(tab).starts_with("All is well.")
+}

@@ -171,7 +171,9 @@ passing effects were only checked by eye, and nobody has listened to the sound.
   refused like a move, and a refusal takes the caption for its usual three seconds.
 - Passing effects, such as a falling drop, end at fall. A drop that comes in still makes its ripple.
 - An unmilked drop falls in the end, and an ant that meets a ladybug spills its drop to fight.
-- Aphids fly off a dry or wilted shoot. If the plant loses them all, one arrives to start again.
+- Aphids fly off a dry or wilted shoot. If the plant loses them all, one arrives to start again, and
+  until then the caption says so in place of any advice. An aphid that's being carried still counts.
+  Whatever comes before advice, such as a refusal, a pause or the last call, comes before this too.
 - You can lay scent while paused, but get no dabs back. The trunk takes no dab, as all ants climb it,
   but it does take alarm.
 - The "Guard" button needs a picked herd. Only G falls back on the shoot that the pointer or the arrows

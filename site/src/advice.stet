@@ -35,6 +35,7 @@ pub fn words(game: Game, worst: Trouble?) -> Text {
   claim (result == no_aphids) == (not has_aphids)
   claim if has_aphids and worst is some(trouble) { result == trouble.remedy }
 
+  if game.aphid_count() == 0 { return no_aphids }
   worst?.remedy else all_is_well
 }
 

@@ -19,10 +19,10 @@ pub view Caption() {
   var worst: Trouble? = none
   live latest = play.alerts.first()?.trouble
 
-  // Advice stays up long enough to be read, unless a ladybug comes. Advice on a ladybug goes as
-  // soon as it has been followed.
+  // Advice stays up long enough to be read, unless a ladybug comes or the last aphid goes. Advice
+  // on a ladybug goes as soon as it has been followed.
   task follow_alerts {
-    run while play.phase != :waiting
+    run while play.phase != :waiting and play.season.aphid_count() > 0
 
     loop {
       await until @latest != @worst

@@ -157,6 +157,9 @@ fn play_tick() {
   if @season.is_over() {
     @recent.retain(effect => effect.tick > calendar.season)
     @alerts = []
+  } else if @season.aphid_count() == 0 {
+    // The last aphid's trouble mustn't be told of the next, however soon that comes.
+    @alerts = []
   } else if @season.tick % second == 0 or @season.colony.guard_count() != guards {
     // "Needs guards" mustn't stay up once they've come.
     @alerts = advice.alerts(@season)

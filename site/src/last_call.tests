@@ -3,6 +3,7 @@ import test_tabs { BrowserTab, becomes_true, css, wait }
 import ./helpers { color, game_at, play_to_fall, text_of }
 import ./places
 import ./rules/calendar { season }
+import ./rules/game { Game }
 import ./rules/point { Point }
 
 with test_tabs
@@ -181,5 +182,37 @@ test "on the canvas the last drop goes on down, while the other ants and a flyin
     laden = ants.first_where(it => it.load == :drop) else panic("no ant has a drop")
     jaws = places.on_stem(game, laden.shoot, F64(laden.height) - 12.0)
     expect [-4.0, 0.0, 4.0].any(by => color(tab, game, jaws.aside(by).at) == "#ffc02e")
+  }
+}
+
+const season_over = "The season is over."
+
+fn close_report(tab: BrowserTab) {
+  expect becomes_true(7s, () => is_reporting(tab))
+  tab.press("escape")
+  expect not is_reporting(tab)
+}
+
+fn click_on(tab: BrowserTab, game: Game, spot: Point) {
+  at = helpers.pixel(tab, game, spot)
+  tab.point_at(css("canvas"), at.x, at.y)
+  tab.pointer_down()
+  tab.pointer_up()
+}
+
+test "with the report closed, D, C on a bare shoot and a click on the herd say that it's over" {
+  set_time_limit(120s)
+  (tab, game) = (play_to_fall(2), game_at(season, seed: 2))
+  close_report(tab)
+  expect figure(tab, "Aphids") == "1" and game.field.herds[29].size() == 1
+  for keys in ["d", "left c", ""] {
+    if keys == "" {
+      click_on(tab, game, places.aphid(game, 29, 0).ahead(10.0).at)
+    }
+
+    for key in keys.words() { tab.press(key) }
+    expect caption(tab) == season_over
+    wait(3s)
+    expect text_of(tab, "#stored, .caption") == "65 | Fall has come."
   }
 }

@@ -216,3 +216,37 @@ test "with the report closed, D, C on a bare shoot and a click on the herd say t
     expect text_of(tab, "#stored, .caption") == "65 | Fall has come."
   }
 }
+
+test "from fall on, every try at a move says that the season is over, wherever the player looks" {
+  set_time_limit(5m)
+  (tab, game) = (play_to_fall(2), game_at(season, seed: 2))
+  resting = each(last_call, "Fall has come.")
+  if resting == last_call { tab.click("Pause") } else { close_report(tab) }
+
+  // These are no shoot, the trunk, a bare branch and the last herd.
+  (herd, ring) = (places.aphid(game, 29, 0).ahead(10.0).at, places.ring(game, 2))
+  for (spot, heading) in [
+    (Point { x: 200.0, y: 60.0 }, "Your three moves"),
+    (places.on_stem(game, 0, 110.0).at, "Woody trunk"),
+    (ring, "Woody stem"),
+    (herd, "Fresh tip"),
+  ] {
+    at = helpers.pixel(tab, game, spot)
+    tab.point_at(css("canvas"), at.x, at.y)
+    for move in ["d", "c", "g", "click", "tap", "Guard"] {
+      expect text_of(tab, ".caption, .inspector h2") == "{resting} | {heading}"
+      match move {
+        "click" | "tap" if heading == "Your three moves" => continue
+        "click" => click_on(tab, game, spot)
+        "tap" => helpers.tap(tab, game, spot)
+        "Guard" => tab.press_in("Guard", "enter")
+        else => tab.press(move)
+      }
+
+      expect caption(tab) == season_over and tab.count(css("canvas.carrying")) == 0
+      wait(3s)
+    }
+  }
+
+  expect text_of(tab, "#dabs") == "10 dabs"
+}

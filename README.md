@@ -167,8 +167,9 @@ passing effects were only checked by eye, and nobody has listened to the sound.
 - A drop that's still on its way when the last call's six seconds are up doesn't count, since it hasn't
   reached the nest. The report has it under "Drops that didn't get home in time".
 - An ant that's still picking up its drop at fall finishes that first. One that's in stays in the nest.
-- During the last call no scent fades, no dab comes back and no trouble is named. Picking a herd is
-  refused like a move, and a refusal takes the caption for its usual three seconds.
+- During the last call no scent fades, no dab comes back and no trouble is named.
+- From fall on, a click on the plant, D, C and G all say "The season is over." for the usual three
+  seconds, whether or not the arrows are on a shoot. No herd is picked, but you can still look at shoots.
 - Passing effects, such as a falling drop, end at fall. A drop that comes in still makes its ripple.
 - An unmilked drop falls in the end, and an ant that meets a ladybug spills its drop to fight.
 - Aphids fly off a dry or wilted shoot. If the plant loses them all, one arrives to start again, and

@@ -89,11 +89,11 @@ pub fn release(under: Target?) {
 }
 
 // Picks this shoot's herd, or sends the one that's already picked to it.
-pub fn carry(shoot: ShootId) {
+pub fn carry(aim: ShootId?) {
+  if @has_ended { return report(Refusal.season_over) }
+  shoot = aim else return
   if @chosen_herd is some(from) {
     send(from, shoot)
-  } else if play.is_last_call {
-    report(Refusal.season_over)
   } else if play.season.field.herds[shoot].size() == 0 {
     report(Refusal.no_aphids)
   } else {
@@ -108,9 +108,9 @@ pub fn guard(otherwise: ShootId?) {
   report(play.lay_alarm(shoot))
 }
 
-// During the last call there's nothing that a picked herd could be used for.
+// From fall on there's nothing that a picked herd could be used for.
 fn pick(grip: Grip) {
-  if play.is_last_call { return report(Refusal.season_over) }
+  if @has_ended { return report(Refusal.season_over) }
   @grip = grip
   @lingering = none
 }
@@ -129,8 +129,11 @@ fn look_at(under: Target?) {
   @is_over_herd = under?.is_on_herd else false
 }
 
-// Every ant climbs the trunk anyway, so no scent is wasted on it.
-pub fn dab(shoot: ShootId) {
+pub fn dab(aim: ShootId?) {
+  if @has_ended { return report(Refusal.season_over) }
+  shoot = aim else return
+
+  // Every ant climbs the trunk anyway, so no scent is wasted on it.
   if shoot != trunk { report(play.dab(shoot)) }
 }
 

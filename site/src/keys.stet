@@ -34,8 +34,8 @@ pub fn press(event: KeyEvent) {
   match chosen {
     :look(direction) =>
       hand.turn_to(neighbor(play.season.field.plant, hand.focus else trunk, direction))
-    :dab => hand.dab(hand.focus else return)
-    :carry => hand.carry(hand.focus else return)
+    :dab => hand.dab(hand.focus)
+    :carry => hand.carry(hand.focus)
     :guard => hand.guard(hand.focus)
     :cancel => hand.back_out()
     :pause => play.toggle()

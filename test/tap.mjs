@@ -92,8 +92,18 @@ try {
   await sleep(500);
   assert.match(await textOf(".caption"), /^Paused/);
 
-  await expectNoTint("a ring", 192, 288);
-  assert.equal(await textOf("#dabs"), "9 dabs");
+  // The browser decides whether to tint by the canvas's cursor, so each cursor is tried.
+  for (const [name, x, y, cursor, dabs] of [
+    ["a ring", 192, 288, "pointer", 9],
+    ["a herd", 141, 247, "grabbing", 9],
+    ["a bare tip", 225, 170, "pointer", 7],
+    ["the trunk", 181, 335, "pointer", 7],
+    ["the soil", 30, 420, "auto", 7],
+  ]) {
+    await expectNoTint(name, x, y);
+    assert.equal(await ask(`getComputedStyle(document.querySelector("canvas")).cursor`), cursor);
+    assert.equal(await textOf("#dabs"), `${dabs} dabs`);
+  }
 } finally {
   server.close();
   chromium.stdio[3].end();

@@ -18,7 +18,7 @@
 
 main { display: grid; grid-template-columns: minmax(0, 1fr) 19.5rem; height: 100dvh; background: var(--paper) }
 .field { position: relative; display: flex; flex-direction: column; min-height: 0; user-select: none; container-type: inline-size }
-canvas { display: block; flex: 1 1 0; width: 100%; min-height: 0; touch-action: none }
+canvas { display: block; flex: 1 1 0; width: 100%; min-height: 0; touch-action: none; -webkit-tap-highlight-color: transparent }
 canvas.on-branch { cursor: pointer }
 canvas.on-herd { cursor: grab }
 canvas.carrying { cursor: grabbing }

@@ -1,4 +1,4 @@
-// These tests find the trouble labels by their pixels, and so don't rely on how they were placed.
+// These tests find the labels by their pixels, and so don't rely on how they were placed.
 import test_tabs { BrowserTab, css, open_tab, wait }
 import ../camera
 import ../helpers { pixel, text_of }
@@ -7,7 +7,7 @@ import ../rules/layout { Seed }
 
 with test_tabs
 
-type Paint = red | brown | white | other
+type Paint = red | brown | violet | blue | white | other
 
 // A label's edges on the canvas, with its outline.
 data Pill { paint: Paint, left: F64, right: F64, top: F64 }
@@ -29,6 +29,8 @@ fn paint_at(tab: BrowserTab, x: F64, y: F64) -> Paint {
   found = tab.color_at(css("canvas"), x, y)
   match (Int(found.r), Int(found.g), Int(found.b)) {
     (0xcf, 0x2a, 0x22) => :red
+    (0x8b, 0x3f, 0xd9) => :violet
+    (0x12, 0x73, 0xd4) => :blue
     (92..=127, 64..=98, 37..=72) => :brown
     (230..=255, 220..=255, 210..=255) => :white
     else => :other
@@ -39,7 +41,7 @@ fn paint_at(tab: BrowserTab, x: F64, y: F64) -> Paint {
 fn end_of_paint(tab: BrowserTab, from: Point, step: Point) -> Point {
   paint = paint_at(tab, from.x, from.y)
   var at = from
-  while paint_at(tab, at.x + step.x, at.y + step.y) == paint { at = at + step }
+  while at.x >= 1.0 and paint_at(tab, at.x + step.x, at.y + step.y) == paint { at = at + step }
   at
 }
 
@@ -52,7 +54,7 @@ fn pill_under(tab: BrowserTab, spot: Point) -> Pill? {
   if paint_at(tab, strip.x, strip.y) != paint { return none }
   left = end_of_paint(tab, strip, Point { x: -1.0 }).x
   right = end_of_paint(tab, strip, Point { x: 1.0 }).x
-  if right - left < 36.0 { return none }
+  if right - left < if paint == :violet { 24.0 } else { 36.0 } { return none }
   across = List.filled_by(24, step => (left + right) / 2.0 - 12.0 + F64(step))
   is_label = across.all(x => paint_at(tab, x, top + 18.0) == paint)
     and across.any(x => paint_at(tab, x, top + 10.0) == :white)
@@ -66,11 +68,22 @@ fn pill_under(tab: BrowserTab, spot: Point) -> Pill? {
 // The labels above the ground that come within 90 pixels of the middle of a shoot.
 fn pills_near(tab: BrowserTab, game: Game, shoot: ShootId) -> List<Pill> {
   middle = pixel(tab, game, places.on_stem(game, shoot, places.length(game, shoot) * 0.6).at)
+  pills_from(tab, game, middle - Point { x: 100.0, y: 100.0 }, 9, 60)
+}
+
+// The labels above the ground and below the gauges.
+fn all_pills(tab: BrowserTab, game: Game) -> List<Pill> {
+  size = helpers.lens_of(tab, game).size
+  corner = Point { x: 12.0, y: camera.gauges_height }
+  pills_from(tab, game, corner, (size.x / 25.0).to_int_clamped(), (size.y / 3.0).to_int_clamped())
+}
+
+fn pills_from(tab: BrowserTab, game: Game, corner: Point, columns: Int, rows: Int) -> List<Pill> {
   ground = pixel(tab, game, Point { y: -20.0 }).y
   var found = List<Pill>()
-  for row in 0..60 {
-    for column in -4..=4 {
-      spot = middle + Point { x: 25.0 * F64(column), y: 3.0 * F64(row) - 100.0 }
+  for row in 0..rows {
+    for column in 0..columns {
+      spot = corner + Point { x: 25.0 * F64(column), y: 3.0 * F64(row) }
       if spot.y > ground or found.any(it => it.covers(spot)) { continue }
       if pill_under(tab, spot) is some(pill) { found.push(pill) }
     }
@@ -163,4 +176,27 @@ test "no trouble is named during the last call" {
   (tab, game) = pause_after(42, seconds, 1280)
   expect game.field.is_raided(29) and tab.is_visible("Resume")
   expect pills_near(tab, game, 29).map(it => it.paint) == paints
+}
+
+fn Pill.width(self) -> F64 { @right - @left }
+
+fn expect_whole_and_apart(pills: [Pill], canvas_width: Int) {
+  for i, pill in pills {
+    expect 0.0 <= pill.left and pill.right <= F64(canvas_width) and camera.gauges_height <= pill.top
+    expect pills[..i].all(
+      it => it.right < pill.left or pill.right < it.left or (it.top - pill.top).abs() >= 24.0
+    )
+  }
+}
+
+test "on a phone, all three lessons are whole, and cover no gauge, ring, aphid or other lesson" {
+  set_time_limit(120s)
+  (width, height) = each((360, 640), (390, 844))
+  (tab, game) = (helpers.open_window(879, width, height), Game(879))
+
+  // "Click to dab" is the shortest, unless another is cut.
+  pills = all_pills(tab, game).sorted_by(it => it.width())
+  expect pills.map(it => it.paint) == [:violet, :blue, :blue]
+  expect_whole_and_apart(pills, width)
+  expect spots_hidden_by(pills, tab, game) == 0
 }

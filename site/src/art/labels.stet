@@ -1,4 +1,4 @@
-// Decides where the trouble labels stand, so that they hide no ring and no aphid.
+// Decides where the labels stand: the lessons and the troubles.
 import ../advice { Alert }
 import ../camera { Camera }
 import ../places
@@ -12,7 +12,7 @@ import ./room { Area, Wish }
 import ./scene { Frame }
 
 pub const height = 22.0
-const most_labels = 3
+const most_troubles = 3
 
 // A label's outline reaches this many pixels beyond it, and a ring's this far on the plant.
 const outline = 1.0
@@ -27,34 +27,105 @@ const flier_radius = 24.0
 const drop_radius = 9.0
 const lane_radius = 22.0
 
-// Its middle is a spot by the plant, and its width is in pixels. If it isn't beside its herd, it
-// has a line from its edge to the herd.
-pub data Label { alert: Alert, at: Point, width: F64, line: (Point, Point)? }
+// A lesson usually stands this many pixels across and down from what it teaches.
+pub table Lesson | words: Str        | across: F64 | down: F64 {
+  dab            | "Click to dab"    | 72.0        | 22.0
+  lift           | "Drag from here…" | -70.0       | 48.0
+  settle         | "…to a fresh tip" | -86.0       | -10.0
+}
 
-// The labels for the three worst troubles, given those of the last frame.
+pub type Subject = lesson(Lesson) | trouble(Alert)
+
+// Its area is in pixels and takes in its outline, and `at` is its middle as a spot by the plant. It
+// may have a line from its edge to what it's about.
+pub data Label { subject: Subject, area: Area, at: Point, line: (Point, Point)? }
+
+pub fn Label.width(self) -> F64 { @area.right - @area.left - 2.0 * outline }
+
+pub fn words(subject: Subject) -> Text {
+  match subject {
+    :lesson(lesson) => lesson.words
+    :trouble(alert) => alert.trouble.label
+  }
+}
+
+// All of a frame's labels, given those of the last frame.
 pub fn place(game: Game, frame: Frame, last: [Label], width_of: fn(Str) -> F64) -> List<Label> {
-  (lens, worst) = (frame.lens, frame.alerts[..min(frame.alerts.size, most_labels)])
-  if worst.is_empty() { return [] }
-  widths = worst.map(alert => width_of(alert.trouble.label))
-  wishes = List.filled_by(worst.size, i => {
-    size = Point { x: widths[i] + 2.0 * outline, y: height + 2.0 * outline }
-    before = last.first_where(it => it.alert.shoot == worst[i].shoot)
+  claim can_be_read(result, frame.lens)
+
+  lens = frame.lens
+  var placed = List<Label>()
+  if frame.shows_lessons {
+    for lesson in Lesson.all {
+      area = usual_area(game, lens, lesson, width_of)
+      placed.push(label_in(area, :lesson(lesson), game, lens))
+    }
+  }
+
+  worst = frame.alerts[..min(frame.alerts.size, most_troubles)]
+  if worst.is_empty() { return placed }
+  wishes = worst.map(alert => {
+    size = size_of(width_of(alert.trouble.label))
+    before = last.first_where(it => it.subject is :trouble(was) and was.shoot == alert.shoot)
     Wish {
       size,
-      herd: lens.to_pixel(middle_of_herd(game, worst[i].shoot)),
+      herd: lens.to_pixel(middle_of_herd(game, alert.shoot)),
       last: before.map(it => Area.around(lens.to_pixel(it.at), size)),
     }
   })
 
-  bounds = Area { left: 0.0, top: camera.gauges_height, right: lens.size.x, bottom: lens.size.y }
-  var placed = List<Label>()
-  for i, found in room.arrange(wishes, bounds, in_sight(game, frame), soon_taken(game, frame)) {
+  for i, found in room.arrange(
+    wishes,
+    bounds(lens),
+    in_sight(game, frame),
+    soon_taken(game, frame),
+  ) {
     area = found else continue
-    line = line_to_herd(game, lens, worst[i].shoot, area)
-    placed.push(Label { alert: worst[i], at: lens.to_world(area.middle()), width: widths[i], line })
+    placed.push(label_in(area, :trouble(worst[i]), game, lens))
   }
 
   placed
+}
+
+// Each label is on the canvas and below the gauges, and none overlaps another.
+spec fn can_be_read(labels: [Label], lens: Camera) -> Bool {
+  every i, label in labels {
+    0.0 <= label.area.left
+      and label.area.right <= lens.size.x
+      and camera.gauges_height <= label.area.top
+      and label.area.bottom <= lens.size.y
+      and every earlier in 0..i { label.area.is_apart_from(labels[earlier].area) }
+  }
+}
+
+fn bounds(lens: Camera) -> Area {
+  Area { left: 0.0, top: camera.gauges_height, right: lens.size.x, bottom: lens.size.y }
+}
+
+fn size_of(width: F64) -> Point {
+  Point { x: width + 2.0 * outline, y: height + 2.0 * outline }
+}
+
+fn usual_area(game: Game, lens: Camera, lesson: Lesson, width_of: fn(Str) -> F64) -> Area {
+  middle = lens.to_pixel(taught_spot(game, lesson)) + Point { x: lesson.across, y: lesson.down }
+  Area.around(middle, size_of(width_of(lesson.words)))
+}
+
+fn label_in(area: Area, subject: Subject, game: Game, lens: Camera) -> Label {
+  line = match subject {
+    :lesson(lesson) => some(line_to(taught_spot(game, lesson), area, lens))
+    :trouble(alert) => line_to_herd(game, lens, alert.shoot, area)
+  }
+
+  Label { subject, area, at: lens.to_world(area.middle()), line }
+}
+
+fn taught_spot(game: Game, lesson: Lesson) -> Point {
+  match lesson {
+    :dab => places.ring(game, 2) + Point { x: 11.0 }
+    :lift => places.aphid(game, 1, 0).ahead(10.0).aside(-8.0).at
+    :settle => places.tip(game, 4).at
+  }
 }
 
 fn middle_of_herd(game: Game, shoot: ShootId) -> Point {
@@ -65,9 +136,11 @@ fn middle_of_herd(game: Game, shoot: ShootId) -> Point {
 fn line_to_herd(game: Game, lens: Camera, shoot: ShootId, area: Area) -> (Point, Point)? {
   aphids = seats(game, lens, shoot, game.field.herds[shoot].size())
   if aphids.any(it => not it.is_apart_from(area.grown(beside))) { return none }
+  line_to(middle_of_herd(game, shoot), area, lens)
+}
 
-  // A label's ends are round, so this starts a little way in.
-  spot = middle_of_herd(game, shoot)
+// A label's ends are round, so its line starts a little way in.
+fn line_to(spot: Point, area: Area, lens: Camera) -> (Point, Point) {
   (lens.to_world(area.grown(-5.0).nearest_to(lens.to_pixel(spot))), spot)
 }
 

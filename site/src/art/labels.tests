@@ -10,12 +10,23 @@ import ../target
 import ./brush { scatter }
 import ./effects { Effect }
 
-// A window of at least 360 by 640 has a canvas of at least 329 by 451.
+// A window of at least 360 by 640 has a canvas of at least 329 by 451, and one of at least 844 by
+// 390 has a canvas of at least 532 by 339.
 type Width = Int where 329 <= it <= 2200
-type Height = Int where 451 <= it <= 1400
+type Height = Int where 339 <= it <= 1400
+data Canvas { width: Width, height: Height } where @width >= 532 or @height >= 451
+
+fn Canvas.size(self) -> Point { Point { x: F64(@width), y: F64(@height) } }
+
+const smallest = [Canvas { width: 329, height: 451 }, Canvas { width: 532, height: 339 }]
+
+fn Label.alert(self) -> Alert {
+  :trouble(alert) = @subject else panic("this label names no trouble")
+  alert
+}
 
 // This is wider than any of the labels is in Chromium.
-fn wide_font(words: Str) -> F64 { 8.5 * F64(words.size) + 16.0 }
+fn wide_font(words: Str) -> F64 { 8.5 * F64(words.char_count()) + 16.0 }
 
 fn frame_of(game: Game, size: Point, between: F64 = 0.0, recent: [Effect] = []) -> Frame {
   Frame {
@@ -74,20 +85,20 @@ fn pixels_to_keep_in_sight(game: Game, frame: Frame) -> List<Point> {
 // How far a pixel is outside a label and its outline, along whichever axis it's farther.
 fn gap(label: Label, lens: Camera, pixel: Point) -> F64 {
   offset = pixel - lens.to_pixel(label.at)
-  max(offset.x.abs() - label.width / 2.0, offset.y.abs() - 11.0) - 0.75
+  max(offset.x.abs() - label.width() / 2.0, offset.y.abs() - 11.0) - 0.75
 }
 
 fn touches(one: Label, other: Label, lens: Camera) -> Bool {
   apart = (one.at - other.at) * lens.scale
-  apart.x.abs() <= (one.width + other.width) / 2.0 + 2.0 and apart.y.abs() <= 24.0
+  apart.x.abs() <= (one.width() + other.width()) / 2.0 + 2.0 and apart.y.abs() <= 24.0
 }
 
 fn expect_nothing_hidden(game: Game, frame: Frame, shown: [Label]) {
   (lens, pixels) = (frame.lens, pixels_to_keep_in_sight(game, frame))
-  expect shown.size <= 3 and shown.first()?.alert == frame.alerts.first()
   for i, label in shown {
+    expect label.width().is_near(wide_font(words(label.subject)), 0.001)
     expect pixels.all(pixel => gap(label, lens, pixel) > 0.0)
-    (middle, half_width) = (lens.to_pixel(label.at), label.width / 2.0 + 0.75)
+    (middle, half_width) = (lens.to_pixel(label.at), label.width() / 2.0 + 0.75)
     expect half_width <= middle.x <= lens.size.x - half_width
     expect camera.gauges_height + 11.75 <= middle.y <= lens.size.y - 11.75
     expect not shown[..i].any(it => touches(it, label, lens))
@@ -96,18 +107,18 @@ fn expect_nothing_hidden(game: Game, frame: Frame, shown: [Label]) {
 
 test "all season, the worst trouble is named, and no label hides anything or is out of sight" (
   seed: Seed,
-  width: Width,
-  height: Height,
+  canvas: Canvas,
 ) {
   set_time_limit(5m)
-  watch(seed, Point { x: F64(width), y: F64(height) }, 7, (game, frame, _, shown) => {
+  watch(seed, canvas.size(), 7, (game, frame, _, shown) => {
+    expect shown.size <= 3 and shown.first()?.alert() == frame.alerts.first()
     expect_nothing_hidden(game, frame, shown)
   })
 }
 
 // The aphids of a label's own herd, in pixels.
 fn herd_of(label: Label, game: Game, lens: Camera) -> List<Point> {
-  shoot = label.alert.shoot
+  shoot = label.alert().shoot
   List
     .filled_by(game.field.herds[shoot].size(), seat => places.aphid(game, shoot, seat))
     .flat_map(pose => helpers.spots_on_aphid(pose).map(spot => lens.to_pixel(spot)))
@@ -118,14 +129,14 @@ test "each of the three worst troubles stands beside its herd, or near it with a
   var lines = 0, neighbors = 0
   watch(each(1..=4), size, 7, (game, frame, _, shown) => {
     lens = frame.lens
-    expect shown.map(it => it.alert) == frame.alerts[..min(frame.alerts.size, 3)]
+    expect shown.map(it => it.alert()) == frame.alerts[..min(frame.alerts.size, 3)]
     for label in shown {
       gaps = herd_of(label, game, lens).map(pixel => gap(label, lens, pixel))
       expect gaps.any(it => it < 120.0)
       if label.line is some((from, to)) {
         lines += 1
         expect gap(label, lens, lens.to_pixel(from)) < 0.0
-        expect target.at(game, to)?.shoot == label.alert.shoot
+        expect target.at(game, to)?.shoot == label.alert().shoot
       } else {
         neighbors += 1
         expect gaps.any(it => it < 11.0 + 15.0 * lens.scale)
@@ -142,7 +153,7 @@ test "a label keeps its place by the plant while that's clear, and so seldom mov
   watch(each(1..=4), size, 4, (game, frame, last, shown) => {
     lens = frame.lens
     for i, label in shown {
-      before = last.first_where(it => it.alert.shoot == label.alert.shoot) else continue
+      before = last.first_where(it => it.alert().shoot == label.alert().shoot) else continue
       if label.at.distance_to(before.at) < 0.001 {
         stays += 1
         continue
@@ -154,10 +165,45 @@ test "a label keeps its place by the plant while that's clear, and so seldom mov
       expect pixels_to_keep_in_sight(game, frame)
           .any(pixel => gap(unmoved, lens, pixel) < 1.0 + 24.0 * lens.scale)
         or shown[..i].any(it => touches(it, unmoved, lens))
-        or not label.width / 2.0 + 1.0 < middle.x < size.x - label.width / 2.0 - 1.0
+        or not label.width() / 2.0 + 1.0 < middle.x < size.x - label.width() / 2.0 - 1.0
         or not camera.gauges_height + 12.0 < middle.y < size.y - 12.0
     }
   })
 
   expect stays > 1000 and moves < 20
+}
+
+fn expect_lessons_taught(game: Game, size: Point) {
+  frame = Frame { ..frame_of(game, size), shows_lessons: true }
+  (lens, shown) = (frame.lens, place(game, frame, [], wide_font))
+  expect shown.map(it => words(it.subject))
+    == ["Click to dab", "Drag from here…", "…to a fresh tip"]
+  expect_nothing_hidden(game, frame, shown)
+
+  // Each line runs from its lesson to what that teaches, and enough of it shows to be followed.
+  taught = [places.ring(game, 2), places.aphid(game, 1, 0).ahead(10.0).at, places.tip(game, 4).at]
+  for i, label in shown {
+    (from, to) = label.line else panic("a lesson has no line")
+    expect gap(label, lens, lens.to_pixel(from)) < 0.0 and to.distance_to(taught[i]) < 12.0
+    expect 8.0 < gap(label, lens, lens.to_pixel(to)) < 120.0
+    along = List.filled_by(21, step => lens.to_pixel(from.mix(to, F64(step) / 20.0)))
+    for other in shown.filter(it => it != label) {
+      expect along.all(pixel => gap(other, lens, pixel) > 0.0)
+    }
+  }
+}
+
+test "on any canvas, the three lessons are whole, hide nothing, and point to what they teach" (
+  seed: Seed,
+  canvas: Canvas,
+) {
+  expect_lessons_taught(Game(seed), canvas.size())
+}
+
+test "on the smallest canvases, that's so of every plant" {
+  set_time_limit(5m)
+  for seed in 1..=999 {
+    game = Game(seed)
+    for canvas in smallest { expect_lessons_taught(game, canvas.size()) }
+  }
 }

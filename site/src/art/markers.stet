@@ -34,14 +34,14 @@ pub fn odds(pen: Pen, game: Game, shoot: ShootId, zoom: F64) {
   }
 }
 
-pub fn alerts(pen: Pen, shown: [Label], zoom: F64) {
+pub fn words(pen: Pen, shown: [Label], zoom: F64) {
   for it in shown {
-    label(pen, it.alert.trouble.label, it.at, color_of(it), zoom)
+    label(pen, labels.words(it.subject), it.at, color_of(it), zoom)
   }
 }
 
 // These are drawn before the rings and the aphids, so that a line hides none of them either.
-pub fn lines_to_herds(pen: Pen, shown: [Label], zoom: F64) {
+pub fn lines(pen: Pen, shown: [Label], zoom: F64) {
   for it in shown {
     (from, to) = it.line else continue
     line(pen, [from, to], 4.0 / zoom, "#ffffffc0")
@@ -50,7 +50,11 @@ pub fn lines_to_herds(pen: Pen, shown: [Label], zoom: F64) {
 }
 
 fn color_of(named: Label) -> Str {
-  if advice.is_ladybug(named.alert.trouble) { red } else { "#6b4a2bdd" }
+  match named.subject {
+    :lesson(:dab) => trails.violet
+    :lesson(_) => trails.blue
+    :trouble(alert) => if advice.is_ladybug(alert.trouble) { red } else { "#6b4a2bdd" }
+  }
 }
 
 // A circle marks each ladybug's perch, and shrinks to an arc as the ants wear its nerve down.
@@ -65,49 +69,13 @@ pub fn raids(pen: Pen, game: Game, time: F64) {
   }
 }
 
-// Shows dabbing and carrying on the plant itself, before the season starts.
-pub fn lessons(pen: Pen, game: Game, zoom: F64) {
-  route(pen, game, 1, 4, 0.0)
-  callout(
-    pen,
-    "Click to dab",
-    places.ring(game, 2) + Point { x: 11.0 },
-    Point { x: 72.0, y: 22.0 },
-    trails.violet,
-    zoom,
-  )
-  callout(
-    pen,
-    "Drag from here…",
-    places.aphid(game, 1, 0).ahead(10.0).aside(-8.0).at,
-    Point { x: -70.0, y: 48.0 },
-    trails.blue,
-    zoom,
-  )
-  callout(
-    pen,
-    "…to a fresh tip",
-    places.tip(game, 4).at,
-    Point { x: -86.0, y: -10.0 },
-    trails.blue,
-    zoom,
-  )
-}
-
-// A label that stands off from a spot by this many pixels, with a line to it.
-fn callout(pen: Pen, words: Str, spot: Point, offset: Point, color: Str, zoom: F64) {
-  at = spot + offset / zoom
-  line(pen, [spot, at], 2.0 / zoom, color)
-  label(pen, words, at, color, zoom)
-}
-
 pub fn label_width(pen: Pen, words: Str) -> F64 {
   pen.font = font
   pen.measure_text(words).width + 16.0
 }
 
 // A label is the same size on the screen, however far the camera has zoomed.
-pub fn label(pen: Pen, words: Str, at: Point, color: Str, zoom: F64) {
+fn label(pen: Pen, words: Str, at: Point, color: Str, zoom: F64) {
   posed(pen, Pose { at, angle: 0.0 }, 1.0 / zoom, () => {
     pen.font = font
     width = label_width(pen, words)

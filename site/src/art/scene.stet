@@ -48,7 +48,7 @@ pub fn draw(pen: Pen, game: Game, frame: Frame, shown: [Label]) {
   scenery.ground(pen, lens, year, time)
   nest.draw(pen, game.colony.stored, time)
   trails.carrying(pen, game, time)
-  markers.lines_to_herds(pen, shown, lens.scale)
+  markers.lines(pen, shown, lens.scale)
   creatures.aphids(pen, game, time)
   trails.rings(pen, game)
   creatures.ants(pen, game, between, frame.laden_between)
@@ -64,8 +64,8 @@ pub fn draw(pen: Pen, game: Game, frame: Frame, shown: [Label]) {
 fn annotate(pen: Pen, game: Game, frame: Frame, shown: [Label], time: F64) {
   zoom = frame.lens.scale
   markers.raids(pen, game, time)
-  markers.alerts(pen, shown, zoom)
-  if frame.shows_lessons { markers.lessons(pen, game, zoom) }
+  if frame.shows_lessons { markers.route(pen, game, 1, 4, 0.0) }
+  markers.words(pen, shown, zoom)
   match (frame.chosen_herd, frame.focus) {
     (some(from), some(to)) => markers.route(pen, game, from, to, time)
     (none, some(shoot)) => markers.odds(pen, game, shoot, zoom)

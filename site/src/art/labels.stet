@@ -40,6 +40,8 @@ pub type Subject = lesson(Lesson) | trouble(Alert)
 // may have a line from its edge to what it's about.
 pub data Label { subject: Subject, area: Area, at: Point, line: (Point, Point)? }
 
+type Request { subject: Subject, wish: Wish }
+
 pub fn Label.width(self) -> F64 { @area.right - @area.left - 2.0 * outline }
 
 pub fn words(subject: Subject) -> Text {
@@ -56,35 +58,42 @@ pub fn place(game: Game, frame: Frame, last: [Label], width_of: fn(Str) -> F64) 
   lens = frame.lens
   var placed = List<Label>()
   if frame.shows_lessons {
-    for lesson in Lesson.all {
-      area = usual_area(game, lens, lesson, width_of)
-      placed.push(label_in(area, :lesson(lesson), game, lens))
-    }
+    lessons = Lesson.all.map(lesson => lesson_request(game, lens, lesson, width_of))
+    spots = Lesson.all.map(it => Area.around(lens.to_pixel(taught_spot(game, it)), Point {}))
+    route = (places.spine(game, 1) + places.spine(game, 4)).map(at => round(lens, at, 0.0))
+    keep = in_sight(game, frame) + spots.map(it => it.grown(beside))
+    add(edit placed, lessons, keep, route, game, lens)
   }
 
-  worst = frame.alerts[..min(frame.alerts.size, most_troubles)]
-  if worst.is_empty() { return placed }
-  wishes = worst.map(alert => {
-    size = size_of(width_of(alert.trouble.label))
-    before = last.first_where(it => it.subject is :trouble(was) and was.shoot == alert.shoot)
-    Wish {
-      size,
-      herd: lens.to_pixel(middle_of_herd(game, alert.shoot)),
-      last: before.map(it => Area.around(lens.to_pixel(it.at), size)),
-    }
-  })
-
-  for i, found in room.arrange(
-    wishes,
-    bounds(lens),
-    in_sight(game, frame),
-    soon_taken(game, frame),
-  ) {
-    area = found else continue
-    placed.push(label_in(area, :trouble(worst[i]), game, lens))
+  if not frame.alerts.is_empty() {
+    worst = frame.alerts[..min(frame.alerts.size, most_troubles)]
+    troubles = worst.map(alert => trouble_request(game, lens, alert, last, width_of))
+    add(edit placed, troubles, in_sight(game, frame), soon_taken(game, frame), game, lens)
   }
 
   placed
+}
+
+// Adds the labels that there's room for, clear of those that are placed already.
+fn add(
+  edit placed: List<Label>,
+  requests: [Request],
+  keep_in_sight: [Area],
+  shunned: [Area],
+  game: Game,
+  lens: Camera,
+) {
+  proved require can_be_read(placed, lens)
+  claim can_be_read(placed, lens)
+
+  bounds = Area { left: 0.0, top: camera.gauges_height, right: lens.size.x, bottom: lens.size.y }
+  taken = placed.map(it => it.area) + keep_in_sight
+  for i, found in room.arrange(requests.map(it => it.wish), bounds, taken, shunned) {
+    area = found else continue
+    subject = requests[i].subject
+    line = line_from(area, subject, game, lens)
+    placed.push(Label { subject, area, at: lens.to_world(area.middle()), line })
+  }
 }
 
 // Each label is on the canvas and below the gauges, and none overlaps another.
@@ -98,26 +107,36 @@ spec fn can_be_read(labels: [Label], lens: Camera) -> Bool {
   }
 }
 
-fn bounds(lens: Camera) -> Area {
-  Area { left: 0.0, top: camera.gauges_height, right: lens.size.x, bottom: lens.size.y }
-}
-
 fn size_of(width: F64) -> Point {
   Point { x: width + 2.0 * outline, y: height + 2.0 * outline }
 }
 
-fn usual_area(game: Game, lens: Camera, lesson: Lesson, width_of: fn(Str) -> F64) -> Area {
-  middle = lens.to_pixel(taught_spot(game, lesson)) + Point { x: lesson.across, y: lesson.down }
-  Area.around(middle, size_of(width_of(lesson.words)))
+fn lesson_request(game: Game, lens: Camera, lesson: Lesson, width_of: fn(Str) -> F64) -> Request {
+  size = size_of(width_of(lesson.words))
+  near = lens.to_pixel(taught_spot(game, lesson)) + Point { x: lesson.across, y: lesson.down }
+  Request { subject: :lesson(lesson), wish: Wish { size, near, held: Area.around(near, size) } }
 }
 
-fn label_in(area: Area, subject: Subject, game: Game, lens: Camera) -> Label {
-  line = match subject {
-    :lesson(lesson) => some(line_to(taught_spot(game, lesson), area, lens))
+fn trouble_request(
+  game: Game,
+  lens: Camera,
+  alert: Alert,
+  last: [Label],
+  width_of: fn(Str) -> F64,
+) -> Request {
+  size = size_of(width_of(alert.trouble.label))
+  near = lens.to_pixel(middle_of_herd(game, alert.shoot))
+  held = last
+    .first_where(it => it.subject is :trouble(was) and was.shoot == alert.shoot)
+    .map(it => Area.around(lens.to_pixel(it.at), size))
+  Request { subject: :trouble(alert), wish: Wish { size, near, held } }
+}
+
+fn line_from(area: Area, subject: Subject, game: Game, lens: Camera) -> (Point, Point)? {
+  match subject {
+    :lesson(lesson) => line_to(taught_spot(game, lesson), area, lens)
     :trouble(alert) => line_to_herd(game, lens, alert.shoot, area)
   }
-
-  Label { subject, area, at: lens.to_world(area.middle()), line }
 }
 
 fn taught_spot(game: Game, lesson: Lesson) -> Point {

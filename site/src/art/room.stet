@@ -9,8 +9,8 @@ const air = 5.0
 
 pub data Area { left: F64, top: F64, right: F64, bottom: F64 }
 
-// A label of this size wants to be near its herd. `last` is where it stands already.
-pub data Wish { size: Point, herd: Point, last: Area? }
+// A label of this size keeps the place that it holds if it can, or else wants to be near a pixel.
+pub data Wish { size: Point, near: Point, held: Area? }
 
 pub fn Area.around(middle: Point, size: Point) -> Area {
   (from, to) = (middle - size / 2.0, middle + size / 2.0)
@@ -81,19 +81,19 @@ pub fn arrange(wishes: [Wish], bounds: Area, in_sight: [Area], shunned: [Area]) 
 
   // A label stays where it is for as long as that place is clear.
   claim every i, wish in wishes {
-    if wish.last is some(area) and is_clear(area, bounds, in_sight, result[..i]) {
-      identical(result[i], wish.last)
+    if wish.held is some(area) and is_clear(area, bounds, in_sight, result[..i]) {
+      identical(result[i], wish.held)
     }
   }
 
   var found = List<Area?>()
   for i, wish in wishes {
-    if wish.last is some(area) and is_clear(area, bounds, in_sight, found) {
+    if wish.held is some(area) and is_clear(area, bounds, in_sight, found) {
       found.push(area)
       continue
     }
 
-    crowd = in_sight + shunned + wishes[i + 1..].filter_map(it => it.last)
+    crowd = in_sight + shunned + wishes[i + 1..].filter_map(it => it.held)
     roomy = nearest(
       wish,
       bounds,
@@ -106,7 +106,7 @@ pub fn arrange(wishes: [Wish], bounds: Area, in_sight: [Area], shunned: [Area]) 
   found
 }
 
-// Of the places that will do, the nearest to the herd.
+// Of the places that will do, the nearest to the wish's pixel.
 fn nearest(wish: Wish, bounds: Area, will_do: fn(Area) -> Bool) -> Area? {
   claim if result is some(area) { will_do(area) }
 
@@ -116,8 +116,8 @@ fn nearest(wish: Wish, bounds: Area, will_do: fn(Area) -> Bool) -> Area? {
       middle = Point { x: F64(column), y: F64(row) } * grid_step
       area = Area.around(middle, wish.size)
 
-      // Of two places whose edges are as near, the one that's centered on the herd wins.
-      distance = wish.herd.distance_to(area.nearest_to(wish.herd).mix(middle, 0.1))
+      // Of two places whose edges are as near, the one that's centered on the pixel wins.
+      distance = wish.near.distance_to(area.nearest_to(wish.near).mix(middle, 0.1))
       if distance < shortest and will_do(area) { (best, shortest) = (area, distance) }
     }
   }

@@ -68,25 +68,28 @@ fn pill_under(tab: BrowserTab, spot: Point) -> Pill? {
 // The labels above the ground that come within 90 pixels of the middle of a shoot.
 fn pills_near(tab: BrowserTab, game: Game, shoot: ShootId) -> List<Pill> {
   middle = pixel(tab, game, places.on_stem(game, shoot, places.length(game, shoot) * 0.6).at)
-  pills_from(tab, game, middle - Point { x: 100.0, y: 100.0 }, 9, 60)
+  spots =
+    List.filled_by(9 * 60, i => Point { x: 25.0 * F64(i % 9 - 4), y: 3.0 * F64(i / 9) - 100.0 })
+  pills_at(tab, game, spots.map(it => middle + it))
 }
 
-// The labels above the ground and below the gauges.
+// All the labels above the ground. The shortest is straight for only 14 pixels.
 fn all_pills(tab: BrowserTab, game: Game) -> List<Pill> {
   size = helpers.lens_of(tab, game).size
-  corner = Point { x: 12.0, y: camera.gauges_height }
-  pills_from(tab, game, corner, (size.x / 25.0).to_int_clamped(), (size.y / 3.0).to_int_clamped())
+  var spots = List<Point>()
+  for y in 0..size.y.to_int_clamped() by 4 {
+    for x in 7..size.x.to_int_clamped() by 14 { spots.push(Point { x: F64(x), y: F64(y) }) }
+  }
+
+  pills_at(tab, game, spots)
 }
 
-fn pills_from(tab: BrowserTab, game: Game, corner: Point, columns: Int, rows: Int) -> List<Pill> {
+fn pills_at(tab: BrowserTab, game: Game, spots: [Point]) -> List<Pill> {
   ground = pixel(tab, game, Point { y: -20.0 }).y
   var found = List<Pill>()
-  for row in 0..rows {
-    for column in 0..columns {
-      spot = corner + Point { x: 25.0 * F64(column), y: 3.0 * F64(row) }
-      if spot.y > ground or found.any(it => it.covers(spot)) { continue }
-      if pill_under(tab, spot) is some(pill) { found.push(pill) }
-    }
+  for spot in spots {
+    if spot.y > ground or found.any(it => it.covers(spot)) { continue }
+    if pill_under(tab, spot) is some(pill) { found.push(pill) }
   }
 
   found
@@ -199,4 +202,27 @@ test "on a phone, all three lessons are whole, and cover no gauge, ring, aphid o
   expect pills.map(it => it.paint) == [:violet, :blue, :blue]
   expect_whole_and_apart(pills, width)
   expect spots_hidden_by(pills, tab, game) == 0
+}
+
+test "after a tap on a phone, the ladybug's label and both of the fork's odds can be read in full" {
+  set_time_limit(120s)
+  (tab, game) = (helpers.open_window(42, 360, 640), helpers.game_at(160 * second, seed: 42))
+
+  // The label keeps the place that it first finds, which is then right of its herd, or left.
+  watched = each(5s, 3s)
+  helpers.play_unseen(tab, 80s - watched)
+  tab.resize(360, 640)
+  wait(watched)
+  tab.tap("Pause")
+  wait(500ms)
+  before = all_pills(tab, game)
+  expect text_of(tab, "#date") == "August 5" and before.map(it => it.paint) == [:red]
+
+  helpers.tap(tab, game, places.ring(game, 6))
+  wait(500ms)
+  pills = all_pills(tab, game).sorted_by(it => it.width())
+  expect text_of(tab, "#dabs") == "9 dabs"
+  expect pills.map(it => it.paint) == [:violet, :violet, :red]
+  expect pills[2].width().is_near(before[0].width(), 2.0)
+  expect_whole_and_apart(pills, 360)
 }

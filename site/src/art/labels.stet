@@ -1,4 +1,4 @@
-// Decides where the labels stand: the lessons and the troubles.
+// Decides where the labels stand: the lessons, a fork's odds and the troubles.
 import ../advice { Alert }
 import ../camera { Camera }
 import ../places
@@ -34,7 +34,7 @@ pub table Lesson | words: Str        | across: F64 | down: F64 {
   settle         | "…to a fresh tip" | -86.0       | -10.0
 }
 
-pub type Subject = lesson(Lesson) | trouble(Alert)
+pub type Subject = lesson(Lesson) | odds(branch: ShootId, percent: Int) | trouble(Alert)
 
 // Its area is in pixels and takes in its outline, and `at` is its middle as a spot by the plant. It
 // may have a line from its edge to what it's about.
@@ -47,6 +47,7 @@ pub fn Label.width(self) -> F64 { @area.right - @area.left - 2.0 * outline }
 pub fn words(subject: Subject) -> Text {
   match subject {
     :lesson(lesson) => lesson.words
+    :odds(_, percent) => "{percent}%"
     :trouble(alert) => alert.trouble.label
   }
 }
@@ -63,6 +64,19 @@ pub fn place(game: Game, frame: Frame, last: [Label], width_of: fn(Str) -> F64) 
     route = (places.spine(game, 1) + places.spine(game, 4)).map(at => round(lens, at, 0.0))
     keep = in_sight(game, frame) + spots.map(it => it.grown(beside))
     add(edit placed, lessons, keep, route, game, lens)
+  }
+
+  if frame.chosen_herd is none and frame.focus is some(shoot) and shoot != trunk {
+    for branch in [shoot, tree.sibling(shoot)] {
+      request = odds_request(game, lens, branch, width_of)
+      area = request.wish.held else continue
+      placed.push(Label {
+        subject: request.subject,
+        area,
+        at: lens.to_world(area.middle()),
+        line: none,
+      })
+    }
   }
 
   if not frame.alerts.is_empty() {
@@ -117,6 +131,14 @@ fn lesson_request(game: Game, lens: Camera, lesson: Lesson, width_of: fn(Str) ->
   Request { subject: :lesson(lesson), wish: Wish { size, near, held: Area.around(near, size) } }
 }
 
+fn odds_request(game: Game, lens: Camera, branch: ShootId, width_of: fn(Str) -> F64) -> Request {
+  subject = Subject.odds(branch, game.field.percent_share(branch))
+  size = size_of(width_of(words(subject)))
+  aside = places.outward(branch) * (14.0 + 26.0 / lens.scale)
+  near = lens.to_pixel(places.on_stem(game, branch, 22.0).aside(aside).at)
+  Request { subject, wish: Wish { size, near, held: Area.around(near, size) } }
+}
+
 fn trouble_request(
   game: Game,
   lens: Camera,
@@ -135,6 +157,7 @@ fn trouble_request(
 fn line_from(area: Area, subject: Subject, game: Game, lens: Camera) -> (Point, Point)? {
   match subject {
     :lesson(lesson) => line_to(taught_spot(game, lesson), area, lens)
+    :odds(_, _) => none
     :trouble(alert) => line_to_herd(game, lens, alert.shoot, area)
   }
 }

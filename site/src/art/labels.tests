@@ -95,9 +95,13 @@ fn touches(one: Label, other: Label, lens: Camera) -> Bool {
 
 fn expect_nothing_hidden(game: Game, frame: Frame, shown: [Label]) {
   (lens, pixels) = (frame.lens, pixels_to_keep_in_sight(game, frame))
+  for label in shown { expect pixels.all(pixel => gap(label, lens, pixel) > 0.0) }
+  expect_whole_and_apart(shown, lens)
+}
+
+fn expect_whole_and_apart(shown: [Label], lens: Camera) {
   for i, label in shown {
     expect label.width().is_near(wide_font(words(label.subject)), 0.001)
-    expect pixels.all(pixel => gap(label, lens, pixel) > 0.0)
     (middle, half_width) = (lens.to_pixel(label.at), label.width() / 2.0 + 0.75)
     expect half_width <= middle.x <= lens.size.x - half_width
     expect camera.gauges_height + 11.75 <= middle.y <= lens.size.y - 11.75
@@ -191,6 +195,9 @@ fn expect_lessons_taught(game: Game, size: Point) {
       expect along.all(pixel => gap(other, lens, pixel) > 0.0)
     }
   }
+
+  // The lessons stay where they are while a fork's odds are shown.
+  for shoot in 1..=6 { expect look_at(shoot, game, frame, shown) == shown }
 }
 
 test "on any canvas, the three lessons are whole, hide nothing, and point to what they teach" (
@@ -206,4 +213,52 @@ test "on the smallest canvases, that's so of every plant" {
     game = Game(seed)
     for canvas in smallest { expect_lessons_taught(game, canvas.size()) }
   }
+}
+
+// Looks at a shoot, and returns the labels other than its fork's odds.
+fn look_at(shoot: ShootId, game: Game, frame: Frame, last: [Label]) -> List<Label> {
+  (lens, shown) = (frame.lens, place(game, Frame { ..frame, focus: shoot }, last, wide_font))
+  expect_whole_and_apart(shown, lens)
+  odds = shown.filter(it => it.subject is :odds(_, _))
+  branches = [shoot, tree.sibling(shoot)]
+  expect odds.map(it => words(it.subject)) == branches.map(it => "{game.field.percent_share(it)}%")
+
+  // Each is close to the foot of its own branch, and nearer to that than to the other's.
+  feet = branches.map(it => places.on_stem(game, it, 26.0).at)
+  for i, label in odds {
+    expect gap(label, lens, lens.to_pixel(feet[i])) < 26.0 + 14.0 * lens.scale
+    expect label.at.distance_to(feet[i]) < label.at.distance_to(feet[1 - i])
+  }
+
+  shown.filter(it => it.subject is not :odds(_, _))
+}
+
+fn expect_odds_all_season(seed: Seed, size: Point) {
+  watch(seed, size, 97, (game, frame, _, shown) => {
+    for shoot in game.field.plant.sprouted().filter(it => it != trunk) {
+      troubles = look_at(shoot, game, frame, shown)
+      expect troubles.first()?.alert() == frame.alerts.first()
+      expect_nothing_hidden(game, frame, troubles)
+    }
+  })
+}
+
+test "all season, any fork's odds are whole and by their branches, and the worst trouble is named" (
+  seed: Seed,
+  canvas: Canvas,
+) {
+  set_time_limit(5m)
+  expect_odds_all_season(seed, canvas.size())
+}
+
+test "that's so on the smallest canvases too" {
+  set_time_limit(5m)
+  expect_odds_all_season(each(1, 2, 42), smallest[each(0, 1)].size())
+}
+
+test "the odds are named only for a branch, and not while a herd is picked" {
+  game = Game(1)
+  frame = frame_of(game, smallest[0].size())
+  expect place(game, Frame { ..frame, focus: trunk }, [], wide_font) == []
+  expect place(game, Frame { ..frame, focus: 2, chosen_herd: 1 }, [], wide_font) == []
 }

@@ -7,7 +7,7 @@ import ../rules/game { Game }
 import ../rules/ladybug { full_nerve }
 import ../rules/point { Point }
 import ../rules/scent
-import ../rules/tree { ShootId, trunk }
+import ../rules/tree { ShootId }
 import ./brush { Pen, line, outline, posed }
 import ./labels { Label }
 import ./trails
@@ -23,15 +23,6 @@ pub fn halo(pen: Pen, game: Game, shoot: ShootId, color: Str) {
 pub fn route(pen: Pen, game: Game, from: ShootId, to: ShootId, time: F64) {
   if from == to { return }
   for way in scent.route(game.field.plant.tree, from, to) { trails.arrows(pen, game, way, time) }
-}
-
-// Spells out the odds of both branches at this one's fork.
-pub fn odds(pen: Pen, game: Game, shoot: ShootId, zoom: F64) {
-  if shoot == trunk { return }
-  for branch in [shoot, tree.sibling(shoot)] {
-    beside = places.on_stem(game, branch, 22.0).aside(places.outward(branch) * (14.0 + 26.0 / zoom))
-    label(pen, "{game.field.percent_share(branch)}%", beside.at, trails.violet, zoom)
-  }
 }
 
 pub fn words(pen: Pen, shown: [Label], zoom: F64) {
@@ -51,7 +42,7 @@ pub fn lines(pen: Pen, shown: [Label], zoom: F64) {
 
 fn color_of(named: Label) -> Str {
   match named.subject {
-    :lesson(:dab) => trails.violet
+    :lesson(:dab) | :odds(_, _) => trails.violet
     :lesson(_) => trails.blue
     :trouble(alert) => if advice.is_ladybug(alert.trouble) { red } else { "#6b4a2bdd" }
   }

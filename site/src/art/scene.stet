@@ -62,13 +62,11 @@ pub fn draw(pen: Pen, game: Game, frame: Frame, shown: [Label]) {
 }
 
 fn annotate(pen: Pen, game: Game, frame: Frame, shown: [Label], time: F64) {
-  zoom = frame.lens.scale
   markers.raids(pen, game, time)
   if frame.shows_lessons { markers.route(pen, game, 1, 4, 0.0) }
-  markers.words(pen, shown, zoom)
-  match (frame.chosen_herd, frame.focus) {
-    (some(from), some(to)) => markers.route(pen, game, from, to, time)
-    (none, some(shoot)) => markers.odds(pen, game, shoot, zoom)
-    (_, none) => {}
+  if (frame.chosen_herd, frame.focus) is (some(from), some(to)) {
+    markers.route(pen, game, from, to, time)
   }
+
+  markers.words(pen, shown, frame.lens.scale)
 }

@@ -191,8 +191,12 @@ passing effects were only checked by eye, and nobody has listened to the sound.
 - The three worst troubles are named on the plant. A label covers no ring, no other trouble label and no
   aphid, whether that's in a herd, carried or flying off. It stays on the canvas and below the gauges.
 - A label stands near its herd, with a line to it if it isn't beside it, and keeps its place by the plant
-  while that's clear. A lesser one may be left out for want of room, but in a window of at least 360 by
-  640 the worst never is.
+  while that's clear. A lesser one may be left out for want of room, but the worst never is.
+- Lessons, odds and trouble labels never overlap. The first screen's three lessons are whole on the
+  canvas, below the gauges and clear of rings and aphids, and each has a line to what it teaches.
+- A fork's two percentages stand by their own branches, where they may cover a ring or an aphid, and stay
+  after a finger lifts. At the canvas's edge they slide in, with lines to their rings if that's far. A
+  trouble label makes way for them, and the lessons leave them room.
 - For two seconds of real time after the report opens by itself, no click or tap closes it or works its
   buttons, and nor does a press that began by then, however late it's released. The keys work at any
   time, and a report that's reopened by "Harvest" answers at once.

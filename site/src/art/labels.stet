@@ -1,4 +1,5 @@
-// Decides where the labels stand: the lessons, a fork's odds and the troubles.
+// Decides where the labels stand, which are all the words on the canvas: the lessons, a fork's odds
+// and the troubles.
 import ../advice { Alert }
 import ../camera { Camera }
 import ../places
@@ -17,7 +18,7 @@ const most_troubles = 3
 // A label's outline reaches this many pixels beyond it, and a ring's this far on the plant.
 const outline = 1.0
 
-// A label within this many pixels of one of its herd's aphids stands beside the herd.
+// A label needs no line within this many pixels of its herd's aphids, or of its odds' usual place.
 const beside = 10.0
 
 // These are radii on the plant: round an aphid's middle, round it with wings, round its drop, and
@@ -60,23 +61,15 @@ pub fn place(game: Game, frame: Frame, last: [Label], width_of: fn(Str) -> F64) 
   var placed = List<Label>()
   if frame.shows_lessons {
     lessons = Lesson.all.map(lesson => lesson_request(game, lens, lesson, width_of))
-    spots = Lesson.all.map(it => Area.around(lens.to_pixel(taught_spot(game, it)), Point {}))
     route = (places.spine(game, 1) + places.spine(game, 4)).map(at => round(lens, at, 0.0))
-    keep = in_sight(game, frame) + spots.map(it => it.grown(beside))
-    add(edit placed, lessons, keep, route, game, lens)
+    add(edit placed, lessons, kept_from_lessons(game, frame, width_of), route, game, lens)
   }
 
+  // The odds have to be by their branches, so they keep off only the middles of their own rings,
+  // and a trouble makes way for them.
   if frame.chosen_herd is none and frame.focus is some(shoot) and shoot != trunk {
-    for branch in [shoot, tree.sibling(shoot)] {
-      request = odds_request(game, lens, branch, width_of)
-      area = request.wish.held else continue
-      placed.push(Label {
-        subject: request.subject,
-        area,
-        at: lens.to_world(area.middle()),
-        line: none,
-      })
-    }
+    rings = [shoot, tree.sibling(shoot)].map(it => round(lens, places.ring(game, it), 0.0))
+    add(edit placed, odds_requests(game, lens, shoot, width_of), rings, [], game, lens)
   }
 
   if not frame.alerts.is_empty() {
@@ -100,13 +93,19 @@ fn add(
   proved require can_be_read(placed, lens)
   claim can_be_read(placed, lens)
 
-  bounds = Area { left: 0.0, top: camera.gauges_height, right: lens.size.x, bottom: lens.size.y }
   taken = placed.map(it => it.area) + keep_in_sight
-  for i, found in room.arrange(requests.map(it => it.wish), bounds, taken, shunned) {
+  areas = room.arrange(requests.map(it => it.wish), bounds(lens), taken, shunned)
+  for i, found in areas {
+    invariant can_be_read(placed, lens)
+    invariant every label in placed { taken.has(label.area) or areas[..i].has(some(label.area)) }
     area = found else continue
-    subject = requests[i].subject
-    line = line_from(area, subject, game, lens)
-    placed.push(Label { subject, area, at: lens.to_world(area.middle()), line })
+    line = line_from(area, requests[i], game, lens)
+    placed.push(Label {
+      subject: requests[i].subject,
+      area,
+      at: lens.to_world(area.middle()),
+      line,
+    })
   }
 }
 
@@ -121,6 +120,10 @@ spec fn can_be_read(labels: [Label], lens: Camera) -> Bool {
   }
 }
 
+fn bounds(lens: Camera) -> Area {
+  Area { left: 0.0, top: camera.gauges_height, right: lens.size.x, bottom: lens.size.y }
+}
+
 fn size_of(width: F64) -> Point {
   Point { x: width + 2.0 * outline, y: height + 2.0 * outline }
 }
@@ -131,12 +134,27 @@ fn lesson_request(game: Game, lens: Camera, lesson: Lesson, width_of: fn(Str) ->
   Request { subject: :lesson(lesson), wish: Wish { size, near, held: Area.around(near, size) } }
 }
 
-fn odds_request(game: Game, lens: Camera, branch: ShootId, width_of: fn(Str) -> F64) -> Request {
-  subject = Subject.odds(branch, game.field.percent_share(branch))
-  size = size_of(width_of(words(subject)))
-  aside = places.outward(branch) * (14.0 + 26.0 / lens.scale)
-  near = lens.to_pixel(places.on_stem(game, branch, 22.0).aside(aside).at)
-  Request { subject, wish: Wish { size, near, held: Area.around(near, size) } }
+// The odds at this shoot's fork. At the canvas's edge the two slide in together, so that each stays
+// on its own side.
+fn odds_requests(
+  game: Game,
+  lens: Camera,
+  shoot: ShootId,
+  width_of: fn(Str) -> F64,
+) -> List<Request> {
+  usual = [shoot, tree.sibling(shoot)].sorted().map(branch => {
+    subject = Subject.odds(branch, game.field.percent_share(branch))
+    aside = places.outward(branch) * (14.0 + 26.0 / lens.scale)
+    near = lens.to_pixel(places.on_stem(game, branch, 22.0).aside(aside).at)
+    (subject, near, size_of(width_of(words(subject))))
+  })
+
+  areas = usual.map(((_, near, size)) => Area.around(near, size))
+  slide = room.slide_into(areas, bounds(lens).grown(-outline))
+  usual.map(((subject, near, size)) => Request {
+    subject,
+    wish: Wish { size, near, held: Area.around(near + slide, size) },
+  })
 }
 
 fn trouble_request(
@@ -154,10 +172,11 @@ fn trouble_request(
   Request { subject: :trouble(alert), wish: Wish { size, near, held } }
 }
 
-fn line_from(area: Area, subject: Subject, game: Game, lens: Camera) -> (Point, Point)? {
-  match subject {
+fn line_from(area: Area, request: Request, game: Game, lens: Camera) -> (Point, Point)? {
+  match request.subject {
     :lesson(lesson) => line_to(taught_spot(game, lesson), area, lens)
-    :odds(_, _) => none
+    :odds(_, _) if area.middle().distance_to(request.wish.near) < beside => none
+    :odds(branch, _) => line_to(places.ring(game, branch), area, lens)
     :trouble(alert) => line_to_herd(game, lens, alert.shoot, area)
   }
 }
@@ -184,6 +203,15 @@ fn line_to_herd(game: Game, lens: Camera, shoot: ShootId, area: Area) -> (Point,
 // A label's ends are round, so its line starts a little way in.
 fn line_to(spot: Point, area: Area, lens: Camera) -> (Point, Point) {
   (lens.to_world(area.grown(-5.0).nearest_to(lens.to_pixel(spot))), spot)
+}
+
+// Lessons also leave room for their lines, and for any fork's odds, so that they needn't move.
+fn kept_from_lessons(game: Game, frame: Frame, width_of: fn(Str) -> F64) -> List<Area> {
+  left_branches = game.field.plant.sprouted().filter(it => places.outward(it) < 0.0)
+  odds = left_branches.flat_map(it => odds_requests(game, frame.lens, it, width_of))
+  in_sight(game, frame)
+    + Lesson.all.map(it => round(frame.lens, taught_spot(game, it), 0.0).grown(beside))
+    + odds.filter_map(it => it.wish.held)
 }
 
 // Every ring and every aphid, whether it's in a herd, in an ant's jaws or in the air.

@@ -26,7 +26,9 @@ fn Label.alert(self) -> Alert {
 }
 
 // This is wider than any of the labels is in Chromium.
-fn wide_font(words: Str) -> F64 { 8.5 * F64(words.char_count()) + 16.0 }
+fn wide_font(words: Str) -> F64 {
+  8.5 * F64(words.char_count()) + if words.ends_with("%") { 23.0 } else { 16.0 }
+}
 
 fn frame_of(game: Game, size: Point, between: F64 = 0.0, recent: [Effect] = []) -> Frame {
   Frame {
@@ -220,13 +222,16 @@ fn look_at(shoot: ShootId, game: Game, frame: Frame, last: [Label]) -> List<Labe
   (lens, shown) = (frame.lens, place(game, Frame { ..frame, focus: shoot }, last, wide_font))
   expect_whole_and_apart(shown, lens)
   odds = shown.filter(it => it.subject is :odds(_, _))
-  branches = [shoot, tree.sibling(shoot)]
+  branches = [shoot, tree.sibling(shoot)].sorted()
   expect odds.map(it => words(it.subject)) == branches.map(it => "{game.field.percent_share(it)}%")
 
-  // Each is close to the foot of its own branch, and nearer to that than to the other's.
+  // Each is close to the foot of its own branch, and nearer to that than to the other's. One that
+  // the canvas's edge has pushed aside may be a little farther, if it has a line to its ring.
   feet = branches.map(it => places.on_stem(game, it, 26.0).at)
   for i, label in odds {
-    expect gap(label, lens, lens.to_pixel(feet[i])) < 26.0 + 14.0 * lens.scale
+    reach = 26.0 + 14.0 * lens.scale + if label.line is none { 0.0 } else { 12.0 }
+    expect gap(label, lens, lens.to_pixel(feet[i])) < reach
+    if label.line is some((_, to)) { expect to == places.ring(game, branches[i]) }
     expect label.at.distance_to(feet[i]) < label.at.distance_to(feet[1 - i])
   }
 

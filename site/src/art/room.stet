@@ -56,6 +56,20 @@ fn Area.is_within(self, bounds: Area) -> Bool {
     and @bottom <= bounds.bottom
 }
 
+// How far these areas have to move, all together, to be within the bounds.
+pub fn slide_into(areas: [Area], bounds: Area) -> Point {
+  var least = Point {}, most = Point {}
+  for it in areas {
+    least = Point { x: max(least.x, bounds.left - it.left), y: max(least.y, bounds.top - it.top) }
+    most = Point {
+      x: min(most.x, bounds.right - it.right),
+      y: min(most.y, bounds.bottom - it.bottom),
+    }
+  }
+
+  least + most
+}
+
 fn is_clear(area: Area, bounds: Area, in_sight: [Area], labels: [Area?]) -> Bool {
   claim result
     == (area.is_within(bounds)

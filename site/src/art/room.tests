@@ -29,3 +29,11 @@ test "the worst label gets the only room, even if it's shunned and a lesser one 
   found = arrange([wish(300.0, 100.0), wish(40.0, 400.0, held: held)], canvas, clutter, [canvas])
   expect found == [label_at(44.0, 436.0), none]
 }
+
+test "labels slide onto the canvas together, as far as the farthest out needs" {
+  inside = label_at(100.0, 200.0)
+  expect slide_into([inside], canvas) == Point {}
+  expect slide_into([label_at(30.0, 70.0), inside, label_at(20.0, 100.0)], canvas)
+    == Point { x: 20.0, y: 4.0 }
+  expect slide_into([inside, label_at(330.0, 440.0)], canvas) == Point { x: -10.0, y: -2.0 }
+}

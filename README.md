@@ -5,15 +5,19 @@ first day of fall to fill their nest with honeydew. They take no orders. All you
 
 It's written in Stet, whose pages are experimental. This one has been tried only in Chromium.
 
-    stet run --watch    # serves it at http://127.0.0.1:8080 (needs Node 22.15 or later)
-    stet test           # the page's tests need Chromium
+    stet run --watch       # serves it at http://127.0.0.1:8080 (needs Node 22.15 or later)
+    stet test --scripts    # the page's tests need Chromium
     stet prove
 
-## An open question
+## Limits
 
-Should the last call be longer? The drops en route at fall are meant to be part of the harvest, but from
-a high tip the walk home takes more than its six seconds, and the brief counts a drop only once it's in
-the nest. So those drops don't count, and a good season often still loses one or two.
+The page is made for any window of at least 360 by 640 or 844 by 390 CSS pixels, by mouse or touch. There
+no lesson, label, gauge or instruction is cut off or printed over another, though the side panel and the
+report may scroll. These three limits stay:
+
+- In a smaller window, parts of the page may overlap, and the plant may be too small to play on.
+- In high contrast mode, the meters and the report's bars are blank, and the legend's colors look alike.
+- A tap that slides onto the next ring is a sweep, and dabs both.
 
 ## How to play
 
@@ -131,12 +135,26 @@ All the proofs have these limits:
 It's also proved that carrying neither loses an aphid nor makes one, and that a herd starts by itself
 only when no aphid is left.
 
-**A trouble label never hides a ring or an aphid.**
-- Proved: the space that's found for a label overlaps no other label's space, and no area that's listed
-  to be kept in sight. It's within the bounds given, and stays put while it's clear (art/room.stet).
-- Only tested, through whole seasons on many plants and canvases: that the label fits in its space, that
-  the list has every ring and aphid, and that the bounds leave out the gauges. It's also only tested that
-  the worst trouble always finds room, and that a label stays near its herd as the plant grows.
+**No lesson, label, gauge or instruction is cut off or printed over another.**
+- Proved of every frame: the spaces that are found for the lessons, the odds and the troubles are on the
+  canvas, below a strip that's left for the gauges, and clear of one another (art/labels.stet).
+- Only tested, through whole seasons on many plants and canvases: that a label fits in its space, that
+  the worst trouble and both percentages always find room, and that each percentage is by its own branch.
+  That all three lessons find room and keep their lines is tested on every plant.
+- Only tested, in fifteen windows by mouse and by touch: that the gauges are whole and keep to their
+  strip, and that the caption and the parts of the side panel fit (fit.tests).
+
+**A lesson or a trouble label never hides a ring or an aphid.**
+- Proved: the space that's found for a label overlaps no area that's listed to be kept in sight, and a
+  label that's given a place to hold stays there while it's clear (art/room.stet).
+- Only tested, on many plants and canvases: that the list has every ring and aphid, and that a trouble
+  label holds its place and stays near its herd as the plant grows.
+
+**The caption never says that all is well when no aphid is left.**
+- Proved of the choice of advice: it says that no aphids are left just when no herd has one and no ant is
+  carrying one. Otherwise it gives the trouble's remedy, or says that all is well if it's given no trouble
+  (advice.stet).
+- Only tested: that the caption shows that advice, and what comes before it.
 
 **The warning gives the odds that carriers really go by, and looking at it changes nothing.**
 - Proved of each fork: the odds used are a carrier's true chance of keeping to the trail there, with the
@@ -146,8 +164,9 @@ only when no aphid is left.
 
 Growth, wilting, breeding, hatching, the rest of what ladybugs do, where carried aphids end up and the
 gestures are only tested. game.tests also has the recorded tallies of six seasons, to show when a change
-alters play. The page tests read back the figures and sample the canvas. The words on the plant and the
-passing effects were only checked by eye, and nobody has listened to the sound.
+alters play. The page tests read back the figures and sample the canvas, and test/tap.mjs takes pictures
+to see that a tap doesn't tint it. The lettering on the plant and the passing effects were only checked
+by eye, and nobody has listened to the sound.
 
 ## Where the brief is silent
 
@@ -165,7 +184,8 @@ passing effects were only checked by eye, and nobody has listened to the sound.
 - A season under way isn't saved. It lasts four minutes and its last call, and the browser asks before
   you leave one. If it's given up, even during the last call, it doesn't count.
 - A drop that's still on its way when the last call's six seconds are up doesn't count, since it hasn't
-  reached the nest. The report has it under "Drops that didn't get home in time".
+  reached the nest. The report has it under "Drops that didn't get home in time". Its total, "stored by
+  fall", takes in those that did.
 - An ant that's still picking up its drop at fall finishes that first. One that's in stays in the nest.
 - During the last call no scent fades, no dab comes back and no trouble is named.
 - From fall on, a click on the plant, D, C and G all say "The season is over." for the usual three
@@ -205,7 +225,8 @@ passing effects were only checked by eye, and nobody has listened to the sound.
 
 In site/src, play.stet holds the season and its clock, hand.stet the gestures, and stage.stet the
 canvas. art/ draws, and places.stet tells both the drawing and the pointer where things are.
-art/labels.stet lists what a trouble label mustn't cover, and art/room.stet finds it a place.
+art/labels.stet lists the words on the canvas and what each mustn't cover, and art/room.stet finds them
+places.
 
 The page uses Stet's look, icons, dialog, tooltips and shortcuts. It leaves out extra/zoomable,
 because a drag on the plant is already a move, and toasts, because advice comes every few seconds and

@@ -64,6 +64,7 @@ test "after six seconds the report opens anyway, without the drop that's still o
   expect text_of(tab, ".total b") == "{stored}"
   expect text_of(tab, "#comparison").contains("would have stored {stored}.")
   expect figure(tab, late_row) == "1" and figure(tab, stranded_row) == "1"
+  expect text_of(tab, "#plant, .total") == "Plant 7 · your best is 56 | 56 drops stored by fall"
 }
 
 test "a late drop can beat the best, and the report's two seconds begin when it opens" {

@@ -10,7 +10,7 @@ import { tmpdir } from "node:os";
 import { extname, join } from "node:path";
 import { setTimeout as sleep } from "node:timers/promises";
 
-const { SITE, PORT, CHROME, CHROME_PATH } = process.env;
+const { SITE, CHROME, CHROME_PATH } = process.env;
 const types = { ".html": "text/html", ".css": "text/css", ".js": "text/javascript" };
 
 const server = createServer((request, response) => {
@@ -21,7 +21,8 @@ const server = createServer((request, response) => {
   } catch {
     response.writeHead(404).end();
   }
-}).listen(PORT, "127.0.0.1");
+}).listen(0, "127.0.0.1");
+await once(server, "listening");
 
 const profile = mkdtempSync(join(tmpdir(), "tap-"));
 const chromium = spawn(
@@ -84,7 +85,7 @@ try {
   const phone = { width: 360, height: 640, deviceScaleFactor: 1, mobile: true };
   await send("Emulation.setDeviceMetricsOverride", phone);
   await send("Emulation.setTouchEmulationEnabled", { enabled: true });
-  await send("Page.navigate", { url: `http://127.0.0.1:${PORT}/?plant=879` });
+  await send("Page.navigate", { url: `http://127.0.0.1:${server.address().port}/?plant=879` });
   while (!(await isPainted())) await sleep(100);
 
   // Starting and pausing at once leaves a picture that stands still.

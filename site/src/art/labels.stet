@@ -65,11 +65,9 @@ pub fn place(game: Game, frame: Frame, last: [Label], width_of: fn(Str) -> F64) 
     add(edit placed, lessons, kept_from_lessons(game, frame, width_of), route, game, lens)
   }
 
-  // The odds have to be by their branches, so they keep off only the middles of their own rings,
-  // and a trouble makes way for them.
+  // The odds have to be by their branches, so they may cover the plant, and a trouble makes way.
   if frame.chosen_herd is none and frame.focus is some(shoot) and shoot != trunk {
-    rings = [shoot, tree.sibling(shoot)].map(it => round(lens, places.ring(game, it), 0.0))
-    add(edit placed, odds_requests(game, lens, shoot, width_of), rings, [], game, lens)
+    add(edit placed, odds_requests(game, lens, shoot, width_of), [], [], game, lens)
   }
 
   if not frame.alerts.is_empty() {
@@ -98,6 +96,7 @@ fn add(
   for i, found in areas {
     invariant can_be_read(placed, lens)
     invariant every label in placed { taken.has(label.area) or areas[..i].has(some(label.area)) }
+
     area = found else continue
     line = line_from(area, requests[i], game, lens)
     placed.push(Label {
@@ -134,8 +133,7 @@ fn lesson_request(game: Game, lens: Camera, lesson: Lesson, width_of: fn(Str) ->
   Request { subject: :lesson(lesson), wish: Wish { size, near, held: Area.around(near, size) } }
 }
 
-// The odds at this shoot's fork. At the canvas's edge the two slide in together, so that each stays
-// on its own side.
+// The odds of both branches at this shoot's fork.
 fn odds_requests(
   game: Game,
   lens: Camera,
@@ -150,10 +148,10 @@ fn odds_requests(
   })
 
   areas = usual.map(((_, near, size)) => Area.around(near, size))
-  slide = room.slide_into(areas, bounds(lens).grown(-outline))
-  usual.map(((subject, near, size)) => Request {
-    subject,
-    wish: Wish { size, near, held: Area.around(near + slide, size) },
+  held = room.slid_into(areas[0], areas[1], bounds(lens).grown(-outline))
+  List.filled_by(2, i => {
+    (subject, near, size) = usual[i]
+    Request { subject, wish: Wish { size, near, held: held[i] } }
   })
 }
 

@@ -226,13 +226,16 @@ fn look_at(shoot: ShootId, game: Game, frame: Frame, last: [Label]) -> List<Labe
   expect odds.map(it => words(it.subject)) == branches.map(it => "{game.field.percent_share(it)}%")
 
   // Each is close to the foot of its own branch, and nearer to that than to the other's. One that
-  // the canvas's edge has pushed aside may be a little farther, if it has a line to its ring.
+  // the canvas's edge has pushed aside has a line to its ring, and the two never change sides.
   feet = branches.map(it => places.on_stem(game, it, 26.0).at)
+  leads = [0, 1].map(i => odds[i].at.distance_to(feet[1 - i]) - odds[i].at.distance_to(feet[i]))
+  expect leads[0] + leads[1] > 0.0
   for i, label in odds {
-    reach = 26.0 + 14.0 * lens.scale + if label.line is none { 0.0 } else { 12.0 }
-    expect gap(label, lens, lens.to_pixel(feet[i])) < reach
-    if label.line is some((_, to)) { expect to == places.ring(game, branches[i]) }
-    expect label.at.distance_to(feet[i]) < label.at.distance_to(feet[1 - i])
+    beyond_usual = gap(label, lens, lens.to_pixel(feet[i])) - 26.0 - 14.0 * lens.scale
+    match label.line {
+      none => expect beyond_usual < 0.0 and leads[i] > 0.0
+      some((_, to)) => expect beyond_usual < 12.0 and to == places.ring(game, branches[i])
+    }
   }
 
   shown.filter(it => it.subject is not :odds(_, _))
@@ -259,6 +262,12 @@ test "all season, any fork's odds are whole and by their branches, and the worst
 test "that's so on the smallest canvases too" {
   set_time_limit(5m)
   expect_odds_all_season(each(1, 2, 42), smallest[each(0, 1)].size())
+}
+
+test "and for a fork that has just sprouted against the gauges, or against the canvas's side" {
+  (seed, ticks, shoot, width) = each((29, 970, 9, 366.0), (83, 1441, 11, 329.0), (431, 4801, 25, 329.0))
+  game = helpers.game_at(ticks, seed: seed)
+  _ = look_at(shoot, game, frame_of(game, Point { x: width, y: 451.0 }), [])
 }
 
 test "the odds are named only for a branch, and not while a herd is picked" {

@@ -7,6 +7,9 @@ const grid_step = 4.0
 // It leaves this much air round it if it can, so that its place stays clear as the plant grows.
 const air = 5.0
 
+// A label that's pushed along by its neighbor goes in this many steps at most.
+const push_steps = 20
+
 pub data Area { left: F64, top: F64, right: F64, bottom: F64 }
 
 // A label of this size keeps the place that it holds if it can, or else wants to be near a pixel.
@@ -21,6 +24,10 @@ pub fn Area.middle(self) -> Point { Point { x: @left + @right, y: @top + @bottom
 
 pub fn Area.grown(self, by: F64) -> Area {
   Area { left: @left - by, top: @top - by, right: @right + by, bottom: @bottom + by }
+}
+
+fn Area.moved(self, by: Point) -> Area {
+  Area { left: @left + by.x, top: @top + by.y, right: @right + by.x, bottom: @bottom + by.y }
 }
 
 pub fn Area.nearest_to(self, pixel: Point) -> Point {
@@ -56,18 +63,25 @@ fn Area.is_within(self, bounds: Area) -> Bool {
     and @bottom <= bounds.bottom
 }
 
-// How far these areas have to move, all together, to be within the bounds.
-pub fn slide_into(areas: [Area], bounds: Area) -> Point {
-  var least = Point {}, most = Point {}
-  for it in areas {
-    least = Point { x: max(least.x, bounds.left - it.left), y: max(least.y, bounds.top - it.top) }
-    most = Point {
-      x: min(most.x, bounds.right - it.right),
-      y: min(most.y, bounds.bottom - it.bottom),
-    }
+// Slides two areas into the bounds. One that would meet the other pushes it along, just far enough,
+// so that each stays on its own side.
+pub fn slid_into(one: Area, other: Area, bounds: Area) -> List<Area> {
+  var pair: List<Area> = [one, other]
+  push = (one.way_into(bounds) + other.way_into(bounds)) / F64(push_steps)
+  for step in 0..=push_steps {
+    pair =
+      [one, other].map(it => it.moved(push * F64(step))).map(it => it.moved(it.way_into(bounds)))
+    if pair[0].is_apart_from(pair[1]) { break }
   }
 
-  least + most
+  pair
+}
+
+fn Area.way_into(self, bounds: Area) -> Point {
+  Point {
+    x: max(bounds.left - @left, 0.0) + min(bounds.right - @right, 0.0),
+    y: max(bounds.top - @top, 0.0) + min(bounds.bottom - @bottom, 0.0),
+  }
 }
 
 fn is_clear(area: Area, bounds: Area, in_sight: [Area], labels: [Area?]) -> Bool {

@@ -30,10 +30,10 @@ test "the worst label gets the only room, even if it's shunned and a lesser one 
   expect found == [label_at(44.0, 436.0), none]
 }
 
-test "labels slide onto the canvas together, as far as the farthest out needs" {
-  inside = label_at(100.0, 200.0)
-  expect slide_into([inside], canvas) == Point {}
-  expect slide_into([label_at(30.0, 70.0), inside, label_at(20.0, 100.0)], canvas)
-    == Point { x: 20.0, y: 4.0 }
-  expect slide_into([inside, label_at(330.0, 440.0)], canvas) == Point { x: -10.0, y: -2.0 }
+test "a label slides onto the canvas, and pushes its neighbor no farther than it has to" {
+  inside = label_at(200.0, 200.0)
+  expect slid_into(inside, label_at(330.0, 440.0), canvas) == [inside, label_at(320.0, 438.0)]
+  expect slid_into(label_at(20.0, 70.0), inside, canvas) == [label_at(40.0, 74.0), inside]
+  expect slid_into(label_at(20.0, 100.0), label_at(115.0, 90.0), canvas)
+    == [label_at(40.0, 100.0), label_at(121.0, 90.0)]
 }

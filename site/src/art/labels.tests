@@ -265,7 +265,8 @@ test "that's so on the smallest canvases too" {
 }
 
 test "and for a fork that has just sprouted against the gauges, or against the canvas's side" {
-  (seed, ticks, shoot, width) = each((29, 970, 9, 366.0), (83, 1441, 11, 329.0), (431, 4801, 25, 329.0))
+  (seed, ticks, shoot, width) =
+    each((29, 970, 9, 366.0), (83, 1441, 11, 329.0), (431, 4801, 25, 329.0))
   game = helpers.game_at(ticks, seed: seed)
   _ = look_at(shoot, game, frame_of(game, Point { x: width, y: 451.0 }), [])
 }

@@ -1,11 +1,10 @@
 import test_tabs { css, open_tab, wait }
-import ./helpers { game_at, open_plant, text_of }
+import ./helpers { caption, game_at, open_plant, press_keys, text_of }
 
 with test_tabs
 
 test "the days pass only while the season runs, and twice as fast at double speed" {
-  tab = open_tab("/?plant=1")
-  tab.set_frame_rate(4)
+  tab = open_plant()
   wait(2s)
   expect tab.texts(css("#date")) == ["May 1"]
   tab.click("Start")
@@ -50,20 +49,20 @@ test "the caption warns of drops that are about to fall, and of a ladybug" {
   tab = open_plant()
   tab.click("Start")
   wait(2s)
-  expect text_of(tab, ".caption").starts_with("All is well.")
+  expect caption(tab).starts_with("All is well.")
   wait(9s)
-  expect text_of(tab, ".caption").starts_with("Drops are about to fall.")
+  expect caption(tab).starts_with("Drops are about to fall.")
   wait(20s)
-  expect text_of(tab, ".caption").starts_with("A ladybug!")
+  expect caption(tab).starts_with("A ladybug!")
 }
 
 test "a new plant doesn't get the last one's advice" {
   tab = open_plant()
   tab.click("Start")
   wait(29.5s)
-  expect text_of(tab, ".caption").starts_with("A ladybug!")
+  expect caption(tab).starts_with("A ladybug!")
   for button in ["New plant", "Give it up", "Start"] { tab.click(button) }
-  expect text_of(tab, ".caption").starts_with("All is well.")
+  expect caption(tab).starts_with("All is well.")
 }
 
 test "a second season starts just as it would on a fresh page, whatever the first left behind" {
@@ -71,7 +70,7 @@ test "a second season starts just as it would on a fresh page, whatever the firs
   tab = open_plant()
   tab.click("Start")
   wait(each(9.5s, 29.5s))
-  for key in each("right c", "left c").split(' ') { tab.press(key) }
+  press_keys(tab, each("right c", "left c"))
   for button in ["New plant", "Give it up", "Start"] { tab.click(button) }
 
   fresh = open_tab(tab.address())

@@ -1,5 +1,8 @@
-import test_tabs { BrowserTab, css, wait }
-import ./helpers { click, game_at, herd_on, open_plant, point_to, tap, text_of, tip_of }
+import test_tabs { BrowserTab, wait }
+import ./helpers {
+  caption, click, game_at, herd_on, open_plant, paused_plant, point_to, press_keys, tap, text_of,
+  tip_of,
+}
 
 with test_tabs
 
@@ -10,19 +13,6 @@ const where_to = "Where to? Pick a shoot to carry up to three aphids there, or p
 
 fn warning_of(percent: Int) -> Text {
   "An older trail will draw some carriers off. About {percent}% will keep to this one."
-}
-
-fn caption(tab: BrowserTab) -> Text { text_of(tab, ".caption") }
-
-fn paused_plant() -> BrowserTab {
-  tab = open_plant()
-  tab.click("Start")
-  tab.click("Pause")
-  tab
-}
-
-fn press_keys(tab: BrowserTab, keys: Str) {
-  for key in keys.split(' ') { tab.press(key) }
 }
 
 test "pointing a herd across an older trail brings a warning, and costs nothing" {
@@ -62,9 +52,9 @@ test "there's no warning of an older trail that runs toward the fork" {
 
 test "after a trail is laid by taps, its warning stays for three seconds" {
   tab = paused_plant()
-  for spot in [herd_on(1), tip_of(3)] { tap(tab, game_at(0), spot) }
+  for spot in [herd_on(1), tip_of(3)] { tap(tab, spot) }
   expect caption(tab).starts_with("Paused.")
-  for spot in [herd_on(1), tip_of(4)] { tap(tab, game_at(0), spot) }
+  for spot in [herd_on(1), tip_of(4)] { tap(tab, spot) }
   wait(2.9s)
   expect caption(tab) == warning_of(50)
   wait(100ms)
@@ -123,8 +113,7 @@ test "a refusal, picking a herd or a new season ends the warning for good" {
 
 test "fall ends the warning" {
   set_time_limit(120s)
-  tab = test_tabs.open_tab("/?plant=42")
-  tab.set_frame_rate(4)
+  tab = open_plant(seed: 42)
   helpers.play_unseen(tab, 119s)
 
   // The only herd that's left by now is on shoot 29. It's sent across its fork, and then down.
@@ -156,8 +145,7 @@ test "advice on a ladybug goes as soon as its herd has guards" {
 
 test "alarm that no ant has come to asks for dabs, until they bring a guard" {
   set_time_limit(120s)
-  tab = test_tabs.open_tab("/?plant=42")
-  tab.set_frame_rate(4)
+  tab = open_plant(seed: 42)
   helpers.play_unseen(tab, 25.5s)
   press_keys(tab, "f right up right g")
   expect caption(tab) == no_guard
@@ -169,8 +157,7 @@ test "alarm that no ant has come to asks for dabs, until they bring a guard" {
 
 test "the call for guards replaces other advice within a second" {
   set_time_limit(120s)
-  tab = test_tabs.open_tab("/?plant=3")
-  tab.set_frame_rate(4)
+  tab = open_plant(seed: 3)
   helpers.play_unseen(tab, 13.5s)
   press_keys(tab, "f right up right g")
 
@@ -186,8 +173,7 @@ fn aphids(tab: BrowserTab) -> Text { text_of(tab, ".census div:nth-child(3) dd")
 
 test "while no aphid is left the caption says so, unless there's a pause or a refusal to tell of" {
   set_time_limit(120s)
-  tab = test_tabs.open_tab("/?plant=15")
-  tab.set_frame_rate(4)
+  tab = open_plant(seed: 15)
   helpers.play_unseen(tab, 93s)
   expect text_of(tab, "#date") == "August 20" and aphids(tab) == "0"
   expect caption(tab) == no_aphids
@@ -210,8 +196,7 @@ test "while no aphid is left the caption says so, unless there's a pause or a re
 test "advice goes with the last aphid, and doesn't come back with the next" {
   set_time_limit(120s)
   (seed, time, bare_frames) = each((1, 103.5s, 5), (13, 90s, 0))
-  tab = test_tabs.open_tab("/?plant={seed}")
-  tab.set_frame_rate(4)
+  tab = open_plant(seed: seed)
   helpers.play_unseen(tab, time)
   expect aphids(tab) == "1" and caption(tab) == press_guard
   for _ in 0..bare_frames {

@@ -2,7 +2,7 @@
 import test_tabs { BoundingBox, BrowserTab, css, wait }
 import ./advice { Trouble }
 import ./camera
-import ./helpers { game_at, open_window, ring_of, text_of }
+import ./helpers { caption, open_window, press_keys, ring_of, text_of }
 
 with test_tabs
 
@@ -51,7 +51,7 @@ test "on a touch screen that's held sideways, the moves and a shoot's figures en
   guard = tab.bounding_box(css(".inspector p", showing: "Pick a herd and press Guard."))
   expect bottom(guard) <= tab.bounding_box(css(".legend")).y
 
-  helpers.tap(tab, game_at(0), ring_of(2))
+  helpers.tap(tab, ring_of(2))
   expect text_of(tab, ".inspector h2") == "Firm stem"
   for part in [".inspector .facts", ".inspector small"] {
     expect bottom(tab.bounding_box(css(part))) <= tab.bounding_box(css(".legend")).y
@@ -78,7 +78,7 @@ test "in any window, each of the long captions is whole" {
   tab = open_window(1, 1280, 800, is_touch: each(true, false))
 
   // Advice takes a season to come by, but none is longer than the first screen's caption.
-  expect Trouble.all.all(it => it.remedy.size <= text_of(tab, ".caption").size)
+  expect Trouble.all.all(it => it.remedy.size <= caption(tab).size)
   for (keys, start) in [
     ("escape", "The ants are stuck"),
     ("p", "All is well."),
@@ -86,8 +86,8 @@ test "in any window, each of the long captions is whole" {
     ("up c down c up right", "An older trail"),
     ("escape down g g g", "That takes more scent"),
   ] {
-    for key in keys.split(' ') { tab.press(key) }
-    expect text_of(tab, ".caption").starts_with(start)
+    press_keys(tab, keys)
+    expect caption(tab).starts_with(start)
     in_every_window(tab, () => {
       boxes = tab.bounding_boxes(css("html, .caption, .caption > span"))
       expect holds(boxes[0], boxes[1]) and holds(boxes[1], boxes[2])
@@ -120,7 +120,7 @@ test "in any window the gauges are whole, over the canvas and above its labels, 
   in_every_window(tab, () => expect_gauges_whole(tab))
   helpers.play_unseen(tab, 0s)
   for _ in 0..12 {
-    for key in "left g right d d up right d g escape".split(' ') { tab.press(key) }
+    press_keys(tab, "left g right d d up right d g escape")
     wait(9.9s)
   }
 

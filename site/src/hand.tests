@@ -1,11 +1,14 @@
 import test_tabs { BrowserTab, css, wait }
-import ./helpers { click, game_at, herd_on, open_plant, point_to, ring_of, sky, text_of, tip_of }
+import ./helpers {
+  caption, click, game_at, herd_on, open_plant, point_to, ring_of, sky, tap, text_of, tip_of, touch,
+}
 import ./places
 import ./rules/game { Game }
+import ./rules/point { Point }
 
 with test_tabs
 
-fn is_asking_where(tab: BrowserTab) -> Bool { text_of(tab, ".caption").starts_with("Where to?") }
+fn is_asking_where(tab: BrowserTab) -> Bool { caption(tab).starts_with("Where to?") }
 
 test "a click on a ring costs a dab, starts the season and sends the ants that way" {
   tab = open_plant()
@@ -23,11 +26,8 @@ test "a click on a ring costs a dab, starts the season and sends the ants that w
 }
 
 test "a click on the side of a ring that's next to a herd dabs, and doesn't pick the herd" {
-  (tab, game) = (test_tabs.open_tab("/?plant=10"), Game(10))
-  at = helpers.pixel(tab, game, places.on_stem(game, 6, 33.0).at)
-  tab.point_at(css("canvas"), at.x, at.y)
-  tab.pointer_down()
-  tab.pointer_up()
+  (tab, game) = (open_plant(seed: 10), Game(10))
+  click(tab, places.on_stem(game, 6, 33.0).at, game: game)
   expect not is_asking_where(tab) and text_of(tab, "#dabs") == "9 dabs"
 }
 
@@ -62,9 +62,7 @@ test "a sweep dabs the same route however few of its branches the pointer is see
     // A stray onto a branch of another route isn't a sweep along all that joins them.
     ([4, 4, 5], [4, 5]),
   )
-  tab = open_plant()
-  tab.click("Start")
-  tab.click("Pause")
+  tab = helpers.paused_plant()
   point_to(tab, ring_of(stops[0]))
   tab.pointer_down()
   for shoot in stops { point_to(tab, ring_of(shoot)) }
@@ -124,45 +122,39 @@ test "a drag that ends in the air costs nothing" {
   expect not is_asking_where(tab) and text_of(tab, "#dabs") == "10 dabs"
 }
 
+fn slide_finger_to(tab: BrowserTab, spot: Point) {
+  at = helpers.pixel(tab, Game(1), spot)
+  tab.finger_move(css("canvas"), at.x, at.y)
+}
+
 test "a finger can drag a herd on a phone, and a second that brushes the screen is ignored" {
-  tab = test_tabs.open_blank_tab()
-  tab.add_touch_screen()
-  tab.resize(390, 800)
-  tab.visit("/?plant=1")
-  (from, to) =
-    (helpers.pixel(tab, game_at(0), herd_on(1)), helpers.pixel(tab, game_at(0), tip_of(5)))
-  tab.finger_down(css("canvas"), from.x, from.y)
-  stray = helpers.pixel(tab, game_at(0), ring_of(2))
-  tab.finger_down(css("canvas"), stray.x, stray.y, finger: 2)
+  tab = helpers.open_window(1, 390, 800)
+  touch(tab, herd_on(1))
+  touch(tab, ring_of(2), finger: 2)
   tab.finger_up(finger: 2)
   expect is_asking_where(tab) and text_of(tab, "#dabs") == "10 dabs"
-  tab.finger_move(css("canvas"), to.x, to.y)
+  slide_finger_to(tab, tip_of(5))
   tab.finger_up()
   expect text_of(tab, "#dabs") == "8 dabs"
 }
 
 test "a drag goes on when the browser cancels some other pointer" {
   tab = open_plant()
-  (from, to) =
-    (helpers.pixel(tab, game_at(0), herd_on(1)), helpers.pixel(tab, game_at(0), tip_of(5)))
-  tab.finger_down(css("canvas"), from.x, from.y)
+  touch(tab, herd_on(1))
 
   // An event that a test fires comes from the mouse.
   tab.fire_event(css("canvas"), "pointercancel")
-  tab.finger_move(css("canvas"), to.x, to.y)
+  slide_finger_to(tab, tip_of(5))
   tab.finger_up()
   expect text_of(tab, "#dabs") == "8 dabs"
 }
 
 test "a drag whose own touch is canceled costs nothing, and the next touch is heard" {
   tab = open_plant()
-  (from, to) =
-    (helpers.pixel(tab, game_at(0), herd_on(1)), helpers.pixel(tab, game_at(0), ring_of(2)))
-  tab.finger_down(css("canvas"), from.x, from.y)
+  touch(tab, herd_on(1))
   tab.cancel_touch()
   expect not is_asking_where(tab)
-  tab.finger_down(css("canvas"), to.x, to.y)
-  tab.finger_up()
+  tap(tab, ring_of(2))
   expect text_of(tab, "#dabs") == "9 dabs"
 }
 

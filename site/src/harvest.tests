@@ -1,5 +1,8 @@
-import test_tabs { BrowserTab, becomes_true, css, open_tab, wait }
-import ./helpers { click, game_at, herd_on, open_plant, ring_of, text_of, tip_of }
+import test_tabs { BrowserTab, becomes_true, css, wait }
+import ./helpers {
+  click, click_outside_report, game_at, herd_on, is_reporting, near_fall, open_plant, ring_of,
+  text_of, tip_of,
+}
 import ./places
 import ./rules/calendar { season }
 import ./rules/game { Game }
@@ -76,39 +79,22 @@ test "a poorer season doesn't replace the best" {
   expect plant.ends_with("your best is 480") and not plant.starts_with("Plant 1 ")
 }
 
-// Plant 42, untended and at double speed, a second before fall. Its last call takes a second and a
-// half more.
-fn near_fall() -> BrowserTab {
-  tab = open_tab("/?plant=42")
-  tab.set_frame_rate(4)
-  helpers.play_unseen(tab, 119s)
-  tab.resize(1280, 800)
-  tab
-}
-
-fn is_reporting(tab: BrowserTab) -> Bool { tab.count(css(".harvest")) == 1 }
-
+// Plant 42's last call takes a second and a half at double speed.
 fn wait_for_report(tab: BrowserTab) {
   expect not is_reporting(tab) and becomes_true(3.5s, () => is_reporting(tab))
 }
 
-fn click_outside(tab: BrowserTab) {
-  tab.point_at(css(".harvest"), -100.0, 200.0)
-  tab.pointer_down()
-  tab.pointer_up()
-}
-
 test "a last dab doesn't close the report, but a later click does, and reopened it answers at once" {
   set_time_limit(120s)
-  tab = near_fall()
+  tab = near_fall(42)
   wait_for_report(tab)
   wait(500ms)
-  click_outside(tab)
+  click_outside_report(tab)
   expect is_reporting(tab)
   tab.click("Another plant")
   expect text_of(tab, ".total") == "59 drops stored by fall"
   wait(2.5s)
-  click_outside(tab)
+  click_outside_report(tab)
   expect not is_reporting(tab)
   tab.click("Harvest")
   tab.click("Same plant again")
@@ -117,10 +103,9 @@ test "a last dab doesn't close the report, but a later click does, and reopened 
 
 test "a press on a branch that's held into fall doesn't close the report" {
   set_time_limit(120s)
-  tab = near_fall()
+  tab = near_fall(42)
   game = game_at(season - 60, seed: 42)
-  at = helpers.pixel(tab, game, places.ring(game, 1))
-  tab.point_at(css("canvas"), at.x, at.y)
+  helpers.point_to(tab, places.ring(game, 1), game: game)
   tab.pointer_down()
   expect text_of(tab, "#dabs") == "9 dabs"
   wait_for_report(tab)
@@ -152,7 +137,7 @@ fn lift(tab: BrowserTab, pointer: Pointer) {
 test "no press that begins in the report's first two seconds does anything, and the next one does" {
   set_time_limit(5m)
   (pointer, aim) = (each(Pointer.mouse, :finger), each(Aim.outside, :same_plant, :another_plant))
-  tab = near_fall()
+  tab = near_fall(42)
   wait_for_report(tab)
   report = text_of(tab, "main")
 
@@ -174,7 +159,7 @@ test "no press that begins in the report's first two seconds does anything, and 
 
 test "an early press does nothing however long it's held, even if another comes and goes" {
   set_time_limit(5m)
-  tab = near_fall()
+  tab = near_fall(42)
   wait_for_report(tab)
   put_down(tab, :mouse, each(Aim.outside, :another_plant))
   wait(10s)
@@ -185,9 +170,9 @@ test "an early press does nothing however long it's held, even if another comes 
 
 test "the keys work the report at once, and so does a click if it has been reopened" {
   set_time_limit(5m)
-  tab = near_fall()
+  tab = near_fall(42)
   wait_for_report(tab)
-  click_outside(tab)
+  click_outside_report(tab)
   if each(false, true) {
     tab.press("escape")
     expect not is_reporting(tab)
@@ -202,15 +187,13 @@ test "the keys work the report at once, and so does a click if it has been reope
 
 test "a finger that's held into fall spoils neither the report nor the next season" {
   set_time_limit(5m)
-  tab = near_fall()
+  tab = near_fall(42)
   tab.finger_down(css("canvas"), 100.0, 400.0)
   wait_for_report(tab)
   wait(3s)
   tab.finger_up()
   tab.tap("Same plant again")
-  at = helpers.pixel(tab, Game(42), places.ring(Game(42), 2))
-  tab.finger_down(css("canvas"), at.x, at.y)
-  tab.finger_up()
+  helpers.tap(tab, places.ring(Game(42), 2), game: Game(42))
   expect text_of(tab, "#dabs") == "9 dabs"
 
   // The next report holds off a click just as the first did.
@@ -218,6 +201,6 @@ test "a finger that's held into fall spoils neither the report nor the next seas
   wait(119s)
   tab.resize(1280, 800)
   wait_for_report(tab)
-  click_outside(tab)
+  click_outside_report(tab)
   expect is_reporting(tab)
 }

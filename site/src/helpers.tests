@@ -1,6 +1,6 @@
 // What the page tests share. They find things on the canvas from a game of their own, which has the
 // same seed as the page's.
-import test_tabs { BrowserTab, becomes_true, css, open_tab, wait }
+import test_tabs { BrowserTab, becomes_true, css, wait }
 import ./camera { Camera }
 import ./places { Pose }
 import ./rules/game { Game }
@@ -8,21 +8,34 @@ import ./rules/layout { Seed }
 import ./rules/point { Point }
 import ./rules/tree
 
-pub fn open_plant() -> BrowserTab {
-  tab = open_tab("/?plant=1")
-  tab.set_frame_rate(4)
-  wait(500ms)
-  tab
-}
+// A test has to run every frame, so the fewer there are, the quicker a long wait is. With fewer
+// than four the game would fall behind, since play.stet counts no gap as over a quarter of a
+// second.
+const frames_a_second = 4
 
-// A plant's first screen in a window of this size, on a touch screen or with a mouse.
+// A plant's first screen, once it has been painted.
+pub fn open_plant(seed: Seed = 1) -> BrowserTab { visit_plant(test_tabs.open_blank_tab(), seed) }
+
+// The same in a window of this size, on a touch screen or with a mouse.
 pub fn open_window(seed: Seed, width: Int, height: Int, is_touch: Bool = true) -> BrowserTab {
   tab = test_tabs.open_blank_tab()
   if is_touch { tab.add_touch_screen() }
   tab.resize(width, height)
+  visit_plant(tab, seed)
+}
+
+fn visit_plant(tab: BrowserTab, seed: Seed) -> BrowserTab {
   tab.visit("/?plant={seed}")
-  tab.set_frame_rate(4)
+  tab.set_frame_rate(frames_a_second)
   wait(500ms)
+  tab
+}
+
+// Plant 1, started and paused before its first tick, so that no move sets the clock going.
+pub fn paused_plant() -> BrowserTab {
+  tab = open_plant()
+  tab.click("Start")
+  tab.click("Pause")
   tab
 }
 
@@ -35,13 +48,18 @@ pub fn play_unseen(tab: BrowserTab, time: Duration) {
   wait(time)
 }
 
-// Plays a plant with no moves, and returns just as fall comes, at the usual speed.
-pub fn play_to_fall(seed: Seed, best: Int? = none) -> BrowserTab {
-  tab = open_tab("/?plant={seed}")
-  tab.set_frame_rate(4)
+// Plays a plant with no moves, at double speed, and returns a second before fall.
+pub fn near_fall(seed: Seed, best: Int? = none) -> BrowserTab {
+  tab = open_plant(seed: seed)
   if best is some(drops) { tab.store(:local, "best", "{drops}") }
   play_unseen(tab, 119s)
   tab.resize(1280, 800)
+  tab
+}
+
+// Goes on from there at the usual speed, and returns just as fall comes.
+pub fn play_to_fall(seed: Seed, best: Int? = none) -> BrowserTab {
+  tab = near_fall(seed, best: best)
   tab.click("Double speed")
   expect becomes_true(3s, () => text_of(tab, "#date") == "September 22")
   tab
@@ -55,6 +73,8 @@ pub fn game_at(ticks: Int, seed: Seed = 1) -> Game {
 }
 
 pub fn text_of(tab: BrowserTab, selector: Str) -> Text { tab.texts(css(selector)).join(" | ") }
+pub fn caption(tab: BrowserTab) -> Text { text_of(tab, ".caption") }
+pub fn is_reporting(tab: BrowserTab) -> Bool { tab.count(css(".harvest")) == 1 }
 
 pub fn lens_of(tab: BrowserTab, game: Game) -> Camera {
   box = tab.bounding_box(css("canvas"))
@@ -107,19 +127,35 @@ pub fn ring_of(shoot: Int) -> Point { places.ring(game_at(0), shoot) }
 pub fn tip_of(shoot: Int) -> Point { places.tip(game_at(0), shoot).at }
 pub fn herd_on(shoot: Int) -> Point { places.aphid(game_at(0), shoot, 1).ahead(10.0).at }
 
-pub fn point_to(tab: BrowserTab, spot: Point) {
-  at = pixel(tab, game_at(0), spot)
+// These take a spot on the plant, and the game that the page is showing if it isn't a new plant 1.
+pub fn point_to(tab: BrowserTab, spot: Point, game: Game = Game(1)) {
+  at = pixel(tab, game, spot)
   tab.point_at(css("canvas"), at.x, at.y)
 }
 
-pub fn tap(tab: BrowserTab, game: Game, spot: Point) {
+pub fn click(tab: BrowserTab, spot: Point, game: Game = Game(1)) {
+  point_to(tab, spot, game: game)
+  tab.pointer_down()
+  tab.pointer_up()
+}
+
+pub fn touch(tab: BrowserTab, spot: Point, game: Game = Game(1), finger: Int = 1) {
   at = pixel(tab, game, spot)
-  tab.finger_down(css("canvas"), at.x, at.y)
+  tab.finger_down(css("canvas"), at.x, at.y, finger: finger)
+}
+
+pub fn tap(tab: BrowserTab, spot: Point, game: Game = Game(1)) {
+  touch(tab, spot, game: game)
   tab.finger_up()
 }
 
-pub fn click(tab: BrowserTab, spot: Point) {
-  point_to(tab, spot)
+pub fn click_outside_report(tab: BrowserTab) {
+  tab.point_at(css(".harvest"), -100.0, 200.0)
   tab.pointer_down()
   tab.pointer_up()
+}
+
+// The keys' names have spaces between them.
+pub fn press_keys(tab: BrowserTab, keys: Str) {
+  for key in keys.words() { tab.press(key) }
 }

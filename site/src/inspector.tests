@@ -22,9 +22,7 @@ test "pointing at a shoot tells its herd, its sap and its odds" {
 }
 
 test "it takes two dabs to outbid the old route" {
-  tab = open_plant()
-  tab.click("Start")
-  tab.click("Pause")
+  tab = helpers.paused_plant()
 
   // These are 3900² and then 7400², against the old route's 6400².
   for percent in ["28%", "57%"] {

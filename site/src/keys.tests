@@ -1,11 +1,11 @@
 import test_tabs { BrowserTab, wait }
-import ./helpers { open_plant, text_of }
+import ./helpers { caption, open_plant, press_keys, text_of }
 
 with test_tabs
 
 // Presses each key, and returns the kind of shoot that's in focus and its number of aphids.
 fn after(tab: BrowserTab, presses: Str) -> Text {
-  for key in presses.split(' ') { tab.press(key) }
+  press_keys(tab, presses)
   text_of(tab, ".inspector h2, .inspector dd:first-of-type")
 }
 
@@ -28,11 +28,11 @@ test "the ants carry three aphids along a trail that's laid by keys" {
 
 test "a slip of the keys costs nothing, and D then dabs" {
   tab = open_plant()
-  _ = after(tab, "d c right c")
-  expect text_of(tab, ".caption") == "There are no aphids there to carry."
-  _ = after(tab, "left c escape up c")
+  press_keys(tab, "d c right c")
+  expect caption(tab) == "There are no aphids there to carry."
+  press_keys(tab, "left c escape up c")
   expect text_of(tab, "#dabs") == "10 dabs" and tab.is_visible("Start")
-  _ = after(tab, "d")
+  press_keys(tab, "d")
   expect text_of(tab, "#dabs, .inspector dd:last-child") == "9 dabs | 98%"
 }
 

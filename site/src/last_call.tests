@@ -1,9 +1,8 @@
 // The last call, as the page plays it. Times are counted from fall.
 import test_tabs { BrowserTab, becomes_true, css, wait }
-import ./helpers { color, game_at, play_to_fall, text_of }
+import ./helpers { caption, click, color, game_at, is_reporting, play_to_fall, text_of }
 import ./places
 import ./rules/calendar { season }
-import ./rules/game { Game }
 import ./rules/point { Point }
 
 with test_tabs
@@ -11,8 +10,6 @@ with test_tabs
 const last_call = "Last call! The ants are bringing in the last drops."
 const late_row = "Drops brought in at last call"
 const stranded_row = "Drops that didn't get home in time"
-
-fn is_reporting(tab: BrowserTab) -> Bool { tab.count(css(".harvest")) == 1 }
 
 // The figure beside this name, in the report or the side panel.
 fn figure(tab: BrowserTab, name: Str) -> Text {
@@ -32,7 +29,7 @@ test "the report waits for the last drop, which counts for the untended ants too
   tab = play_to_fall(42)
   wait(2s)
   expect not is_reporting(tab) and text_of(tab, "#stored, #date") == "58 | September 22"
-  expect text_of(tab, ".caption") == last_call
+  expect caption(tab) == last_call
   wait(1.5s)
   expect text_of(tab, ".total, #comparison")
     == "59 drops stored by fall | Left to themselves, the ants would have stored 59. This is your first harvest."
@@ -75,9 +72,7 @@ test "a late drop can beat the best, and the report's two seconds begin when it 
   expect text_of(tab, "#plant") == "Plant 42 · your best is 59"
   for (pause, stays_open) in [(1s, true), (1.5s, false)] {
     wait(pause)
-    tab.point_at(css(".harvest"), -100.0, 200.0)
-    tab.pointer_down()
-    tab.pointer_up()
+    helpers.click_outside_report(tab)
     expect is_reporting(tab) == stays_open
   }
 }
@@ -109,8 +104,6 @@ test "the browser asks before a reload during the last call" {
   expect tab.browser_messages() == ["Leave site?"] and tab.stored(:local, "best") is none
 }
 
-fn caption(tab: BrowserTab) -> Text { text_of(tab, ".caption") }
-
 test "the last call can be paused and sped up, and takes no scent" {
   set_time_limit(120s)
   tab = play_to_fall(2)
@@ -135,16 +128,10 @@ test "the last call can be paused and sped up, and takes no scent" {
 
 test "a picked herd is let go at the last call, and can't be picked again" {
   set_time_limit(120s)
-  tab = test_tabs.open_tab("/?plant=2")
-  tab.set_frame_rate(4)
-  helpers.play_unseen(tab, 119.5s)
-  tab.resize(1280, 800)
-  game = game_at(season, seed: 2)
-  herd = helpers.pixel(tab, game, places.aphid(game, 29, 0).ahead(10.0).at)
+  (tab, game) = (helpers.near_fall(2), game_at(season, seed: 2))
+  wait(500ms)
   for expected in ["Where to?", "The season is over."] {
-    tab.point_at(css("canvas"), herd.x, herd.y)
-    tab.pointer_down()
-    tab.pointer_up()
+    click(tab, places.aphid(game, 29, 0).ahead(10.0).at, game: game)
     expect caption(tab).starts_with(expected)
     wait(1s)
     expect tab.count(css("canvas.carrying")) == 0
@@ -194,13 +181,6 @@ fn close_report(tab: BrowserTab) {
   expect not is_reporting(tab)
 }
 
-fn click_on(tab: BrowserTab, game: Game, spot: Point) {
-  at = helpers.pixel(tab, game, spot)
-  tab.point_at(css("canvas"), at.x, at.y)
-  tab.pointer_down()
-  tab.pointer_up()
-}
-
 test "with the report closed, D, C on a bare shoot and a click on the herd say that it's over" {
   set_time_limit(120s)
   (tab, game) = (play_to_fall(2), game_at(season, seed: 2))
@@ -208,10 +188,10 @@ test "with the report closed, D, C on a bare shoot and a click on the herd say t
   expect figure(tab, "Aphids") == "1" and game.field.herds[29].size() == 1
   for keys in ["d", "left c", ""] {
     if keys == "" {
-      click_on(tab, game, places.aphid(game, 29, 0).ahead(10.0).at)
+      click(tab, places.aphid(game, 29, 0).ahead(10.0).at, game: game)
     }
 
-    for key in keys.words() { tab.press(key) }
+    helpers.press_keys(tab, keys)
     expect caption(tab) == season_over
     wait(3s)
     expect text_of(tab, "#stored, .caption") == "65 | Fall has come."
@@ -232,14 +212,13 @@ test "from fall on, every try at a move says that the season is over, wherever t
     (ring, "Woody stem"),
     (herd, "Fresh tip"),
   ] {
-    at = helpers.pixel(tab, game, spot)
-    tab.point_at(css("canvas"), at.x, at.y)
+    helpers.point_to(tab, spot, game: game)
     for move in ["d", "c", "g", "click", "tap", "Guard"] {
       expect text_of(tab, ".caption, .inspector h2") == "{resting} | {heading}"
       match move {
         "click" | "tap" if heading == "Your three moves" => continue
-        "click" => click_on(tab, game, spot)
-        "tap" => helpers.tap(tab, game, spot)
+        "click" => click(tab, spot, game: game)
+        "tap" => helpers.tap(tab, spot, game: game)
         "Guard" => tab.press_in("Guard", "enter")
         else => tab.press(move)
       }

@@ -1,11 +1,7 @@
 import test_tabs { BrowserTab, css, wait }
-import ./helpers { click, game_at, herd_on, open_plant, point_to, ring_of, text_of }
+import ./helpers { caption, click, herd_on, open_plant, point_to, press_keys, ring_of, text_of }
 
 with test_tabs
-
-fn press_keys(tab: BrowserTab, keys: Str) {
-  for key in keys.split(' ') { tab.press(key) }
-}
 
 fn workforce(tab: BrowserTab) -> Text { text_of(tab, ".census div:nth-child(-n + 2) > *") }
 
@@ -18,7 +14,7 @@ test "Guard lets go of the herd, starts the season, and posts three of the worke
   click(tab, herd_on(1))
   tab.click("Guard")
   expect text_of(tab, "#dabs") == "7 dabs" and tab.is_visible("Pause")
-  expect text_of(tab, ".caption").starts_with("All is well.")
+  expect caption(tab).starts_with("All is well.")
   tab.press("left")
   expect defenses(tab) == "0 | 20" and text_of(tab, ".inspector dd:last-child") == "99%"
   wait(1s)
@@ -35,7 +31,7 @@ test "a refused guard says why and costs nothing, and the report counts the alar
   set_time_limit(5m)
   tab = open_plant()
   for button in ["Start", "Pause", "Guard"] { tab.click(button) }
-  expect text_of(tab, ".caption") == "Pick a herd to guard first."
+  expect caption(tab) == "Pick a herd to guard first."
   press_keys(tab, "left up g")
   expect text_of(tab, "#dabs, .caption") == "10 dabs | There are no aphids there to guard."
   press_keys(tab, "down g g g g")
@@ -48,13 +44,13 @@ test "a refused guard says why and costs nothing, and the report counts the alar
   expect text_of(tab, ".harvest :is(dt, dd):last-of-type") == "Alarms laid | 3"
   tab.press("escape")
   tab.click("Guard")
-  expect text_of(tab, ".caption") == "The season is over."
+  expect caption(tab) == "The season is over."
 }
 
 test "G takes the picked herd before the shoot that's pointed at, and the button takes no other" {
   tab = open_plant()
   press_keys(tab, "p p g")
-  expect text_of(tab, ".caption") == "Pick a herd to guard first."
+  expect caption(tab) == "Pick a herd to guard first."
   tab.press("left")
   tab.press_in("Guard", "enter")
   expect text_of(tab, "#dabs, .caption") == "10 dabs | Pick a herd to guard first."
@@ -70,14 +66,11 @@ test "G takes the picked herd before the shoot that's pointed at, and the button
 test "a guard that's refused still lets go of the herd" {
   tab = open_plant()
   press_keys(tab, "p p left g g g c g")
-  expect text_of(tab, ".caption").starts_with("That takes more scent")
+  expect caption(tab).starts_with("That takes more scent")
 }
 
 test "on a small phone, a finger can pick a herd and press Guard with the whole plant in sight" {
-  tab = test_tabs.open_blank_tab()
-  tab.add_touch_screen()
-  tab.resize(360, 640)
-  tab.visit("/?plant=1")
+  tab = helpers.open_window(1, 360, 640)
   for box in [tab.bounding_box("Guard"), tab.bounding_box(css("canvas"))] {
     expect box.x >= 0.0
       and box.x + box.width <= 360.0
@@ -85,9 +78,7 @@ test "on a small phone, a finger can pick a herd and press Guard with the whole 
       and box.y + box.height <= 640.0
   }
 
-  at = helpers.pixel(tab, game_at(0), herd_on(1))
-  tab.finger_down(css("canvas"), at.x, at.y)
-  tab.finger_up()
+  helpers.tap(tab, herd_on(1))
   tab.tap("Guard")
   expect text_of(tab, "#dabs") == "7 dabs"
 }

@@ -60,9 +60,7 @@ test "the nest shows a bead for each stored drop, and every ant is where the rul
 }
 
 test "a dab shows on its fork's rings even while the season is paused" {
-  (tab, game) = (open_plant(), game_at(0))
-  tab.click("Start")
-  tab.click("Pause")
+  (tab, game) = (helpers.paused_plant(), game_at(0))
   helpers.point_to(tab, ring_of(5))
   wait(500ms)
   click(tab, ring_of(5))
@@ -72,9 +70,7 @@ test "a dab shows on its fork's rings even while the season is paused" {
 }
 
 test "a carrying trail is drawn along its route and nowhere else, before and after it's laid" {
-  tab = open_plant()
-  tab.click("Start")
-  tab.click("Pause")
+  tab = helpers.paused_plant()
   click(tab, herd_on(1))
   if each(false, true) { click(tab, tip_of(5)) } else { helpers.point_to(tab, tip_of(5)) }
   wait(500ms)
@@ -121,7 +117,7 @@ test "alarm is drawn on its own shoot even while paused, and shrinks until it's 
   set_time_limit(120s)
   tab = open_plant()
   tab.resize(each(1280, 360), 640)
-  for key in ["p", "p", "right", "up", "right", "g", "escape"] { tab.press(key) }
+  helpers.press_keys(tab, "p p right up right g escape")
   wait(500ms)
   expect orange_spots(tab, game_at(0), 6, 30.0) > 2 and orange_spots(tab, game_at(0), 5, 30.0) == 0
   tab.press("p")
@@ -136,7 +132,7 @@ test "three guards are drawn abreast in orange at the top of their herd, on a ph
   set_time_limit(120s)
   tab = open_plant()
   tab.resize(each(1280, 360), 640)
-  for key in ["left", "g", "escape"] { tab.press(key) }
+  helpers.press_keys(tab, "left g escape")
   wait(5s)
   game = game_at(150)
   top = places.on_stem(game, 1, F64(game.field.seat_height(1, 4)) + 20.0)

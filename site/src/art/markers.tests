@@ -1,5 +1,5 @@
 // These tests find the labels by their pixels, and so don't rely on how they were placed.
-import test_tabs { BrowserTab, css, open_tab, wait }
+import test_tabs { BrowserTab, css, wait }
 import ../camera
 import ../helpers { pixel, text_of }
 import ../rules/calendar { second }
@@ -14,8 +14,7 @@ data Pill { paint: Paint, left: F64, right: F64, top: F64 }
 
 // An untended plant, paused after this many seconds of play, and a game that has come as far.
 fn pause_after(seed: Seed, seconds: Int, width: Int) -> (BrowserTab, Game) {
-  tab = open_tab("/?plant={seed}")
-  tab.set_frame_rate(4)
+  tab = helpers.open_plant(seed: seed)
   helpers.play_unseen(tab, (seconds - 6) * 500ms)
   tab.resize(width, 800)
   wait(3s)
@@ -165,7 +164,7 @@ test "alarm with no guard changes a ladybug's label to a longer one, which hides
   set_time_limit(120s)
   (tab, game) = pause_after(42, 51, 1280)
   before = pills_near(tab, game, 6)
-  for key in ["right", "up", "right", "g", "escape"] { tab.press(key) }
+  helpers.press_keys(tab, "right up right g escape")
   wait(500ms)
   after = pills_near(tab, game, 6)
   expect (before + after).map(it => it.paint) == [:red, :red]
@@ -218,7 +217,7 @@ test "after a tap on a phone, the ladybug's label and both of the fork's odds ca
   before = all_pills(tab, game)
   expect text_of(tab, "#date") == "August 5" and before.map(it => it.paint) == [:red]
 
-  helpers.tap(tab, game, places.ring(game, 6))
+  helpers.tap(tab, places.ring(game, 6), game: game)
   wait(500ms)
   pills = all_pills(tab, game).sorted_by(it => it.width())
   expect text_of(tab, "#dabs") == "9 dabs"

@@ -1,9 +1,10 @@
 import ./rules/ant { Ant }
 import ./rules/calendar { second }
-import ./rules/helpers { grown_plant, play_to, untended }
+import ./rules/helpers { grown_plant }
 import ./rules/herd { Herd }
 import ./rules/ladybug { Ladybug }
 import ./rules/layout { Seed }
+import ./rules/players { game_at, play_on, play_to }
 
 // The spring plant has five aphids and a strong scent on shoot 1, which bears shoots 3 and 4.
 fn spring() -> Pasture { Game(1).field }
@@ -37,12 +38,12 @@ test "a herd that's being moved is in trouble only if the ants go elsewhere, or 
 }
 
 test "a ladybug needs alarm, then guards, and then leaves a herd's other troubles to be named" {
-  var game = untended(42, 51)
+  var game = game_at(51 * second, seed: 42)
   expect alerts(game) == [Alert { trouble: :raided, shoot: 6 }]
   game.lay_alarm(6)
   expect alerts(game) == [Alert { trouble: :unguarded, shoot: 6 }]
   for shoot in [2, 2, 2, 6, 6] { game.dab(shoot) }
-  play_to(edit game, 56)
+  play_to(edit game, 56 * second)
   expect game.field.is_raided(6) and not alerts(game).any(it => is_ladybug(it.trouble))
   expect alerts(game).any(it => it.shoot == 6)
 }
@@ -66,7 +67,7 @@ test "a trail that parts from an older one is warned of, less and less as the ol
   var game = Game(1)
   expect trail_warning(game.field, 1, 4) is none
   game.lay_trail(1, 3)
-  for _ in 0..seconds * second { _ = game.advance() }
+  play_on(edit game, seconds * second)
   expect trail_warning(game.field, 1, 4) == expected and trail_warning(game.field, 1, 3) is none
   if seconds == 30 { expect percent_keeping_to(game.field, 1, 4).round() == 91.0 }
 }

@@ -1,5 +1,6 @@
 import test_tabs { css, open_tab, wait }
-import ./helpers { caption, game_at, open_plant, press_keys, text_of }
+import ./helpers { caption, open_plant, press_keys, text_of }
+import ./rules/players { game_at }
 
 with test_tabs
 

@@ -1,8 +1,8 @@
 import test_tabs { BrowserTab, wait }
 import ./helpers {
-  caption, click, game_at, herd_on, open_plant, paused_plant, point_to, press_keys, tap, text_of,
-  tip_of,
+  caption, click, herd_on, open_plant, paused_plant, point_to, press_keys, tap, text_of, tip_of,
 }
+import ./rules/game { Game }
 
 with test_tabs
 
@@ -117,7 +117,7 @@ test "fall ends the warning" {
   helpers.play_unseen(tab, 119s)
 
   // The only herd that's left by now is on shoot 29. It's sent across its fork, and then down.
-  for shoot in game_at(0, seed: 42).field.plant.tree.way_down(29).reversed()[1..] {
+  for shoot in Game(42).field.plant.tree.way_down(29).reversed()[1..] {
     press_keys(tab, if shoot % 2 == 1 { "up" } else { "up right" })
   }
 

@@ -1,9 +1,10 @@
 import test_tabs { BrowserTab, css, wait }
 import ./helpers {
-  caption, click, game_at, herd_on, open_plant, point_to, ring_of, sky, tap, text_of, tip_of, touch,
+  caption, click, herd_on, open_plant, point_to, ring_of, sky, tap, text_of, tip_of, touch,
 }
 import ./places
 import ./rules/game { Game }
+import ./rules/players { game_at, play_on }
 import ./rules/point { Point }
 
 with test_tabs
@@ -18,9 +19,9 @@ test "a click on a ring costs a dab, starts the season and sends the ants that w
   click(tab, ring_of(6))
   wait(20s)
 
-  var game = game_at(0)
+  var game = Game(1)
   for shoot in [2, 2, 6] { game.dab(shoot) }
-  for _ in 0..600 { _ = game.advance() }
+  play_on(edit game, 600)
   expect game.colony.stored > game_at(600).colony.stored
   expect text_of(tab, "#stored, #dabs") == "{game.colony.stored} | 10 dabs"
 }
@@ -33,9 +34,9 @@ test "a click on the side of a ring that's next to a herd dabs, and doesn't pick
 
 test "a sweep up from the trunk dabs each branch once, and hovering dabs none" {
   tab = open_plant()
-  point_to(tab, places.on_stem(game_at(0), 0, 110.0).at)
+  point_to(tab, places.on_stem(Game(1), 0, 110.0).at)
   tab.pointer_down()
-  wobble = places.on_stem(game_at(0), 5, 10.0).at
+  wobble = places.on_stem(Game(1), 5, 10.0).at
   for spot in [ring_of(2), wobble, ring_of(6), ring_of(2)] { point_to(tab, spot) }
   tab.pointer_up()
   point_to(tab, ring_of(3))
@@ -44,7 +45,7 @@ test "a sweep up from the trunk dabs each branch once, and hovering dabs none" {
 
 test "a flick from the trunk to a tip dabs the branch between them too" {
   tab = open_plant()
-  point_to(tab, places.on_stem(game_at(0), 0, 110.0).at)
+  point_to(tab, places.on_stem(Game(1), 0, 110.0).at)
   tab.pointer_down()
   point_to(tab, tip_of(5))
   tab.pointer_up()
@@ -69,7 +70,7 @@ test "a sweep dabs the same route however few of its branches the pointer is see
   tab.pointer_up()
   expect text_of(tab, "#dabs") == "{10 - route.size} dabs"
 
-  var game = game_at(0)
+  var game = Game(1)
   for shoot in route { game.dab(shoot) }
   for shoot in [1, 3, 5] {
     point_to(tab, ring_of(shoot))

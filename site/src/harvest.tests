@@ -1,11 +1,12 @@
 import test_tabs { BrowserTab, becomes_true, css, wait }
 import ./helpers {
-  click, click_outside_report, game_at, herd_on, is_reporting, near_fall, open_plant, ring_of,
-  text_of, tip_of,
+  click, click_outside_report, herd_on, is_reporting, near_fall, open_plant, ring_of, text_of,
+  tip_of,
 }
 import ./places
 import ./rules/calendar { season }
 import ./rules/game { Game }
+import ./rules/players { game_at, play_on }
 
 with test_tabs
 
@@ -20,16 +21,16 @@ test "a whole season ends in a report that adds up, and the best is kept" {
   tab.click("Double speed")
   wait(124s)
 
-  var game = game_at(0)
+  var game = Game(1)
   game.lay_trail(1, 5)
   game.dab(2)
   var months = List<Int>()
   for days in [31, 30, 31, 31, 21] {
-    for _ in 0..days * calendar.day { _ = game.advance() }
+    play_on(edit game, days * calendar.day)
     months.push(game.colony.stored - months.sum())
   }
 
-  for _ in 0..calendar.last_call { _ = game.advance() }
+  play_on(edit game, calendar.last_call)
   late = game.colony.stored - months.sum()
   months[4] += late
 

@@ -65,13 +65,6 @@ pub fn play_to_fall(seed: Seed, best: Int? = none) -> BrowserTab {
   tab
 }
 
-// A plant after this many ticks with no moves.
-pub fn game_at(ticks: Int, seed: Seed = 1) -> Game {
-  var game = Game(seed)
-  for _ in 0..ticks { _ = game.advance() }
-  game
-}
-
 pub fn text_of(tab: BrowserTab, selector: Str) -> Text { tab.texts(css(selector)).join(" | ") }
 pub fn caption(tab: BrowserTab) -> Text { text_of(tab, ".caption") }
 pub fn is_reporting(tab: BrowserTab) -> Bool { tab.count(css(".harvest")) == 1 }
@@ -93,7 +86,7 @@ pub fn color(tab: BrowserTab, game: Game, spot: Point) -> Text {
 
 // Arrowheads are 20 apart, so this looks along that much of a stem.
 pub fn has_arrows(tab: BrowserTab, shoot: Int) -> Bool {
-  game = game_at(0)
+  game = Game(1)
   spots = List.filled_by(14, step => places.on_stem(game, shoot, 70.0 + 1.5 * F64(step)).at)
   spots.any(spot => color(tab, game, spot) == "#1273d4")
 }
@@ -123,9 +116,9 @@ pub fn spots_to_keep_in_sight(game: Game) -> List<Point> {
 // These are places on the plant before its first new fork, 16 seconds in.
 pub const sky = Point { x: 200.0, y: -60.0 }
 
-pub fn ring_of(shoot: Int) -> Point { places.ring(game_at(0), shoot) }
-pub fn tip_of(shoot: Int) -> Point { places.tip(game_at(0), shoot).at }
-pub fn herd_on(shoot: Int) -> Point { places.aphid(game_at(0), shoot, 1).ahead(10.0).at }
+pub fn ring_of(shoot: Int) -> Point { places.ring(Game(1), shoot) }
+pub fn tip_of(shoot: Int) -> Point { places.tip(Game(1), shoot).at }
+pub fn herd_on(shoot: Int) -> Point { places.aphid(Game(1), shoot, 1).ahead(10.0).at }
 
 // These take a spot on the plant, and the game that the page is showing if it isn't a new plant 1.
 pub fn point_to(tab: BrowserTab, spot: Point, game: Game = Game(1)) {

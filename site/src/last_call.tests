@@ -1,8 +1,9 @@
 // The last call, as the page plays it. Times are counted from fall.
 import test_tabs { BrowserTab, becomes_true, css, wait }
-import ./helpers { caption, click, color, game_at, is_reporting, play_to_fall, text_of }
+import ./helpers { caption, click, color, is_reporting, play_to_fall, text_of }
 import ./places
 import ./rules/calendar { season }
+import ./rules/players { game_at }
 import ./rules/point { Point }
 
 with test_tabs

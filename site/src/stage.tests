@@ -1,8 +1,9 @@
 import test_tabs { wait }
 import ./art/nest
-import ./helpers { click, color, game_at, has_arrows, herd_on, open_plant, ring_of, tip_of }
+import ./helpers { click, color, has_arrows, herd_on, open_plant, ring_of, tip_of }
 import ./places
 import ./rules/game { Game }
+import ./rules/players { game_at }
 import ./rules/point { toward }
 
 with test_tabs
@@ -11,7 +12,7 @@ const pink = "#ffb3c0"
 const gold = "#ffc02e"
 
 test "each stem is drawn in the color of its age" {
-  (tab, game) = (open_plant(), game_at(0))
+  (tab, game) = (open_plant(), Game(1))
   bare_spots = [(0, 170.0), (2, 100.0), (5, 100.0)]
   colors =
     bare_spots.map(((shoot, height)) => color(tab, game, places.on_stem(game, shoot, height).at))
@@ -19,7 +20,7 @@ test "each stem is drawn in the color of its age" {
 }
 
 test "each aphid is drawn in its seat, and only a ripe drop is gold" {
-  (tab, game) = (open_plant(), game_at(0))
+  (tab, game) = (open_plant(), Game(1))
   for (shoot, aphids) in [(1, 5), (6, 3), (4, 0)] {
     for seat in 0..6 {
       body = places.aphid(game, shoot, seat).ahead(10.0).at
@@ -31,7 +32,7 @@ test "each aphid is drawn in its seat, and only a ripe drop is gold" {
 }
 
 test "a ring is filled by its branch's share of the ants" {
-  (tab, game) = (open_plant(), game_at(0))
+  (tab, game) = (open_plant(), Game(1))
   quarters = [1, 2, 3].map(
     shoot => [0.8, 2.4, 3.9, 5.5].count(
       angle => color(tab, game, places.ring(game, shoot) + toward(angle, 4.5)) != "#ffffff"
@@ -60,7 +61,7 @@ test "the nest shows a bead for each stored drop, and every ant is where the rul
 }
 
 test "a dab shows on its fork's rings even while the season is paused" {
-  (tab, game) = (helpers.paused_plant(), game_at(0))
+  (tab, game) = (helpers.paused_plant(), Game(1))
   helpers.point_to(tab, ring_of(5))
   wait(500ms)
   click(tab, ring_of(5))
@@ -91,7 +92,7 @@ test "a ladybug's perch is circled before it lands" {
 }
 
 test "only a scented branch has a violet haze" {
-  (tab, game) = (open_plant(), game_at(0))
+  (tab, game) = (open_plant(), Game(1))
   are_hazy = [1, 2].map(shoot => {
     beside = places.on_stem(game, shoot, 42.0).aside(-12.0 * places.outward(shoot))
     at = helpers.pixel(tab, game, beside.at)
@@ -119,7 +120,7 @@ test "alarm is drawn on its own shoot even while paused, and shrinks until it's 
   tab.resize(each(1280, 360), 640)
   helpers.press_keys(tab, "p p right up right g escape")
   wait(500ms)
-  expect orange_spots(tab, game_at(0), 6, 30.0) > 2 and orange_spots(tab, game_at(0), 5, 30.0) == 0
+  expect orange_spots(tab, Game(1), 6, 30.0) > 2 and orange_spots(tab, Game(1), 5, 30.0) == 0
   tab.press("p")
   wait(15s)
   later = game_at(450)

@@ -1,3 +1,5 @@
+import ./rules/players { play_on }
+
 test "all season, each ring picks its own branch, and each aphid its own herd" {
   var game = Game(each(1..=4))
   while not game.is_over() {
@@ -11,7 +13,7 @@ test "all season, each ring picks its own branch, and each aphid its own herd" {
       }
     }
 
-    for _ in 0..400 { _ = game.advance() }
+    play_on(edit game, 400)
   }
 }
 
@@ -28,7 +30,7 @@ test "all season, every part of a ring dabs its branch, and every aphid can stil
   var game = Game(each(7..=10))
   while not game.is_over() {
     crowd_the_youngest(edit game)
-    for _ in 0..160 { _ = game.advance() }
+    play_on(edit game, 160)
     for shoot in game.field.plant.sprouted()[1..] {
       for angle in 0..8 {
         offset = point.toward(F64(angle) * 0.785, 0.95 * places.ring_radius(game, shoot))

@@ -1,8 +1,8 @@
 import ../rules/game { fall_with_a_ladybug_in_the_way }
-import ../rules/helpers { untended }
+import ../rules/players { game_at }
 
 test "a ladybug that moves on is drawn flying from its last meal to its next" {
-  (before, after) = (untended(1, 109), untended(1, 110))
+  (before, after) = (game_at(109 * second), game_at(110 * second))
   (eating, flying) = (before.field.ladybugs[0], after.field.ladybugs[0])
   expect eating.shoot == 6 and flying.shoot == 1
   start = places.on_stem(before, 6, F64(eating.height)).at

@@ -6,6 +6,7 @@ import ../places { Pose }
 import ../rules/ant { stride }
 import ../rules/calendar { second }
 import ../rules/layout { Seed }
+import ../rules/players { game_at }
 import ../target
 import ./brush { scatter }
 import ./effects { Effect }
@@ -267,7 +268,7 @@ test "that's so on the smallest canvases too" {
 test "and for a fork that has just sprouted against the gauges, or against the canvas's side" {
   (seed, ticks, shoot, width) =
     each((29, 970, 9, 366.0), (83, 1441, 11, 329.0), (431, 4801, 25, 329.0))
-  game = helpers.game_at(ticks, seed: seed)
+  game = game_at(ticks, seed: seed)
   _ = look_at(shoot, game, frame_of(game, Point { x: width, y: 451.0 }), [])
 }
 

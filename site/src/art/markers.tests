@@ -4,6 +4,7 @@ import ../camera
 import ../helpers { pixel, text_of }
 import ../rules/calendar { second }
 import ../rules/layout { Seed }
+import ../rules/players { game_at }
 
 with test_tabs
 
@@ -20,7 +21,7 @@ fn pause_after(seed: Seed, seconds: Int, width: Int) -> (BrowserTab, Game) {
   wait(3s)
   tab.click("Pause")
   wait(500ms)
-  (tab, helpers.game_at(seconds * second, seed: seed))
+  (tab, game_at(seconds * second, seed: seed))
 }
 
 // A brown label lets a little of the picture through.
@@ -205,7 +206,7 @@ test "on a phone, all three lessons are whole, and cover no gauge, ring, aphid o
 
 test "after a tap on a phone, the ladybug's label and both of the fork's odds can be read in full" {
   set_time_limit(120s)
-  (tab, game) = (helpers.open_window(42, 360, 640), helpers.game_at(160 * second, seed: 42))
+  (tab, game) = (helpers.open_window(42, 360, 640), game_at(160 * second, seed: 42))
 
   // The label keeps the place that it first finds, which is then right of its herd, or left.
   watched = each(5s, 3s)

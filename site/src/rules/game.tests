@@ -1,8 +1,5 @@
 import ./ladybug { Ladybug }
-
-fn Game.wait(edit self, ticks: Int) {
-  for _ in 0..ticks { _ = @advance() }
-}
+import ./players { play_on }
 
 // Dabs each fork on the way to a shoot where the other branch smells stronger.
 fn Game.steer_to(edit self, goal: ShootId) {
@@ -39,7 +36,7 @@ fn play(seed: Seed, dabs: Bool, carries: Bool) -> Game {
   var game = Game(seed)
   while not game.is_over() {
     game.tend(dabs, carries)
-    game.wait(1)
+    play_on(edit game, 1)
   }
 
   game
@@ -51,7 +48,7 @@ fn watch(seed: Seed, watcher: fn(Game, Game)) {
   while not game.is_over() {
     game.tend(true, true)
     before = game
-    game.wait(1)
+    play_on(edit game, 1)
     watcher(before, game)
   }
 }
@@ -85,7 +82,7 @@ fn play_guarded(seed: Seed) -> Game {
   while not game.is_over() {
     if game.tick % (2 * second) == 0 { game.answer_ladybugs() }
     game.tend(true, true)
-    game.wait(1)
+    play_on(edit game, 1)
   }
 
   game
@@ -100,7 +97,7 @@ test "guarding against ladybugs pays more still, and saves nearly every aphid" {
 
 test "left alone, the old route swallows the workforce" {
   var game = Game(each(1..=5))
-  game.wait(12 * second)
+  play_on(edit game, 12 * second)
   on_the_right = game.colony.ants.count(it => game.field.plant.tree.way_down(it.shoot).has(2))
 
   // Chance may send a scout the other way, but ripe drops are still waiting there.
@@ -120,7 +117,7 @@ test "a refused move says why" {
   expect game.lay_trail(1, 4) fails Refusal.gland_dry
   game.dab(2)
   expect game.dab(2) fails Refusal.gland_dry
-  game.wait(season)
+  play_on(edit game, season)
   expect game.dab(2) fails Refusal.season_over
 }
 
@@ -131,7 +128,7 @@ test "alarm is refused for fall or too few dabs, and otherwise for want of a her
   for _ in 0..8 { game.dab(2) }
   picked: ShootId? = each(none, some(1), some(3))
   expect game.lay_alarm(picked) fails Refusal.gland_dry
-  game.wait(season)
+  play_on(edit game, season)
   expect game.lay_alarm(picked) fails Refusal.season_over
   expect game.alarms_laid == 0
 }
@@ -142,26 +139,26 @@ test "alarm costs three dabs on any herd, fades evenly for 20 seconds, and can b
   game.field.herds[shoot] = Herd(3)
   game.lay_alarm(shoot)
   expect game.gland == 7 * dab_cost
-  game.wait(5 * second)
+  play_on(edit game, 5 * second)
   expect game.field.scents[shoot].alarm == 15 * second
   game.lay_alarm(shoot)
-  game.wait(20 * second - 1)
+  play_on(edit game, 20 * second - 1)
   expect game.field.scents[shoot].alarm == 1 and game.field.scents.sum(it => Int(it.alarm)) == 1
-  game.wait(1)
+  play_on(edit game, 1)
   expect game.field.scents[shoot].alarm == 0 and game.alarms_laid == 2
 }
 
 test "a plant that has lost every aphid gets a new herd" {
   var game = Game(1)
   game.field.herds.fill(Herd {})
-  game.wait(first_raid + 1)
+  play_on(edit game, first_raid + 1)
   expect game.aphid_count() == 1 and game.field.ladybugs.is_empty()
 }
 
 test "the aphid that flies to a bare plant has no drop until it has fed" {
   var game = Game(1)
   game.field.herds.fill(Herd {})
-  game.wait(first_raid + 1)
+  play_on(edit game, first_raid + 1)
   expect game.field.herds.flat_map(it => it.drops) == [0]
 }
 
@@ -170,9 +167,9 @@ test "a plant whose last aphid is being carried hasn't lost it, and gets no othe
   game.field.herds.fill(Herd {})
   game.field.herds[1] = Herd(1)
   game.lay_trail(1, 6)
-  while game.colony.aphids_on_the_way() == 0 { game.wait(1) }
+  while game.colony.aphids_on_the_way() == 0 { play_on(edit game, 1) }
   game.next_raid = game.tick
-  game.wait(1)
+  play_on(edit game, 1)
   expect game.aphid_count() == 1
 }
 
@@ -196,7 +193,7 @@ test "whatever the player does, every aphid and drop is accounted for" (
       ()
     }
 
-    game.wait(10 * second)
+    play_on(edit game, 10 * second)
 
     expect game.aphid_count() == 8 + game.count(:born) - game.count(:eaten) - game.count(:flew_off)
     expect game.count(:stored) == game.colony.stored
@@ -217,8 +214,8 @@ test "all season, luck is the seed's own stream: fifty draws a tick, whatever ha
 test "a ladybug that's still in the air doesn't change which way any ant goes" {
   var calm = Game(1), threatened = Game(1)
   threatened.next_raid = 0
-  calm.wait(ladybug.approach_time)
-  threatened.wait(ladybug.approach_time)
+  play_on(edit calm, ladybug.approach_time)
+  play_on(edit threatened, ladybug.approach_time)
   expect threatened.count(:sighted) == 1 and threatened.colony.ants == calm.colony.ants
 }
 
@@ -259,7 +256,7 @@ test "all season, the ants do the same whatever is out of their reach" {
   watch(seed, (before, after) => {
     var other = copy before
     other.scramble_the_distance(edit dice)
-    other.wait(1)
+    play_on(edit other, 1)
     expect other.colony == after.colony
   })
 }
@@ -330,7 +327,7 @@ fn opening(seed: Seed, is_tended: Bool) -> Int {
   var game = Game(seed)
   while not game.field.ladybugs.any(bug => bug.has_landed()) {
     game.tend(is_tended, is_tended)
-    game.wait(1)
+    play_on(edit game, 1)
   }
 
   game.fingerprint()
@@ -363,7 +360,7 @@ test "the last call brings in an untended plant's drops, and they count in Septe
   var game = play(seed, false, false)
   expect (game.colony.stored, game.colony.drops_on_the_way()) == (at_fall, en_route)
   expect game.is_last_call() == (en_route > 0)
-  game.wait(10 * second)
+  play_on(edit game, 10 * second)
   expect game.is_finished() and ends_from <= game.overtime <= ends_by
   expect (game.colony.stored, game.late_drops) == (at_fall + en_route, en_route)
   expect game.count_in(:september, :stored) == september
@@ -418,7 +415,7 @@ test "at last call an ant takes its drop past a ladybug, without a bite or a pau
   due = game.colony.ants
     .filter(it => it.load == :drop)
     .map(it => ticks_to_store(it, game.field.plant))
-  game.wait(10 * second)
+  play_on(edit game, 10 * second)
   expect game.colony.stored == 59 and [game.overtime] == due and game.field.ladybugs == bugs
 }
 
@@ -428,14 +425,14 @@ test "a drop that's stored in the last call's last tick counts, and one a stride
 
   // The nearer of this plant's two drops needs 21 ticks.
   is_in_time = game.overtime + 21 <= 6 * second
-  game.wait(10 * second)
+  play_on(edit game, 10 * second)
   expect (game.late_drops, game.colony.drops_on_the_way())
     == if is_in_time { (1, 1) } else { (0, 2) }
 }
 
 test "no scent can be laid during the last call" {
   var game = play(42, false, false)
-  game.wait(second)
+  play_on(edit game, second)
   expect game.is_last_call()
   expect game.dab(1) fails Refusal.season_over
   expect game.lay_trail(29, 1) fails Refusal.season_over

@@ -2,8 +2,8 @@
 import random
 import ./calendar { second }
 import ./game { Game, dab_cost }
-import ./helpers { play_to, untended }
 import ./layout { Seed }
+import ./players { game_at, play_to }
 import ./tree { ShootId, shoot_count }
 
 const old_herd = 1
@@ -18,7 +18,7 @@ fn guards(game: Game) -> List<Int> {
 test "the same three ants guard for 20 seconds, while the others store that herd's drops" {
   var game = Game(1)
   game.lay_alarm(old_herd)
-  play_to(edit game, 1)
+  play_to(edit game, second)
   posted = guards(game)
   expect posted.size == 3 and game.colony.guards_on(old_herd) == 3 and game.colony.ants.size == 12
   var milked_elsewhere = 0
@@ -28,19 +28,19 @@ test "the same three ants guard for 20 seconds, while the others store that herd
   }
 
   expect game.colony.stored > milked_elsewhere + 1
-  play_to(edit game, 21)
+  play_to(edit game, 21 * second)
   expect guards(game) == []
 }
 
 test "alarm that's laid again keeps its guards for 20 seconds from then" {
   var game = Game(1)
   game.lay_alarm(old_herd)
-  play_to(edit game, 10)
+  play_to(edit game, 10 * second)
   posted = guards(game)
   game.lay_alarm(old_herd)
-  play_to(edit game, 29)
+  play_to(edit game, 29 * second)
   expect posted.size == 3 and guards(game) == posted
-  play_to(edit game, 31)
+  play_to(edit game, 31 * second)
   expect guards(game) == []
 }
 
@@ -49,21 +49,21 @@ test "a herd can be guarded and carried off at once, and its guards stay behind"
   game.lay_alarm(old_herd)
   game.lay_trail(old_herd, 3)
   expect game.gland == 5 * dab_cost
-  play_to(edit game, 5)
+  play_to(edit game, 5 * second)
   expect game.field.herds[old_herd].size() == 2 and game.colony.guards_on(old_herd) == 3
   expect game.field.herds[3].size() == 3
 }
 
 test "the first ladybug eats nothing if its herd is guarded, even halfway through its meal" {
   (guarded_at, routed_by) = each((29, 39), (36, 41))
-  var game = untended(1, guarded_at)
+  var game = game_at(guarded_at * second)
   game.lay_alarm(old_herd)
-  play_to(edit game, routed_by)
+  play_to(edit game, routed_by * second)
   expect game.count(:routed) == 1 and game.count(:eaten) == 0
 }
 
 test "alarm alone brings no ant to the far herd, and an aphid is eaten" {
-  var game = untended(42, 51), eaten = 0
+  var game = game_at(51 * second, seed: 42), eaten = 0
   game.lay_alarm(far_herd)
   while game.tick < 62 * second {
     eaten += game.advance().count(it => it.kind == :eaten and it.shoot == far_herd)
@@ -74,14 +74,14 @@ test "alarm alone brings no ant to the far herd, and an aphid is eaten" {
 }
 
 test "alarm and dabs bring three guards to the far herd, and nothing is eaten" {
-  var game = untended(42, 51)
+  var game = game_at(51 * second, seed: 42)
   (eaten, routed) = (game.count(:eaten), game.count(:routed))
   game.lay_alarm(far_herd)
   for shoot in [2, 2, 2, far_herd, far_herd] { game.dab(shoot) }
   expect game.gland == 2 * dab_cost
-  play_to(edit game, 56)
+  play_to(edit game, 56 * second)
   expect game.colony.guards_on(far_herd) == 3
-  play_to(edit game, 63)
+  play_to(edit game, 63 * second)
   expect game.count(:routed) == routed + 1 and game.count(:eaten) == eaten
 }
 

@@ -1,6 +1,5 @@
 // What the tests of the rules share, so that they can reach the shoots that sprout after spring.
 import ./calendar
-import ./game { Game }
 import ./layout { Seed }
 import ./plant { Plant }
 import ./tree { fork_count, shoot_count }
@@ -12,15 +11,4 @@ pub fn grown_plant(seed: Seed, forks: OpenForks = fork_count) -> Plant {
   var ground = Plant(layout.plan(seed))
   for shoot in 0..=2 * forks { ground.shoots[shoot].age = 12 * calendar.second }
   ground
-}
-
-// Plays on until this many seconds of the season have gone.
-pub fn play_to(edit game: Game, seconds: Int) {
-  while game.tick < seconds * calendar.second { _ = game.advance() }
-}
-
-pub fn untended(seed: Seed, seconds: Int) -> Game {
-  var game = Game(seed)
-  play_to(edit game, seconds)
-  game
 }

@@ -1,5 +1,5 @@
 import ./game { Game }
-import ./helpers { play_to, untended }
+import ./players { game_at, play_to }
 
 const old_herd = 1
 const far_herd = 6
@@ -10,19 +10,19 @@ fn raids(game: Game) -> List<(Int, Bool)> {
 }
 
 test "left to the workers, the first ladybug eats an aphid before it's driven off" {
-  var game = untended(1, 29)
+  var game = game_at(29 * second)
   expect raids(game) == [(old_herd, false)]
-  play_to(edit game, 34)
+  play_to(edit game, 34 * second)
   _ = game.advance()
   expect raids(game) == [(old_herd, true)]
-  play_to(edit game, 39)
+  play_to(edit game, 39 * second)
   expect game.count(:eaten) == 1 and game.count(:routed) == 0
-  play_to(edit game, 41)
+  play_to(edit game, 41 * second)
   expect game.count(:eaten) == 1 and game.count(:routed) == 1 and raids(game) == []
 }
 
 test "a ladybug eats the far herd bare, flies to the old herd, and is driven off there" {
-  var game = untended(1, 77), eaten = 0, born = 0
+  var game = game_at(77 * second), eaten = 0, born = 0
   expect raids(game).has((far_herd, false))
   while game.tick < 110 * second {
     events = game.advance().filter(it => it.shoot == far_herd)
@@ -32,17 +32,17 @@ test "a ladybug eats the far herd bare, flies to the old herd, and is driven off
   }
 
   expect eaten == 7 and born == 1 and game.field.herds[far_herd].size() == 0
-  play_to(edit game, 115)
+  play_to(edit game, 115 * second)
   expect raids(game) == [(old_herd, false)] and game.count(:moved_on) == 1
-  play_to(edit game, 116)
+  play_to(edit game, 116 * second)
   expect raids(game) == [(old_herd, true)]
   routed = game.count(:routed)
-  play_to(edit game, 125)
+  play_to(edit game, 125 * second)
   expect game.count(:routed) == routed + 1 and not raids(game).has((old_herd, true))
 }
 
 test "a ladybug that finds the other herd taken leaves, and doesn't count as driven off" {
-  game = untended(42, 80)
+  game = game_at(80 * second, seed: 42)
   expect game.field.herds[far_herd].size() == 0 and game.count(:left) == 1
   expect game.field.ladybugs.map(bug => bug.shoot) == [old_herd] and game.count(:routed) == 1
 }

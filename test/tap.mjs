@@ -62,6 +62,7 @@ const textOf = (selector) => ask(`document.querySelector("${selector}")?.textCon
 const isPainted = () =>
   ask(`document.querySelector("canvas")?.getContext("2d").getImageData(0, 0, 1, 1).data[3] > 0`);
 
+// No stem, label or gauge reaches this patch, near the top right corner of the canvas.
 async function sky() {
   const clip = { x: 300, y: 80, width: 20, height: 20, scale: 1 };
   return (await send("Page.captureScreenshot", { clip })).data;
@@ -94,6 +95,9 @@ try {
   assert.match(await textOf(".caption"), /^Paused/);
 
   // The browser decides whether to tint by the canvas's cursor, so each cursor is tried.
+  // The pixels are where the camera puts these parts of plant 879 on May 1, in this phone's canvas
+  // of 360 by 451. The ring is shoot 2's, the herd is on shoot 1 and the tip is shoot 5. The last
+  // test in site/src/target.tests checks them. To find a new one, see `pixel` in helpers.tests.
   for (const [name, x, y, cursor, dabs] of [
     ["a ring", 192, 288, "pointer", 9],
     ["a herd", 141, 247, "grabbing", 9],

@@ -1,6 +1,5 @@
 import test_tabs { css, open_tab, wait }
-import ./helpers { caption, open_plant, press_keys, text_of }
-import ./rules/players { game_at }
+import ./helpers { open_plant, press_keys, text_of }
 
 with test_tabs
 
@@ -19,53 +18,6 @@ test "the days pass only while the season runs, and twice as fast at double spee
   expect tab.texts(css("#date")) == ["May 10"]
 }
 
-test "the page shows the colony's own figures, at the start and a while in" {
-  tab = open_plant()
-  expect text_of(tab, "#stored, #dabs, .census dd") == "0 | 10 dabs | 12 | 0 | 8 | 0"
-  tab.click("Start")
-  wait(24s)
-  game = game_at(720)
-  (stored, laden) = (game.colony.stored, game.colony.ants.count(it => it.load == :drop))
-  aphids = 8 + game.count(:born) - game.count(:eaten) - game.count(:flew_off)
-  expect stored > 8 and laden > 0
-  expect text_of(tab, "#stored, .census dd")
-    == "{stored} | {12 + stored / 8} | 0 | {aphids} | {laden}"
-  expect tab.attribute(css(".meter.season"), "aria-valuenow") == "10"
-}
-
-test "the legend gives each kind of shoot's time to ripen" {
-  expect text_of(open_plant(), ".legend li")
-    == "Fresh a drop in 4 s | Firm a drop in 8 s | Woody a drop in 24 s | Wilted no drops"
-}
-
-test "the page fits a phone" {
-  tab = open_plant()
-  tab.resize(360, 740)
-  expect not tab.overflows_horizontally(css("html"))
-  start = tab.bounding_box("Start")
-  expect start.y + start.height <= 740.0
-}
-
-test "the caption warns of drops that are about to fall, and of a ladybug" {
-  tab = open_plant()
-  tab.click("Start")
-  wait(2s)
-  expect caption(tab).starts_with("All is well.")
-  wait(9s)
-  expect caption(tab).starts_with("Drops are about to fall.")
-  wait(20s)
-  expect caption(tab).starts_with("A ladybug!")
-}
-
-test "a new plant doesn't get the last one's advice" {
-  tab = open_plant()
-  tab.click("Start")
-  wait(29.5s)
-  expect caption(tab).starts_with("A ladybug!")
-  for button in ["New plant", "Give it up", "Start"] { tab.click(button) }
-  expect caption(tab).starts_with("All is well.")
-}
-
 test "a second season starts just as it would on a fresh page, whatever the first left behind" {
   set_time_limit(120s)
   tab = open_plant()
@@ -77,14 +29,6 @@ test "a second season starts just as it would on a fresh page, whatever the firs
   fresh = open_tab(tab.address())
   fresh.click("Start")
   expect text_of(tab, "main") == text_of(fresh, "main")
-}
-
-test "the sound stays off once it's turned off" {
-  tab = open_plant()
-  expect tab.attribute("Sound", "aria-pressed") == "true"
-  tab.click("Sound")
-  tab.reload()
-  expect tab.attribute("Sound", "aria-pressed") == "false"
 }
 
 test "a season under way isn't given up without asking, and the new plant can be shared" {
@@ -102,14 +46,6 @@ test "a season under way isn't given up without asking, and the new plant can be
   expect plant != "Plant 1" and text_of(tab, "#date") == "May 1" and tab.is_visible("Start")
   tab.reload()
   expect text_of(tab, "#plant") == plant
-}
-
-test "a reload doesn't throw away a season under way without asking" {
-  tab = open_plant()
-  tab.click("Start")
-  wait(2s)
-  tab.reload()
-  expect tab.browser_messages() == ["Leave site?"]
 }
 
 test "the browser asks before a reload if a season is under way, and only then" {

@@ -130,6 +130,26 @@ test "fall ends the warning" {
   expect caption(tab) == "Fall has come."
 }
 
+test "the caption warns of drops that are about to fall, and of a ladybug" {
+  tab = open_plant()
+  tab.click("Start")
+  wait(2s)
+  expect caption(tab).starts_with("All is well.")
+  wait(9s)
+  expect caption(tab).starts_with("Drops are about to fall.")
+  wait(20s)
+  expect caption(tab).starts_with("A ladybug!")
+}
+
+test "a new plant doesn't get the last one's advice" {
+  tab = open_plant()
+  tab.click("Start")
+  wait(29.5s)
+  expect caption(tab).starts_with("A ladybug!")
+  for button in ["New plant", "Give it up", "Start"] { tab.click(button) }
+  expect caption(tab).starts_with("All is well.")
+}
+
 const press_guard = "A ladybug! Pick that herd and press Guard."
 const no_guard = "No guard has come. Dab the forks below that herd."
 

@@ -2,7 +2,7 @@
 import test_tabs { BoundingBox, BrowserTab, css, wait }
 import ./advice { Trouble }
 import ./camera
-import ./helpers { caption, open_window, press_keys, ring_of, text_of }
+import ./helpers { caption, open_plant, open_window, press_keys, ring_of, text_of }
 
 with test_tabs
 
@@ -10,7 +10,7 @@ with test_tabs
 // the layout changes. A square window counts as upright.
 const upright = [(360, 640), (390, 844), (480, 640), (481, 640), (640, 640), (896, 897)]
 const squarish = [(641, 640), (720, 640), (792, 640), (793, 640), (897, 1080)]
-const sideways = [(844, 390), (1024, 768), (1366, 650), (1920, 1080)]
+const sideways = [(844, 390), (1024, 768), (1280, 640), (1366, 650), (1920, 1080)]
 
 fn in_every_window(tab: BrowserTab, look: fn()) {
   for (width, height) in upright[..] + squarish[..] + sideways[..] {
@@ -43,6 +43,40 @@ fn expect_parts_apart(tab: BrowserTab, parent: Str) {
   }
 
   expect not tab.overflows_horizontally(css("html, {parent}, {parent} > *"))
+}
+
+test "the page fits a phone" {
+  tab = open_plant()
+  tab.resize(360, 740)
+  expect not tab.overflows_horizontally(css("html"))
+  start = tab.bounding_box("Start")
+  expect start.y + start.height <= 740.0
+}
+
+// labels.tests tries canvases from these two sizes up.
+test "in any window, the canvas is at least 329 by 451, or 532 by 339 if the window is low" {
+  set_time_limit(120s)
+  tab = open_window(1, 1280, 800, is_touch: each(true, false))
+  in_every_window(tab, () => {
+    (page, canvas) = (tab.bounding_box(css("html")), tab.bounding_box(css("canvas")))
+    (width, height) = if page.height < 640.0 { (532.0, 339.0) } else { (329.0, 451.0) }
+
+    // The page draws by the canvas's size in whole pixels.
+    expect canvas.width.round() >= width and canvas.height.round() >= height
+  })
+}
+
+test "the controls and the census fit their panel, whatever the first button says" {
+  tab = open_plant()
+  tab.resize(each(360, 1280), 640)
+  for button in ["Start", "Pause", "Resume"] {
+    for part in [".controls", ".controls .primary", ".census"] {
+      expect not tab.overflows_horizontally(css(part))
+    }
+
+    expect tab.bounding_box("New plant").y == tab.bounding_box(button).y
+    tab.click(button)
+  }
 }
 
 test "on a touch screen that's held sideways, the moves and a shoot's figures end above the legend" {

@@ -1,5 +1,6 @@
 import test_tabs { BrowserTab, css, wait }
 import ./helpers { caption, click, herd_on, open_plant, point_to, press_keys, ring_of, text_of }
+import ./rules/players { game_at }
 
 with test_tabs
 
@@ -83,15 +84,29 @@ test "on a small phone, a finger can pick a herd and press Guard with the whole 
   expect text_of(tab, "#dabs") == "7 dabs"
 }
 
-test "the controls and the census fit their panel, whatever the first button says" {
+test "the page shows the colony's own figures, at the start and a while in" {
   tab = open_plant()
-  tab.resize(each(360, 1280), 640)
-  for button in ["Start", "Pause", "Resume"] {
-    for part in [".controls", ".controls .primary", ".census"] {
-      expect not tab.overflows_horizontally(css(part))
-    }
+  expect text_of(tab, "#stored, #dabs, .census dd") == "0 | 10 dabs | 12 | 0 | 8 | 0"
+  tab.click("Start")
+  wait(24s)
+  game = game_at(720)
+  (stored, laden) = (game.colony.stored, game.colony.ants.count(it => it.load == :drop))
+  aphids = 8 + game.count(:born) - game.count(:eaten) - game.count(:flew_off)
+  expect stored > 8 and laden > 0
+  expect text_of(tab, "#stored, .census dd")
+    == "{stored} | {12 + stored / 8} | 0 | {aphids} | {laden}"
+  expect tab.attribute(css(".meter.season"), "aria-valuenow") == "10"
+}
 
-    expect tab.bounding_box("New plant").y == tab.bounding_box(button).y
-    tab.click(button)
-  }
+test "the legend gives each kind of shoot's time to ripen" {
+  expect text_of(open_plant(), ".legend li")
+    == "Fresh a drop in 4 s | Firm a drop in 8 s | Woody a drop in 24 s | Wilted no drops"
+}
+
+test "the sound stays off once it's turned off" {
+  tab = open_plant()
+  expect tab.attribute("Sound", "aria-pressed") == "true"
+  tab.click("Sound")
+  tab.reload()
+  expect tab.attribute("Sound", "aria-pressed") == "false"
 }

@@ -1,3 +1,4 @@
+import ./camera { Camera }
 import ./rules/players { play_on }
 
 test "all season, each ring picks its own branch, and each aphid its own herd" {
@@ -47,3 +48,14 @@ test "all season, every part of a ring dabs its branch, and every aphid can stil
 }
 
 expect at(Game(1), Point { x: 200.0, y: -20.0 }) is none
+
+// If the picture moves, this fails, and the script needs the same new pixels.
+test "the pixels that test/tap.mjs taps are on a ring, a herd, a bare tip, the trunk and the soil" {
+  game = Game(879)
+  lens = Camera(game, Point { x: 360.0, y: 451.2 })
+  under = [(192.0, 288.0), (141.0, 247.0), (225.0, 170.0), (181.0, 335.0), (30.0, 420.0)].map(
+    ((x, y)) => at(game, lens.to_world(Point { x, y }))
+  )
+  expect under.map(it => it?.shoot) == [2, 1, 5, trunk, none]
+  expect under.map(it => it?.is_on_herd) == [false, true, false, false, none]
+}

@@ -12,7 +12,7 @@ import ./brush { scatter }
 import ./effects { Effect }
 
 // A window of at least 360 by 640 has a canvas of at least 329 by 451, and one of at least 844 by
-// 390 has a canvas of at least 532 by 339.
+// 390 has a canvas of at least 532 by 339. fit.tests checks that.
 type Width = Int where 329 <= it <= 2200
 type Height = Int where 339 <= it <= 1400
 data Canvas { width: Width, height: Height } where @width >= 532 or @height >= 451
@@ -210,7 +210,7 @@ test "on any canvas, the three lessons are whole, hide nothing, and point to wha
   expect_lessons_taught(Game(seed), canvas.size())
 }
 
-test "on the smallest canvases, that's so of every plant" {
+test "on the smallest canvases, every plant's lessons are whole, hide nothing, and have their lines" {
   set_time_limit(5m)
   for seed in 1..=999 {
     game = Game(seed)
@@ -260,12 +260,12 @@ test "all season, any fork's odds are whole and by their branches, and the worst
   expect_odds_all_season(seed, canvas.size())
 }
 
-test "that's so on the smallest canvases too" {
+test "on the smallest canvases, odds stay whole and by their branches, and the worst trouble is named" {
   set_time_limit(5m)
   expect_odds_all_season(each(1, 2, 42), smallest[each(0, 1)].size())
 }
 
-test "and for a fork that has just sprouted against the gauges, or against the canvas's side" {
+test "odds are whole and by their branches at a new fork against the gauges or the canvas's side" {
   (seed, ticks, shoot, width) =
     each((29, 970, 9, 366.0), (83, 1441, 11, 329.0), (431, 4801, 25, 329.0))
   game = game_at(ticks, seed: seed)

@@ -148,19 +148,6 @@ test "a label keeps its place by the plant as the window grows, and then has a l
   expect spots.any(spot => paint_at(tab, spot.x, spot.y) == :red)
 }
 
-test "the gauges keep to the strip that labels stay out of, however narrow the canvas is" {
-  set_time_limit(120s)
-  tab = helpers.open_plant()
-  helpers.play_unseen(tab, 115s)
-  for width in [360, 641, 1280] {
-    tab.resize(width, 640)
-    expect tab.bounding_boxes(css(".gauge")).map(it => it.y + it.height <= camera.gauges_height)
-      == [true, true, true]
-    canvas = tab.bounding_box(css("canvas"))
-    expect canvas.width >= 329.0 and canvas.height >= 451.0
-  }
-}
-
 test "alarm with no guard changes a ladybug's label to a longer one, which hides nothing either" {
   set_time_limit(120s)
   (tab, game) = pause_after(42, 51, 1280)

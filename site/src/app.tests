@@ -18,6 +18,19 @@ test "the days pass only while the season runs, and twice as fast at double spee
   expect tab.texts(css("#date")) == ["May 10"]
 }
 
+test "a hidden tab's season waits, and goes on by itself once the tab is shown" {
+  tab = open_plant()
+  tab.click("Start")
+  wait(4s)
+  tab.hide()
+  wait(1m)
+  tab.show()
+  wait(250ms)
+  expect text_of(tab, "#date") == "May 3"
+  wait(2s)
+  expect text_of(tab, "#date") == "May 4"
+}
+
 test "a second season starts just as it would on a fresh page, whatever the first left behind" {
   set_time_limit(120s)
   tab = open_plant()

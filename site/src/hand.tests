@@ -3,6 +3,7 @@ import ./helpers {
   caption, click, herd_on, open_plant, point_to, ring_of, sky, tap, text_of, tip_of, touch,
 }
 import ./places
+import ./rules/calendar { second }
 import ./rules/game { Game }
 import ./rules/players { game_at, play_on }
 import ./rules/point { Point }
@@ -92,6 +93,23 @@ test "a trail is refused with one dab left, and the page doesn't say that there 
   for _ in 0..9 { click(tab, ring_of(2)) }
   for spot in [herd_on(1), tip_of(5)] { click(tab, spot) }
   expect text_of(tab, "#dabs, .caption").starts_with("1 dab | That takes more scent than you have.")
+}
+
+test "a trail to a full shoot is refused for three seconds, costs nothing, and lets go of the herd" {
+  set_time_limit(120s)
+  (tab, game) = (open_plant(), game_at(20 * second))
+  tab.click("Start")
+  wait(20s)
+  tab.click("Pause")
+  for shoot in [6, 1] {
+    click(tab, places.aphid(game, shoot, 1).ahead(10.0).at, game: game)
+  }
+
+  expect helpers.figure(tab, "Aphids here") == "6"
+  expect caption(tab) == "That shoot is full. Six aphids is all that fit."
+  expect text_of(tab, "#dabs") == "10 dabs" and tab.count(css("canvas.carrying")) == 0
+  wait(3s)
+  expect caption(tab).starts_with("Paused.")
 }
 
 test "a drag from a herd lays a carrying trail for two dabs" {

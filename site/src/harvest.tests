@@ -10,7 +10,16 @@ import ./rules/players { game_at, play_on }
 
 with test_tabs
 
-expect verdict(149) == "A hungry winter" and verdict(500) == "The envy of the meadow"
+test verdict {
+  149 => "A hungry winter"
+  150 => "Enough to get by"
+  274 => "Enough to get by"
+  275 => "A snug winter"
+  399 => "A snug winter"
+  400 => "A fat queen"
+  499 => "A fat queen"
+  500 => "The envy of the meadow"
+}
 
 test "a whole season ends in a report that adds up, and the best is kept" {
   set_time_limit(5m)
@@ -64,6 +73,34 @@ test "a whole season ends in a report that adds up, and the best is kept" {
   expect text_of(tab, "#stored, #date, #plant") == "0 | May 1 | Plant 1 · your best is {stored}"
   tab.reload()
   expect text_of(tab, "#plant") == "Plant 1 · your best is {stored}"
+}
+
+test "one trail and three dabs before the first tick nearly treble plant 1's harvest" {
+  set_time_limit(120s)
+  tab = helpers.paused_plant()
+  for spot in [herd_on(1), tip_of(4), ring_of(2), ring_of(2), ring_of(6)] { click(tab, spot) }
+  tab.resize(360, 100)
+  helpers.press_keys(tab, "f p")
+  wait(124s)
+  expect text_of(tab, ".harvest h2, .total") == "Enough to get by | 155 drops stored by fall"
+  expect text_of(tab, "#comparison").contains("would have stored 55.")
+  expect text_of(tab, ".months b") == "71 | 46 | 21 | 11 | 6"
+}
+
+test "a tie doesn't beat the best, P reopens the report, and a new plant then doesn't ask" {
+  set_time_limit(120s)
+  tab = near_fall(42, best: 59)
+  wait_for_report(tab)
+  expect text_of(tab, "#comparison")
+    == "Left to themselves, the ants would have stored 59. Your best is 59."
+  for (key, is_open) in [("escape", false), ("p", true), ("escape", false)] {
+    tab.press(key)
+    expect is_reporting(tab) == is_open
+  }
+
+  tab.click("New plant")
+  expect text_of(tab, "#stored, #date") == "0 | May 1" and tab.is_visible("Start")
+  expect not text_of(tab, "#plant").starts_with("Plant 42 ")
 }
 
 test "a poorer season doesn't replace the best" {

@@ -69,6 +69,11 @@ pub fn text_of(tab: BrowserTab, selector: Str) -> Text { tab.texts(css(selector)
 pub fn caption(tab: BrowserTab) -> Text { text_of(tab, ".caption") }
 pub fn is_reporting(tab: BrowserTab) -> Bool { tab.count(css(".harvest")) == 1 }
 
+// The figure beside this name, in the report or the side panel.
+pub fn figure(tab: BrowserTab, name: Str) -> Text {
+  tab.texts(css("dd"))[tab.texts(css("dt")).find(name) else panic("there's no such row")]
+}
+
 pub fn lens_of(tab: BrowserTab, game: Game) -> Camera {
   box = tab.bounding_box(css("canvas"))
   Camera(game, Point { x: box.width, y: box.height })

@@ -1,6 +1,6 @@
 // The last call, as the page plays it. Times are counted from fall.
 import test_tabs { BrowserTab, becomes_true, css, wait }
-import ./helpers { caption, click, color, is_reporting, play_to_fall, text_of }
+import ./helpers { caption, click, color, figure, is_reporting, play_to_fall, text_of }
 import ./places
 import ./rules/calendar { season }
 import ./rules/players { game_at }
@@ -11,11 +11,6 @@ with test_tabs
 const last_call = "Last call! The ants are bringing in the last drops."
 const late_row = "Drops brought in at last call"
 const stranded_row = "Drops that didn't get home in time"
-
-// The figure beside this name, in the report or the side panel.
-fn figure(tab: BrowserTab, name: Str) -> Text {
-  tab.texts(css("dd"))[tab.texts(css("dt")).find(name) else panic("there's no such row")]
-}
 
 fn september(tab: BrowserTab) -> Text { text_of(tab, ".months li:last-child b") }
 

@@ -107,6 +107,7 @@ test "the sound stays off once it's turned off" {
   tab = open_plant()
   expect tab.attribute("Sound", "aria-pressed") == "true"
   tab.click("Sound")
+  expect tab.stored(:local, "muted") == "true"
   tab.reload()
   expect tab.attribute("Sound", "aria-pressed") == "false"
 }

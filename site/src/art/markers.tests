@@ -191,6 +191,25 @@ test "on a phone, all three lessons are whole, and cover no gauge, ring, aphid o
   expect spots_hidden_by(pills, tab, game) == 0
 }
 
+test "the lessons and their arrows go while a herd is picked, and Escape brings them back for free" {
+  set_time_limit(120s)
+  (tab, game) = (helpers.open_window(1, 360, 640, is_touch: false), Game(1))
+  lessons = all_pills(tab, game)
+  expect lessons.size == 3 and helpers.has_arrows(tab, 4)
+
+  helpers.click(tab, helpers.herd_on(1))
+  wait(500ms)
+  expect all_pills(tab, game) == [] and not helpers.has_arrows(tab, 4)
+  expect helpers.caption(tab).starts_with("Where to?")
+
+  // The pointer is still on the herd, so its fork's odds come too.
+  tab.press("escape")
+  wait(500ms)
+  after = all_pills(tab, game)
+  expect lessons.all(it => after.has(it)) and helpers.has_arrows(tab, 4)
+  expect text_of(tab, "#dabs") == "10 dabs" and tab.is_visible("Start")
+}
+
 test "after a tap on a phone, the ladybug's label and both of the fork's odds can be read in full" {
   set_time_limit(120s)
   (tab, game) = (helpers.open_window(42, 360, 640), game_at(160 * second, seed: 42))

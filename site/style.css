@@ -23,8 +23,9 @@ canvas.on-branch { cursor: pointer }
 canvas.on-herd { cursor: grab }
 canvas.carrying { cursor: grabbing }
 
-/* Its height is fixed, so that the plant doesn't move when the words change. */
-.caption { flex: none; display: grid; place-content: center; height: 3.2rem; padding: 0 1rem; background: var(--soil); color: #f6ead0; font-size: 1rem; line-height: 1.25; text-align: center }
+/* Its height is fixed, so that the plant doesn't move when the words change. It holds two lines, or
+   three smaller ones where a rule below sets --tall to 1. */
+.caption { --tall: 0; flex: none; display: grid; place-content: center; height: calc(3.2rem + var(--tall) * 0.6rem); padding: 0 1rem; background: var(--soil); color: #f6ead0; font-size: calc(1rem - var(--tall) * 0.1rem); line-height: 1.25; text-align: center }
 .caption strong { color: var(--gold); font-weight: 600 }
 
 aside { display: flex; flex-direction: column; gap: 1rem; padding: 1.25rem; overflow-y: auto }
@@ -93,7 +94,8 @@ h2 { margin-bottom: 0.5rem; font-size: 1.2rem }
 /* The field can be narrow on a phone, or beside the panel in a squarish window. */
 
 @container (max-width: 30rem) {
-  .caption { height: 3.8rem; font-size: 0.9rem }
+  /* The long captions take three lines here. */
+  .caption { --tall: 1 }
   .gauges { inset-inline: 0.5rem; gap: 0.3rem; font-size: 0.875rem }
   .gauge { padding-inline: 0.5rem }
   .store { display: grid; grid-template-columns: auto auto; align-content: center; gap: 0 0.3rem; padding-block: 0 }
@@ -107,6 +109,7 @@ h2 { margin-bottom: 0.5rem; font-size: 1.2rem }
 @media (max-width: 56rem) and (orientation: portrait) {
   main { display: block; height: auto; min-height: 100dvh }
   .field { height: min(100dvh - 4.5rem, 100vw + 9.5rem) }
-  .caption { height: 3.8rem; font-size: 0.9rem }
+  /* An upright tablet has the phone's caption too, though its field is too wide for the rule above. */
+  .caption { --tall: 1 }
   .controls { order: -1 }
 }

@@ -41,7 +41,7 @@ pub view Caption() {
         <strong>
           "An older trail will draw some carriers off. About {percent}% will keep to this one."
         </strong>
-      } else if hand.chosen_herd is not none {
+      } else if hand.picked_herd is not none {
         "Where to? Pick a shoot to carry up to three aphids there, or press Guard."
       } else if hand.refusal is some(refusal) {
         <strong>{excuse(refusal)}</strong>

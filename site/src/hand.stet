@@ -24,7 +24,7 @@ pub var is_over_herd = false
 pub var refusal: Refusal? = none
 
 // The herd that's waiting to be given somewhere to go.
-pub live chosen_herd: ShootId? = match @grip {
+pub live picked_herd: ShootId? = match @grip {
   :dragging(shoot) | :holding(shoot) => shoot
   else => none
 }
@@ -34,7 +34,7 @@ var lingering: Int? = none
 
 // The percentage of carriers that will keep to the trail that's being aimed or was just laid, if
 // it's low.
-pub live warning: Int? = match (@chosen_herd, @focus) {
+pub live warning: Int? = match (@picked_herd, @focus) {
   (some(from), some(to)) => advice.trail_warning(play.season.field, from, to)
   else => @lingering
 }
@@ -90,12 +90,12 @@ pub fn release(under: Target?) {
 
 // Picks this shoot's herd, or sends the one that's already picked to it.
 pub fn carry(aim: ShootId?) {
-  if @has_ended { return report(Refusal.season_over) }
+  if @has_ended { return show_refusal(Refusal.season_over) }
   shoot = aim else return
-  if @chosen_herd is some(from) {
+  if @picked_herd is some(from) {
     send(from, shoot)
   } else if play.season.field.herds[shoot].size() == 0 {
-    report(Refusal.no_aphids)
+    show_refusal(Refusal.no_aphids)
   } else {
     pick(:holding(shoot))
   }
@@ -103,14 +103,14 @@ pub fn carry(aim: ShootId?) {
 
 // Lays alarm on the herd that's picked, or on this shoot if none is.
 pub fn guard(otherwise: ShootId?) {
-  shoot = @chosen_herd else otherwise
+  shoot = @picked_herd else otherwise
   let_go()
-  report(play.lay_alarm(shoot))
+  show_refusal(play.lay_alarm(shoot))
 }
 
 // From fall on there's nothing that a picked herd could be used for.
 fn pick(grip: Grip) {
-  if @has_ended { return report(Refusal.season_over) }
+  if @has_ended { return show_refusal(Refusal.season_over) }
   @grip = grip
   @lingering = none
 }
@@ -130,11 +130,11 @@ fn look_at(under: Target?) {
 }
 
 pub fn dab(aim: ShootId?) {
-  if @has_ended { return report(Refusal.season_over) }
+  if @has_ended { return show_refusal(Refusal.season_over) }
   shoot = aim else return
 
   // Every ant climbs the trunk anyway, so no scent is wasted on it.
-  if shoot != trunk { report(play.dab(shoot)) }
+  if shoot != trunk { show_refusal(play.dab(shoot)) }
 }
 
 // Sending a herd to where it already is calls the move off.
@@ -142,7 +142,7 @@ fn send(from: ShootId, to: ShootId) {
   let_go()
   if from == to { return }
   linger(advice.trail_warning(play.season.field, from, to))
-  report(play.lay_trail(from, to))
+  show_refusal(play.lay_trail(from, to))
 }
 
 action linger(percent: Int?) {
@@ -153,7 +153,8 @@ action linger(percent: Int?) {
   @lingering = none
 }
 
-action report(outcome: Refusal?) {
+// A move that's accepted has no refusal, and so takes down the last one.
+action show_refusal(outcome: Refusal?) {
   restart if running
 
   @refusal = outcome

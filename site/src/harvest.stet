@@ -33,12 +33,12 @@ pub view Harvest(on.close) {
       <button class="primary" on.click={play.begin_another()}>"Another plant"</button>
     </footer>
   </dialog.Dialog>
-  if play.is_report_sudden { <StrayClickGuard/> }
+  if play.is_report_sudden { <StrayClickFilter/> }
 }
 
 // The player may still be dabbing when the report opens. This keeps from it any click whose press
 // began before two seconds were up.
-view StrayClickGuard() {
+view StrayClickFilter() {
   var is_too_soon = true
   var pressed_since = Set<Int>()
   var is_release_stray = false
@@ -49,7 +49,7 @@ view StrayClickGuard() {
     @is_release_stray = false
   }
 
-  task guard {
+  task listen {
     window.on_pointerdown(
       it => if not @is_too_soon { @pressed_since.add(it.pointer_id) },
       capture: true,

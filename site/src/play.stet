@@ -109,7 +109,7 @@ fn after_move() {
 }
 
 // A season isn't saved, so it mustn't be left by accident.
-task guard_season {
+task ask_before_leaving {
   run while @phase is :running | :paused
 
   await router.ask_before_leaving("Give up this season?")

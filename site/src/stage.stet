@@ -46,10 +46,10 @@ fn frame_for(size: Point) -> scene.Frame {
     between: @between,
     laden_between: play.between,
     focus: hand.focus,
-    chosen_herd: hand.chosen_herd,
+    picked_herd: hand.picked_herd,
     alerts: play.alerts,
     recent: play.recent,
-    shows_lessons: play.phase == :waiting and hand.chosen_herd is none,
+    shows_lessons: play.phase == :waiting and hand.picked_herd is none,
   }
 }
 
@@ -69,7 +69,7 @@ pub view Stage() {
     aria-label="The plant"
     class.on-branch={hand.focus is not none}
     class.on-herd={hand.is_over_herd}
-    class.carrying={hand.chosen_herd is not none}
+    class.carrying={hand.picked_herd is not none}
     on.mount={await paint(element)}
     on.pointerdown={
       if event.button != 0 or (@pressing else event.id) != event.id { return }

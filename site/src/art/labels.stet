@@ -66,7 +66,7 @@ pub fn place(game: Game, frame: Frame, last: [Label], width_of: fn(Str) -> F64) 
   }
 
   // The odds have to be by their branches, so they may cover the plant, and a trouble makes way.
-  if frame.chosen_herd is none and frame.focus is some(shoot) and shoot != trunk {
+  if frame.picked_herd is none and frame.focus is some(shoot) and shoot != trunk {
     add(edit placed, odds_requests(game, lens, shoot, width_of), [], [], game, lens)
   }
 

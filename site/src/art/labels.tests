@@ -36,7 +36,7 @@ fn frame_of(game: Game, size: Point, between: F64 = 0.0, recent: [Effect] = []) 
     lens: Camera(game, size, between: between),
     between,
     focus: none,
-    chosen_herd: none,
+    picked_herd: none,
     alerts: advice.alerts(game),
     recent: copy recent,
     shows_lessons: false,
@@ -276,5 +276,5 @@ test "the odds are named only for a branch, and not while a herd is picked" {
   game = Game(1)
   frame = frame_of(game, smallest[0].size())
   expect place(game, Frame { ..frame, focus: trunk }, [], wide_font) == []
-  expect place(game, Frame { ..frame, focus: 2, chosen_herd: 1 }, [], wide_font) == []
+  expect place(game, Frame { ..frame, focus: 2, picked_herd: 1 }, [], wide_font) == []
 }

@@ -25,9 +25,9 @@ pub fn route(pen: Pen, game: Game, from: ShootId, to: ShootId, time: F64) {
   for way in scent.route(game.field.plant.tree, from, to) { trails.arrows(pen, game, way, time) }
 }
 
-pub fn words(pen: Pen, shown: [Label], zoom: F64) {
+pub fn draw_labels(pen: Pen, shown: [Label], zoom: F64) {
   for it in shown {
-    label(pen, labels.words(it.subject), it.at, color_of(it), zoom)
+    draw_label(pen, labels.words(it.subject), it.at, color_of(it), zoom)
   }
 }
 
@@ -66,7 +66,7 @@ pub fn label_width(pen: Pen, words: Str) -> F64 {
 }
 
 // A label is the same size on the screen, however far the camera has zoomed.
-fn label(pen: Pen, words: Str, at: Point, color: Str, zoom: F64) {
+fn draw_label(pen: Pen, words: Str, at: Point, color: Str, zoom: F64) {
   posed(pen, Pose { at, angle: 0.0 }, 1.0 / zoom, () => {
     pen.font = font
     width = label_width(pen, words)

@@ -23,7 +23,7 @@ pub data Frame {
   between: F64,
   laden_between: F64 = 0.0,
   focus: ShootId?,
-  chosen_herd: ShootId?,
+  picked_herd: ShootId?,
   alerts: List<Alert>,
   recent: List<Effect>,
   shows_lessons: Bool,
@@ -41,7 +41,7 @@ pub fn draw(pen: Pen, game: Game, frame: Frame, shown: [Label]) {
   scenery.sky(pen, lens, year, time)
   foliage.leaves(pen, game, year, time)
   if frame.focus is some(shoot) { markers.halo(pen, game, shoot, "#ffffff90") }
-  if frame.chosen_herd is some(shoot) { markers.halo(pen, game, shoot, "#1273d470") }
+  if frame.picked_herd is some(shoot) { markers.halo(pen, game, shoot, "#1273d470") }
   trails.haze(pen, game, time)
   trails.alarms(pen, game)
   foliage.stems(pen, game)
@@ -64,9 +64,9 @@ pub fn draw(pen: Pen, game: Game, frame: Frame, shown: [Label]) {
 fn annotate(pen: Pen, game: Game, frame: Frame, shown: [Label], time: F64) {
   markers.raids(pen, game, time)
   if frame.shows_lessons { markers.route(pen, game, 1, 4, 0.0) }
-  if (frame.chosen_herd, frame.focus) is (some(from), some(to)) {
+  if (frame.picked_herd, frame.focus) is (some(from), some(to)) {
     markers.route(pen, game, from, to, time)
   }
 
-  markers.words(pen, shown, frame.lens.scale)
+  markers.draw_labels(pen, shown, frame.lens.scale)
 }

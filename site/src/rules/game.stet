@@ -146,10 +146,11 @@ pub fn Game.lay_alarm(edit self, picked: ShootId?) {
     @field.scents[id] == if picked == id { Scent { ..was, alarm: 20 * second } } else { was }
   }
 
+  // Fall and too few dabs are the reasons to give first, so the gland is checked before the herd.
   @check_gland(alarm_cost)
   shoot = picked else fail Refusal.no_herd_picked
   if @field.herds[shoot].size() == 0 { fail Refusal.nothing_to_guard }
-  @spend(alarm_cost)
+  @gland -= alarm_cost
   @field.scents[shoot].alarm = scent.alarm_time
   @alarms_laid += 1
 }

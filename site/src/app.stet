@@ -40,7 +40,7 @@ view Page() {
         if play.best is some(best) { " · your best is {best}" }
       </p>
     </aside>
-    if play.phase == :reporting { <Harvest on.close={play.toggle()}/> }
+    if play.phase == :report_open { <Harvest on.close={play.toggle()}/> }
     <dialog.ConfirmDialog/>
     <tooltips.Tooltips/>
   </main>

@@ -5,7 +5,7 @@ test "the whole plant stays in view all season, on a wide screen or a tall one" 
   size =
     each(Point { x: 1500.0, y: 700.0 }, Point { x: 390.0, y: 520.0 }, Point { x: 530.0, y: 340.0 })
   var game = Game(each(1..=3))
-  while not game.is_over() {
+  while not game.has_fall_come() {
     play_on(edit game, 100)
     lens = Camera(game, size)
     for shoot in game.field.plant.sprouted() {

@@ -10,7 +10,7 @@ table excuse(refusal: Refusal) -> Str {
   :no_aphids        => "There are no aphids there to carry."
   :same_shoot       => "Those aphids are there already."
   :no_such_shoot    => "That shoot hasn't sprouted yet."
-  :season_over      => "The season is over."
+  :fall_has_come    => "The season is over."
   :no_herd_picked   => "Pick a herd to guard first."
   :nothing_to_guard => "There are no aphids there to guard."
 }
@@ -45,13 +45,13 @@ pub view Caption() {
         "Where to? Pick a shoot to carry up to three aphids there, or press Guard."
       } else if hand.refusal is some(refusal) {
         <strong>{excuse(refusal)}</strong>
-      } else if play.is_last_call {
+      } else if play.season.is_last_call() {
         "Last call! The ants are bringing in the last drops."
       } else {
         match play.phase {
           :waiting => "The ants are stuck on their old route. Click the empty ring to send some the other way."
           :paused => "Paused. You can still look around and lay scent."
-          :reporting | :over => "Fall has come."
+          :report_open | :report_closed => "Fall has come."
           :running => "{advice.words(play.season, @worst)}"
         }
       }

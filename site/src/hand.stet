@@ -39,12 +39,9 @@ pub live warning: Int? = match (@picked_herd, @focus) {
   else => @lingering
 }
 
-// No gesture outlasts the season, the last call or the plant that it began in.
-live has_ended = play.season.is_over()
-live seed = play.season.seed
-
+// No gesture outlasts the coming of fall, the last call or the plant that it began in.
 task forget {
-  restart on @has_ended, play.is_last_call, @seed
+  restart on play.season.has_fall_come(), play.season.is_last_call(), play.season.seed
 
   let_go()
   look_at(none)
@@ -58,7 +55,7 @@ pub fn press(under: Target?) {
   if @grip is :holding(from) {
     send(from, found.shoot)
   } else if found.is_on_herd {
-    pick(:dragging(found.shoot))
+    try_move(() => pick(:dragging(found.shoot)))
   } else {
     @grip = :sweeping(found.shoot, [found.shoot])
     dab(found.shoot)
@@ -88,29 +85,39 @@ pub fn release(under: Target?) {
   if found.shoot == from { @grip = :holding(from) } else { send(from, found.shoot) }
 }
 
+// Every ant climbs the trunk anyway, so no scent is wasted on it.
+pub fn dab(aim: ShootId?) {
+  try_move(() => if aim is some(shoot) and shoot != trunk { show_refusal(play.dab(shoot)) })
+}
+
 // Picks this shoot's herd, or sends the one that's already picked to it.
 pub fn carry(aim: ShootId?) {
-  if @has_ended { return show_refusal(Refusal.season_over) }
-  shoot = aim else return
-  if @picked_herd is some(from) {
-    send(from, shoot)
-  } else if play.season.field.herds[shoot].size() == 0 {
-    show_refusal(Refusal.no_aphids)
-  } else {
-    pick(:holding(shoot))
-  }
+  try_move(() => {
+    shoot = aim else return
+    if @picked_herd is some(from) {
+      send(from, shoot)
+    } else if play.season.field.herds[shoot].size() == 0 {
+      show_refusal(Refusal.no_aphids)
+    } else {
+      pick(:holding(shoot))
+    }
+  })
 }
 
 // Lays alarm on the herd that's picked, or on this shoot if none is.
 pub fn guard(otherwise: ShootId?) {
   shoot = @picked_herd else otherwise
   let_go()
-  show_refusal(play.lay_alarm(shoot))
+  try_move(() => show_refusal(play.lay_alarm(shoot)))
 }
 
-// From fall on there's nothing that a picked herd could be used for.
+// Every move begins here, so from fall on each gets the same answer, even one that's aimed at
+// nothing and would never reach the rules.
+fn try_move(begin: fn()) {
+  if play.season.has_fall_come() { show_refusal(Refusal.fall_has_come) } else { begin() }
+}
+
 fn pick(grip: Grip) {
-  if @has_ended { return show_refusal(Refusal.season_over) }
   @grip = grip
   @lingering = none
 }
@@ -127,14 +134,6 @@ pub fn back_out() {
 fn look_at(under: Target?) {
   @focus = under?.shoot
   @is_over_herd = under?.is_on_herd else false
-}
-
-pub fn dab(aim: ShootId?) {
-  if @has_ended { return show_refusal(Refusal.season_over) }
-  shoot = aim else return
-
-  // Every ant climbs the trunk anyway, so no scent is wasted on it.
-  if shoot != trunk { show_refusal(play.dab(shoot)) }
 }
 
 // Sending a herd to where it already is calls the move off.

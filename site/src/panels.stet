@@ -43,7 +43,7 @@ pub view Controls() {
         :running => "Pause"
         :paused => "Resume"
         :waiting => "Start"
-        :reporting | :over => "Harvest"
+        :report_open | :report_closed => "Harvest"
       }
     </button>
     <button class="guard" on.click={press_guard()}>"Guard"</button>

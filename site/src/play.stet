@@ -12,14 +12,13 @@ import ./sound
 // A hidden tab gets no frames, so a longer gap between two, in milliseconds, counts as this.
 const longest_frame = 250.0
 
-// The last call is run and paused like the season. After it, the page is either reporting the
-// harvest or just over.
-pub type Phase = waiting | running | paused | reporting | over
+// The last call is run and paused like the rest of the season. The report comes once the game is
+// finished.
+pub type Phase = waiting | running | paused | report_open | report_closed
 
 pub var season = Game(first_seed())
 pub var phase = Phase.waiting
 pub var is_fast = false
-pub live is_last_call = @season.is_last_call()
 
 // How many times the season has changed, which tells the canvas when to paint.
 pub var changes = 0
@@ -69,14 +68,14 @@ pub fn begin_another() {
   begin(1 + (@season.seed + Random.below(seed_count - 1)) % seed_count)
 }
 
-// Starts or stops the clock. After the season, it shows or hides the report.
+// Starts or stops the clock. Once the game is finished, it opens or closes the report.
 pub fn toggle() {
   @is_report_sudden = false
   @phase = match @phase {
     :waiting | :paused => :running
     :running => :paused
-    :reporting => :over
-    :over => :reporting
+    :report_open => :report_closed
+    :report_closed => :report_open
   }
 }
 
@@ -140,7 +139,7 @@ fn finish() {
   @untended = game.untended_harvest(@season.seed)
   @recent = []
   @is_report_sudden = true
-  @phase = :reporting
+  @phase = :report_open
 }
 
 fn play_tick() {
@@ -154,7 +153,7 @@ fn play_tick() {
   oldest = @season.ticks_played() - effects.lifetime
   @recent.retain(effect => effect.tick > oldest)
 
-  if @season.is_over() {
+  if @season.has_fall_come() {
     @recent.retain(effect => effect.tick > calendar.season)
     @alerts = []
   } else if @season.aphid_count() == 0 {

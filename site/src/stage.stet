@@ -10,7 +10,7 @@ import ./rules/point { Point }
 import ./target { Target }
 
 // From fall on, the clock runs only for the ants that have drops.
-live between = if play.season.is_over() { 0.0 } else { play.between }
+live between = if play.season.has_fall_come() { 0.0 } else { play.between }
 
 fn lens_for(size: Point) -> Camera { Camera(play.season, size, between: @between) }
 

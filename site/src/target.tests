@@ -3,7 +3,7 @@ import ./rules/players { play_on }
 
 test "all season, each ring picks its own branch, and each aphid its own herd" {
   var game = Game(each(1..=4))
-  while not game.is_over() {
+  while not game.has_fall_come() {
     for shoot in game.field.plant.sprouted()[1..] {
       if places.length(game, shoot) < 26.0 { continue }
       expect at(game, places.ring(game, shoot))
@@ -29,7 +29,7 @@ fn crowd_the_youngest(edit game: Game) {
 test "all season, every part of a ring dabs its branch, and every aphid can still be picked" {
   set_time_limit(120s)
   var game = Game(each(7..=10))
-  while not game.is_over() {
+  while not game.has_fall_come() {
     crowd_the_youngest(edit game)
     play_on(edit game, 160)
     for shoot in game.field.plant.sprouted()[1..] {

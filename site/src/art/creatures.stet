@@ -64,7 +64,7 @@ fn ant_pose(game: Game, number: Int, between: F64, gait: F64) -> Pose {
   worker = game.colony.ants[number]
 
   // At last call, an ant with a drop passes any ladybug.
-  if game.is_over() and worker.load == :drop { return walking_pose(game, number, between) }
+  if game.has_fall_come() and worker.load == :drop { return walking_pose(game, number, between) }
   match game.field.ladybugs.first_where(bug => bug.is_bitten_by(worker)) {
     some(bug) => fighting_pose(game, bug, number, gait)
     none if worker.is_home() and worker.busy > 0 => resting_pose(number)

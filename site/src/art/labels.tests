@@ -47,7 +47,7 @@ fn frame_of(game: Game, size: Point, between: F64 = 0.0, recent: [Effect] = []) 
 // so many ticks, with the labels of the frame before and its own.
 fn watch(seed: Seed, size: Point, ticks: Int, watcher: fn(Game, Frame, [Label], [Label])) {
   var game = Game(seed), rng = random.new(seed), recent = List<Effect>(), last = List<Label>()
-  while not game.is_over() {
+  while not game.has_fall_come() {
     if game.tick % (6 * second) == 0 {
       shoots = game.field.plant.sprouted()
       from = rng.choice(shoots.filter(it => game.field.herds[it].size() > 0)) else 0

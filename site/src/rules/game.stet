@@ -21,7 +21,7 @@ const dab_strength = 3500
 const first_raid = 28 * second
 
 pub type Refusal =
-  | season_over
+  | fall_has_come
   | gland_dry
   | no_such_shoot
   | no_aphids
@@ -80,16 +80,16 @@ pub fn untended_harvest(seed: Seed) -> Int {
   game.colony.stored
 }
 
-// The season is over at fall, but the game isn't finished until any last call has ended.
-pub fn Game.is_over(self) -> Bool { @tick >= season }
-pub fn Game.is_finished(self) -> Bool { @is_over() and not @is_last_call() }
+// Fall comes first, then any last call, and then the game is finished.
+pub fn Game.has_fall_come(self) -> Bool { @tick >= season }
+pub fn Game.is_finished(self) -> Bool { @has_fall_come() and not @is_last_call() }
 
 pub fn Game.is_last_call(self) -> Bool {
   // It runs from fall, for just as long as an ant has a drop, and six seconds at most.
   spec has_a_drop = any worker in @colony.ants { worker.load == :drop }
   claim result == (@tick >= season and @overtime < 6 * second and has_a_drop)
 
-  @is_over() and @overtime < calendar.last_call and @colony.drops_on_the_way() > 0
+  @has_fall_come() and @overtime < calendar.last_call and @colony.drops_on_the_way() > 0
 }
 
 pub fn Game.ticks_played(self) -> Int { @tick + @overtime }
@@ -171,7 +171,7 @@ spec fn can_carry(field: Pasture, from: ShootId, to: ShootId) -> Bool {
 }
 
 fn Game.check_gland(self, cost: Int) {
-  if @is_over() { fail Refusal.season_over }
+  if @has_fall_come() { fail Refusal.fall_has_come }
   if @gland < cost { fail Refusal.gland_dry }
 }
 
@@ -216,7 +216,7 @@ pub fn Game.advance(edit self) -> List<Event> {
   }
 
   // Each drop that an ant picks up is a ripe one that the herds no longer have.
-  claim (old self).is_over()
+  claim (old self).has_fall_come()
     or @colony.milked - old @colony.milked
       <= (old @field).ripe_drops() - (old self).field_after_work().ripe_drops()
 
@@ -224,11 +224,11 @@ pub fn Game.advance(edit self) -> List<Event> {
   // stands. Before and after that, nothing about it changes but whether it's a guard.
   spec posted = (old self).colony_before_work().ants
   spec moved = (old self).colony_after_work().ants
-  claim (old self).is_over() or every turn in 0..old @colony.ants.size {
+  claim (old self).has_fall_come() or every turn in 0..old @colony.ants.size {
     colony.took_its_turn(posted, moved[..turn + 1], old @field, old @ant_rng)
   }
 
-  claim (old self).is_over() or every i, was in old @colony.ants {
+  claim (old self).has_fall_come() or every i, was in old @colony.ants {
     ant.is_alike_but_for_duty(was, posted[i])
       and ant.is_alike_but_for_duty(moved[i], @colony.ants[i])
   }
@@ -242,42 +242,42 @@ pub fn Game.advance(edit self) -> List<Event> {
   }
 
   // No aphid is eaten on a shoot that has a guard, at either end of the tick.
-  claim (old self).is_over() or every worker in old @colony.ants {
+  claim (old self).has_fall_come() or every worker in old @colony.ants {
     if worker.is_guard {
       is_spared((old self).field_after_work(), @field, worker.shoot)
     }
   }
 
-  claim (old self).is_over() or every worker in @colony.ants {
+  claim (old self).has_fall_come() or every worker in @colony.ants {
     if worker.is_guard {
       is_spared((old self).field_after_work(), @field, worker.shoot)
     }
   }
 
   // Every tick uses up the same draws, so nothing that happens in it changes the luck to come.
-  claim (old self).is_over() or identical(@ant_rng, colony.lucks_to_come(old @ant_rng).1)
+  claim (old self).has_fall_come() or identical(@ant_rng, colony.lucks_to_come(old @ant_rng).1)
 
   // Once the ants have milked and moved them, the herds make drops from their own shares of the
   // sap.
-  claim (old self).is_over() or every shoot: ShootId {
+  claim (old self).has_fall_come() or every shoot: ShootId {
     pasture.has_fed_on_its_share((old self).field_after_work(), @field, shoot)
   }
 
   // A herd starts with no ant's help only if there wasn't an aphid left, on the plant or in an
   // ant's jaws.
-  claim (old self).is_over() or every shoot: ShootId {
+  claim (old self).has_fall_come() or every shoot: ShootId {
     was_empty = (old self).field_after_work().herds[shoot].size() == 0
     if was_empty and @field.herds[shoot].size() > 0 { (old self).aphid_count() == 0 }
   }
 
   // Each shoot's scent gains what ants with drops lay on it and nothing else, and then fades.
-  claim (old self).is_over() or every shoot: ShootId {
+  claim (old self).has_fall_come() or every shoot: ShootId {
     laid = colony.scent_laid(old @colony.ants, @colony.ants, shoot, old @colony.ants.size)
     scent.has_faded((old @field.scents)[shoot], @field.scents[shoot], laid)
   }
 
   // So no scent lingers on a shoot where nobody is carrying a drop.
-  claim (old self).is_over() or every shoot, was in old @field.scents {
+  claim (old self).has_fall_come() or every shoot, was in old @field.scents {
     now = @field.scents[shoot]
     is_renewed = any worker in old @colony.ants { worker.load == :drop and worker.shoot == shoot }
     (now.milking == 0 or now.milking < was.milking or is_renewed)
@@ -286,11 +286,11 @@ pub fn Game.advance(edit self) -> List<Event> {
   }
 
   // The player's scent comes back only with time, and only until the gland is full.
-  claim (old self).is_over()
+  claim (old self).has_fall_come()
     or (@tick == old @tick + 1 and @gland == min(old @gland + 1, full_gland))
 
   if @is_finished() { return [] }
-  if @is_over() {
+  if @has_fall_come() {
     arrivals = @play_last_call()
     prove every i, was in old @colony.ants {
       colony.answers_last_call(was, @colony.ants[i], old @field.plant)

@@ -15,7 +15,7 @@ test "a refused move says why" {
   game.dab(2)
   expect game.dab(2) fails Refusal.gland_dry
   play_on(edit game, season)
-  expect game.dab(2) fails Refusal.season_over
+  expect game.dab(2) fails Refusal.fall_has_come
 }
 
 test "alarm is refused for fall or too few dabs, and otherwise for want of a herd" {
@@ -26,7 +26,7 @@ test "alarm is refused for fall or too few dabs, and otherwise for want of a her
   picked: ShootId? = each(none, some(1), some(3))
   expect game.lay_alarm(picked) fails Refusal.gland_dry
   play_on(edit game, season)
-  expect game.lay_alarm(picked) fails Refusal.season_over
+  expect game.lay_alarm(picked) fails Refusal.fall_has_come
   expect game.alarms_laid == 0
 }
 

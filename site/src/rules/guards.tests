@@ -100,7 +100,7 @@ test "all season, guards keep to their shoots and their alarm, and nothing is ea
   var standoffs = 0, meals = 0
   for seed in 1..=12 {
     var game = Game(seed), dice = random.new(seed)
-    while not game.is_over() {
+    while not game.has_fall_come() {
       if dice.below(8 * second) == 0 {
         _ = meddle(edit game, edit dice) catch _ {}
       }

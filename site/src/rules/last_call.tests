@@ -79,7 +79,7 @@ test "no scent can be laid during the last call" {
   var game = play(42, false, false)
   play_on(edit game, second)
   expect game.is_last_call()
-  expect game.dab(1) fails Refusal.season_over
-  expect game.lay_trail(29, 1) fails Refusal.season_over
-  expect game.lay_alarm(29) fails Refusal.season_over
+  expect game.dab(1) fails Refusal.fall_has_come
+  expect game.lay_trail(29, 1) fails Refusal.fall_has_come
+  expect game.lay_alarm(29) fails Refusal.fall_has_come
 }

@@ -52,7 +52,7 @@ pub fn tend(edit game: Game, dabs: Bool, carries: Bool) {
 // A season up to fall.
 pub fn play(seed: Seed, dabs: Bool, carries: Bool) -> Game {
   var game = Game(seed)
-  while not game.is_over() {
+  while not game.has_fall_come() {
     tend(edit game, dabs, carries)
     play_on(edit game, 1)
   }
@@ -73,7 +73,7 @@ fn answer_ladybugs(edit game: Game) {
 
 pub fn play_guarded(seed: Seed) -> Game {
   var game = Game(seed)
-  while not game.is_over() {
+  while not game.has_fall_come() {
     if game.tick % (2 * second) == 0 { answer_ladybugs(edit game) }
     tend(edit game, true, true)
     play_on(edit game, 1)

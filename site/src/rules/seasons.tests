@@ -65,13 +65,13 @@ test "whatever the player does, every aphid and drop is accounted for" (
     expect game.colony.ants.all(it => 0 <= it.height <= game.field.plant.shoots[it.shoot].length())
   }
 
-  expect game.is_over()
+  expect game.has_fall_come()
 }
 
 // Shows each tick of a tended season to the watcher, as the game before it and the game after.
 fn watch(seed: Seed, watcher: fn(Game, Game)) {
   var game = Game(seed)
-  while not game.is_over() {
+  while not game.has_fall_come() {
     tend(edit game, true, true)
     before = game
     play_on(edit game, 1)

@@ -3,6 +3,7 @@ import router
 import storage
 import ./advice { Alert }
 import ./art/effects { Effect }
+import ./instant { Instant }
 import ./rules/calendar { second }
 import ./rules/game { Game, Refusal }
 import ./rules/layout { Seed, seed_count }
@@ -23,8 +24,8 @@ pub var is_fast = false
 // How many times the season has changed, which tells the canvas when to paint.
 pub var changes = 0
 
-// How far the clock has gone toward the next tick, from 0 to 1.
-pub var between = 0.0
+var between = 0.0
+pub live now = Instant { tick: @season.ticks_played(), between: @between }
 
 pub var recent: List<Effect> = []
 
@@ -119,9 +120,9 @@ task keep_time {
 
   var last_frame = await Window.next_frame()
   while not @season.is_finished() {
-    now = await Window.next_frame()
-    seconds = min(now - last_frame, longest_frame) / 1000.0
-    last_frame = now
+    frame = await Window.next_frame()
+    seconds = min(frame - last_frame, longest_frame) / 1000.0
+    last_frame = frame
     @between += seconds * F64(second) * if @is_fast { 2.0 } else { 1.0 }
     while @between >= 1.0 {
       @between -= 1.0

@@ -9,10 +9,9 @@ import ./play
 import ./rules/point { Point }
 import ./target { Target }
 
-// From fall on, the clock runs only for the ants that have drops.
-live between = if play.season.has_fall_come() { 0.0 } else { play.between }
-
-fn lens_for(size: Point) -> Camera { Camera(play.season, size, between: @between) }
+fn lens_for(size: Point) -> Camera {
+  Camera(play.season, size, between: play.now.until_fall().between)
+}
 
 fn under(event: PointerEvent) -> Target? {
   lens = lens_for(Point { x: event.width, y: event.height })
@@ -43,8 +42,7 @@ fn paint(canvas: HTMLCanvasElement) {
 fn frame_for(size: Point) -> scene.Frame {
   scene.Frame {
     lens: lens_for(size),
-    between: @between,
-    laden_between: play.between,
+    now: play.now,
     focus: hand.focus,
     picked_herd: hand.picked_herd,
     alerts: play.alerts,

@@ -1,9 +1,9 @@
 // Puts each aphid, ant and ladybug where the rules say that it is.
 import browser
 import math { pi }
+import ../instant { Instant }
 import ../places { Pose }
 import ../rules/ant { stride }
-import ../rules/calendar { second }
 import ../rules/game { Game }
 import ../rules/herd { heaviest_drop, ripe_drop }
 import ../rules/ladybug { Ladybug, approach_time }
@@ -40,14 +40,12 @@ fn drop_radius(drop: Int) -> F64 {
   1.0 + 3.0 * F64(min(drop, ripe_drop)) / F64(ripe_drop) + 4.5 * F64(drop) / F64(heaviest_drop)
 }
 
-pub fn ants(pen: Pen, game: Game, between: F64, laden_between: F64) {
+pub fn ants(pen: Pen, game: Game, now: Instant) {
   for number, worker in game.colony.ants {
     if worker.is_guard { continue }
-    part = if worker.load == :drop { laden_between } else { between }
-    ticks = if worker.load == :drop { game.ticks_played() } else { game.tick }
-    time = (F64(ticks) + part) / F64(second)
-    gait = time * (if worker.busy > 0 { 9.0 } else { 30.0 }) + F64(number)
-    posed(pen, ant_pose(game, number, part, gait), ant_scale, () => {
+    instant = now.for_ant(worker)
+    gait = instant.in_seconds() * (if worker.busy > 0 { 9.0 } else { 30.0 }) + F64(number)
+    posed(pen, ant_pose(game, number, instant.between, gait), ant_scale, () => {
       figures.ant(pen, gait)
       match worker.load {
         :nothing => {}
@@ -72,7 +70,8 @@ fn ant_pose(game: Game, number: Int, between: F64, gait: F64) -> Pose {
   }
 }
 
-pub fn guards(pen: Pen, game: Game, between: F64, time: F64) {
+pub fn guards(pen: Pen, game: Game, now: Instant) {
+  (between, time) = (now.between, now.in_seconds())
   for number, worker in game.colony.ants {
     if not worker.is_guard { continue }
     is_at_post = worker.height == game.field.guard_post(worker.shoot)
@@ -106,11 +105,12 @@ fn guard_pose(game: Game, number: Int, between: F64, gait: F64) -> Pose {
 }
 
 // The middle of each aphid that's in an ant's jaws. A carrier neither rests in the nest nor fights.
-pub fn carried_aphids(game: Game, between: F64) -> List<Point> {
+pub fn carried_aphids(game: Game, now: Instant) -> List<Point> {
   var spots = List<Point>()
   for number, worker in game.colony.ants {
     if worker.load != :aphid { continue }
-    spots.push(walking_pose(game, number, between).ahead(-jaws.y * ant_scale).at)
+    carrier = walking_pose(game, number, now.for_ant(worker).between)
+    spots.push(carrier.ahead(-jaws.y * ant_scale).at)
   }
 
   spots
@@ -136,7 +136,8 @@ fn walking_pose(game: Game, number: Int, between: F64) -> Pose {
   places.on_stem(game, worker.shoot, height).turned(turn).aside(4.0 * scatter(number))
 }
 
-pub fn ladybugs(pen: Pen, game: Game, between: F64, time: F64) {
+pub fn ladybugs(pen: Pen, game: Game, now: Instant) {
+  (between, time) = (now.between, now.in_seconds())
   for bug in game.field.ladybugs {
     perch = places.on_stem(game, bug.shoot, F64(bug.height)).turned(pi)
     if bug.has_landed() {

@@ -1,3 +1,4 @@
+import ../rules/calendar { second }
 import ../rules/game { fall_with_a_ladybug_in_the_way }
 import ../rules/players { game_at }
 

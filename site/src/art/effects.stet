@@ -1,6 +1,7 @@
 // Brief pictures of what has just happened. They have no bearing on the rules.
 import browser
 import math { tau }
+import ../instant { Instant }
 import ../places { Pose }
 import ../rules/calendar { second }
 import ../rules/event { Event, Kind }
@@ -21,18 +22,17 @@ pub fn Effect.new(game: Game, cause: Event) -> Effect {
   }
 }
 
-// `now` is in ticks played, here and below.
-fn Effect.age(self, now: F64) -> F64 { min((now - F64(@tick)) / F64(lifetime), 1.0) }
+fn Effect.age(self, now: Instant) -> F64 { min((now.in_ticks() - F64(@tick)) / F64(lifetime), 1.0) }
 
 fn Effect.escape(self) -> Pose { Pose { at: @at, angle: (scatter(@tick) - 0.5) * 2.0 } }
-fn Effect.flight(self, now: F64) -> Pose { @escape().ahead(170.0 * @age(now)) }
+fn Effect.flight(self, now: Instant) -> Pose { @escape().ahead(170.0 * @age(now)) }
 
 // Where the aphid is, if this shows one flying off.
-pub fn Effect.flier(self, now: F64) -> Point? {
+pub fn Effect.flier(self, now: Instant) -> Point? {
   if @kind == :flew_off { @flight(now).at } else { none }
 }
 
-pub fn Effect.draw(self, pen: Pen, now: F64) {
+pub fn Effect.draw(self, pen: Pen, now: Instant) {
   (age, escape) = (@age(now), @escape())
   pen.global_alpha = 1.0 - age * age * age
   match @kind {
@@ -44,11 +44,11 @@ pub fn Effect.draw(self, pen: Pen, now: F64) {
     :born | :settled => ripple(pen, @at, age, "#ffffff")
     :eaten => crumbs(pen, @at, age)
     :flew_off => posed(pen, @flight(now), 1.0, () => {
-      figures.wings(pen, 11.0, now)
+      figures.wings(pen, 11.0, now.in_ticks())
       figures.aphid(pen, false)
     })
     :routed | :left => posed(pen, escape.ahead(520.0 * age * age), 1.0 + age * 0.5, () => {
-      figures.ladybug(pen, now, true)
+      figures.ladybug(pen, now.in_ticks(), true)
     })
     :milked | :lifted | :sighted | :moved_on => {}
   }

@@ -2,6 +2,7 @@
 // and the troubles.
 import ../advice { Alert }
 import ../camera { Camera }
+import ../instant { Instant }
 import ../places
 import ../rules/game { Game }
 import ../rules/herd { largest_herd }
@@ -222,8 +223,8 @@ fn in_sight(game: Game, frame: Frame) -> List<Area> {
     areas.push(round(lens, places.ring(game, shoot), places.ring_radius(game, shoot) + outline))
   }
 
-  carried = creatures.carried_aphids(game, frame.between)
-  fliers = frame.recent.filter_map(it => it.flier(F64(game.tick) + frame.between))
+  carried = creatures.carried_aphids(game, frame.now)
+  fliers = frame.recent.filter_map(it => it.flier(frame.now))
   areas
     + carried.map(at => round(lens, at, aphid_radius))
     + fliers.map(at => round(lens, at, flier_radius))
@@ -244,7 +245,7 @@ fn soon_taken(game: Game, frame: Frame) -> List<Area> {
   }
 
   for ticks in 0..effects.lifetime by 5 {
-    fliers = frame.recent.filter_map(it => it.flier(F64(game.tick + ticks)))
+    fliers = frame.recent.filter_map(it => it.flier(Instant { tick: frame.now.tick + ticks }))
     areas.extend(fliers.map(at => round(lens, at, flier_radius)))
   }
 

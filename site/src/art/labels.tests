@@ -34,7 +34,7 @@ fn wide_font(words: Str) -> F64 {
 fn frame_of(game: Game, size: Point, between: F64 = 0.0, recent: [Effect] = []) -> Frame {
   Frame {
     lens: Camera(game, size, between: between),
-    between,
+    now: Instant { tick: game.tick, between },
     focus: none,
     picked_herd: none,
     alerts: advice.alerts(game),
@@ -70,14 +70,14 @@ fn pixels_to_keep_in_sight(game: Game, frame: Frame) -> List<Point> {
   for number, worker in game.colony.ants {
     if worker.load != :aphid { continue }
     (forward, turn) = if worker.heading == :up { (1.0, 0.0) } else { (-1.0, pi) }
-    lead = if worker.busy > 0 { 0.0 } else { forward * F64(stride) * frame.between }
+    lead = if worker.busy > 0 { 0.0 } else { forward * F64(stride) * frame.now.between }
     height = (F64(worker.height) + lead).clamp(0.0, places.length(game, worker.shoot))
     carrier = places.on_stem(game, worker.shoot, height).turned(turn).aside(4.0 * scatter(number))
     spots.extend(helpers.spots_on_aphid(carrier.ahead(12.0).turned(pi / 2.0).ahead(-8.3)))
   }
 
   for effect in frame.recent.filter(it => it.kind == :flew_off) {
-    age = (F64(game.tick - effect.tick) + frame.between) / F64(effects.lifetime)
+    age = (F64(game.tick - effect.tick) + frame.now.between) / F64(effects.lifetime)
     escape = Pose { at: effect.at, angle: 2.0 * scatter(effect.tick) - 1.0 }
     spots.extend(helpers.spots_on_aphid(escape.ahead(170.0 * age)))
   }

@@ -2,7 +2,8 @@
 import browser
 import ../advice { Alert }
 import ../camera { Camera }
-import ../rules/calendar { season, second }
+import ../instant { Instant }
+import ../rules/calendar { season }
 import ../rules/game { Game }
 import ../rules/tree { ShootId }
 import ./brush { Pen }
@@ -15,13 +16,10 @@ import ./nest
 import ./scenery
 import ./trails
 
-// What a frame shows that the rules know nothing of. `between` is how far the clock has gone toward
-// the next tick, from 0 to 1. It stops at fall, while `laden_between` goes on through the last
-// call, for the ants with drops and the ripples that they make.
+// What a frame shows that the rules know nothing of.
 pub data Frame {
   lens: Camera,
-  between: F64,
-  laden_between: F64 = 0.0,
+  now: Instant,
   focus: ShootId?,
   picked_herd: ShootId?,
   alerts: List<Alert>,
@@ -30,9 +28,9 @@ pub data Frame {
 }
 
 pub fn draw(pen: Pen, game: Game, frame: Frame, shown: [Label]) {
-  (lens, between) = (frame.lens, frame.between)
+  (lens, now) = (frame.lens, frame.now)
   year = F64(game.tick) / F64(season)
-  time = (F64(game.tick) + between) / F64(second)
+  time = now.until_fall().in_seconds()
   pen.translate(lens.origin.x, lens.origin.y)
   pen.scale(lens.scale, lens.scale)
   pen.line_cap = :round
@@ -51,12 +49,10 @@ pub fn draw(pen: Pen, game: Game, frame: Frame, shown: [Label]) {
   markers.lines(pen, shown, lens.scale)
   creatures.aphids(pen, game, time)
   trails.rings(pen, game)
-  creatures.ants(pen, game, between, frame.laden_between)
-  creatures.guards(pen, game, between, time)
-  creatures.ladybugs(pen, game, between, time)
-  for effect in frame.recent {
-    effect.draw(pen, F64(game.ticks_played()) + frame.laden_between)
-  }
+  creatures.ants(pen, game, now)
+  creatures.guards(pen, game, now.until_fall())
+  creatures.ladybugs(pen, game, now.until_fall())
+  for effect in frame.recent { effect.draw(pen, now) }
 
   annotate(pen, game, frame, shown, time)
 }

@@ -2,39 +2,26 @@
 // and the troubles.
 import ../advice { Alert }
 import ../camera { Camera }
-import ../instant { Instant }
 import ../places
 import ../rules/game { Game }
-import ../rules/herd { largest_herd }
 import ../rules/point { Point }
 import ../rules/tree { ShootId, trunk }
-import ./creatures
-import ./effects
+import ./lessons { Lesson }
+import ./obstacles { bounding_square }
 import ./room { Area, Wish }
 import ./scene { Frame }
 
 pub const height = 22.0
 const most_troubles = 3
 
-// A label's outline reaches this many pixels beyond it, and a ring's this far on the plant.
+// A label's outline reaches this many pixels beyond it.
 const outline = 1.0
 
-// A label needs no line within this many pixels of its herd's aphids, or of its odds' usual place.
-const beside = 10.0
-
-// These are radii on the plant: round an aphid's middle, round it with wings, round its drop, and
-// round a stem with a carrier on it.
-const aphid_radius = 14.5
-const flier_radius = 24.0
-const drop_radius = 9.0
-const lane_radius = 22.0
-
-// A lesson usually stands this many pixels across and down from what it teaches.
-pub table Lesson | words: Str        | across: F64 | down: F64 {
-  dab            | "Click to dab"    | 72.0        | 22.0
-  lift           | "Drag from here…" | -70.0       | 48.0
-  settle         | "…to a fresh tip" | -86.0       | -10.0
-}
+// In pixels, a lesson leaves room for this much of its line. A percentage gets a line once it's
+// this far from its usual place, and a trouble once it's this far from its herd's aphids.
+const shortest_lesson_line = 10.0
+const odds_drift = 10.0
+const trouble_drift = 10.0
 
 pub type Subject = lesson(Lesson) | odds(branch: ShootId, percent: Int) | trouble(Alert)
 
@@ -61,9 +48,11 @@ pub fn place(game: Game, frame: Frame, last: [Label], width_of: fn(Str) -> F64) 
   lens = frame.lens
   var placed = List<Label>()
   if frame.shows_lessons {
-    lessons = Lesson.all.map(lesson => lesson_request(game, lens, lesson, width_of))
-    route = (places.spine(game, 1) + places.spine(game, 4)).map(at => round(lens, at, 0.0))
-    add(edit placed, lessons, kept_from_lessons(game, frame, width_of), route, game, lens)
+    requests = Lesson.all.map(lesson => lesson_request(game, lens, lesson, width_of))
+    (from, to) = lessons.taught_trail(game)
+    route =
+      (places.spine(game, from) + places.spine(game, to)).map(at => bounding_square(lens, at, 0.0))
+    add(edit placed, requests, kept_from_lessons(game, frame, width_of), route, game, lens)
   }
 
   // The odds have to be by their branches, so they may cover the plant, and a trouble makes way.
@@ -74,7 +63,14 @@ pub fn place(game: Game, frame: Frame, last: [Label], width_of: fn(Str) -> F64) 
   if not frame.alerts.is_empty() {
     worst = frame.alerts[..min(frame.alerts.size, most_troubles)]
     troubles = worst.map(alert => trouble_request(game, lens, alert, last, width_of))
-    add(edit placed, troubles, in_sight(game, frame), soon_taken(game, frame), game, lens)
+    add(
+      edit placed,
+      troubles,
+      obstacles.in_sight(game, frame),
+      obstacles.soon_taken(game, frame),
+      game,
+      lens,
+    )
   }
 
   placed
@@ -130,7 +126,7 @@ fn size_of(width: F64) -> Point {
 
 fn lesson_request(game: Game, lens: Camera, lesson: Lesson, width_of: fn(Str) -> F64) -> Request {
   size = size_of(width_of(lesson.words))
-  near = lens.to_pixel(taught_spot(game, lesson)) + Point { x: lesson.across, y: lesson.down }
+  near = lens.to_pixel(lesson.taught_spot(game)) + Point { x: lesson.across, y: lesson.down }
   Request { subject: :lesson(lesson), wish: Wish { size, near, held: Area.around(near, size) } }
 }
 
@@ -173,18 +169,10 @@ fn trouble_request(
 
 fn line_from(area: Area, request: Request, game: Game, lens: Camera) -> (Point, Point)? {
   match request.subject {
-    :lesson(lesson) => line_to(taught_spot(game, lesson), area, lens)
-    :odds(_, _) if area.middle().distance_to(request.wish.near) < beside => none
+    :lesson(lesson) => line_to(lesson.taught_spot(game), area, lens)
+    :odds(_, _) if area.middle().distance_to(request.wish.near) < odds_drift => none
     :odds(branch, _) => line_to(places.ring(game, branch), area, lens)
     :trouble(alert) => line_to_herd(game, lens, alert.shoot, area)
-  }
-}
-
-fn taught_spot(game: Game, lesson: Lesson) -> Point {
-  match lesson {
-    :dab => places.ring(game, 2) + Point { x: 11.0 }
-    :lift => places.aphid(game, 1, 0).ahead(10.0).aside(-8.0).at
-    :settle => places.tip(game, 4).at
   }
 }
 
@@ -194,8 +182,8 @@ fn middle_of_herd(game: Game, shoot: ShootId) -> Point {
 }
 
 fn line_to_herd(game: Game, lens: Camera, shoot: ShootId, area: Area) -> (Point, Point)? {
-  aphids = seats(game, lens, shoot, game.field.herds[shoot].size())
-  if aphids.any(it => not it.is_apart_from(area.grown(beside))) { return none }
+  aphids = obstacles.seats(game, lens, shoot, game.field.herds[shoot].size())
+  if aphids.any(it => not it.is_apart_from(area.grown(trouble_drift))) { return none }
   line_to(middle_of_herd(game, shoot), area, lens)
 }
 
@@ -208,62 +196,9 @@ fn line_to(spot: Point, area: Area, lens: Camera) -> (Point, Point) {
 fn kept_from_lessons(game: Game, frame: Frame, width_of: fn(Str) -> F64) -> List<Area> {
   left_branches = game.field.plant.sprouted().filter(it => places.outward(it) < 0.0)
   odds = left_branches.flat_map(it => odds_requests(game, frame.lens, it, width_of))
-  in_sight(game, frame)
-    + Lesson.all.map(it => round(frame.lens, taught_spot(game, it), 0.0).grown(beside))
+  obstacles.in_sight(game, frame)
+    + Lesson.all.map(
+      it => bounding_square(frame.lens, it.taught_spot(game), 0.0).grown(shortest_lesson_line)
+    )
     + odds.filter_map(it => it.wish.held)
-}
-
-// Every ring and every aphid, whether it's in a herd, in an ant's jaws or in the air.
-fn in_sight(game: Game, frame: Frame) -> List<Area> {
-  lens = frame.lens
-  var areas = List<Area>()
-  for shoot in game.field.plant.sprouted() {
-    areas.extend(seats(game, lens, shoot, game.field.herds[shoot].size()))
-    if shoot == trunk { continue }
-    areas.push(round(lens, places.ring(game, shoot), places.ring_radius(game, shoot) + outline))
-  }
-
-  carried = creatures.carried_aphids(game, frame.now)
-  fliers = frame.recent.filter_map(it => it.flier(frame.now))
-  areas
-    + carried.map(at => round(lens, at, aphid_radius))
-    + fliers.map(at => round(lens, at, flier_radius))
-}
-
-// Where aphids are likely to be soon, so that a label there would have to move again: the rest of
-// each herd's seats, the stems that carriers are on or bound for, and the way that a flier is
-// going.
-fn soon_taken(game: Game, frame: Frame) -> List<Area> {
-  lens = frame.lens
-  var areas = List<Area>()
-  for shoot in game.field.plant.sprouted() {
-    if game.field.herds[shoot].size() > 0 { areas.extend(seats(game, lens, shoot, largest_herd)) }
-    has_carrier = game.colony.ants.any(it => it.load == :aphid and it.shoot == shoot)
-    if has_carrier or game.field.scents[shoot].carrying > 0 {
-      areas.extend(places.spine(game, shoot).map(at => round(lens, at, lane_radius)))
-    }
-  }
-
-  for ticks in 0..effects.lifetime by 5 {
-    fliers = frame.recent.filter_map(it => it.flier(Instant { tick: frame.now.tick + ticks }))
-    areas.extend(fliers.map(at => round(lens, at, flier_radius)))
-  }
-
-  areas
-}
-
-// The first so many seats on a shoot, each with room for an aphid and its drop.
-fn seats(game: Game, lens: Camera, shoot: ShootId, count: Int) -> List<Area> {
-  var areas = List<Area>()
-  for seat in 0..count {
-    areas.push(round(lens, places.aphid(game, shoot, seat).ahead(9.0).at, aphid_radius))
-    areas.push(round(lens, places.honeydew(game, shoot, seat), drop_radius))
-  }
-
-  areas
-}
-
-// The square of pixels round a circle on the plant.
-fn round(lens: Camera, at: Point, radius: F64) -> Area {
-  Area.around(lens.to_pixel(at), Point {}).grown(radius * lens.scale)
 }

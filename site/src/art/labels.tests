@@ -10,6 +10,7 @@ import ../rules/players { game_at }
 import ../target
 import ./brush { scatter }
 import ./effects { Effect }
+import ../instant
 
 // A window of at least 360 by 640 has a canvas of at least 329 by 451, and one of at least 844 by
 // 390 has a canvas of at least 532 by 339. fit.tests checks that.
@@ -34,7 +35,7 @@ fn wide_font(words: Str) -> F64 {
 fn frame_of(game: Game, size: Point, between: F64 = 0.0, recent: [Effect] = []) -> Frame {
   Frame {
     lens: Camera(game, size, between: between),
-    now: Instant { tick: game.tick, between },
+    now: instant.Instant { tick: game.tick, between },
     focus: none,
     picked_herd: none,
     alerts: advice.alerts(game),

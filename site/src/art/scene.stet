@@ -11,6 +11,7 @@ import ./creatures
 import ./effects { Effect }
 import ./foliage
 import ./labels { Label }
+import ./lessons
 import ./markers
 import ./nest
 import ./scenery
@@ -59,7 +60,11 @@ pub fn draw(pen: Pen, game: Game, frame: Frame, shown: [Label]) {
 
 fn annotate(pen: Pen, game: Game, frame: Frame, shown: [Label], time: F64) {
   markers.raids(pen, game, time)
-  if frame.shows_lessons { markers.route(pen, game, 1, 4, 0.0) }
+  if frame.shows_lessons {
+    (from, to) = lessons.taught_trail(game)
+    markers.route(pen, game, from, to, 0.0)
+  }
+
   if (frame.picked_herd, frame.focus) is (some(from), some(to)) {
     markers.route(pen, game, from, to, time)
   }

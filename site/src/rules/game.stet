@@ -17,6 +17,10 @@ pub const trail_cost = 2 * dab_cost
 pub const alarm_cost = 3 * dab_cost
 pub const full_gland = 10 * dab_cost
 
+// The shoots that have herds in spring: the trunk's left branch, and the rightmost tip.
+pub const old_herd = 1
+pub const far_herd = 6
+
 const dab_strength = 3500
 const first_raid = 28 * second
 
@@ -60,9 +64,9 @@ pub fn Game.new(seed: Seed) -> Game {
 
   // The ants begin with a habit. It leads to an old shoot on the left, while a better herd on the
   // right goes unmilked.
-  field.herds[1] = Herd(5)
-  for shoot in [tree.trunk, 1] { field.scents[shoot].add_milking(6000) }
-  field.herds[6] = Herd(3)
+  field.herds[old_herd] = Herd(5)
+  for shoot in [tree.trunk, old_herd] { field.scents[shoot].add_milking(6000) }
+  field.herds[far_herd] = Herd(3)
   Game {
     seed,
     stems: plan.stems,

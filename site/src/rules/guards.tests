@@ -1,13 +1,10 @@
 // Guards in whole seasons. colony.tests has what one guard does.
 import random
 import ./calendar { second }
-import ./game { Game, dab_cost }
+import ./game { Game, dab_cost, far_herd, old_herd }
 import ./layout { Seed }
 import ./players { game_at, play_to }
 import ./tree { ShootId, shoot_count }
-
-const old_herd = 1
-const far_herd = 6
 
 // The number of each ant that stands guard.
 fn guards(game: Game) -> List<Int> {

@@ -1,8 +1,5 @@
-import ./game { Game }
+import ./game { Game, far_herd, old_herd }
 import ./players { game_at, play_to }
-
-const old_herd = 1
-const far_herd = 6
 
 // Each ladybug's shoot, and whether it has landed there.
 fn raids(game: Game) -> List<(Int, Bool)> {

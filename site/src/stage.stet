@@ -1,6 +1,6 @@
 // The canvas that the game is played on.
 import browser
-import ./art/labels { Label }
+import ./art/labels { Placement }
 import ./art/markers
 import ./art/scene
 import ./camera { Camera }
@@ -21,7 +21,7 @@ fn under(event: PointerEvent) -> Target? {
 fn paint(canvas: HTMLCanvasElement) {
   pen = canvas.get_context("2d") else return
   var painted: (scene.Frame, Int, F64)? = none
-  var shown = List<Label>()
+  var last_shown: Placement? = none
   loop {
     _ = await Window.next_frame()
     size = Point { x: F64(canvas.client_width), y: F64(canvas.client_height) }
@@ -34,8 +34,9 @@ fn paint(canvas: HTMLCanvasElement) {
 
     resize(canvas, size * density)
     pen.set_transform(density, 0, 0, density, 0, 0)
-    shown = labels.place(play.season, frame, shown, words => markers.label_width(pen, words))
+    shown = labels.place(play.season, frame, last_shown, words => markers.label_width(pen, words))
     scene.draw(pen, play.season, frame, shown)
+    last_shown = shown
   }
 }
 

@@ -25,13 +25,21 @@ const trouble_drift = 10.0
 
 pub type Subject = lesson(Lesson) | odds(branch: ShootId, percent: Int) | trouble(Alert)
 
-// Its area is in pixels and takes in its outline, and `at` is its middle as a spot by the plant. It
-// may have a line from its edge to what it's about.
-pub data Label { subject: Subject, area: Area, at: Point, line: (Point, Point)? }
+// Its area is in pixels and takes in its outline. It may have a line, between two spots by the
+// plant, from its edge to what it's about.
+pub data Label { subject: Subject, area: Area, line: (Point, Point)? }
+
+// One frame's labels, with the camera whose pixels they're in.
+pub data Placement { lens: Camera, labels: List<Label> = [] }
 
 type Request { subject: Subject, wish: Wish }
 
-pub fn Label.width(self) -> F64 { @area.right - @area.left - 2.0 * outline }
+// The labels of one kind. They mustn't cover what's `in_sight`, and keep off what's `shunned` if
+// they can.
+type Batch { requests: List<Request>, in_sight: List<Area> = [], shunned: List<Area> = [] }
+
+// The middle of a label, as a spot by the plant.
+pub fn Placement.spot_of(self, label: Label) -> Point { @lens.to_world(label.area.middle()) }
 
 pub fn words(subject: Subject) -> Text {
   match subject {
@@ -41,66 +49,38 @@ pub fn words(subject: Subject) -> Text {
   }
 }
 
-// All of a frame's labels, given those of the last frame.
-pub fn place(game: Game, frame: Frame, last: [Label], width_of: fn(Str) -> F64) -> List<Label> {
-  claim can_be_read(result, frame.lens)
+// All of a frame's labels, given those of the last frame. Each kind makes way for those before it.
+pub fn place(game: Game, frame: Frame, last: Placement?, width_of: fn(Str) -> F64) -> Placement {
+  claim identical(result.lens, frame.lens)
+  claim can_be_read(result.labels, frame.lens)
 
-  lens = frame.lens
-  var placed = List<Label>()
-  if frame.shows_lessons {
-    requests = Lesson.all.map(lesson => lesson_request(game, lens, lesson, width_of))
-    (from, to) = lessons.taught_trail(game)
-    route =
-      (places.spine(game, from) + places.spine(game, to)).map(at => bounding_square(lens, at, 0.0))
-    add(edit placed, requests, kept_from_lessons(game, frame, width_of), route, game, lens)
-  }
-
-  // The odds have to be by their branches, so they may cover the plant, and a trouble makes way.
+  var placed = Placement { lens: frame.lens }
+  if frame.shows_lessons { placed.add(lesson_batch(game, frame, width_of), game) }
   if frame.picked_herd is none and frame.focus is some(shoot) and shoot != trunk {
-    add(edit placed, odds_requests(game, lens, shoot, width_of), [], [], game, lens)
+    placed.add(odds_batch(game, frame.lens, shoot, width_of), game)
   }
 
-  if not frame.alerts.is_empty() {
-    worst = frame.alerts[..min(frame.alerts.size, most_troubles)]
-    troubles = worst.map(alert => trouble_request(game, lens, alert, last, width_of))
-    add(
-      edit placed,
-      troubles,
-      obstacles.in_sight(game, frame),
-      obstacles.soon_taken(game, frame),
-      game,
-      lens,
-    )
-  }
-
+  if not frame.alerts.is_empty() { placed.add(trouble_batch(game, frame, last, width_of), game) }
   placed
 }
 
 // Adds the labels that there's room for, clear of those that are placed already.
-fn add(
-  edit placed: List<Label>,
-  requests: [Request],
-  keep_in_sight: [Area],
-  shunned: [Area],
-  game: Game,
-  lens: Camera,
-) {
-  proved require can_be_read(placed, lens)
-  claim can_be_read(placed, lens)
+fn Placement.add(edit self, batch: Batch, game: Game) {
+  proved require can_be_read(@labels, @lens)
+  claim can_be_read(@labels, @lens) and identical(@lens, old @lens)
 
-  taken = placed.map(it => it.area) + keep_in_sight
-  areas = room.arrange(requests.map(it => it.wish), bounds(lens), taken, shunned)
+  taken = @labels.map(it => it.area) + batch.in_sight
+  areas = room.arrange(batch.requests.map(it => it.wish), bounds(@lens), taken, batch.shunned)
   for i, found in areas {
-    invariant can_be_read(placed, lens)
-    invariant every label in placed { taken.has(label.area) or areas[..i].has(some(label.area)) }
+    invariant can_be_read(@labels, @lens)
+    invariant every label in @labels { taken.has(label.area) or areas[..i].has(some(label.area)) }
 
     area = found else continue
-    line = line_from(area, requests[i], game, lens)
-    placed.push(Label {
-      subject: requests[i].subject,
+    request = batch.requests[i]
+    @labels.push(Label {
+      subject: request.subject,
       area,
-      at: lens.to_world(area.middle()),
-      line,
+      line: line_from(area, request, game, @lens),
     })
   }
 }
@@ -124,19 +104,37 @@ fn size_of(width: F64) -> Point {
   Point { x: width + 2.0 * outline, y: height + 2.0 * outline }
 }
 
+// The lessons leave room for their lines, and for any fork's odds, so that they needn't move. They
+// shun the trail that they teach.
+fn lesson_batch(game: Game, frame: Frame, width_of: fn(Str) -> F64) -> Batch {
+  lens = frame.lens
+  line_ends = Lesson.all.map(it => bounding_square(lens, it.taught_spot(game), 0.0))
+  left_branches = game.field.plant.sprouted().filter(it => places.outward(it) < 0.0)
+  odds = left_branches.flat_map(it => odds_batch(game, lens, it, width_of).requests)
+  (from, to) = lessons.taught_trail(game)
+  trail = places.spine(game, from) + places.spine(game, to)
+  Batch {
+    requests: Lesson.all.map(lesson => lesson_request(game, lens, lesson, width_of)),
+    in_sight: obstacles.in_sight(game, frame)
+      + line_ends.map(it => it.grown(shortest_lesson_line))
+      + odds.filter_map(it => it.wish.first_choice),
+    shunned: trail.map(at => bounding_square(lens, at, 0.0)),
+  }
+}
+
+// A lesson's first choice is its usual place.
 fn lesson_request(game: Game, lens: Camera, lesson: Lesson, width_of: fn(Str) -> F64) -> Request {
   size = size_of(width_of(lesson.words))
   near = lens.to_pixel(lesson.taught_spot(game)) + Point { x: lesson.across, y: lesson.down }
-  Request { subject: :lesson(lesson), wish: Wish { size, near, held: Area.around(near, size) } }
+  Request {
+    subject: :lesson(lesson),
+    wish: Wish { size, near, first_choice: Area.around(near, size) },
+  }
 }
 
-// The odds of both branches at this shoot's fork.
-fn odds_requests(
-  game: Game,
-  lens: Camera,
-  shoot: ShootId,
-  width_of: fn(Str) -> F64,
-) -> List<Request> {
+// The odds of both branches at this shoot's fork. They have to be by their branches, so they may
+// cover the plant. Their first choice is their usual place, slid in from the canvas's edge.
+fn odds_batch(game: Game, lens: Camera, shoot: ShootId, width_of: fn(Str) -> F64) -> Batch {
   usual = [shoot, tree.sibling(shoot)].sorted().map(branch => {
     subject = Subject.odds(branch, game.field.percent_share(branch))
     aside = places.outward(branch) * (14.0 + 26.0 / lens.scale)
@@ -145,26 +143,34 @@ fn odds_requests(
   })
 
   areas = usual.map(((_, near, size)) => Area.around(near, size))
-  held = room.slid_into(areas[0], areas[1], bounds(lens).grown(-outline))
-  List.filled_by(2, i => {
+  slid = room.slid_into(areas[0], areas[1], bounds(lens).grown(-outline))
+  requests = List.filled_by(2, i => {
     (subject, near, size) = usual[i]
-    Request { subject, wish: Wish { size, near, held: held[i] } }
+    Request { subject, wish: Wish { size, near, first_choice: slid[i] } }
   })
+
+  Batch { requests }
 }
 
-fn trouble_request(
-  game: Game,
-  lens: Camera,
-  alert: Alert,
-  last: [Label],
-  width_of: fn(Str) -> F64,
-) -> Request {
-  size = size_of(width_of(alert.trouble.label))
-  near = lens.to_pixel(middle_of_herd(game, alert.shoot))
-  held = last
-    .first_where(it => it.subject is :trouble(was) and was.shoot == alert.shoot)
-    .map(it => Area.around(lens.to_pixel(it.at), size))
-  Request { subject: :trouble(alert), wish: Wish { size, near, held } }
+// A trouble's first choice is the spot by the plant that its herd's label had in the last frame.
+fn trouble_batch(game: Game, frame: Frame, last: Placement?, width_of: fn(Str) -> F64) -> Batch {
+  requests = frame.alerts[..min(frame.alerts.size, most_troubles)].map(alert => {
+    size = size_of(width_of(alert.trouble.label))
+    near = frame.lens.to_pixel(middle_of_herd(game, alert.shoot))
+    last_spot = last?.trouble_spot(alert.shoot)
+    first_choice = last_spot.map(at => Area.around(frame.lens.to_pixel(at), size))
+    Request { subject: :trouble(alert), wish: Wish { size, near, first_choice } }
+  })
+
+  Batch {
+    requests,
+    in_sight: obstacles.in_sight(game, frame),
+    shunned: obstacles.soon_taken(game, frame),
+  }
+}
+
+fn Placement.trouble_spot(self, shoot: ShootId) -> Point? {
+  @spot_of(try @labels.first_where(it => it.subject is :trouble(alert) and alert.shoot == shoot))
 }
 
 fn line_from(area: Area, request: Request, game: Game, lens: Camera) -> (Point, Point)? {
@@ -190,15 +196,4 @@ fn line_to_herd(game: Game, lens: Camera, shoot: ShootId, area: Area) -> (Point,
 // A label's ends are round, so its line starts a little way in.
 fn line_to(spot: Point, area: Area, lens: Camera) -> (Point, Point) {
   (lens.to_world(area.grown(-5.0).nearest_to(lens.to_pixel(spot))), spot)
-}
-
-// Lessons also leave room for their lines, and for any fork's odds, so that they needn't move.
-fn kept_from_lessons(game: Game, frame: Frame, width_of: fn(Str) -> F64) -> List<Area> {
-  left_branches = game.field.plant.sprouted().filter(it => places.outward(it) < 0.0)
-  odds = left_branches.flat_map(it => odds_requests(game, frame.lens, it, width_of))
-  obstacles.in_sight(game, frame)
-    + Lesson.all.map(
-      it => bounding_square(frame.lens, it.taught_spot(game), 0.0).grown(shortest_lesson_line)
-    )
-    + odds.filter_map(it => it.wish.held)
 }

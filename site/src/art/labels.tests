@@ -22,7 +22,19 @@ fn Canvas.size(self) -> Point { Point { x: F64(@width), y: F64(@height) } }
 
 const smallest = [Canvas { width: 329, height: 451 }, Canvas { width: 532, height: 339 }]
 
-fn Label.alert(self) -> Alert {
+// A label as it's drawn. Its middle is a spot by the plant, and its width leaves out its outline.
+data Drawn { subject: Subject, at: Point, width: F64, line: (Point, Point)? }
+
+fn drawn(placed: Placement) -> List<Drawn> {
+  placed.labels.map(it => Drawn {
+    subject: it.subject,
+    at: placed.spot_of(it),
+    width: it.area.right - it.area.left - 2.0,
+    line: it.line,
+  })
+}
+
+fn Drawn.alert(self) -> Alert {
   :trouble(alert) = @subject else panic("this label names no trouble")
   alert
 }
@@ -46,8 +58,9 @@ fn frame_of(game: Game, size: Point, between: F64 = 0.0, recent: [Effect] = []) 
 
 // Plays a season in which herds are sent all over the plant, and shows the watcher a frame every
 // so many ticks, with the labels of the frame before and its own.
-fn watch(seed: Seed, size: Point, ticks: Int, watcher: fn(Game, Frame, [Label], [Label])) {
-  var game = Game(seed), rng = random.new(seed), recent = List<Effect>(), last = List<Label>()
+fn watch(seed: Seed, size: Point, ticks: Int, watcher: fn(Game, Frame, Placement?, Placement)) {
+  var game = Game(seed), rng = random.new(seed), recent = List<Effect>()
+  var last: Placement? = none
   while not game.has_fall_come() {
     if game.tick % (6 * second) == 0 {
       shoots = game.field.plant.sprouted()
@@ -59,9 +72,9 @@ fn watch(seed: Seed, size: Point, ticks: Int, watcher: fn(Game, Frame, [Label], 
     recent.retain(it => it.tick > game.tick - effects.lifetime)
     if game.tick % ticks != 0 { continue }
     frame = frame_of(game, size, between: rng.float(), recent: recent)
-    shown = place(game, frame, last, wide_font)
-    watcher(game, frame, last, shown)
-    last = shown
+    placed = place(game, frame, last, wide_font)
+    watcher(game, frame, last, placed)
+    last = placed
   }
 }
 
@@ -87,26 +100,26 @@ fn pixels_to_keep_in_sight(game: Game, frame: Frame) -> List<Point> {
 }
 
 // How far a pixel is outside a label and its outline, along whichever axis it's farther.
-fn gap(label: Label, lens: Camera, pixel: Point) -> F64 {
+fn gap(label: Drawn, lens: Camera, pixel: Point) -> F64 {
   offset = pixel - lens.to_pixel(label.at)
-  max(offset.x.abs() - label.width() / 2.0, offset.y.abs() - 11.0) - 0.75
+  max(offset.x.abs() - label.width / 2.0, offset.y.abs() - 11.0) - 0.75
 }
 
-fn touches(one: Label, other: Label, lens: Camera) -> Bool {
+fn touches(one: Drawn, other: Drawn, lens: Camera) -> Bool {
   apart = (one.at - other.at) * lens.scale
-  apart.x.abs() <= (one.width() + other.width()) / 2.0 + 2.0 and apart.y.abs() <= 24.0
+  apart.x.abs() <= (one.width + other.width) / 2.0 + 2.0 and apart.y.abs() <= 24.0
 }
 
-fn expect_nothing_hidden(game: Game, frame: Frame, shown: [Label]) {
+fn expect_nothing_hidden(game: Game, frame: Frame, shown: [Drawn]) {
   (lens, pixels) = (frame.lens, pixels_to_keep_in_sight(game, frame))
   for label in shown { expect pixels.all(pixel => gap(label, lens, pixel) > 0.0) }
   expect_whole_and_apart(shown, lens)
 }
 
-fn expect_whole_and_apart(shown: [Label], lens: Camera) {
+fn expect_whole_and_apart(shown: [Drawn], lens: Camera) {
   for i, label in shown {
-    expect label.width().is_near(wide_font(words(label.subject)), 0.001)
-    (middle, half_width) = (lens.to_pixel(label.at), label.width() / 2.0 + 0.75)
+    expect label.width.is_near(wide_font(words(label.subject)), 0.001)
+    (middle, half_width) = (lens.to_pixel(label.at), label.width / 2.0 + 0.75)
     expect half_width <= middle.x <= lens.size.x - half_width
     expect camera.gauges_height + 11.75 <= middle.y <= lens.size.y - 11.75
     expect not shown[..i].any(it => touches(it, label, lens))
@@ -118,14 +131,15 @@ test "all season, the worst trouble is named, and no label hides anything or is 
   canvas: Canvas,
 ) {
   set_time_limit(5m)
-  watch(seed, canvas.size(), 7, (game, frame, _, shown) => {
+  watch(seed, canvas.size(), 7, (game, frame, _, placed) => {
+    shown = drawn(placed)
     expect shown.size <= 3 and shown.first()?.alert() == frame.alerts.first()
     expect_nothing_hidden(game, frame, shown)
   })
 }
 
 // The aphids of a label's own herd, in pixels.
-fn herd_of(label: Label, game: Game, lens: Camera) -> List<Point> {
+fn herd_of(label: Drawn, game: Game, lens: Camera) -> List<Point> {
   shoot = label.alert().shoot
   List
     .filled_by(game.field.herds[shoot].size(), seat => places.aphid(game, shoot, seat))
@@ -135,8 +149,8 @@ fn herd_of(label: Label, game: Game, lens: Camera) -> List<Point> {
 test "each of the three worst troubles stands beside its herd, or near it with a line to it" {
   size = each(Point { x: 360.0, y: 451.0 }, Point { x: 968.0, y: 749.0 })
   var lines = 0, neighbors = 0
-  watch(each(1..=4), size, 7, (game, frame, _, shown) => {
-    lens = frame.lens
+  watch(each(1..=4), size, 7, (game, frame, _, placed) => {
+    (lens, shown) = (frame.lens, drawn(placed))
     expect shown.map(it => it.alert()) == frame.alerts[..min(frame.alerts.size, 3)]
     for label in shown {
       gaps = herd_of(label, game, lens).map(pixel => gap(label, lens, pixel))
@@ -158,10 +172,10 @@ test "each of the three worst troubles stands beside its herd, or near it with a
 test "a label keeps its place by the plant while that's clear, and so seldom moves" {
   size = each(Point { x: 360.0, y: 451.0 }, Point { x: 968.0, y: 749.0 })
   var stays = 0, moves = 0
-  watch(each(1..=4), size, 4, (game, frame, last, shown) => {
-    lens = frame.lens
+  watch(each(1..=4), size, 4, (game, frame, last, placed) => {
+    (lens, shown, earlier) = (frame.lens, drawn(placed), drawn(last else return))
     for i, label in shown {
-      before = last.first_where(it => it.alert().shoot == label.alert().shoot) else continue
+      before = earlier.first_where(it => it.alert().shoot == label.alert().shoot) else continue
       if label.at.distance_to(before.at) < 0.001 {
         stays += 1
         continue
@@ -169,11 +183,11 @@ test "a label keeps its place by the plant while that's clear, and so seldom mov
 
       // Something has come to its old place, allowing for a drop or a flier's wings.
       moves += 1
-      (unmoved, middle) = (Label { ..label, at: before.at }, lens.to_pixel(before.at))
+      (unmoved, middle) = (Drawn { ..label, at: before.at }, lens.to_pixel(before.at))
       expect pixels_to_keep_in_sight(game, frame)
           .any(pixel => gap(unmoved, lens, pixel) < 1.0 + 24.0 * lens.scale)
         or shown[..i].any(it => touches(it, unmoved, lens))
-        or not label.width() / 2.0 + 1.0 < middle.x < size.x - label.width() / 2.0 - 1.0
+        or not label.width / 2.0 + 1.0 < middle.x < size.x - label.width / 2.0 - 1.0
         or not camera.gauges_height + 12.0 < middle.y < size.y - 12.0
     }
   })
@@ -183,7 +197,8 @@ test "a label keeps its place by the plant while that's clear, and so seldom mov
 
 fn expect_lessons_taught(game: Game, size: Point) {
   frame = Frame { ..frame_of(game, size), shows_lessons: true }
-  (lens, shown) = (frame.lens, place(game, frame, [], wide_font))
+  placed = place(game, frame, none, wide_font)
+  (lens, shown) = (frame.lens, drawn(placed))
   expect shown.map(it => words(it.subject))
     == ["Click to dab", "Drag from here…", "…to a fresh tip"]
   expect_nothing_hidden(game, frame, shown)
@@ -201,7 +216,7 @@ fn expect_lessons_taught(game: Game, size: Point) {
   }
 
   // The lessons stay where they are while a fork's odds are shown.
-  for shoot in 1..=6 { expect look_at(shoot, game, frame, shown) == shown }
+  for shoot in 1..=6 { expect look_at(shoot, game, frame, placed) == shown }
 }
 
 test "on any canvas, the three lessons are whole, hide nothing, and point to what they teach" (
@@ -220,8 +235,9 @@ test "on the smallest canvases, every plant's lessons are whole, hide nothing, a
 }
 
 // Looks at a shoot, and returns the labels other than its fork's odds.
-fn look_at(shoot: ShootId, game: Game, frame: Frame, last: [Label]) -> List<Label> {
-  (lens, shown) = (frame.lens, place(game, Frame { ..frame, focus: shoot }, last, wide_font))
+fn look_at(shoot: ShootId, game: Game, frame: Frame, last: Placement?) -> List<Drawn> {
+  lens = frame.lens
+  shown = drawn(place(game, Frame { ..frame, focus: shoot }, last, wide_font))
   expect_whole_and_apart(shown, lens)
   odds = shown.filter(it => it.subject is :odds(_, _))
   branches = [shoot, tree.sibling(shoot)].sorted()
@@ -244,9 +260,9 @@ fn look_at(shoot: ShootId, game: Game, frame: Frame, last: [Label]) -> List<Labe
 }
 
 fn expect_odds_all_season(seed: Seed, size: Point) {
-  watch(seed, size, 97, (game, frame, _, shown) => {
+  watch(seed, size, 97, (game, frame, _, placed) => {
     for shoot in game.field.plant.sprouted().filter(it => it != trunk) {
-      troubles = look_at(shoot, game, frame, shown)
+      troubles = look_at(shoot, game, frame, placed)
       expect troubles.first()?.alert() == frame.alerts.first()
       expect_nothing_hidden(game, frame, troubles)
     }
@@ -270,12 +286,12 @@ test "odds are whole and by their branches at a new fork against the gauges or t
   (seed, ticks, shoot, width) =
     each((29, 970, 9, 366.0), (83, 1441, 11, 329.0), (431, 4801, 25, 329.0))
   game = game_at(ticks, seed: seed)
-  _ = look_at(shoot, game, frame_of(game, Point { x: width, y: 451.0 }), [])
+  _ = look_at(shoot, game, frame_of(game, Point { x: width, y: 451.0 }), none)
 }
 
 test "the odds are named only for a branch, and not while a herd is picked" {
   game = Game(1)
   frame = frame_of(game, smallest[0].size())
-  expect place(game, Frame { ..frame, focus: trunk }, [], wide_font) == []
-  expect place(game, Frame { ..frame, focus: 2, picked_herd: 1 }, [], wide_font) == []
+  expect place(game, Frame { ..frame, focus: trunk }, none, wide_font).labels == []
+  expect place(game, Frame { ..frame, focus: 2, picked_herd: 1 }, none, wide_font).labels == []
 }

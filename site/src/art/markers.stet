@@ -9,7 +9,7 @@ import ../rules/point { Point }
 import ../rules/scent
 import ../rules/tree { ShootId }
 import ./brush { Pen, line, outline, posed }
-import ./labels { Label }
+import ./labels { Label, Placement }
 import ./trails
 
 const red = "#cf2a22"
@@ -25,15 +25,16 @@ pub fn route(pen: Pen, game: Game, from: ShootId, to: ShootId, time: F64) {
   for way in scent.route(game.field.plant.tree, from, to) { trails.arrows(pen, game, way, time) }
 }
 
-pub fn draw_labels(pen: Pen, shown: [Label], zoom: F64) {
-  for it in shown {
-    draw_label(pen, labels.words(it.subject), it.at, color_of(it), zoom)
+pub fn draw_labels(pen: Pen, shown: Placement) {
+  for it in shown.labels {
+    draw_label(pen, labels.words(it.subject), shown.spot_of(it), color_of(it), shown.lens.scale)
   }
 }
 
 // These are drawn before the rings and the aphids, so that a line hides none of them either.
-pub fn lines(pen: Pen, shown: [Label], zoom: F64) {
-  for it in shown {
+pub fn lines(pen: Pen, shown: Placement) {
+  zoom = shown.lens.scale
+  for it in shown.labels {
     (from, to) = it.line else continue
     line(pen, [from, to], 4.0 / zoom, "#ffffffc0")
     outline(pen, 2.0 / zoom, color_of(it))

@@ -28,7 +28,13 @@ pub fn in_sight(game: Game, frame: Frame) -> List<Area> {
   for shoot in game.field.plant.sprouted() {
     areas.extend(seats(game, lens, shoot, game.field.herds[shoot].size()))
     if shoot == trunk { continue }
-    areas.push(bounding_square(lens, places.ring(game, shoot), places.ring_radius(game, shoot) + ring_outline))
+    areas.push(
+      bounding_square(
+        lens,
+        places.ring(game, shoot),
+        places.ring_radius(game, shoot) + ring_outline,
+      )
+    )
   }
 
   carried = creatures.carried_aphids(game, frame.now)

@@ -12,8 +12,8 @@ const push_steps = 20
 
 pub data Area { left: F64, top: F64, right: F64, bottom: F64 }
 
-// A label of this size keeps the place that it holds if it can, or else wants to be near a pixel.
-pub data Wish { size: Point, near: Point, held: Area? }
+// A label of this size takes its first choice of place if that's clear, or else one near a pixel.
+pub data Wish { size: Point, near: Point, first_choice: Area? }
 
 pub fn Area.around(middle: Point, size: Point) -> Area {
   (from, to) = (middle - size / 2.0, middle + size / 2.0)
@@ -98,7 +98,8 @@ fn is_clear(area: Area, bounds: Area, in_sight: [Area], labels: [Area?]) -> Bool
 }
 
 // Gives each wish its area, or none for want of room. The earlier wishes come first. A label that
-// has to move also keeps off what's `shunned` and off the later labels' places, if it can.
+// has to look for a place also keeps off what's `shunned` and the later ones' first choices, if it
+// can.
 pub fn arrange(wishes: [Wish], bounds: Area, in_sight: [Area], shunned: [Area]) -> List<Area?> {
   claim result.size == wishes.size
 
@@ -107,21 +108,21 @@ pub fn arrange(wishes: [Wish], bounds: Area, in_sight: [Area], shunned: [Area]) 
     if place is some(area) { is_clear(area, bounds, in_sight, result[..i]) }
   }
 
-  // A label stays where it is for as long as that place is clear.
+  // A label gets its first choice whenever that's clear.
   claim every i, wish in wishes {
-    if wish.held is some(area) and is_clear(area, bounds, in_sight, result[..i]) {
-      identical(result[i], wish.held)
+    if wish.first_choice is some(area) and is_clear(area, bounds, in_sight, result[..i]) {
+      identical(result[i], wish.first_choice)
     }
   }
 
   var found = List<Area?>()
   for i, wish in wishes {
-    if wish.held is some(area) and is_clear(area, bounds, in_sight, found) {
+    if wish.first_choice is some(area) and is_clear(area, bounds, in_sight, found) {
       found.push(area)
       continue
     }
 
-    crowd = in_sight + shunned + wishes[i + 1..].filter_map(it => it.held)
+    crowd = in_sight + shunned + wishes[i + 1..].filter_map(it => it.first_choice)
     roomy = nearest(
       wish,
       bounds,

@@ -3,8 +3,8 @@ const label_size = Point { x: 80.0, y: 24.0 }
 
 fn label_at(x: F64, y: F64) -> Area { Area.around(Point { x, y }, label_size) }
 
-fn wish(x: F64, y: F64, held: Area? = none) -> Wish {
-  Wish { size: label_size, near: Point { x, y }, held }
+fn wish(x: F64, y: F64, first_choice: Area? = none) -> Wish {
+  Wish { size: label_size, near: Point { x, y }, first_choice }
 }
 
 // This leaves room for just one label, in the bottom left corner.
@@ -20,13 +20,14 @@ test "a label takes the nearest place, with a little air round it" {
 
 test "a worse label doesn't push a lesser one from its place while there's other room" {
   held = label_at(180.0, 200.0)
-  found = arrange([wish(180.0, 204.0), wish(20.0, 100.0, held: held)], canvas, [], [])
+  found = arrange([wish(180.0, 204.0), wish(20.0, 100.0, first_choice: held)], canvas, [], [])
   expect found == [label_at(180.0, 232.0), held]
 }
 
 test "the worst label gets the only room, even if it's shunned and a lesser one has it" {
   held = label_at(42.0, 436.0)
-  found = arrange([wish(300.0, 100.0), wish(40.0, 400.0, held: held)], canvas, clutter, [canvas])
+  found =
+    arrange([wish(300.0, 100.0), wish(40.0, 400.0, first_choice: held)], canvas, clutter, [canvas])
   expect found == [label_at(44.0, 436.0), none]
 }
 

@@ -10,7 +10,7 @@ import ./brush { Pen }
 import ./creatures
 import ./effects { Effect }
 import ./foliage
-import ./labels { Label }
+import ./labels { Placement }
 import ./lessons
 import ./markers
 import ./nest
@@ -28,7 +28,7 @@ pub data Frame {
   shows_lessons: Bool,
 }
 
-pub fn draw(pen: Pen, game: Game, frame: Frame, shown: [Label]) {
+pub fn draw(pen: Pen, game: Game, frame: Frame, shown: Placement) {
   (lens, now) = (frame.lens, frame.now)
   year = F64(game.tick) / F64(season)
   time = now.until_fall().in_seconds()
@@ -47,7 +47,7 @@ pub fn draw(pen: Pen, game: Game, frame: Frame, shown: [Label]) {
   scenery.ground(pen, lens, year, time)
   nest.draw(pen, game.colony.stored, time)
   trails.carrying(pen, game, time)
-  markers.lines(pen, shown, lens.scale)
+  markers.lines(pen, shown)
   creatures.aphids(pen, game, time)
   trails.rings(pen, game)
   creatures.ants(pen, game, now)
@@ -58,7 +58,7 @@ pub fn draw(pen: Pen, game: Game, frame: Frame, shown: [Label]) {
   annotate(pen, game, frame, shown, time)
 }
 
-fn annotate(pen: Pen, game: Game, frame: Frame, shown: [Label], time: F64) {
+fn annotate(pen: Pen, game: Game, frame: Frame, shown: Placement, time: F64) {
   markers.raids(pen, game, time)
   if frame.shows_lessons {
     (from, to) = lessons.taught_trail(game)
@@ -69,5 +69,5 @@ fn annotate(pen: Pen, game: Game, frame: Frame, shown: [Label], time: F64) {
     markers.route(pen, game, from, to, time)
   }
 
-  markers.draw_labels(pen, shown, frame.lens.scale)
+  markers.draw_labels(pen, shown)
 }

@@ -22,7 +22,7 @@ pub const old_herd = 1
 pub const far_herd = 6
 
 const dab_strength = 3500
-const first_raid = 28 * second
+const first_visit = 28 * second
 
 pub type Refusal =
   | fall_has_come
@@ -46,7 +46,7 @@ pub type Game {
   pub readonly gland: Int = full_gland,
   pub readonly alarms_laid: Int = 0,
   counts: Map<(Month, Kind), Int> = Map(),
-  next_raid: Int = first_raid,
+  next_visit: Int = first_visit,
   ant_rng: Rng,
   ladybug_rng: Rng,
 }
@@ -186,158 +186,60 @@ fn Game.spend(edit self, cost: Int) {
 
 // Plays one tick, and returns what happened in it.
 pub fn Game.advance(edit self) -> List<Event> {
-  // The score grows only by the drops that ants have brought into the nest by the end of the last
-  // call.
-  claim if (old self).is_finished() {
-    identical(self, old self)
-  } else {
-    @colony.stored == old @colony.stored + (old @colony.ants).count(is_in_the_nest_with_a_drop)
+  // A tick is one of three kinds.
+  claim if not (old self).has_fall_come() {
+    is_ordinary_tick(old self, self)
+      and every shoot: ShootId { is_ordinary_tick_on(shoot, old self, self) }
   }
 
-  // The last call's ticks and drops are counted, and no others.
-  spec is_late = (old self).is_last_call()
-  claim @overtime == old @overtime + Int(is_late)
-  claim @late_drops
-    == old @late_drops + if is_late { @colony.stored - old @colony.stored } else { 0 }
+  claim if (old self).is_last_call() { is_last_call_tick(old self, self) }
+  claim if (old self).is_finished() { identical(self, old self) }
 
-  // Nothing is milked, spilled or eaten in it. The ants with drops walk home, and all else stands
-  // still.
-  claim not is_late or differs_only_in_colony(old self, self)
-  claim not is_late
-    or (@colony.milked == old @colony.milked and @colony.spilled == old @colony.spilled)
-  claim not is_late or @colony.ants.size == old @colony.ants.size
-  claim not is_late or every i, was in old @colony.ants {
-    colony.answers_last_call(was, @colony.ants[i], old @field.plant)
-  }
-
-  // No ant is lost or takes a shortcut, and a new one starts empty in the nest.
-  claim @colony.ants.size >= old @colony.ants.size
-  claim every i, worker in @colony.ants {
-    match (old @colony.ants).get(i) {
-      some(was) => ant.is_one_stride(was, worker, old @field.plant)
-      none => worker == Ant {}
-    }
-  }
-
-  // Each drop that an ant picks up is a ripe one that the herds no longer have.
-  claim (old self).has_fall_come()
-    or @colony.milked - old @colony.milked
-      <= (old @field).ripe_drops() - (old self).field_after_work().ripe_drops()
-
-  // Each ant walks by the scent and its seeded luck, unless it's a guard or has a chore where it
-  // stands. Before and after that, nothing about it changes but whether it's a guard.
-  spec posted = (old self).colony_before_work().ants
-  spec moved = (old self).colony_after_work().ants
-  claim (old self).has_fall_come() or every turn in 0..old @colony.ants.size {
-    colony.took_its_turn(posted, moved[..turn + 1], old @field, old @ant_rng)
-  }
-
-  claim (old self).has_fall_come() or every i, was in old @colony.ants {
-    ant.is_alike_but_for_duty(was, posted[i])
-      and ant.is_alike_but_for_duty(moved[i], @colony.ants[i])
-  }
-
-  // A guard stays one, and on its shoot, for just as long as there's alarm there.
-  claim every i, was in old @colony.ants {
-    now = @colony.ants[i]
-    if was.is_guard {
-      now.shoot == was.shoot and now.is_guard == (@field.scents[was.shoot].alarm > 0)
-    }
-  }
-
-  // No aphid is eaten on a shoot that has a guard, at either end of the tick.
-  claim (old self).has_fall_come() or every worker in old @colony.ants {
-    if worker.is_guard {
-      is_spared((old self).field_after_work(), @field, worker.shoot)
-    }
-  }
-
-  claim (old self).has_fall_come() or every worker in @colony.ants {
-    if worker.is_guard {
-      is_spared((old self).field_after_work(), @field, worker.shoot)
-    }
-  }
-
-  // Every tick uses up the same draws, so nothing that happens in it changes the luck to come.
-  claim (old self).has_fall_come() or identical(@ant_rng, colony.lucks_to_come(old @ant_rng).1)
-
-  // Once the ants have milked and moved them, the herds make drops from their own shares of the
-  // sap.
-  claim (old self).has_fall_come() or every shoot: ShootId {
-    pasture.has_fed_on_its_share((old self).field_after_work(), @field, shoot)
-  }
-
-  // A herd starts with no ant's help only if there wasn't an aphid left, on the plant or in an
-  // ant's jaws.
-  claim (old self).has_fall_come() or every shoot: ShootId {
-    was_empty = (old self).field_after_work().herds[shoot].size() == 0
-    if was_empty and @field.herds[shoot].size() > 0 { (old self).aphid_count() == 0 }
-  }
-
-  // Each shoot's scent gains what ants with drops lay on it and nothing else, and then fades.
-  claim (old self).has_fall_come() or every shoot: ShootId {
-    laid = colony.scent_laid(old @colony.ants, @colony.ants, shoot, old @colony.ants.size)
-    scent.has_faded((old @field.scents)[shoot], @field.scents[shoot], laid)
-  }
-
-  // So no scent lingers on a shoot where nobody is carrying a drop.
-  claim (old self).has_fall_come() or every shoot, was in old @field.scents {
-    now = @field.scents[shoot]
-    is_renewed = any worker in old @colony.ants { worker.load == :drop and worker.shoot == shoot }
-    (now.milking == 0 or now.milking < was.milking or is_renewed)
-      and (now.carrying == 0 or now.carrying < was.carrying)
-      and (now.alarm == 0 or now.alarm < was.alarm)
-  }
-
-  // The player's scent comes back only with time, and only until the gland is full.
-  claim (old self).has_fall_come()
-    or (@tick == old @tick + 1 and @gland == min(old @gland + 1, full_gland))
+  // These hold whichever it is.
+  claim ants_took_no_shortcut(old self, self)
+  claim guards_kept_their_posts(old self, self)
 
   if @is_finished() { return [] }
-  if @has_fall_come() {
-    arrivals = @play_last_call()
-    prove every i, was in old @colony.ants {
-      colony.answers_last_call(was, @colony.ants[i], old @field.plant)
-    }
+  if @has_fall_come() { @play_last_call() } else { @play_ordinary_tick() }
+}
 
-    return arrivals
-  }
+fn Game.play_ordinary_tick(edit self) -> List<Event> {
+  proved require not @has_fall_come()
+  claim is_ordinary_tick(old self, self)
+  claim every shoot: ShootId { is_ordinary_tick_on(shoot, old self, self) }
+  claim ants_took_no_shortcut(old self, self) and guards_kept_their_posts(old self, self)
 
-  prove not is_late
   @colony.post_guards(@field.scents)
-  prove @colony.aphids_on_the_way() == (old @colony).aphids_on_the_way()
+  spec posted = @colony
   var events = @colony.work(edit @field, edit @ant_rng)
+  spec worked = @field
   @colony.hatch()
 
   // A plant that goes bare later in this tick gets its new aphid at the next visit.
   is_bare = @aphid_count() == 0
-  prove is_bare == ((old self).aphid_count() == 0)
-  prove not is_bare or every shoot: ShootId { @field.herds[shoot].size() == 0 }
-  spec worked = @field
-  prove identical(worked, (old self).field_after_work())
 
   // Guards are dismissed only after the hunt, so they cover the last tick of their alarm too.
   guarded = @colony.guarded_shoots()
-  prove every worker in old @colony.ants { not worker.is_guard or guarded.has(worker.shoot) }
   events.append(@field.pass_time(@tick, guarded: guarded))
-  prove every shoot in guarded { is_spared(worked, @field, shoot) }
-  prove every shoot: ShootId { pasture.has_fed_on_its_share(worked, @field, shoot) }
-  prove not is_bare or @field.aphid_count() == 0
+  spec fed = @field
   @colony.dismiss_guards(@field.scents)
   events.append(@field.let_ladybugs_move_on(edit @ladybug_rng))
-  if @tick >= @next_raid {
-    // Visitors come every 24 seconds in spring, and twice as often by fall.
-    @next_raid += 24 * second - 12 * second * @tick / season
-    visitor = if is_bare {
-      found_a_herd(edit @field)
-    } else {
-      send_ladybug(edit @field, edit @ladybug_rng)
-    }
+  if @admit_visitor(is_bare) is some(arrival) { events.push(arrival) }
 
-    if visitor is some(arrival) { events.push(arrival) }
-  }
+  @tally(events)
+  @gland = min(@gland + 1, full_gland)
+  @tick += 1
 
-  // A visitor takes no aphid, and leaves the herds' drops as the sap made them.
+  prove identical(@field.scents, fed.scents)
+  prove every shoot: ShootId { scent_faded(shoot, old self, self) }
+  prove every shoot: ShootId { no_scent_lingered(shoot, old self, self) }
+  prove posted.aphids_on_the_way() == (old @colony).aphids_on_the_way()
+  prove is_bare == ((old self).aphid_count() == 0)
+  prove not is_bare or every shoot: ShootId { worked.herds[shoot].size() == 0 }
+  prove identical(worked, (old self).field_after_work())
+  prove every worker in old @colony.ants { not worker.is_guard or guarded.has(worker.shoot) }
+  prove every shoot in guarded { is_spared(worked, fed, shoot) }
+  prove every shoot: ShootId { pasture.has_fed_on_its_share(worked, fed, shoot) }
   prove every shoot in guarded { is_spared(worked, @field, shoot) }
   prove every shoot in guarded { is_spared((old self).field_after_work(), @field, shoot) }
   prove every shoot: ShootId { pasture.has_fed_on_its_share(worked, @field, shoot) }
@@ -345,10 +247,36 @@ pub fn Game.advance(edit self) -> List<Event> {
     pasture.has_fed_on_its_share((old self).field_after_work(), @field, shoot)
   }
 
-  @tally(events)
-  @gland = min(@gland + 1, full_gland)
-  @tick += 1
   events
+}
+
+// Visitors come every 24 seconds in spring, and twice as often by fall. A bare plant gets an aphid,
+// and any other a ladybug.
+fn Game.admit_visitor(edit self, is_bare: Bool) -> Event? {
+  proved require not is_bare or @field.aphid_count() == 0
+
+  if @tick < @next_visit { return none }
+  @next_visit += 24 * second - 12 * second * @tick / season
+  if is_bare { found_a_herd(edit @field) } else { send_ladybug(edit @field, edit @ladybug_rng) }
+}
+
+// A winged aphid settles on the youngest shoot.
+fn found_a_herd(edit field: Pasture) -> Event? {
+  proved require field.aphid_count() == 0
+  claim every id: ShootId { field.herds[id].drops.all(drop => drop == 0) }
+
+  shoot = try field.plant.sprouted().min_by(it => field.plant.shoots[it].age)
+  field.herds[shoot] = Herd { drops: [0] }
+  Event { kind: :born, shoot, height: field.seat_height(shoot, 0) }
+}
+
+// A ladybug makes for one of the herds, unless each has one already.
+fn send_ladybug(edit field: Pasture, edit rng: Rng) -> Event? {
+  claim identical(field, Pasture { ..old field, ladybugs: field.ladybugs })
+
+  bug = try field.next_raider(edit rng)
+  field.ladybugs.push(bug)
+  Event { kind: :sighted, shoot: bug.shoot, height: bug.height }
 }
 
 fn Game.play_last_call(edit self) -> List<Event> {
@@ -364,6 +292,125 @@ fn Game.tally(edit self, events: [Event]) {
   for it in events {
     @counts.get_or_insert((calendar.month(@tick), it.kind), 0) += 1
   }
+}
+
+// The rest is what's claimed of a tick. Each rule compares the game before it with the game after.
+
+spec fn is_ordinary_tick(before: Game, after: Game) -> Bool {
+  stored_what_reached_the_nest(before, after)
+    and milked_only_ripe_drops(before, after)
+    and ants_went_by_scent_and_luck(before, after)
+    and time_passed(before, after)
+}
+
+spec fn is_ordinary_tick_on(shoot: ShootId, before: Game, after: Game) -> Bool {
+  guards_spared_the_herd(shoot, before, after)
+    and herd_fed_on_its_share(shoot, before, after)
+    and herd_started_only_on_a_bare_plant(shoot, before, after)
+    and scent_faded(shoot, before, after)
+    and no_scent_lingered(shoot, before, after)
+}
+
+// Nothing is milked, spilled or eaten. The ants with drops walk home, and all else stands still.
+// The tick and its drops are counted as the last call's.
+spec fn is_last_call_tick(before: Game, after: Game) -> Bool {
+  (was, now) = (before.colony, after.colony)
+  stored_what_reached_the_nest(before, after)
+    and differs_only_in_colony(before, after)
+    and (now.milked, now.spilled, now.ants.size) == (was.milked, was.spilled, was.ants.size)
+    and after.overtime == before.overtime + 1
+    and after.late_drops == before.late_drops + now.stored - was.stored
+    and every i, worker in was.ants {
+      colony.answers_last_call(worker, now.ants[i], before.field.plant)
+    }
+}
+
+// No ant is lost or goes more than a stride, and a new one starts empty in the nest.
+spec fn ants_took_no_shortcut(before: Game, after: Game) -> Bool {
+  after.colony.ants.size >= before.colony.ants.size and every i, worker in after.colony.ants {
+    match before.colony.ants.get(i) {
+      some(was) => ant.is_one_stride(was, worker, before.field.plant)
+      none => worker == Ant {}
+    }
+  }
+}
+
+// A guard stays one, and on its shoot, for just as long as there's alarm there.
+spec fn guards_kept_their_posts(before: Game, after: Game) -> Bool {
+  every i, was in before.colony.ants {
+    now = after.colony.ants[i]
+    if was.is_guard {
+      now.shoot == was.shoot and now.is_guard == (after.field.scents[was.shoot].alarm > 0)
+    }
+  }
+}
+
+// The score grows only by the drops that ants have brought into the nest.
+spec fn stored_what_reached_the_nest(before: Game, after: Game) -> Bool {
+  after.colony.stored == before.colony.stored + before.colony.ants.count(is_in_the_nest_with_a_drop)
+}
+
+// Each drop that an ant picks up is a ripe one that the herds no longer have.
+spec fn milked_only_ripe_drops(before: Game, after: Game) -> Bool {
+  after.colony.milked - before.colony.milked
+    <= before.field.ripe_drops() - before.field_after_work().ripe_drops()
+}
+
+// Each ant walks by the scent and its seeded luck, unless it's a guard or has a chore where it
+// stands. Before and after that, nothing about it changes but whether it's a guard. Every tick uses
+// up the same draws, so nothing that happens in it changes the luck to come.
+spec fn ants_went_by_scent_and_luck(before: Game, after: Game) -> Bool {
+  (posted, moved) = (before.colony_before_work().ants, before.colony_after_work().ants)
+  identical(after.ant_rng, colony.lucks_to_come(before.ant_rng).1)
+    and every turn in 0..before.colony.ants.size {
+      colony.took_its_turn(posted, moved[..turn + 1], before.field, before.ant_rng)
+    }
+    and every i, was in before.colony.ants {
+      ant.is_alike_but_for_duty(was, posted[i])
+        and ant.is_alike_but_for_duty(moved[i], after.colony.ants[i])
+    }
+}
+
+// The player's scent comes back only with time, and only until the gland is full. Neither the tick
+// nor its drops are counted as the last call's.
+spec fn time_passed(before: Game, after: Game) -> Bool {
+  after.tick == before.tick + 1
+    and after.gland == min(before.gland + 1, full_gland)
+    and (after.overtime, after.late_drops) == (before.overtime, before.late_drops)
+}
+
+// No aphid is eaten on a shoot that has a guard, at either end of the tick.
+spec fn guards_spared_the_herd(shoot: ShootId, before: Game, after: Game) -> Bool {
+  had_guard = any worker in before.colony.ants { worker.is_guard and worker.shoot == shoot }
+  has_guard = any worker in after.colony.ants { worker.is_guard and worker.shoot == shoot }
+  if had_guard or has_guard { is_spared(before.field_after_work(), after.field, shoot) }
+}
+
+// Once the ants have milked and moved it, a herd makes drops from its own share of the sap.
+spec fn herd_fed_on_its_share(shoot: ShootId, before: Game, after: Game) -> Bool {
+  pasture.has_fed_on_its_share(before.field_after_work(), after.field, shoot)
+}
+
+// A herd starts with no ant's help only if there wasn't an aphid left, on the plant or in an ant's
+// jaws.
+spec fn herd_started_only_on_a_bare_plant(shoot: ShootId, before: Game, after: Game) -> Bool {
+  was_empty = before.field_after_work().herds[shoot].size() == 0
+  if was_empty and after.field.herds[shoot].size() > 0 { before.aphid_count() == 0 }
+}
+
+// A shoot's scent gains what ants with drops lay on it and nothing else, and then fades.
+spec fn scent_faded(shoot: ShootId, before: Game, after: Game) -> Bool {
+  laid = colony.scent_laid(before.colony.ants, after.colony.ants, shoot, before.colony.ants.size)
+  scent.has_faded(before.field.scents[shoot], after.field.scents[shoot], laid)
+}
+
+// So no scent lingers on a shoot where nobody is carrying a drop.
+spec fn no_scent_lingered(shoot: ShootId, before: Game, after: Game) -> Bool {
+  (was, now) = (before.field.scents[shoot], after.field.scents[shoot])
+  is_renewed = any worker in before.colony.ants { worker.load == :drop and worker.shoot == shoot }
+  (now.milking == 0 or now.milking < was.milking or is_renewed)
+    and (now.carrying == 0 or now.carrying < was.carrying)
+    and (now.alarm == 0 or now.alarm < was.alarm)
 }
 
 // This doesn't call `is_delivering`, so that a slip there can't change the claim too.
@@ -406,23 +453,4 @@ fn Game.field_after_work(self) -> Pasture {
   var ants = @colony_before_work(), field = @field, rng = @ant_rng
   _ = ants.work(edit field, edit rng)
   field
-}
-
-// A winged aphid settles on the youngest shoot.
-fn found_a_herd(edit field: Pasture) -> Event? {
-  proved require field.aphid_count() == 0
-  claim every id: ShootId { field.herds[id].drops.all(drop => drop == 0) }
-
-  shoot = try field.plant.sprouted().min_by(it => field.plant.shoots[it].age)
-  field.herds[shoot] = Herd { drops: [0] }
-  Event { kind: :born, shoot, height: field.seat_height(shoot, 0) }
-}
-
-// A ladybug makes for one of the herds, unless each has one already.
-fn send_ladybug(edit field: Pasture, edit rng: Rng) -> Event? {
-  claim identical(field, Pasture { ..old field, ladybugs: field.ladybugs })
-
-  bug = try field.next_raider(edit rng)
-  field.ladybugs.push(bug)
-  Event { kind: :sighted, shoot: bug.shoot, height: bug.height }
 }

@@ -48,14 +48,14 @@ test "alarm costs three dabs on any herd, fades evenly for 20 seconds, and can b
 test "a plant that has lost every aphid gets a new herd" {
   var game = Game(1)
   game.field.herds.fill(Herd {})
-  play_on(edit game, first_raid + 1)
+  play_on(edit game, first_visit + 1)
   expect game.aphid_count() == 1 and game.field.ladybugs.is_empty()
 }
 
 test "the aphid that flies to a bare plant has no drop until it has fed" {
   var game = Game(1)
   game.field.herds.fill(Herd {})
-  play_on(edit game, first_raid + 1)
+  play_on(edit game, first_visit + 1)
   expect game.field.herds.flat_map(it => it.drops) == [0]
 }
 
@@ -65,14 +65,14 @@ test "a plant whose last aphid is being carried hasn't lost it, and gets no othe
   game.field.herds[1] = Herd(1)
   game.lay_trail(1, 6)
   while game.colony.aphids_on_the_way() == 0 { play_on(edit game, 1) }
-  game.next_raid = game.tick
+  game.next_visit = game.tick
   play_on(edit game, 1)
   expect game.aphid_count() == 1
 }
 
 test "a ladybug that's still in the air doesn't change which way any ant goes" {
   var calm = Game(1), threatened = Game(1)
-  threatened.next_raid = 0
+  threatened.next_visit = 0
   play_on(edit calm, ladybug.approach_time)
   play_on(edit threatened, ladybug.approach_time)
   expect threatened.count(:sighted) == 1 and threatened.colony.ants == calm.colony.ants

@@ -113,8 +113,9 @@ pub fn Pasture.size_if_unraided(self, shoot: ShootId) -> Int {
 pub spec fn has_fed_on_its_share(before: Pasture, after: Pasture, shoot: ShootId) -> Bool {
   opaque
 
-  (arriving, stage) = (before.flows()[shoot].arriving, before.plant.shoots[shoot].stage())
-  herd.has_fed_on(before.herds[shoot], after.herds[shoot], arriving, stage)
+  flow = before.flows().get(shoot) else return false
+  stage = before.plant.shoots[shoot].stage()
+  herd.has_fed_on(before.herds[shoot], after.herds[shoot], flow.arriving, stage)
 }
 
 fn Pasture.let_ladybugs_hunt(edit self, guarded: [ShootId]) -> List<Event> {

@@ -186,7 +186,7 @@ fn Game.spend(edit self, cost: Int) {
 
 // Plays one tick, and returns what happened in it.
 pub fn Game.advance(edit self) -> List<Event> {
-  // A tick is one of three kinds.
+  // A tick is one of three kinds. The rules that these name are at the end of this file.
   claim if not (old self).has_fall_come() {
     is_ordinary_tick(old self, self)
       and every shoot: ShootId { is_ordinary_tick_on(shoot, old self, self) }
@@ -230,23 +230,21 @@ fn Game.play_ordinary_tick(edit self) -> List<Event> {
   @gland = min(@gland + 1, full_gland)
   @tick += 1
 
-  prove identical(@field.scents, fed.scents)
-  prove every shoot: ShootId { scent_faded(shoot, old self, self) }
-  prove every shoot: ShootId { no_scent_lingered(shoot, old self, self) }
+  // The rest only helps the prover. The ants' work neither loses an aphid nor makes one.
   prove posted.aphids_on_the_way() == (old @colony).aphids_on_the_way()
   prove is_bare == ((old self).aphid_count() == 0)
   prove not is_bare or every shoot: ShootId { worked.herds[shoot].size() == 0 }
   prove identical(worked, (old self).field_after_work())
+
+  // A visitor changes no scent, takes no aphid, and leaves the drops as the sap made them.
+  prove identical(@field.scents, fed.scents)
+  prove every shoot: ShootId { scent_faded(shoot, old self, self) }
+  prove every shoot: ShootId { no_scent_lingered(shoot, old self, self) }
   prove every worker in old @colony.ants { not worker.is_guard or guarded.has(worker.shoot) }
   prove every shoot in guarded { is_spared(worked, fed, shoot) }
-  prove every shoot: ShootId { pasture.has_fed_on_its_share(worked, fed, shoot) }
   prove every shoot in guarded { is_spared(worked, @field, shoot) }
-  prove every shoot in guarded { is_spared((old self).field_after_work(), @field, shoot) }
+  prove every shoot: ShootId { pasture.has_fed_on_its_share(worked, fed, shoot) }
   prove every shoot: ShootId { pasture.has_fed_on_its_share(worked, @field, shoot) }
-  prove every shoot: ShootId {
-    pasture.has_fed_on_its_share((old self).field_after_work(), @field, shoot)
-  }
-
   events
 }
 
@@ -296,6 +294,7 @@ fn Game.tally(edit self, events: [Event]) {
 
 // The rest is what's claimed of a tick. Each rule compares the game before it with the game after.
 
+// A tick before fall, as a whole and then on one shoot.
 spec fn is_ordinary_tick(before: Game, after: Game) -> Bool {
   stored_what_reached_the_nest(before, after)
     and milked_only_ripe_drops(before, after)

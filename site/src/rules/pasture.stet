@@ -113,6 +113,7 @@ pub fn Pasture.size_if_unraided(self, shoot: ShootId) -> Int {
 pub spec fn has_fed_on_its_share(before: Pasture, after: Pasture, shoot: ShootId) -> Bool {
   opaque
 
+  // Every shoot has a flow, but with an index, each claim that uses this would have to prove it.
   flow = before.flows().get(shoot) else return false
   stage = before.plant.shoots[shoot].stage()
   herd.has_fed_on(before.herds[shoot], after.herds[shoot], flow.arriving, stage)

@@ -75,6 +75,20 @@ test "a whole season ends in a report that adds up, and the best is kept" {
   expect text_of(tab, "#plant") == "Plant 1 · your best is {stored}"
 }
 
+test "README.md's season, with one drag as the lessons teach it, stores 110 drops" {
+  set_time_limit(120s)
+  tab = open_plant()
+  helpers.point_to(tab, herd_on(1))
+  tab.pointer_down()
+  helpers.point_to(tab, tip_of(4))
+  tab.pointer_up()
+  tab.click("Double speed")
+  tab.resize(360, 100)
+  wait(124s)
+  expect text_of(tab, ".total") == "110 drops stored by fall"
+  expect text_of(tab, "#comparison").contains("would have stored 55.")
+}
+
 test "one trail and three dabs before the first tick nearly treble plant 1's harvest" {
   set_time_limit(120s)
   tab = helpers.paused_plant()
